@@ -1,0 +1,41 @@
+# Notes
+
+## Open questions
+- **What if a story is late already,** because an edit ran long or the suite stood idle? The brief accepts a request "only if everything still finishes in time". We read that as: the new story finishes in time, and so does every story that it pushes back. So a late story for the noon news doesn't stop a request for the evening, which goes behind it, but nothing may go ahead of it.
+- **May the editor take stories out of turn?** We say no, since the app arranges the order. If a reporter doesn't turn up, the editor can drop their story.
+- **Does the suite close?** The brief only has it open. We have the producer give a closing time too, since minutes with no editor in the chair can't be promised.
+
+## Rules that must always hold
+1. A new request never makes an accepted story late, or a late one later, even when two reporters ask at once. Nor does a longer booking, a move to another newscast, a new airtime or new hours. Only the clock can, or the editor's word that a job needs longer.
+2. A request is accepted only if it finishes in time. If it doesn't, the reporter is told the most minutes that would fit.
+3. Work is lined up by airtime, and stories for the same newscast stay in the order they were requested.
+4. The suite has one job at a time, and only the story that's next in line can start.
+5. A job that has started is never moved. It leaves the suite only by being finished.
+6. No story vanishes. One that's finished or dropped goes in the log, and the log is never rewritten.
+7. People do only what their role allows:
+
+| | Reporter | Editor | Producer | Admin |
+|-|-|-|-|-|
+| See the lineup and the log | yes | yes | yes | yes |
+| Ask for time, in their own name | yes | | | yes |
+| Change or move a waiting story | their own | | any | any |
+| Drop a waiting story | their own | any | any | any |
+| Start and finish jobs, and add time to one | | yes | | yes |
+| List newscasts and set the suite's hours | | | yes | yes |
+| See email addresses, and invite reporters | | | yes | yes |
+| Give roles | | | | yes |
+
+Someone who isn't signed in sees nothing, and nobody joins without an invitation.
+
+## Other rules
+- A story is in time if it's finished by its newscast's airtime and by closing time. Finishing on the dot counts.
+- Plans are in whole minutes, and a minute that has begun is gone. At 9:00:20, the next story is planned for 9:01.
+- A job that runs over is taken to be about to finish, until the editor adds time to it.
+- A late story keeps its place, even after its newscast has aired, until it's edited, moved or dropped.
+- A story that's moved to another newscast counts as a new request, and goes behind the others there. One whose minutes change keeps its place.
+- A request is for 1 to 480 minutes, and the reporter has to say that their footage is in hand. At most 100 stories can wait at once.
+- Requests are taken from when the hours are set until closing time. The editor can't start before opening time, but can work on after closing.
+- There's one line, which carries on past midnight, so tonight's suite can edit for tomorrow morning's newscast.
+- A newscast is listed up to a week ahead, and no two air in the same minute. One can't be removed while a story is waiting or being edited for it.
+- The lineup offers the newscasts of the next 24 hours.
+- Times are shown in the time zone of the reader's device, but go by the server's clock.
