@@ -1,0 +1,53 @@
+// The newscasts that a producer lists.
+import calls
+import server/backend { Now, Tx, User }
+import ./access
+import ./clock
+import ./clock { Minute }
+import ./state { State }
+
+pub type NewscastName = state.NewscastName
+
+pub data Details { name: NewscastName, airs_at: Moment }
+pub data Newscast { key id: Text, details: Details }
+
+// `newscasts` is in the order that they air.
+pub data Schedule { now: Moment, newscasts: List<Newscast> }
+
+const days_ahead = 7
+
+// The last week's are here too, so that a producer can repeat a day.
+export query schedule(user: User, db: State, now: Now) -> Schedule {
+  access.permit(user, :plan_day)
+  this_minute = clock.round_down(now)
+  recent = db.newscasts.all_by(it => it.airtime).from(this_minute - 7 * clock.day)
+  Schedule {
+    now: clock.moment(this_minute),
+    newscasts: recent.map(row => shown(row.key(), row.value())),
+  }
+}
+
+export mutation add(user: User, edit db: State, edit tx: Tx, details: Details) {
+  access.permit(user, :plan_day)
+  airs_at = clock.round_down(details.airs_at)
+  check_airtime(db, airs_at, clock.round_up(tx.now))
+  db.newscasts.insert(tx.new_id(), state.Newscast { name: details.name, airs_at })
+}
+
+fn shown(id: Text, saved: state.Newscast) -> Newscast {
+  Newscast { id, details: Details { name: saved.name, airs_at: clock.moment(saved.airs_at) } }
+}
+
+fn check_airtime(db: State, airs_at: Minute, now: Minute) {
+  if airs_at < now {
+    fail calls.invalid("That time has already passed.", field: "airs_at")
+  }
+
+  if airs_at > now + days_ahead * clock.day {
+    fail calls.invalid("Choose a time in the next {days_ahead} days.", field: "airs_at")
+  }
+
+  if db.newscasts.find(it => it.airtime, airs_at) is some((_, other)) {
+    fail calls.invalid("{other.name} already airs at that time.", field: "airs_at")
+  }
+}

@@ -1,0 +1,19 @@
+// What the scenes share. A scene starts on Monday 2027-03-01, just after 09:00 UTC.
+import test_tabs { BrowserTab, css }
+import time
+import server/scenarios { TestClient }
+import ./newscasts
+
+// A time on the scene's first day, such as "17:30".
+pub fn at(of_day: Str) -> Moment {
+  time.parse("2027-03-01T{of_day}:00Z") else panic("not a time")
+}
+
+pub fn list_newscast(producer: TestClient, name: Str, airs_at: Moment) {
+  producer.send(Server.newscasts.add(newscasts.Details { name, airs_at }))
+}
+
+// The text of each element that matches. A time has a narrow space in it, which is made plain.
+pub fn texts(tab: BrowserTab, selector: Literal) -> List<Text> {
+  tab.texts(css(selector)).map(text => text.replace("\u{202f}", " "))
+}
