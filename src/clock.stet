@@ -1,7 +1,7 @@
 // The suite is planned in whole minutes. Each rounding here errs toward having less time.
 
-// A time, as the number of minutes since 1970 began.
-pub type Minute = Int
+// A time, as the number of minutes since 1970 began. The range covers every Moment.
+pub type Minute = Int where -10_000_000_000 <= it <= 10_000_000_000
 
 pub const day = 24 * 60
 
@@ -19,7 +19,7 @@ pub fn round_up(moment: Moment) -> Minute {
   moment.micros().ceil_div(60_000_000)
 }
 
-pub fn moment(minute: Minute) -> Moment { Moment.epoch() + 1m * minute }
+pub fn moment(minute: Int) -> Moment { Moment.epoch() + 1m * minute }
 
 expect round_down(moment(90) + 59s) == 90 and round_up(moment(90) + 1s) == 91
 expect round_down(moment(90)) == 90 and round_up(moment(90)) == 90

@@ -6,6 +6,7 @@ import server/store
 import ./clock { Minute }
 import ./roles
 import ./roles { Role }
+import ./suite { Suite }
 
 // A form shows the message that follows each `where`.
 pub type UserName = Text
@@ -27,6 +28,7 @@ pub type State {
   // By user id. Show these to others, and not email addresses.
   pub names: store.Table<Text, UserName> = store.Table(),
   pub newscasts: store.Table<Text, Newscast, store.InMemory, NewscastIndexes> = store.Table(),
+  pub suite: Suite = Suite {},
 }
 
 pub State is store.Tables
@@ -52,7 +54,7 @@ pub State is saved_state.Stored {
   // This runs after every change, whichever mutation, job or sign-up made it. If a rule is broken,
   // nothing is saved. state.tests breaks each one on purpose.
   fn rules(before: State, after: State, edit tx: saved_state.Tx) {
-    State { names, newscasts } = after
+    State { names, newscasts, suite } = after
     role = roles.with_rank(tx.role)
 
     only_own_name = names.all_changes(before.names, (member_id, _, _) => member_id == tx.user_id)
@@ -62,6 +64,7 @@ pub State is saved_state.Stored {
     )
 
     same_newscasts = newscasts.all_changes(before.newscasts, (_, _, _) => false)
-    tx.guard_rule("only a producer plans the day", same_newscasts or role.has_duty(:plan_day))
+    same_plan = same_newscasts and suite.hours == before.suite.hours
+    tx.guard_rule("only a producer plans the day", same_plan or role.has_duty(:plan_day))
   }
 }

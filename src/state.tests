@@ -23,9 +23,11 @@ test "only a producer can set someone else's name" {
     == "only a producer can set someone else's name"
 }
 
-test "only a producer lists newscasts" {
+test "only a producer lists newscasts and sets the hours" {
   late = Newscast { name: "Late", airs_at: 900 }
   expect broken_by(:producer, db => db.newscasts.put("late", late)) is none
   expect broken_by(each(Role.reporter, Role.editor), db => db.newscasts.put("late", late))
+    == "only a producer plans the day"
+  expect broken_by(each(Role.reporter, Role.editor), db => db.suite.hours.closes_at = 2_000)
     == "only a producer plans the day"
 }

@@ -1,0 +1,76 @@
+// Accepting a request for time in the suite.
+import ./clock { Minute }
+import ./story { Minutes, Slug, Story, Ticket }
+import ./suite { Suite, max_waiting }
+
+pub data Request {
+  slug: Slug,
+  reporter_id: Text,
+  newscast_id: Text,
+  airs_at: Minute,
+  minutes: Minutes,
+}
+
+pub type Refusal = line_is_full | no_room(minutes_that_fit: Int)
+
+pub fn Request.with_ticket(self, ticket: Ticket) -> Story {
+  Story {
+    ticket,
+    slug: @slug,
+    reporter_id: @reporter_id,
+    newscast_id: @newscast_id,
+    airs_at: @airs_at,
+    minutes: @minutes,
+  }
+}
+
+pub fn book(edit suite: Suite, request: Request, now: Minute) -> Story {
+  claim succeeds == (old suite.waiting.size < max_waiting and fits(old suite, request, now))
+  claim if fails { identical(suite, old suite) }
+  claim if succeeds {
+    suite.waiting == old suite.waiting + [result] and suite.job == old suite.job
+  }
+
+  // This is the harm to avoid. No story ends up past its airtime because of the new one.
+  claim if succeeds {
+    suite.ready_at(result, now) <= request.airs_at and every story in old suite.waiting {
+      suite.ready_at(story, now) <= max(story.airs_at, (old suite).ready_at(story, now))
+    }
+  }
+
+  if suite.waiting.size >= max_waiting { fail Refusal.line_is_full }
+  proof room_is_exact(suite, request, now)
+  room = suite.room(request.airs_at, now)
+  if request.minutes > room { fail Refusal.no_room(room) }
+
+  story = request.with_ticket(suite.next_ticket)
+  suite.next_ticket += 1
+  suite.waiting.push(story)
+  story
+}
+
+// What the brief asks for, with no thought of how `room` works it out. The new story finishes in
+// time behind all those that air no later, and the rest still do when they're pushed back by it.
+spec fn fits(suite: Suite, request: Request, now: Minute) -> Bool {
+  ahead =
+    suite.waiting.sum(other => if other.airs_at <= request.airs_at { other.minutes } else { 0 })
+  is_in_time(suite, request.airs_at, suite.free_at(now) + ahead + request.minutes)
+    and every story in suite.waiting {
+      story.airs_at <= request.airs_at
+        or is_in_time(suite, story.airs_at, finish(suite, story, now) + request.minutes)
+    }
+}
+
+spec fn is_in_time(suite: Suite, airs_at: Minute, ready_at: Int) -> Bool {
+  ready_at <= airs_at and ready_at <= suite.hours.closes_at
+}
+
+spec fn finish(suite: Suite, story: Story, now: Minute) -> Int {
+  ahead = suite.waiting.sum(other => if other.is_ahead_of(story) { other.minutes } else { 0 })
+  suite.free_at(now) + ahead + story.minutes
+}
+
+// The number that a reporter is told is exact. Any request up to it fits, and none that's longer.
+pub proof fn room_is_exact(suite: Suite, request: Request, now: Minute) {
+  claim fits(suite, request, now) == (request.minutes <= suite.room(request.airs_at, now))
+}

@@ -1,0 +1,54 @@
+import ./suite { start_times, suite_with }
+
+pub fn request_for(airs_at: Minute, minutes: Minutes) -> Request {
+  Request { slug: "Story", reporter_id: "ann", newscast_id: "at {airs_at}", airs_at, minutes }
+}
+
+test "a request may finish on the dot, but not a minute after" {
+  var suite = suite_with([(100, 30)])
+  expect book(edit suite, request_for(100, 61), 10) fails Refusal.no_room(60)
+  expect book(edit suite, request_for(100, 60), 10).ticket == 2
+  expect start_times(suite, 10) == [(1, 10), (2, 40)]
+}
+
+test "the line has a limit" {
+  var suite = suite_with([])
+  for _ in 0..max_waiting { _ = book(edit suite, request_for(900, 1), 0) }
+  expect book(edit suite, request_for(900, 1), 0) fails Refusal.line_is_full
+}
+
+type Hour = Int where 1 <= it <= 5
+type Short = Int where 1 <= it <= 70
+
+// The model keeps each story's airtime and minutes in the order of work, and plays the day through.
+fn is_all_in_time(line: [(Minute, Int)]) -> Bool {
+  var time = 0
+  for (airs_at, minutes) in line {
+    time += minutes
+    if time > airs_at { return false }
+  }
+
+  true
+}
+
+fn inserted(line: [(Minute, Int)], airs_at: Minute, minutes: Int) -> List<(Minute, Int)> {
+  line.filter(it => it.0 <= airs_at) + [(airs_at, minutes)] + line.filter(it => it.0 > airs_at)
+}
+
+test "requests are answered as by trying every length" (requests: List<(Hour, Short)>) {
+  var suite = suite_with([]), line = List<(Minute, Int)>()
+  for (hour, minutes) in requests {
+    airs_at: Minute = hour * 60
+    var most = 0
+    while is_all_in_time(inserted(line, airs_at, most + 1)) { most += 1 }
+    if minutes <= most {
+      _ = book(edit suite, request_for(airs_at, minutes), 0)
+      line = inserted(line, airs_at, minutes)
+    } else {
+      expect book(edit suite, request_for(airs_at, minutes), 0) fails Refusal.no_room(room)
+        and room == most
+    }
+
+    expect suite.lineup().map(story => (story.airs_at, Int(story.minutes))) == line
+  }
+}

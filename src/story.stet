@@ -1,0 +1,38 @@
+// A story that has been promised time in the suite.
+import ./clock { Minute }
+
+pub const max_minutes = 480
+
+// A form shows the message that follows each `where`.
+pub type Minutes = Int where 1 <= it <= 480, "Ask for 1 to 480 minutes."
+
+pub type Slug = Text
+  where not it.is_blank() and it.char_count() <= 60, "Name the story, in up to 60 characters."
+
+// Requests are numbered in the order that they're accepted, and no number is used twice.
+pub type Ticket = Int
+
+// `airs_at` is a copy of its newscast's, so that the line can be planned from the stories alone.
+pub data Story {
+  ticket: Ticket,
+  slug: Slug,
+  reporter_id: Text,
+  newscast_id: Text,
+  airs_at: Minute,
+  minutes: Minutes,
+}
+
+// The order of work is by airtime, and then by who asked first.
+pub fn Story.is_ahead_of(self, other: Story) -> Bool {
+  @airs_at < other.airs_at or (@airs_at == other.airs_at and @ticket < other.ticket)
+}
+
+pub type ExtraMinutes = Int where 0 <= it <= 24 * 60
+
+// A story that the editor has started. `extra_minutes` is what they've added to its booking.
+pub data Job { story: Story, started_at: Moment, extra_minutes: ExtraMinutes = 0 }
+
+// A job that has run over is taken to be about to finish.
+pub fn Job.ready_at(self, now: Minute) -> Int {
+  max(now, clock.round_up(@started_at) + @story.minutes + @extra_minutes)
+}

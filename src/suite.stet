@@ -1,0 +1,71 @@
+// The station's one edit suite, and the plan that follows from it. No start time is ever saved.
+// Each is worked out from the time now, so the plan can't fall out of step with the clock.
+import ./clock { Minute }
+import ./story { Job, Story, Ticket, max_minutes }
+
+// Every change to the store copies the line, so it's kept far shorter than would be slow.
+pub const max_waiting = 100
+
+pub data Hours { opens_at: Minute = 0, closes_at: Minute = 0 }
+
+// `waiting` is in the order of the requests, and `lineup` gives the order of work.
+pub data Suite {
+  hours: Hours = Hours {},
+  job: Job? = none,
+  waiting: List<Story> = [],
+  next_ticket: Ticket = 1,
+} where @waiting.size <= max_waiting and @waiting.all(story => story.ticket < @next_ticket)
+
+// The first minute at which a waiting story could start.
+pub fn Suite.free_at(self, now: Minute) -> Int {
+  claim result >= now and result >= @hours.opens_at
+  claim if @job is some(job) { result >= job.ready_at(now) }
+
+  max(@hours.opens_at, if @job is some(job) { job.ready_at(now) } else { now })
+}
+
+// When a story for this airtime has to be finished.
+pub fn Suite.deadline(self, airs_at: Minute) -> Minute { min(airs_at, @hours.closes_at) }
+
+pub fn Suite.starts_at(self, story: Story, now: Minute) -> Int {
+  @free_at(now) + @waiting.sum(other => if other.is_ahead_of(story) { other.minutes } else { 0 })
+}
+
+pub fn Suite.ready_at(self, story: Story, now: Minute) -> Int {
+  @starts_at(story, now) + story.minutes
+}
+
+// How long before its deadline a waiting story will be ready. It's negative if the story is late.
+pub fn Suite.spare(self, story: Story, now: Minute) -> Int {
+  @deadline(story.airs_at) - @ready_at(story, now)
+}
+
+// The waiting stories, in the order that they'll be edited.
+pub fn Suite.lineup(self) -> List<Story> {
+  claim is_permutation(result, @waiting)
+  claim every later in 0..result.size {
+    every earlier in 0..later { not result[later].is_ahead_of(result[earlier]) }
+  }
+
+  @waiting.sorted_by(story => (story.airs_at, story.ticket))
+}
+
+// When a story for this airtime would start, if it were requested now.
+pub fn Suite.next_start(self, airs_at: Minute, now: Minute) -> Int {
+  @free_at(now) + @waiting.sum(other => if other.airs_at <= airs_at { other.minutes } else { 0 })
+}
+
+// The most minutes that a new story for this airtime could have. It has to meet its own deadline,
+// and it can take no more than any story that it would push back has to spare.
+pub fn Suite.room(self, airs_at: Minute, now: Minute) -> Int {
+  own_room = min(max_minutes, @deadline(airs_at) - @next_start(airs_at, now))
+  pushed_back = @waiting.filter(story => story.airs_at > airs_at)
+  least_spare = pushed_back.map(story => @spare(story, now)).min() else own_room
+  max(0, min(own_room, least_spare))
+}
+
+// The plan never gives two stories the same minute.
+pub proof fn stories_never_overlap(suite: Suite, first: Story, second: Story, now: Minute) {
+  require suite.waiting.has(first) and first.is_ahead_of(second)
+  claim suite.ready_at(first, now) <= suite.starts_at(second, now)
+}
