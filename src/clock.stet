@@ -4,6 +4,7 @@
 pub type Minute = Int where -10_000_000_000 <= it <= 10_000_000_000
 
 pub const day = 24 * 60
+pub const week = 7 * day
 
 // The minute that a clock shows at this moment. Deadlines are rounded this way.
 pub fn round_down(moment: Moment) -> Minute {

@@ -14,13 +14,11 @@ pub data Newscast { key id: Text, details: Details }
 // `newscasts` is in the order that they air.
 pub data Schedule { now: Moment, newscasts: List<Newscast> }
 
-const days_ahead = 7
-
 // The last week's are here too, so that a producer can repeat a day.
 export query schedule(user: User, db: State, now: Now) -> Schedule {
   access.permit(user, :plan_day)
   this_minute = clock.round_down(now)
-  recent = db.newscasts.all_by(it => it.airtime).from(this_minute - 7 * clock.day)
+  recent = db.newscasts.all_by(it => it.airtime).from(this_minute - clock.week)
   Schedule {
     now: clock.moment(this_minute),
     newscasts: recent.map(row => shown(row.key(), row.value())),
@@ -43,8 +41,8 @@ fn check_airtime(db: State, airs_at: Minute, now: Minute) {
     fail calls.invalid("That time has already passed.", field: "airs_at")
   }
 
-  if airs_at > now + days_ahead * clock.day {
-    fail calls.invalid("Choose a time in the next {days_ahead} days.", field: "airs_at")
+  if airs_at > now + clock.week {
+    fail calls.invalid("Choose a time in the next 7 days.", field: "airs_at")
   }
 
   if db.newscasts.find(it => it.airtime, airs_at) is some((_, other)) {

@@ -4,6 +4,7 @@ import server/members
 import server/saved_state
 import server/store
 import ./clock { Minute }
+import ./promises
 import ./roles
 import ./roles { Role }
 import ./suite { Suite }
@@ -66,5 +67,8 @@ pub State is saved_state.Stored {
     same_newscasts = newscasts.all_changes(before.newscasts, (_, _, _) => false)
     same_plan = same_newscasts and suite.hours == before.suite.hours
     tx.guard_rule("only a producer plans the day", same_plan or role.has_duty(:plan_day))
+
+    nothing_late = promises.makes_nothing_late(before.suite, suite, clock.round_up(tx.now))
+    tx.guard_rule("no change makes a story late", nothing_late)
   }
 }

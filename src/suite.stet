@@ -16,6 +16,9 @@ pub data Suite {
   next_ticket: Ticket = 1,
 } where @waiting.size <= max_waiting and @waiting.all(story => story.ticket < @next_ticket)
 
+// Requests are taken before opening time too, so a suite that's due to open isn't closed.
+pub fn Suite.is_closed(self, now: Minute) -> Bool { @hours.closes_at < now }
+
 // The first minute at which a waiting story could start.
 pub fn Suite.free_at(self, now: Minute) -> Int {
   claim result >= now and result >= @hours.opens_at
@@ -38,6 +41,10 @@ pub fn Suite.ready_at(self, story: Story, now: Minute) -> Int {
 // How long before its deadline a waiting story will be ready. It's negative if the story is late.
 pub fn Suite.spare(self, story: Story, now: Minute) -> Int {
   @deadline(story.airs_at) - @ready_at(story, now)
+}
+
+pub fn Suite.job_spare(self, job: Job, now: Minute) -> Int {
+  @deadline(job.story.airs_at) - job.ready_at(now)
 }
 
 // The waiting stories, in the order that they'll be edited.

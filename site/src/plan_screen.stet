@@ -2,19 +2,31 @@
 import locale
 import time
 import ../../src/newscasts { Newscast, Schedule }
+import ./hours_form { HoursForm }
 import ./layout { Field, Shell }
 import ./times
+import ../../src/hours
 
 view PlanScreen() at "/plan" in Shell {
   live schedule = await Server.newscasts.schedule()
+  live hours = await Server.hours.current()
 
   <title>"Day plan"</title>
-  <h1>"Day plan"</h1>
-  <section>
-    <h2>"Newscasts"</h2>
-    <Days schedule={@schedule}/>
-    <NewNewscastForm/>
-  </section>
+  <hgroup>
+    <h1>"Day plan"</h1>
+    <p>"List the newscasts and open the suite. Reporters can then ask for time."</p>
+  </hgroup>
+  <div class="with-aside">
+    <div class="stack">
+      <h2>"Newscasts"</h2>
+      <NewNewscastForm/>
+      <Days schedule={@schedule}/>
+    </div>
+    <aside class="stack">
+      <h2>"Suite hours"</h2>
+      <HoursForm saved={@hours} now={@schedule.now}/>
+    </aside>
+  </div>
 }
 
 view Days(schedule: Schedule) {

@@ -12,3 +12,14 @@ pub fn day_name(day: time.Date, today: time.Date) -> Text {
     else => "{locale.date(day, :weekday)}, {locale.date(day, :month_and_day)}"
   }
 }
+
+// A time of day, as in "6:00 PM". If that isn't today, it's followed by the day.
+pub fn on_day(moment: Moment, now: Moment) -> Text {
+  of_day = locale.moment_time(moment)
+  match time.days_between(day_of(now), day_of(moment)) {
+    -1 => "{of_day} yesterday"
+    0 => of_day
+    1 => "{of_day} tomorrow"
+    else => "{of_day} on {locale.date(day_of(moment), :month_and_day)}"
+  }
+}

@@ -1,0 +1,30 @@
+// What the suite has promised its reporters, as tests on a change from one Suite to the next.
+import ./clock { Minute }
+import ./story { Story }
+import ./suite { Suite }
+
+// Whether this change leaves every story in time, apart from those that were at least as late
+// before it.
+pub fn makes_nothing_late(before: Suite, after: Suite, now: Minute) -> Bool {
+  after.waiting.all(story => is_no_worse_off(story, before, after, now))
+    and job_is_no_worse_off(before, after, now)
+}
+
+// The story to name when `makes_nothing_late` is false.
+pub fn first_made_late(before: Suite, after: Suite, now: Minute) -> Story? {
+  if not job_is_no_worse_off(before, after, now) { return after.job?.story }
+  after.lineup().first_where(story => not is_no_worse_off(story, before, after, now))
+}
+
+fn is_no_worse_off(story: Story, before: Suite, after: Suite, now: Minute) -> Bool {
+  spare = after.spare(story, now)
+  spare >= 0
+    or before.waiting.any(was => was.ticket == story.ticket and spare >= before.spare(was, now))
+}
+
+// A job that has only just started is as it was promised, since it starts when the plan said.
+fn job_is_no_worse_off(before: Suite, after: Suite, now: Minute) -> Bool {
+  was = before.job else return true
+  job = after.job else return true
+  after.job_spare(job, now) >= min(0, before.job_spare(was, now))
+}

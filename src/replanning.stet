@@ -1,0 +1,21 @@
+// A producer's changes can delay many stories at once, so each is tried on a copy of the suite.
+import calls
+import ./clock { Minute }
+import ./promises
+import ./suite { Suite }
+
+// Replaces `suite` with `proposed`, or refuses and names the story that would suffer.
+pub fn adopt(edit suite: Suite, take proposed: Suite, now: Minute) {
+  if not promises.makes_nothing_late(suite, proposed, now) {
+    story = promises.first_made_late(suite, proposed, now) else panic("one was made late")
+    fail calls.invalid(
+      if proposed.job?.story.ticket == story.ticket {
+        "That would make “{story.slug}” late, and it's being edited now."
+      } else {
+        "That would make “{story.slug}” late. Shorten, move or drop it first."
+      }
+    )
+  }
+
+  suite = proposed
+}
