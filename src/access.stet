@@ -4,6 +4,7 @@ import calls
 import server/backend { User }
 import ./roles
 import ./roles { Duty }
+import ./story { Story }
 
 pub fn has_duty(user: User, duty: Duty) -> Bool { roles.with_rank(user.role).has_duty(duty) }
 
@@ -16,3 +17,5 @@ table whose_duty(duty: Duty) -> Str {
   :run_suite    => "Only the video editor can start, extend or finish a job."
   :plan_day     => "Only a producer can set the newscasts and the suite's hours."
 }
+
+pub fn is_own(user: User, story: Story) -> Bool { story.reporter_id == user.id }

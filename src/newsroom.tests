@@ -1,10 +1,52 @@
 // What the scenes share. A scene starts on Monday 2027-03-01, just after 09:00 UTC.
-import calls { Edit }
+import calls { Edit, ExportCall }
 import test_tabs { BrowserTab, css }
 import time
+import zone
 import server/scenarios { TestClient, wait }
 import ./hours
 import ./newscasts
+import ./people { invited }
+import ./story { Minutes, Slug }
+import ./requests
+import ./board
+
+// Pat is the producer, Ed is the editor, and Ann and Bo are reporters. `noon` and `six` are ids.
+pub data Newsroom {
+  pat: TestClient,
+  ed: TestClient,
+  ann: TestClient,
+  bo: TestClient,
+  noon: Text,
+  six: Text,
+}
+
+// The suite is open from 09:00 to 23:00, for newscasts at noon and at six.
+pub fn open_newsroom() -> Newsroom {
+  (pat, _) = invited("pat", :producer)
+  list_newscast(pat, "Noon", at("12:00"))
+  list_newscast(pat, "Six", at("18:00"))
+  set_hours(pat, at("09:00"), at("23:00"))
+  listed = pat.send(Server.newscasts.schedule()).newscasts
+  Newsroom {
+    pat,
+    ed: invited("ed", :editor).0,
+    ann: invited("ann").0,
+    bo: invited("bo").0,
+    noon: listed[0].id,
+    six: listed[1].id,
+  }
+}
+
+pub fn ask_for(slug: Slug, newscast_id: Str, minutes: Minutes) -> ExportCall<Moment> {
+  Server.requests.ask(slug, newscast_id, minutes, true)
+}
+
+// The waiting stories as this person is sent them, each as in "09:31 Storm".
+pub fn line(person: TestClient) -> List<Text> {
+  slots = person.send(Server.board.current()).line
+  slots.map(slot => "{zone.format("%H:%M", slot.starts_at)} {slot.booking.slug}")
+}
 
 // A time on the scene's first day, such as "17:30".
 pub fn at(of_day: Str) -> Moment {

@@ -28,3 +28,17 @@ fn job_is_no_worse_off(before: Suite, after: Suite, now: Minute) -> Bool {
   job = after.job else return true
   after.job_spare(job, now) >= min(0, before.job_spare(was, now))
 }
+
+// A newscast's stories go by their tickets. So they stay in the order of the requests if no story
+// changes its ticket or its newscast, and each new one gets a ticket that's later than all before.
+pub fn keeps_request_order(before: Suite, after: Suite) -> Bool {
+  after.next_ticket >= before.next_ticket and after.waiting.all(story => {
+    story.ticket >= before.next_ticket or before.waiting.any(was => is_same_request(was, story))
+  })
+}
+
+fn is_same_request(was: Story, story: Story) -> Bool {
+  was.ticket == story.ticket
+    and was.newscast_id == story.newscast_id
+    and was.reporter_id == story.reporter_id
+}

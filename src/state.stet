@@ -7,6 +7,7 @@ import ./clock { Minute }
 import ./promises
 import ./roles
 import ./roles { Role }
+import ./story { Story }
 import ./suite { Suite }
 
 // A form shows the message that follows each `where`.
@@ -33,6 +34,10 @@ pub type State {
 }
 
 pub State is store.Tables
+
+pub fn State.newscast_of(self, story: Story) -> Newscast {
+  @newscasts.get(story.newscast_id) else panic("a story's newscast is always listed")
+}
 
 pub const database = saved_state.Database<State>.new()
 
@@ -70,5 +75,17 @@ pub State is saved_state.Stored {
 
     nothing_late = promises.makes_nothing_late(before.suite, suite, clock.round_up(tx.now))
     tx.guard_rule("no change makes a story late", nothing_late)
+
+    in_order = promises.keeps_request_order(before.suite, suite)
+    tx.guard_rule("a story keeps its turn, and a new one goes last", in_order)
+  }
+
+  // These hold of all that's saved, and a new release tests them before it starts.
+  fn invariants(_before: State, after: State, edit checks: saved_state.Checks) {
+    airtimes_agree = after.suite.stories().all(story => {
+      after.newscasts.get(story.newscast_id)?.airs_at == story.airs_at
+    })
+
+    checks.guard_rule("a story is planned by its newscast's airtime", airtimes_agree)
   }
 }

@@ -6,7 +6,10 @@ import ./suite { story_for, suite_with }
 // It's minute 0. Two stories wait for minute 120, and the second has 20 minutes to spare.
 fn sample_state() -> State {
   var sample = State { suite: suite_with([(120, 40), (120, 60)]) }
-  sample.newscasts.insert("noon", Newscast { name: "Noon", airs_at: 120 })
+  for airs_at in [60, 120] {
+    sample.newscasts.insert("at {airs_at}", Newscast { name: "News", airs_at })
+  }
+
   sample
 }
 
@@ -47,4 +50,17 @@ test "no change makes a story late" {
   expect broken_by(:admin, db => db.suite.waiting[0].minutes = 61) == rule
   expect broken_by(:admin, db => db.suite.hours.opens_at = 21) == rule
   expect broken_by(:admin, db => db.suite.hours.closes_at = 99) == rule
+}
+
+test "a story keeps its turn, and a new one goes last" {
+  rule = "a story keeps its turn, and a new one goes last"
+  expect broken_by(:admin, db => db.suite.waiting[1].ticket = 0) == rule
+  expect broken_by(:admin, db => db.suite.waiting.push(story_for(0, 120, 5))) == rule
+  expect broken_by(:admin, db => db.suite.waiting[0] = story_for(1, 60, 40)) == rule
+}
+
+test "a story is planned by its newscast's airtime" {
+  rule = "a story is planned by its newscast's airtime"
+  expect broken_by(:admin, db => db.suite.waiting[1].airs_at = 500) == rule
+  expect broken_by(:admin, db => db.newscasts.remove("at 120")) == rule
 }

@@ -19,6 +19,11 @@ pub data Suite {
 // Requests are taken before opening time too, so a suite that's due to open isn't closed.
 pub fn Suite.is_closed(self, now: Minute) -> Bool { @hours.closes_at < now }
 
+// Every story that's waiting or being edited.
+pub fn Suite.stories(self) -> List<Story> {
+  if @job is some(job) { [job.story] + @waiting } else { @waiting }
+}
+
 // The first minute at which a waiting story could start.
 pub fn Suite.free_at(self, now: Minute) -> Int {
   claim result >= now and result >= @hours.opens_at

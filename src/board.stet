@@ -1,0 +1,89 @@
+// The plan as everyone sees it. It depends on the time, so an open page gets a new one each minute.
+import server/backend { Now, User }
+import ./access
+import ./account
+import ./clock
+import ./clock { Minute }
+import ./hours
+import ./hours { Hours }
+import ./state { State }
+import ./story { Minutes, Slug, Story }
+
+// `spare` is the time left before airtime or closing, whichever comes first.
+pub type Outlook = spare(minutes: Int) | misses_air(minutes: Int) | past_closing
+
+// A story as someone saw it when they decided what to do with it. Its times aren't here, since they
+// change harmlessly all day.
+pub data Booking { key ticket: Int, slug: Slug, minutes: Minutes }
+
+pub data Slot {
+  booking: Booking,
+  reporter: Text,
+  is_mine: Bool,
+  newscast: Text,
+  airs_at: Moment,
+  starts_at: Moment,
+  ready_at: Moment,
+  outlook: Outlook,
+}
+
+// `room` is the most minutes that a new request could have, and `next_start` is when it would
+// start.
+pub data Newscast { key id: Text, name: Text, airs_at: Moment, room: Int, next_start: Moment }
+
+// `now` is the minute that the clock shows. `line` is in the order of work.
+pub data Board { now: Moment, hours: Hours?, line: List<Slot>, newscasts: List<Newscast> }
+
+export query current(user: User, db: State, now: Now) -> Board {
+  minute = clock.round_up(now)
+  Board {
+    now: clock.moment(clock.round_down(now)),
+    hours: hours.shown(db.suite, now),
+    line: db.suite.lineup().map(story => slot(db, user, story, minute)),
+    newscasts: newscasts(db, minute),
+  }
+}
+
+pub fn booking(story: Story) -> Booking {
+  Booking { ticket: story.ticket, slug: story.slug, minutes: story.minutes }
+}
+
+fn slot(db: State, user: User, story: Story, now: Minute) -> Slot {
+  ready_at = db.suite.ready_at(story, now)
+  Slot {
+    booking: booking(story),
+    reporter: account.name_of(db, story.reporter_id),
+    is_mine: access.is_own(user, story),
+    newscast: db.newscast_of(story).name,
+    airs_at: clock.moment(story.airs_at),
+    starts_at: clock.moment(db.suite.starts_at(story, now)),
+    ready_at: clock.moment(ready_at),
+    outlook: outlook(db, story, ready_at),
+  }
+}
+
+fn outlook(db: State, story: Story, ready_at: Int) -> Outlook {
+  if ready_at > story.airs_at { return :misses_air(ready_at - story.airs_at) }
+  spare = db.suite.deadline(story.airs_at) - ready_at
+  if spare < 0 { :past_closing } else { :spare(spare) }
+}
+
+// Those of the next 24 hours, and any other that a story is waiting for, in the order that they
+// air.
+fn newscasts(db: State, now: Minute) -> List<Newscast> {
+  coming = db.newscasts.all_by(it => it.airtime).from(now).before(now + clock.day).keys()
+  ids = Set.of(coming + db.suite.waiting.map(story => story.newscast_id))
+  var listed = List<Newscast>()
+  for id in ids {
+    saved = db.newscasts.get(id) else panic("a story's newscast is always listed")
+    listed.push(Newscast {
+      id,
+      name: saved.name,
+      airs_at: clock.moment(saved.airs_at),
+      room: db.suite.room(saved.airs_at, now),
+      next_start: clock.moment(db.suite.next_start(saved.airs_at, now)),
+    })
+  }
+
+  listed.sorted_by(newscast => newscast.airs_at)
+}
