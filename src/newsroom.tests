@@ -39,7 +39,7 @@ pub fn open_newsroom() -> Newsroom {
 }
 
 pub fn ask_for(slug: Slug, newscast_id: Str, minutes: Minutes) -> ExportCall<Moment> {
-  Server.requests.ask(slug, newscast_id, minutes, true)
+  Server.requests.ask(requests.Wanted { slug, newscast_id, minutes, has_footage: true })
 }
 
 // The waiting stories as this person is sent them, each as in "09:31 Storm".

@@ -12,20 +12,15 @@ import ./story { Story }
 pub type Slug = story.Slug
 pub type Minutes = story.Minutes
 
+pub data Wanted { slug: Slug, newscast_id: Text, minutes: Minutes, has_footage: Bool }
+
 // Returns when the story will start. Mutations run one at a time, so of two reporters who ask at
 // once, the second is judged with the first one's story already in line.
-export mutation ask(
-  user: User,
-  edit db: State,
-  edit tx: Tx,
-  slug: Slug,
-  newscast_id: Text,
-  minutes: Minutes,
-  has_footage: Bool,
-) -> Moment {
+export mutation ask(user: User, edit db: State, edit tx: Tx, wanted: Wanted) -> Moment {
   access.permit(user, :request_time)
+  Wanted { slug, newscast_id, minutes, has_footage } = wanted
   if not has_footage {
-    fail calls.invalid("Ask for time once your footage is in hand.", field: "has_footage")
+    fail calls.invalid("Ask for time once your footage is in hand.")
   }
 
   now = clock.round_up(tx.now)

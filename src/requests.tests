@@ -52,7 +52,8 @@ test "of five reporters who ask at once for an hour before noon, just two get it
 test "a request needs footage, a newscast that's still to air and an open suite" {
   play(() => {
     room = open_newsroom()
-    expect room.ann.send(Server.requests.ask("Fire", room.noon, 10, false)) fails e
+    too_soon = Wanted { slug: "Fire", newscast_id: room.noon, minutes: 10, has_footage: false }
+    expect room.ann.send(Server.requests.ask(too_soon)) fails e
       and e.message == "Ask for time once your footage is in hand."
     expect room.ann.send(ask_for("Fire", "no-such-id", 10)) fails e
       and e.message == "That newscast is no longer listed."

@@ -35,6 +35,9 @@ pub view Shell(children: view()) in Layout {
     <header>
       <a class="brand" href="/"><Icon name={icons.clapperboard}/>"Edit Time"</a>
       <nav>
+        <a href="/" aria-current={if is_at("") { "page" }}>
+          <Icon name={icons.list_ordered}/>"Lineup"
+        </a>
         if @me.duties.has(:plan_day) {
           <a href="/plan" aria-current={if is_at("plan") { "page" }}>
             <Icon name={icons.calendar_clock}/>"Day plan"

@@ -1,8 +1,7 @@
 .inline-form { display: flex; flex-flow: row wrap; align-items: start }
 .inline-form > :global(div) { flex: 1 1 12rem }
 
-/* This is a label's height, so that the button stays beside the fields when one shows an error. */
-.inline-form > button { margin-top: 1.65rem }
+.inline-form > button { margin-top: var(--label-height) }
 
 .day h3 { margin-block: 0.75rem 0.25rem; color: var(--muted-foreground); font-size: 0.875rem }
 .day time { width: 5rem; font-weight: 600 }

@@ -23,3 +23,13 @@ pub fn on_day(moment: Moment, now: Moment) -> Text {
     else => "{of_day} on {locale.date(day_of(moment), :month_and_day)}"
   }
 }
+
+pub fn length(minutes: Int) -> Text {
+  match (minutes / 60, minutes % 60) {
+    (0, _) => "{minutes} min"
+    (hours, 0) => "{hours} h"
+    (hours, rest) => "{hours} h {rest} min"
+  }
+}
+
+expect [0, 59, 60, 135].map(length) == ["0 min", "59 min", "1 h", "2 h 15 min"]

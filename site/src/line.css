@@ -1,0 +1,17 @@
+.line { display: grid; gap: 0.75rem; grid-template-columns: minmax(0, 1fr) }
+.empty { display: grid; gap: 1rem; justify-items: center }
+
+.newscast { padding: 0 }
+.newscast > header { display: flex; flex-wrap: wrap; align-items: baseline; gap: 0 0.75rem; padding: 0.75rem 1rem }
+.newscast h2 { font-size: 1rem; overflow-wrap: anywhere }
+.airtime, .room { color: var(--muted-foreground); font-size: 0.875rem }
+.room { margin-inline-start: auto }
+
+ol { margin: 0; padding: 0; list-style: none }
+.story { display: flex; align-items: center; gap: 0.25rem 0.75rem; padding: 0.65rem 1rem; border-top: 1px solid var(--border) }
+.story.mine { background: color-mix(in oklab, var(--primary) 7%, transparent) }
+.story:last-child { border-radius: 0 0 var(--radius) var(--radius) }
+.starts { flex: none; width: 5rem; font-weight: 650; white-space: normal }
+.about { flex: 1; min-width: 0; overflow-wrap: anywhere }
+.about strong { font-weight: 600 }
+.about small { display: block; color: var(--muted-foreground) }

@@ -1,0 +1,75 @@
+// The waiting stories in the order of work, under the newscasts that they're for.
+import ../../src/board { Board, Newscast, Outlook, Slot }
+import ./times
+
+// A story with less than this to spare is marked, so that its reporter stays close to the suite.
+const tight_minutes = 10
+
+pub view Line(board: Board, may_plan: Bool) {
+  <div class="line">
+    if board.newscasts.is_empty() {
+      <div class="empty">
+        <p>"No newscasts are listed for the next 24 hours."</p>
+        if may_plan { <a class="button primary" href="/plan">"Plan the day"</a> }
+      </div>
+    }
+    for newscast in board.newscasts { <NewscastCard newscast={newscast} board={board}/> }
+  </div>
+}
+
+view NewscastCard(newscast: Newscast, board: Board) {
+  live slots = board.line.filter(slot => slot.airs_at == newscast.airs_at)
+  live until_air = (newscast.airs_at - board.now) / 1m
+
+  <div class="card newscast">
+    <header>
+      <h2>{newscast.name}</h2>
+      <p class="airtime">
+        if @until_air > 0 {
+          "{times.on_day(newscast.airs_at, board.now)}, in {times.length(@until_air)}"
+        } else {
+          "Aired at {times.on_day(newscast.airs_at, board.now)}"
+        }
+      </p>
+      if @until_air > 0 and board.hours is not none {
+        <p class="room">{room_text(newscast.room)}</p>
+      }
+    </header>
+    if not @slots.is_empty() {
+      <ol>
+        for slot in @slots key slot.booking.ticket { <StoryRow slot={slot} now={board.now}/> }
+      </ol>
+    }
+  </div>
+}
+
+pub fn room_text(minutes: Int) -> Text {
+  if minutes == 0 { "Full" } else { "Room for {minutes} min" }
+}
+
+view StoryRow(slot: Slot, now: Moment) {
+  <li class="story" class.mine={slot.is_mine}>
+    <time class="starts">{times.on_day(slot.starts_at, now)}</time>
+    <div class="about">
+      <strong>{slot.booking.slug}</strong>
+      <small>
+        "{if slot.is_mine { "You" } else { slot.reporter }} · {slot.booking.minutes} min · "
+        "ready {times.on_day(slot.ready_at, now)}"
+      </small>
+    </div>
+    <OutlookBadge outlook={slot.outlook}/>
+  </li>
+}
+
+pub view OutlookBadge(outlook: Outlook) {
+  match outlook {
+    :spare(0) => <span class="badge warning">"No time to spare"</span>
+    :spare(minutes) => {
+      <span class="badge" class.warning={minutes < tight_minutes}>
+        "{times.length(minutes)} to spare"
+      </span>
+    }
+    :misses_air(minutes) => <span class="badge danger">"{times.length(minutes)} late"</span>
+    :past_closing => <span class="badge danger">"Runs past closing"</span>
+  }
+}

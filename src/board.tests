@@ -1,0 +1,120 @@
+// These read the lineup back from the page.
+import test_tabs { BrowserTab }
+import server/scenarios { becomes_true, wait }
+import ./main { play }
+import ./newsroom { ask_for, at, line, list_newscast, open_newsroom, set_hours, texts, wait_until }
+import ./people { invited }
+
+with scenarios, test_tabs
+
+fn fill_in_request(tab: BrowserTab, slug: Str, newscast: Str, minutes: Str) {
+  tab.type("Story", slug)
+  tab.click(newscast)
+  tab.type("Minutes", minutes)
+  tab.click("My footage is in hand")
+}
+
+test "the lineup shows each story's times, and each newscast's room" {
+  play(() => {
+    room = open_newsroom()
+    list_newscast(room.pat, "Sunrise", at("06:00") + 24h)
+    list_newscast(room.pat, "Too far off", at("10:00") + 24h)
+    _ = room.ann.send(ask_for("Budget", room.six, 400))
+    _ = room.bo.send(ask_for("Fire", room.noon, 30))
+    _ = room.ann.send(ask_for("Storm", room.noon, 20))
+
+    tab = room.ann.open_tab("/")
+    expect texts(tab, ".newscast h2") == ["Noon", "Six", "Sunrise"]
+    expect texts(tab, ".airtime")
+      == ["12:00 PM, in 3 h", "6:00 PM, in 9 h", "6:00 AM tomorrow, in 21 h"]
+    expect texts(tab, ".room") == ["Room for 89 min", "Room for 89 min", "Room for 389 min"]
+    expect texts(tab, ".story strong") == ["Fire", "Storm", "Budget"]
+    expect texts(tab, ".starts") == ["9:01 AM", "9:31 AM", "9:51 AM"]
+    expect texts(tab, ".story small") == [
+      "bo · 30 min · ready 9:31 AM",
+      "You · 20 min · ready 9:51 AM",
+      "You · 400 min · ready 4:31 PM",
+    ]
+    expect texts(tab, ".story .badge")
+      == ["2 h 29 min to spare", "2 h 9 min to spare", "1 h 29 min to spare"]
+  })
+}
+
+test "while the suite stands idle, the times slip and a story is shown to be late" {
+  play(() => {
+    room = open_newsroom()
+    set_hours(room.pat, at("09:00"), at("13:00"))
+    _ = room.ann.send(ask_for("Fire", room.noon, 170))
+    _ = room.ann.send(ask_for("Budget", room.six, 60))
+    tab = room.bo.open_tab("/")
+    wait_until("09:09")
+    expect texts(tab, ".story .badge") == ["No time to spare", "No time to spare"]
+    wait_until("09:14")
+    expect texts(tab, ".clock") == ["9:14 AM"]
+    expect texts(tab, ".starts") == ["9:15 AM", "12:05 PM"]
+    expect texts(tab, ".story .badge") == ["5 min late", "Runs past closing"]
+    expect texts(tab, ".room") == ["Full", "Full"]
+  })
+}
+
+test "a reporter is shown what fits, books it, and the others see it" {
+  play(() => {
+    room = open_newsroom()
+    _ = room.bo.send(ask_for("Fire", room.noon, 150))
+    (tab, watching) = (room.ann.open_tab("/"), room.pat.open_tab("/"))
+    fill_in_request(tab, "Storm", "Noon", "45")
+    tab.click("Make it 29 min")
+    expect texts(tab, ".forecast") == ["That fits, from 11:31 AM to 12:00 PM."]
+    tab.click("Book the suite")
+    expect texts(tab, ".toast")[0].starts_with("Booked. Your edit starts at 11:31 AM.")
+    expect tab.value("Story") == "" and not tab.is_checked("My footage is in hand")
+    expect becomes_true(3s, () => texts(watching, ".story strong") == ["Fire", "Storm"])
+    expect not watching.is_visible("Book the suite")
+  })
+}
+
+test "of two reporters who both see room, the second is told what's left" {
+  play(() => {
+    room = open_newsroom()
+    (ann, bo) = (room.ann.open_tab("/"), room.bo.open_tab("/"))
+    fill_in_request(ann, "Fire", "Noon", "120")
+    fill_in_request(bo, "Storm", "Noon", "90")
+    bo.set_network(:late_request(2s))
+    bo.click("Book the suite")
+    ann.click("Book the suite")
+    expect becomes_true(9s, () => bo.is_visible("Only 59 minutes would fit before Noon."))
+    expect bo.value("Story") == "Storm" and line(room.pat) == ["09:01 Fire"]
+  })
+}
+
+test "a request is booked once, whatever the network does" {
+  play(() => {
+    room = open_newsroom()
+    tab = room.ann.open_tab("/")
+    fill_in_request(tab, "Fire", "Noon", "30")
+    tab.set_network(each(:lost_request(1), :lost_reply(1), :repeat(5s)))
+    tab.click("Book the suite")
+    wait(45s)
+    expect line(room.pat) == ["09:01 Fire"] and tab.value("Story") == ""
+  })
+}
+
+test "a mistake in a request is explained" {
+  play(() => {
+    room = open_newsroom()
+    tab = room.ann.open_tab("/")
+    fill_in_request(tab, " ", "Noon", "0")
+    tab.click("Book the suite")
+    expect tab.is_visible("Ask for 1 to 480 minutes.") and line(room.pat).is_empty()
+    expect tab.is_visible("Name the story, in up to 60 characters.")
+  })
+}
+
+test "before the day is planned, the lineup says what's missing" {
+  play(() => {
+    tab = invited("ann").0.open_tab("/")
+    expect tab.is_visible("No newscasts are listed for the next 24 hours.")
+    expect tab.is_visible("You can ask once a producer has opened the suite.")
+    expect not tab.is_visible("Plan the day")
+  })
+}
