@@ -27,19 +27,29 @@ pub data Slot {
   outlook: Outlook,
 }
 
+// The story in the suite. `minutes_over` is how far it has run past its expected finish.
+pub data Job { slot: Slot, minutes_over: Int }
+
 // `room` is the most minutes that a new request could have, and `next_start` is when it would
 // start.
 pub data Newscast { key id: Text, name: Text, airs_at: Moment, room: Int, next_start: Moment }
 
 // `now` is the minute that the clock shows. `line` is in the order of work.
-pub data Board { now: Moment, hours: Hours?, line: List<Slot>, newscasts: List<Newscast> }
+pub data Board {
+  now: Moment,
+  hours: Hours?,
+  job: Job?,
+  line: List<Slot>,
+  newscasts: List<Newscast>,
+}
 
 export query current(user: User, db: State, now: Now) -> Board {
   minute = clock.round_up(now)
   Board {
     now: clock.moment(clock.round_down(now)),
     hours: hours.shown(db.suite, now),
-    line: db.suite.lineup().map(story => slot(db, user, story, minute)),
+    job: db.suite.job.map(saved => job(db, user, saved, minute)),
+    line: db.suite.lineup().map(story => waiting(db, user, story, minute)),
     newscasts: newscasts(db, minute),
   }
 }
@@ -48,15 +58,26 @@ pub fn booking(story: Story) -> Booking {
   Booking { ticket: story.ticket, slug: story.slug, minutes: story.minutes }
 }
 
-fn slot(db: State, user: User, story: Story, now: Minute) -> Slot {
-  ready_at = db.suite.ready_at(story, now)
+fn job(db: State, user: User, saved: story.Job, now: Minute) -> Job {
+  Job {
+    slot: slot(db, user, saved.story, saved.started_at, saved.ready_at(now)),
+    minutes_over: saved.minutes_over(now),
+  }
+}
+
+fn waiting(db: State, user: User, story: Story, now: Minute) -> Slot {
+  starts_at = clock.moment(db.suite.starts_at(story, now))
+  slot(db, user, story, starts_at, db.suite.ready_at(story, now))
+}
+
+fn slot(db: State, user: User, story: Story, starts_at: Moment, ready_at: Int) -> Slot {
   Slot {
     booking: booking(story),
     reporter: account.name_of(db, story.reporter_id),
     is_mine: access.is_own(user, story),
     newscast: db.newscast_of(story).name,
     airs_at: clock.moment(story.airs_at),
-    starts_at: clock.moment(db.suite.starts_at(story, now)),
+    starts_at,
     ready_at: clock.moment(ready_at),
     outlook: outlook(db, story, ready_at),
   }
@@ -68,11 +89,11 @@ fn outlook(db: State, story: Story, ready_at: Int) -> Outlook {
   if spare < 0 { :past_closing } else { :spare(spare) }
 }
 
-// Those of the next 24 hours, and any other that a story is waiting for, in the order that they
+// Those of the next 24 hours, and any other that a story is still for, in the order that they
 // air.
 fn newscasts(db: State, now: Minute) -> List<Newscast> {
   coming = db.newscasts.all_by(it => it.airtime).from(now).before(now + clock.day).keys()
-  ids = Set.of(coming + db.suite.waiting.map(story => story.newscast_id))
+  ids = Set.of(coming + db.suite.stories().map(story => story.newscast_id))
   var listed = List<Newscast>()
   for id in ids {
     saved = db.newscasts.get(id) else panic("a story's newscast is always listed")

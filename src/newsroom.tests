@@ -1,5 +1,5 @@
 // What the scenes share. A scene starts on Monday 2027-03-01, just after 09:00 UTC.
-import calls { Edit, ExportCall }
+import calls { Edit, ExportCall, Seen }
 import test_tabs { BrowserTab, css }
 import time
 import zone
@@ -10,6 +10,7 @@ import ./people { invited }
 import ./story { Minutes, Slug }
 import ./requests
 import ./board
+import ./work
 
 // Pat is the producer, Ed is the editor, and Ann and Bo are reporters. `noon` and `six` are ids.
 pub data Newsroom {
@@ -40,6 +41,19 @@ pub fn open_newsroom() -> Newsroom {
 
 pub fn ask_for(slug: Slug, newscast_id: Str, minutes: Minutes) -> ExportCall<Moment> {
   Server.requests.ask(requests.Wanted { slug, newscast_id, minutes, has_footage: true })
+}
+
+pub fn next_booking(person: TestClient) -> board.Booking {
+  copy person.send(Server.board.current()).line[0].booking
+}
+
+pub fn start_next(editor: TestClient) {
+  editor.send(Server.work.start(Seen.of(next_booking(editor))))
+}
+
+pub fn finish_job(editor: TestClient) {
+  job = editor.send(Server.board.current()).job else panic("the suite is idle")
+  editor.send(Server.work.finish(job.slot.booking.ticket))
 }
 
 // The waiting stories as this person is sent them, each as in "09:31 Storm".

@@ -42,3 +42,29 @@ fn is_same_request(was: Story, story: Story) -> Bool {
     and was.newscast_id == story.newscast_id
     and was.reporter_id == story.reporter_id
 }
+
+// Whether a job that had started is still in the suite as it was, or else has left it empty. Its
+// airtime follows its newscast's, and the editor may add time to it.
+pub fn leaves_job_in_place(before: Suite, after: Suite) -> Bool {
+  was = before.job else return true
+  job = after.job else return true
+  is_same_request(was.story, job.story)
+    and job.story.minutes == was.story.minutes
+    and job.started_at == was.started_at
+}
+
+// Whether a job that has just started was waiting, with no story ahead of it, and started now.
+pub fn starts_in_turn(before: Suite, after: Suite, now: Moment) -> Bool {
+  job = after.job else return true
+  before.job is not none
+    or (job.started_at == now
+      and before.waiting.has(job.story)
+      and not before.waiting.any(other => other.is_ahead_of(job.story)))
+}
+
+// Whether all that has changed is how long the editor expects the job to take.
+pub fn only_adds_time(before: Suite, after: Suite) -> Bool {
+  was = before.job else return false
+  job = after.job else return false
+  job.story == was.story and after.waiting == before.waiting and after.hours == before.hours
+}

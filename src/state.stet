@@ -4,10 +4,9 @@ import server/members
 import server/saved_state
 import server/store
 import ./clock { Minute }
-import ./promises
-import ./roles
 import ./roles { Role }
-import ./story { Story }
+import ./rules
+import ./story { Story, Ticket }
 import ./suite { Suite }
 
 // A form shows the message that follows each `where`.
@@ -25,18 +24,42 @@ pub NewscastIndexes is store.Indexes<Text, Newscast> {
   fn add_keys(edit self, _id: Text, newscast: Newscast) { @airtime.add_unique(newscast.airs_at) }
 }
 
+pub type Outcome = finished(started_at: Moment) | dropped | moved(to: NewscastName)
+
+// How a story left the suite or its line. This keeps the newscast's name, which may later be
+// removed.
+pub data LogEntry {
+  story: Story,
+  newscast: NewscastName,
+  outcome: Outcome,
+  at: Moment,
+  by_id: Text,
+}
+
+pub data LogIndexes { time: store.Index<Moment> }
+
+pub LogIndexes is store.Indexes<Ticket, LogEntry> {
+  fn add_keys(edit self, _ticket: Ticket, entry: LogEntry) { @time.add(entry.at) }
+}
+
 // The whole newsroom may see all of this.
 pub type State {
   // By user id. Show these to others, and not email addresses.
   pub names: store.Table<Text, UserName> = store.Table(),
   pub newscasts: store.Table<Text, Newscast, store.InMemory, NewscastIndexes> = store.Table(),
   pub suite: Suite = Suite {},
+  pub log: store.Table<Ticket, LogEntry, store.InMemory, LogIndexes> = store.Table(),
 }
 
 pub State is store.Tables
 
 pub fn State.newscast_of(self, story: Story) -> Newscast {
   @newscasts.get(story.newscast_id) else panic("a story's newscast is always listed")
+}
+
+pub fn State.record(edit self, tx: saved_state.Tx, story: Story, outcome: Outcome) {
+  newscast = @newscast_of(story).name
+  @log.insert(story.ticket, LogEntry { story, newscast, outcome, at: tx.now, by_id: tx.user_id })
 }
 
 pub const database = saved_state.Database<State>.new()
@@ -60,24 +83,9 @@ pub State is saved_state.Stored {
   // This runs after every change, whichever mutation, job or sign-up made it. If a rule is broken,
   // nothing is saved. state.tests breaks each one on purpose.
   fn rules(before: State, after: State, edit tx: saved_state.Tx) {
-    State { names, newscasts, suite } = after
-    role = roles.with_rank(tx.role)
-
-    only_own_name = names.all_changes(before.names, (member_id, _, _) => member_id == tx.user_id)
-    tx.guard_rule(
-      "only a producer can set someone else's name",
-      only_own_name or role.has_duty(:plan_day),
-    )
-
-    same_newscasts = newscasts.all_changes(before.newscasts, (_, _, _) => false)
-    same_plan = same_newscasts and suite.hours == before.suite.hours
-    tx.guard_rule("only a producer plans the day", same_plan or role.has_duty(:plan_day))
-
-    nothing_late = promises.makes_nothing_late(before.suite, suite, clock.round_up(tx.now))
-    tx.guard_rule("no change makes a story late", nothing_late)
-
-    in_order = promises.keeps_request_order(before.suite, suite)
-    tx.guard_rule("a story keeps its turn, and a new one goes last", in_order)
+    rules.check_duties(before, after, edit tx)
+    rules.check_line(before.suite, after.suite, edit tx)
+    rules.check_log(before, after, edit tx)
   }
 
   // These hold of all that's saved, and a new release tests them before it starts.

@@ -1,6 +1,7 @@
 // These tests break each rule in `State.rules` on purpose. The mutations never do, so nothing else
 // would notice if a rule were weakened or removed.
 
+import ./story { Job }
 import ./suite { story_for, suite_with }
 
 // It's minute 0. Two stories wait for minute 120, and the second has 20 minutes to spare.
@@ -15,7 +16,10 @@ fn sample_state() -> State {
 
 // Returns the name of the rule that stops Ann from making this edit, or none if she may.
 fn broken_by(role: Role, make_edit: fn(edit State)) -> Text? {
-  before = sample_state()
+  broken_from(sample_state(), role, make_edit)
+}
+
+fn broken_from(before: State, role: Role, make_edit: fn(edit State)) -> Text? {
   var after = copy before, tx = saved_state.fake_tx("ann", Moment.epoch(), role.rank())
   make_edit(edit after)
   saved_state.run_rules(before, after, edit tx)
@@ -63,4 +67,57 @@ test "a story is planned by its newscast's airtime" {
   rule = "a story is planned by its newscast's airtime"
   expect broken_by(:admin, db => db.suite.waiting[1].airs_at = 500) == rule
   expect broken_by(:admin, db => db.newscasts.remove("at 120")) == rule
+}
+
+fn start_story(edit db: State, position: Int) {
+  db.suite.job = Job { story: db.suite.waiting.remove(position), started_at: Moment.epoch() }
+}
+
+fn log_story(edit db: State, story: Story, outcome: Outcome) {
+  entry = LogEntry { story, newscast: "News", outcome, at: Moment.epoch(), by_id: "ann" }
+  db.log.put(story.ticket, entry)
+}
+
+// The first story is in the suite, and an earlier one is in the log.
+fn busy_state() -> State {
+  var busy = sample_state()
+  start_story(edit busy, 0)
+  log_story(edit busy, story_for(0, 60, 5), :dropped)
+  busy
+}
+
+test "only the editor starts a story, and only the next one" {
+  expect broken_by(:editor, db => start_story(edit db, 0)) is none
+  expect broken_by(:editor, db => start_story(edit db, 1)) == "only the next story can start"
+  expect broken_by(each(Role.reporter, Role.producer), db => start_story(edit db, 0))
+    == "only the editor runs the suite"
+}
+
+test "a job that has started is never moved" {
+  first = story_for(1, 120, 40)
+  moved = each(
+    Job { story: first, started_at: Moment.epoch() - 1m },
+    Job { story: story_for(1, 120, 30), started_at: Moment.epoch() },
+    Job { story: story_for(1, 60, 40), started_at: Moment.epoch() },
+    Job { story: story_for(2, 120, 40), started_at: Moment.epoch() },
+  )
+  expect broken_from(busy_state(), :admin, db => db.suite.job = moved)
+    == "a job that has started is never moved"
+}
+
+test "the editor's extra time may make a story late, but nothing else that comes with it" {
+  longer = Job { story: story_for(1, 120, 40), started_at: Moment.epoch(), extra_minutes: 90 }
+  expect broken_from(busy_state(), :editor, db => db.suite.job = longer) is none
+  expect broken_from(busy_state(), :admin, db => {
+    db.suite.job = longer
+    add_story(edit db, 120, 1)
+  }) == "no change makes a story late"
+}
+
+test "no story vanishes, and the log is never rewritten" {
+  expect broken_from(busy_state(), :admin, db => db.suite.job = none)
+    == "a job leaves the suite only by being finished"
+  expect broken_from(busy_state(), :admin, db => db.suite.waiting.clear())
+    == "a story that leaves the line goes in the log"
+  expect broken_from(busy_state(), :admin, db => db.log.remove(0)) == "the log is never rewritten"
 }

@@ -32,7 +32,11 @@ pub type ExtraMinutes = Int where 0 <= it <= 24 * 60
 // A story that the editor has started. `extra_minutes` is what they've added to its booking.
 pub data Job { story: Story, started_at: Moment, extra_minutes: ExtraMinutes = 0 }
 
-// A job that has run over is taken to be about to finish.
-pub fn Job.ready_at(self, now: Minute) -> Int {
-  max(now, clock.round_up(@started_at) + @story.minutes + @extra_minutes)
+fn Job.planned_end(self) -> Int {
+  clock.round_up(@started_at) + @story.minutes + @extra_minutes
 }
+
+pub fn Job.minutes_over(self, now: Minute) -> Int { max(0, now - @planned_end()) }
+
+// A job that has run over is taken to be about to finish.
+pub fn Job.ready_at(self, now: Minute) -> Int { max(now, @planned_end()) }

@@ -24,6 +24,11 @@ pub fn Suite.stories(self) -> List<Story> {
   if @job is some(job) { [job.story] + @waiting } else { @waiting }
 }
 
+// Where a story is in `waiting`.
+pub fn Suite.position_of(self, ticket: Ticket) -> Size? {
+  @waiting.find_where(story => story.ticket == ticket)
+}
+
 // The first minute at which a waiting story could start.
 pub fn Suite.free_at(self, now: Minute) -> Int {
   claim result >= now and result >= @hours.opens_at

@@ -1,0 +1,37 @@
+// How the suite changes as the editor works through the line.
+import ./clock
+import ./clock { Minute }
+import ./story { ExtraMinutes, Job, Minutes, Story, Ticket }
+import ./suite { Suite }
+
+pub type Obstacle = busy(with: Story) | not_open | not_waiting | out_of_turn(next: Story)
+
+pub fn start(edit suite: Suite, ticket: Ticket, now: Moment) {
+  claim if fails { identical(suite, old suite) }
+  claim if succeeds {
+    old suite.job is none
+      and suite.job is some(job)
+      and job.story.ticket == ticket
+      and every other in old suite.waiting { not other.is_ahead_of(job.story) }
+  }
+
+  if suite.job is some(job) { fail Obstacle.busy(job.story) }
+  if now < clock.moment(suite.hours.opens_at) { fail Obstacle.not_open }
+  position = suite.position_of(ticket) else fail Obstacle.not_waiting
+  story = copy suite.waiting[position]
+  if suite.lineup().first_where(other => other.is_ahead_of(story)) is some(next) {
+    fail Obstacle.out_of_turn(next)
+  }
+
+  _ = suite.waiting.remove(position)
+  suite.job = Job { story, started_at: now }
+}
+
+// The job as it is once it needs `more` minutes than the plan now gives it. This is none if that
+// would take it over a day past its booking.
+pub fn extended(job: Job, more: Minutes, now: Minute) -> Job? {
+  claim if result is some(longer) { longer.ready_at(now) == job.ready_at(now) + more }
+
+  extra_minutes = try ExtraMinutes.of(job.extra_minutes + job.minutes_over(now) + more)
+  Job { ..job, extra_minutes }
+}

@@ -1,0 +1,57 @@
+// The rules that every change to the store has to follow, as NOTES.md gives them.
+import server/saved_state { Tx }
+import ./clock
+import ./promises
+import ./roles
+import ./state { State }
+import ./suite { Suite }
+
+pub fn check_line(before: Suite, after: Suite, edit tx: Tx) {
+  nothing_late = promises.makes_nothing_late(before, after, clock.round_up(tx.now))
+    or promises.only_adds_time(before, after)
+  tx.guard_rule("no change makes a story late", nothing_late)
+
+  in_order = promises.keeps_request_order(before, after)
+  tx.guard_rule("a story keeps its turn, and a new one goes last", in_order)
+
+  in_place = promises.leaves_job_in_place(before, after)
+  tx.guard_rule("a job that has started is never moved", in_place)
+
+  in_turn = promises.starts_in_turn(before, after, tx.now)
+  tx.guard_rule("only the next story can start", in_turn)
+}
+
+pub fn check_log(before: State, after: State, edit tx: Tx) {
+  tx.guard_rule("the log is never rewritten", after.log.all_old_rows(before.log, _ => false))
+
+  job_is_kept = match (before.suite.job, after.suite.job) {
+    (some(job), none) => after.log.get(job.story.ticket)?.outcome == :finished(job.started_at)
+    else => true
+  }
+
+  tx.guard_rule("a job leaves the suite only by being finished", job_is_kept)
+
+  remaining = after.suite.stories().map(story => story.ticket)
+  all_kept =
+    before.suite.waiting.all(story => remaining.has(story.ticket) or after.log.has(story.ticket))
+  tx.guard_rule("a story that leaves the line goes in the log", all_kept)
+}
+
+pub fn check_duties(before: State, after: State, edit tx: Tx) {
+  State { names, newscasts, suite, log: _ } = after
+  role = roles.with_rank(tx.role)
+
+  only_own_name = names.all_changes(before.names, (member_id, _, _) => member_id == tx.user_id)
+  tx.guard_rule(
+    "only a producer can set someone else's name",
+    only_own_name or role.has_duty(:plan_day),
+  )
+
+  same_newscasts = newscasts.all_changes(before.newscasts, (_, _, _) => false)
+  same_plan = same_newscasts and suite.hours == before.suite.hours
+  tx.guard_rule("only a producer plans the day", same_plan or role.has_duty(:plan_day))
+
+  same_work = suite.job?.started_at == before.suite.job?.started_at
+    and suite.job?.extra_minutes == before.suite.job?.extra_minutes
+  tx.guard_rule("only the editor runs the suite", same_work or role.has_duty(:run_suite))
+}

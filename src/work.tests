@@ -1,0 +1,88 @@
+import server/scenarios
+import ./main { play }
+import ./newsroom {
+  ask_for, at, finish_job, line, next_booking, open_newsroom, set_hours, start_next, wait_until,
+}
+
+with scenarios
+
+test "a job that has started isn't moved by a more urgent story, or by a restart" {
+  play(() => {
+    room = open_newsroom()
+    _ = room.ann.send(ask_for("Budget", room.six, 120))
+    start_next(room.ed)
+    expect room.bo.send(ask_for("Fire", room.noon, 60)) fails e
+      and e.message == "Only 59 minutes would fit before Noon."
+    expect room.bo.send(ask_for("Fire", room.noon, 59)) == at("11:01")
+    scenarios.kill()
+    scenarios.start([])
+    expect room.bo.send(Server.board.current()).job?.slot.booking.slug == "Budget"
+    expect line(room.bo) == ["11:01 Fire"]
+  })
+}
+
+test "start times follow a job that finishes early, runs over or is given more time" {
+  play(() => {
+    room = open_newsroom()
+    for slug in ["Fire", "Storm", "Otters"] { _ = room.ann.send(ask_for(slug, room.noon, 30)) }
+    start_next(room.ed)
+    wait_until("09:19")
+    expect line(room.ann) == ["09:31 Storm", "10:01 Otters"]
+    finish_job(room.ed)
+    expect line(room.ann) == ["09:20 Storm", "09:50 Otters"]
+
+    start_next(room.ed)
+    wait_until("09:57")
+    expect line(room.ann) == ["09:58 Otters"]
+    room.ed.send(Server.work.add_time(2, 10))
+    expect line(room.ann) == ["10:08 Otters"]
+  })
+}
+
+test "only the next story can start, once the suite is open and free" {
+  play(() => {
+    room = open_newsroom()
+    _ = room.ann.send(ask_for("Budget", room.six, 30))
+    start_budget = Server.work.start(Seen.of(next_booking(room.ed)))
+    _ = room.bo.send(ask_for("Fire", room.noon, 30))
+    expect room.ed.send(start_budget) fails e and e.message == "“Fire” is next in line now."
+
+    set_hours(room.pat, at("09:05"), at("23:00"))
+    expect start_next(room.ed) fails e and e.message == "The suite hasn't opened yet."
+    wait_until("09:05")
+    start_next(room.ed)
+    expect room.ed.send(start_budget) fails e
+      and e.message == "“Fire” is in the suite. Finish it first."
+
+    finish_job(room.ed)
+    room.ed.send(start_budget)
+    finish_job(room.ed)
+    expect room.ed.send(start_budget) fails e and e.message == "That story is no longer in line."
+  })
+}
+
+test "a second press of Finish doesn't finish the next job" {
+  play(() => {
+    room = open_newsroom()
+    for slug in ["Fire", "Storm"] { _ = room.ann.send(ask_for(slug, room.noon, 30)) }
+    start_next(room.ed)
+    room.ed.send(Server.work.finish(1))
+    start_next(room.ed)
+    for call in [Server.work.finish(1), Server.work.add_time(1, 5)] {
+      expect room.ed.send(call) fails e and e.message == "That story isn't being edited now."
+    }
+  })
+}
+
+test "an overrun can make a story late, and then requests may only go behind it" {
+  play(() => {
+    room = open_newsroom()
+    _ = room.ann.send(ask_for("Fire", room.noon, 100))
+    _ = room.bo.send(ask_for("Storm", room.noon, 75))
+    start_next(room.ed)
+    room.ed.send(Server.work.add_time(1, 10))
+    expect room.bo.send(Server.board.current()).line[0].outlook == :misses_air(6)
+    expect room.ann.send(ask_for("Otters", room.noon, 1)) fails _
+    expect room.ann.send(ask_for("Otters", room.six, 20)) == at("12:06")
+  })
+}
