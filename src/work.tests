@@ -1,7 +1,9 @@
-import server/scenarios
+import test_tabs { css }
+import server/scenarios { becomes_true, wait }
 import ./main { play }
 import ./newsroom {
-  ask_for, at, finish_job, line, next_booking, open_newsroom, set_hours, start_next, wait_until,
+  ask_for, at, finish_job, line, next_booking, open_newsroom, set_hours, start_next, texts,
+  wait_until,
 }
 
 with scenarios
@@ -84,5 +86,62 @@ test "an overrun can make a story late, and then requests may only go behind it"
     expect room.bo.send(Server.board.current()).line[0].outlook == :misses_air(6)
     expect room.ann.send(ask_for("Otters", room.noon, 1)) fails _
     expect room.ann.send(ask_for("Otters", room.six, 20)) == at("12:06")
+  })
+}
+
+// ## Through the page
+
+test "the editor works through the line, and a reporter sees their time move" with test_tabs {
+  play(() => {
+    room = open_newsroom()
+    _ = room.bo.send(ask_for("Fire", room.noon, 30))
+    _ = room.ann.send(ask_for("Storm", room.noon, 20))
+    (editor, ann) = (room.ed.open_tab("/"), room.ann.open_tab("/"))
+    expect texts(ann, ".next .timing") == ["9:01 AM, for 30 min"]
+      and not ann.is_visible("Start Fire")
+
+    editor.click("Start Fire")
+    wait_until("09:12")
+    expect texts(ann, ".current h2, .current .byline") == ["Fire", "bo, for Noon"]
+    expect texts(ann, ".current .timing") == ["Started 9:00 AM · ready 9:31 AM · 18 min left"]
+    expect ann.attribute(css("progress"), "max") == "30"
+      and ann.attribute(css("progress"), "value") == "12"
+    expect ann.title() == "9:31 AM: Storm" and not ann.is_visible("Finish Fire")
+
+    wait_until("09:34")
+    expect texts(ann, ".current .timing") == ["Started 9:00 AM · 4 min over"]
+    editor.click("Add 5 min")
+    expect becomes_true(3s, () => texts(ann, ".starts") == ["9:40 AM"])
+    editor.click("Finish Fire")
+    expect becomes_true(3s, () => texts(ann, ".starts") == ["9:35 AM"])
+    expect editor.is_visible("Nothing is being edited") and editor.is_visible("Start Storm")
+  })
+}
+
+test "the editor is warned before extra time makes a story late" with test_tabs {
+  play(() => {
+    room = open_newsroom()
+    _ = room.bo.send(ask_for("Fire", room.noon, 100))
+    _ = room.ann.send(ask_for("Storm", room.noon, 74))
+    start_next(room.ed)
+    tab = room.ed.open_tab("/")
+    tab.click("Add 5 min")
+    expect texts(tab, ".story .badge") == ["No time to spare"]
+    tab.click("Add 15 min")
+    expect tab.is_visible("“Storm” would no longer be ready in time.")
+    tab.click("Add them anyway")
+    expect texts(tab, ".story .badge") == ["15 min late"]
+  })
+}
+
+test "a hidden tab's title keeps up with the line" with test_tabs {
+  play(() => {
+    room = open_newsroom()
+    _ = room.ann.send(ask_for("Budget", room.six, 20))
+    tab = room.ann.open_tab("/")
+    tab.hide()
+    _ = room.bo.send(ask_for("Fire", room.noon, 30))
+    wait(35s)
+    expect tab.title() == "9:31 AM: Budget"
   })
 }

@@ -1,0 +1,31 @@
+/* The panel is dark in either theme, like a monitor in the control room. */
+.panel {
+  display: grid; grid-template-columns: minmax(0, 1fr); overflow: hidden;
+  border: 1px solid #26314f; border-radius: calc(var(--radius) * 1.5); background: #0e1629; color: var(--foreground);
+}
+.current, .next { display: grid; grid-template-columns: minmax(0, 1fr); align-content: start; gap: 0.35em; padding: 1.25em 1.5em }
+.next { background: #18233e }
+@media (min-width: 56rem) {
+  .panel { grid-template-columns: minmax(0, 1fr) 21em }
+}
+
+h2 { font-size: 1.35em; line-height: 1.2; overflow-wrap: anywhere }
+.current h2 { font-size: 1.85em }
+.panel h2.muted { font-size: 1.35em; font-weight: 500 }
+.byline, .timing { color: var(--muted-foreground) }
+.timing strong:not(.warning) { color: var(--foreground) }
+
+.tally {
+  display: flex; align-items: center; gap: 0.6em; color: var(--muted-foreground);
+  font-size: 0.75em; font-weight: 700; letter-spacing: 0.1em; text-transform: uppercase;
+}
+.current .tally::before { content: ""; width: 0.85em; height: 0.85em; border-radius: 50%; background: #46526f }
+.current .lit { color: #ff8a80 }
+.current .lit::before { background: #ff3b30; box-shadow: 0 0 0.8em #ff3b30 }
+
+progress { width: 100%; height: 0.5em; margin-block: 0.5em 0.25em }
+progress.over { --primary: var(--warning) }
+
+.buttons { display: flex; flex-wrap: wrap; gap: 0.5rem; margin-top: 0.6rem }
+.buttons button { min-height: 2.75rem }
+.buttons .primary { padding-inline: 1.75rem }

@@ -1,0 +1,117 @@
+// What's in the suite now, and what's next. The editor works from here.
+import calls
+import icons { Icon }
+import widgets/dialog
+import ../../src/board { Board, Booking, Job, Slot }
+import ../../src/requests { Minutes }
+import ../../src/work
+import ./line { OutlookBadge }
+import ./times
+
+const extensions: List<Minutes> = [5, 15]
+
+pub view SuitePanel(board: Board, may_run: Bool) {
+  <div class="panel dark">
+    <div class="current">
+      if board.job is some(job) {
+        <CurrentJob job={job} now={board.now}/>
+        if may_run {
+          <JobButtons booking={job.slot.booking} line={board.line}/>
+        }
+      } else {
+        <p class="tally">"In the suite"</p>
+        <h2 class="muted">"Nothing is being edited"</h2>
+      }
+    </div>
+    <div class="next">
+      <p class="tally">"Up next"</p>
+      if board.line.first() is some(slot) {
+        <Headline slot={slot}/>
+        <p class="timing">
+          "{times.on_day(slot.starts_at, board.now)}, for {slot.booking.minutes} min"
+        </p>
+        if may_run and board.job is none and not is_before_opening(board) {
+          <StartButton booking={slot.booking} key={slot.booking.ticket}/>
+        }
+      } else {
+        <h2 class="muted">"Nobody is waiting"</h2>
+      }
+    </div>
+  </div>
+}
+
+fn is_before_opening(board: Board) -> Bool {
+  board.hours is some(hours) and board.now < hours.opens_at
+}
+
+view Headline(slot: Slot) {
+  <h2>{slot.booking.slug}</h2>
+  <p class="byline">"{slot.reporter}, for {slot.newscast}"</p>
+}
+
+view CurrentJob(job: Job, now: Moment) {
+  live slot = job.slot
+  live total = (@slot.ready_at - @slot.starts_at) / 1m
+  live left = min(@total, (@slot.ready_at - now) / 1m - 1)
+
+  <p class="tally lit">"In the suite"</p>
+  <Headline slot={@slot}/>
+  <progress
+    aria-label="Time used"
+    class.over={job.minutes_over > 0}
+    max={@total}
+    value={@total - @left}
+  ></progress>
+  <div class="row">
+    <p class="timing">
+      "Started {times.on_day(@slot.starts_at, now)} · "
+      if job.minutes_over > 0 {
+        <strong class="warning">"{times.length(job.minutes_over)} over"</strong>
+      } else {
+        "ready {times.on_day(@slot.ready_at, now)} · "
+        <strong>"{times.length(max(0, @left))} left"</strong>
+      }
+    </p>
+    <span class="end"><OutlookBadge outlook={@slot.outlook}/></span>
+  </div>
+}
+
+view StartButton(booking: Booking) {
+  live decision = calls.deciding_on(booking)
+
+  <div class="buttons">
+    <button
+      class="primary"
+      aria-label="Start {booking.slug}"
+      on.click={await Server.work.start(@decision.seen)}
+    >
+      <Icon name={icons.play}/>"Start"
+    </button>
+  </div>
+}
+
+view JobButtons(booking: Booking, line: List<Slot>) {
+  fn add_time(more: Minutes) {
+    ticket = booking.ticket
+    if line.first_where(slot => slot.outlook is :spare(minutes) and minutes < more) is some(slot) {
+      question = "Add {more} minutes?"
+      detail = "“{slot.booking.slug}” would no longer be ready in time."
+      if not await dialog.confirm(question, detail: detail, accept: "Add them anyway") { return }
+    }
+
+    await Server.work.add_time(ticket, more)
+  }
+
+  <div class="buttons">
+    <button
+      class="primary"
+      aria-label="Finish {booking.slug}"
+      on.click={await Server.work.finish(booking.ticket)}
+    >
+      <Icon name={icons.check}/>"Finish"
+    </button>
+    for more in extensions {
+      <button on.click={await add_time(more)}>"Add {more} min"</button>
+    }
+  </div>
+}
