@@ -3,8 +3,9 @@
 import calls
 import server/backend { User }
 import ./roles
-import ./roles { Duty }
-import ./story { Story }
+import ./roles { Duty, Role }
+import ./state { State }
+import ./story { Story, Ticket }
 
 pub fn has_duty(user: User, duty: Duty) -> Bool { roles.with_rank(user.role).has_duty(duty) }
 
@@ -19,3 +20,35 @@ table whose_duty(duty: Duty) -> Str {
 }
 
 pub fn is_own(user: User, story: Story) -> Bool { story.reporter_id == user.id }
+
+pub type StoryAction = change | drop
+
+// Returns why `user` may not do this to a waiting story, or none if they may. The lineup asks this
+// too, so the page offers only what the server would allow.
+pub fn story_refusal(user: User, story: Story, action: StoryAction) -> Str? {
+  story_rules(action, roles.with_rank(user.role), is_own(user, story))
+}
+
+// The first row that matches wins.
+table story_rules(action: StoryAction, role: Role, is_own: Bool) -> Str? {
+  _       | _                   | true  => none
+  _       | :producer or :admin | false => none
+  :drop   | :editor             | false => none
+  :drop   | :reporter           | false => "Only its reporter, a producer or the editor can drop a story."
+  :change | _                   | false => "Only its reporter or a producer can change a story."
+}
+
+// Returns the story's position in `waiting`, if `user` may do this to it.
+pub fn waiting_story(db: State, user: User, ticket: Ticket, action: StoryAction) -> Size {
+  if db.suite.job is some(job) and job.story.ticket == ticket {
+    fail calls.invalid("“{job.story.slug}” is already being edited, so it stays as it is.")
+  }
+
+  position =
+    db.suite.position_of(ticket) else fail calls.invalid("That story is no longer in line.")
+  if story_refusal(user, db.suite.waiting[position], action) is some(reason) {
+    fail calls.forbidden(reason)
+  }
+
+  position
+}

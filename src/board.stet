@@ -16,10 +16,13 @@ pub type Outlook = spare(minutes: Int) | misses_air(minutes: Int) | past_closing
 // change harmlessly all day.
 pub data Booking { key ticket: Int, slug: Slug, minutes: Minutes }
 
+// `may_change` and `may_drop` only apply while the story is waiting.
 pub data Slot {
   booking: Booking,
   reporter: Text,
   is_mine: Bool,
+  may_change: Bool,
+  may_drop: Bool,
   newscast: Text,
   airs_at: Moment,
   starts_at: Moment,
@@ -75,6 +78,8 @@ fn slot(db: State, user: User, story: Story, starts_at: Moment, ready_at: Int) -
     booking: booking(story),
     reporter: account.name_of(db, story.reporter_id),
     is_mine: access.is_own(user, story),
+    may_change: access.story_refusal(user, story, :change) is none,
+    may_drop: access.story_refusal(user, story, :drop) is none,
     newscast: db.newscast_of(story).name,
     airs_at: clock.moment(story.airs_at),
     starts_at,

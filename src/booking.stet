@@ -1,4 +1,4 @@
-// Accepting a request for time in the suite.
+// Accepting a request for time in the suite, or for more of it.
 import ./clock { Minute }
 import ./story { Minutes, Slug, Story, Ticket }
 import ./suite { Suite, max_waiting }
@@ -47,6 +47,16 @@ pub fn book(edit suite: Suite, request: Request, now: Minute) -> Story {
   suite.next_ticket += 1
   suite.waiting.push(story)
   story
+}
+
+// Changes the minutes of the story at this position in `waiting`. It can always be made shorter.
+pub fn resize(edit suite: Suite, position: Size, minutes: Minutes, now: Minute) {
+  require position < suite.waiting.size
+  claim if minutes <= old suite.waiting[position].minutes { succeeds }
+
+  room = suite.room_to_grow(suite.waiting[position], now)
+  if minutes > room { fail Refusal.no_room(room) }
+  suite.waiting[position].minutes = minutes
 }
 
 // What the brief asks for, with no thought of how `room` works it out. The new story finishes in

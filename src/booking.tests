@@ -52,3 +52,14 @@ test "requests are answered as by trying every length" (requests: List<(Hour, Sh
     expect suite.lineup().map(story => (story.airs_at, Int(story.minutes))) == line
   }
 }
+
+test "a story can grow by what it and those behind it have to spare" {
+  var suite = suite_with([(100, 95), (200, 30), (200, 50), (400, 200)])
+  expect resize(edit suite, 1, 56, 0) fails Refusal.no_room(55)
+  resize(edit suite, 1, 55, 0)
+  expect start_times(suite, 0) == [(1, 0), (2, 95), (3, 150), (4, 200)]
+
+  // Half an hour on they're all late, and can only shrink.
+  expect resize(edit suite, 1, 56, 30) fails Refusal.no_room(55)
+  resize(edit suite, 1, 54, 30)
+}

@@ -1,7 +1,9 @@
-// A reporter's requests for time in the suite.
-import calls
+// A reporter's requests for time in the suite, and later changes to them.
+import calls { Edit, Seen }
 import server/backend { Tx, User }
 import ./access
+import ./board
+import ./board { Booking }
 import ./booking
 import ./booking { Request }
 import ./clock
@@ -37,6 +39,62 @@ export mutation ask(user: User, edit db: State, edit tx: Tx, wanted: Wanted) -> 
   clock.moment(db.suite.starts_at(booked, now))
 }
 
+pub data Details { slug: Slug, minutes: Minutes }
+
+export mutation change(
+  user: User,
+  edit db: State,
+  edit tx: Tx,
+  ticket: Int,
+  change: Edit<Details>,
+) -> Details {
+  position = access.waiting_story(db, user, ticket, :change)
+  saved = copy db.suite.waiting[position]
+  wanted = change.over(Details { slug: saved.slug, minutes: saved.minutes })
+  booking.resize(edit db.suite, position, wanted.minutes, clock.round_up(tx.now)) catch refusal {
+    fail explain(refusal, db.newscast_of(saved))
+  }
+
+  db.suite.waiting[position].slug = wanted.slug
+  wanted
+}
+
+// The story joins its new newscast as a new request. If that's refused, nothing is saved, and so it
+// keeps its old place.
+export mutation move(
+  user: User,
+  edit db: State,
+  edit tx: Tx,
+  seen: Seen<Booking>,
+  newscast_id: Text,
+) {
+  saved = take_from_line(edit db, user, seen, :change)
+  if saved.newscast_id == newscast_id { fail calls.invalid("It's already for that newscast.") }
+
+  now = clock.round_up(tx.now)
+  newscast = open_newscast(db, newscast_id, now)
+  Story { slug, reporter_id, minutes, .. } = saved
+  request = Request { slug, reporter_id, newscast_id, airs_at: newscast.airs_at, minutes }
+  _ = book(edit db, request, newscast, now)
+  db.record(tx, saved, :moved(newscast.name))
+}
+
+export mutation drop(user: User, edit db: State, edit tx: Tx, seen: Seen<Booking>) {
+  saved = take_from_line(edit db, user, seen, :drop)
+  db.record(tx, saved, :dropped)
+}
+
+fn take_from_line(
+  edit db: State,
+  user: User,
+  seen: Seen<Booking>,
+  action: access.StoryAction,
+) -> Story {
+  position = access.waiting_story(db, user, seen.value.ticket, action)
+  seen.check_unchanged(board.booking(db.suite.waiting[position]))
+  db.suite.waiting.remove(position)
+}
+
 // Returns the newscast, if requests are being taken for it.
 fn open_newscast(db: State, id: Str, now: Minute) -> Newscast {
   newscast = db.newscasts.get(id) else fail calls.invalid("That newscast is no longer listed.")
@@ -52,20 +110,13 @@ fn open_newscast(db: State, id: Str, now: Minute) -> Newscast {
 }
 
 fn book(edit db: State, request: Request, newscast: Newscast, now: Minute) -> Story {
-  booking.book(edit db.suite, request, now) catch refusal {
-    fail match refusal {
-      :line_is_full => calls.invalid("The line is full. Try again when a story has been edited.")
-      :no_room(minutes) => no_room(minutes, newscast)
-    }
-  }
+  booking.book(edit db.suite, request, now) catch refusal { fail explain(refusal, newscast) }
 }
 
-fn no_room(minutes_that_fit: Int, newscast: Newscast) -> calls.CallError {
-  calls.invalid(
-    if minutes_that_fit == 0 {
-      "No minutes would fit before {newscast.name}."
-    } else {
-      "Only {minutes_that_fit.with_noun("minute", "minutes")} would fit before {newscast.name}."
-    }
-  )
+fn explain(refusal: booking.Refusal, newscast: Newscast) -> calls.CallError {
+  calls.invalid(match refusal {
+    :line_is_full => "The line is full. Try again when a story has been edited."
+    :no_room(0) => "No minutes would fit before {newscast.name}."
+    :no_room(most) => "Only {most.with_noun("minute", "minutes")} would fit before {newscast.name}."
+  })
 }

@@ -1,10 +1,13 @@
 import tasks
 import server/scenarios { kill, start }
 import ./main { play }
-import ./newsroom { ask_for, at, line, open_newsroom, set_hours, wait_until }
+import ./newsroom {
+  ask_for, at, line, next_booking, open_newsroom, set_hours, start_next, wait_until,
+}
 import ./people { invited }
 import ./hours
 import ./board
+import ./work
 
 with scenarios
 
@@ -81,7 +84,7 @@ test "the hours can't be cut from under a story" {
     expect line(room.ann) == ["11:00 Fire"]
 
     hours = room.pat.send(Server.hours.current()) else panic("it's open")
-    expect room.pat.send(Server.hours.close_now(calls.Seen.of(hours))) fails e
+    expect room.pat.send(Server.hours.close_now(Seen.of(hours))) fails e
       and e.message.starts_with("The suite still has work to do.")
   })
 }
@@ -95,5 +98,84 @@ test "a request is booked once, even if the server crashes or its disk fails" {
     kill()
     start([])
     expect room.bo.send(Server.board.current()).line.map(slot => slot.booking.slug) == ["Fire"]
+  })
+}
+
+// ## Changing a request
+
+fn resize(seen: Booking, minutes: Minutes) -> calls.ExportCall<Details> {
+  was = Details { slug: seen.slug, minutes: seen.minutes }
+  Server.requests.change(seen.ticket, Edit.of(was, Details { ..was, minutes }))
+}
+
+test "a longer booking keeps its place, if those behind it can spare the time" {
+  play(() => {
+    room = open_newsroom()
+    _ = room.ann.send(ask_for("Fire", room.noon, 60))
+    _ = room.bo.send(ask_for("Storm", room.noon, 100))
+    fire = next_booking(room.ann)
+    expect room.ann.send(resize(fire, 80)) fails e
+      and e.message == "Only 79 minutes would fit before Noon."
+    _ = room.ann.send(resize(fire, 79))
+    expect line(room.bo) == ["09:01 Fire", "10:20 Storm"]
+
+    // The others still see it as an hour.
+    expect room.pat.send(resize(fire, 30)) fails e and e.code == "changed_elsewhere"
+    expect room.pat.send(Server.requests.drop(Seen.of(fire))) fails e
+      and e.code == "changed_elsewhere"
+    expect room.ed.send(Server.work.start(Seen.of(fire))) fails e and e.code == "changed_elsewhere"
+    expect line(room.bo) == ["09:01 Fire", "10:20 Storm"]
+  })
+}
+
+test "a story that's moved goes behind the others, and one that won't fit stays put" {
+  play(() => {
+    room = open_newsroom()
+    _ = room.ann.send(ask_for("Fire", room.noon, 60))
+    _ = room.bo.send(ask_for("Budget", room.six, 200))
+    budget = copy room.bo.send(Server.board.current()).line[1].booking
+    expect room.bo.send(Server.requests.move(Seen.of(budget), room.noon)) fails e
+      and e.message == "Only 119 minutes would fit before Noon."
+    expect line(room.bo) == ["09:01 Fire", "10:01 Budget"]
+
+    room.pat.send(Server.requests.move(Seen.of(next_booking(room.pat)), room.six))
+    expect line(room.bo) == ["09:01 Budget", "12:21 Fire"]
+    expect room.ann.send(Server.board.current()).line.map(slot => slot.is_mine) == [false, true]
+  })
+}
+
+test "a story that has started can't be changed, moved or dropped" {
+  play(() => {
+    room = open_newsroom()
+    _ = room.ann.send(ask_for("Fire", room.noon, 60))
+    fire = next_booking(room.ann)
+    start_next(room.ed)
+    refusal = "“Fire” is already being edited, so it stays as it is."
+    expect room.ann.send(resize(fire, 30)) fails e and e.message == refusal
+    expect room.pat.send(Server.requests.move(Seen.of(fire), room.six)) fails e
+      and e.message == refusal
+    expect room.pat.send(Server.requests.drop(Seen.of(fire))) fails e and e.message == refusal
+  })
+}
+
+test "each person is offered just what the server lets them do to Ann's story" {
+  play(() => {
+    room = open_newsroom()
+    for (person, may_change, may_drop) in [
+      (copy room.ann, true, true),
+      (copy room.pat, true, true),
+      (copy room.ed, false, true),
+      (copy room.bo, false, false),
+    ] {
+      _ = room.ann.send(ask_for("Fire", room.noon, 10))
+      slot = copy person.send(Server.board.current()).line[0]
+      expect slot.may_change == may_change and slot.may_drop == may_drop
+      status = if may_change { 200 } else { 403 }
+      expect person.post_call(resize(slot.booking, 20)).status() == status
+      moving = Server.requests.move(Seen.of(next_booking(person)), room.six)
+      expect person.post_call(moving).status() == status
+      dropping = Server.requests.drop(Seen.of(next_booking(person)))
+      expect person.post_call(dropping).status() == if may_drop { 200 } else { 403 }
+    }
   })
 }

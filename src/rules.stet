@@ -55,3 +55,22 @@ pub fn check_duties(before: State, after: State, edit tx: Tx) {
     and suite.job?.extra_minutes == before.suite.job?.extra_minutes
   tx.guard_rule("only the editor runs the suite", same_work or role.has_duty(:run_suite))
 }
+
+pub fn check_owners(before: Suite, after: Suite, edit tx: Tx) {
+  role = roles.with_rank(tx.role)
+  is_producer = role.has_duty(:plan_day)
+
+  only_own_written =
+    after.waiting.all(story => story.reporter_id == tx.user_id or before.waiting.has(story))
+  tx.guard_rule(
+    "only its reporter or a producer books or changes a story",
+    only_own_written or is_producer,
+  )
+
+  only_own_removed =
+    before.waiting.all(story => story.reporter_id == tx.user_id or after.waiting.has(story))
+  tx.guard_rule(
+    "a reporter can't take another's story out of line",
+    only_own_removed or is_producer or role.has_duty(:run_suite),
+  )
+}

@@ -84,6 +84,7 @@ pub State is saved_state.Stored {
   // nothing is saved. state.tests breaks each one on purpose.
   fn rules(before: State, after: State, edit tx: saved_state.Tx) {
     rules.check_duties(before, after, edit tx)
+    rules.check_owners(before.suite, after.suite, edit tx)
     rules.check_line(before.suite, after.suite, edit tx)
     rules.check_log(before, after, edit tx)
   }

@@ -121,3 +121,24 @@ test "no story vanishes, and the log is never rewritten" {
     == "a story that leaves the line goes in the log"
   expect broken_from(busy_state(), :admin, db => db.log.remove(0)) == "the log is never rewritten"
 }
+
+test "a reporter can't touch another's story, and the editor can only drop it" {
+  var before = sample_state()
+  before.suite.waiting[1].reporter_id = "bo"
+  expect broken_from(before, :reporter, db => db.suite.waiting[0].minutes = 5) is none
+  expect broken_from(before, :producer, db => db.suite.waiting[1].minutes = 5) is none
+  expect broken_from(
+    before,
+    each(Role.reporter, Role.editor),
+    db => db.suite.waiting[1].minutes = 5,
+  ) == "only its reporter or a producer books or changes a story"
+
+  expect broken_from(before, :editor, db => drop_second(edit db)) is none
+  expect broken_from(before, :reporter, db => drop_second(edit db))
+    == "a reporter can't take another's story out of line"
+}
+
+fn drop_second(edit db: State) {
+  story = db.suite.waiting.remove(1)
+  log_story(edit db, story, :dropped)
+}

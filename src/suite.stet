@@ -81,6 +81,13 @@ pub fn Suite.room(self, airs_at: Minute, now: Minute) -> Int {
   max(0, min(own_room, least_spare))
 }
 
+// The most minutes that a waiting story could have without giving up its place.
+pub fn Suite.room_to_grow(self, story: Story, now: Minute) -> Int {
+  affected = @waiting.filter(other => not other.is_ahead_of(story))
+  least_spare = affected.map(other => @spare(other, now)).min() else 0
+  story.minutes + max(0, least_spare)
+}
+
 // The plan never gives two stories the same minute.
 pub proof fn stories_never_overlap(suite: Suite, first: Story, second: Story, now: Minute) {
   require suite.waiting.has(first) and first.is_ahead_of(second)
