@@ -118,3 +118,47 @@ test "before the day is planned, the lineup says what's missing" {
     expect not tab.is_visible("Plan the day")
   })
 }
+
+test "a reporter changes, moves and drops their own story, and has no menu on another's" {
+  play(() => {
+    room = open_newsroom()
+    _ = room.ann.send(ask_for("Fire", room.noon, 30))
+    _ = room.bo.send(ask_for("Storm", room.noon, 100))
+    tab = room.ann.open_tab("/")
+    expect not tab.is_visible("Options for Storm")
+
+    tab.click("Options for Fire")
+    tab.click("Change name or minutes")
+    tab.type("Story name", "Blaze")
+    tab.type("Editing minutes", "90")
+    tab.click("Save")
+    expect tab.is_visible("Only 79 minutes would fit before Noon.")
+    tab.type("Editing minutes", "45")
+    tab.click("Save")
+    expect line(room.bo) == ["09:01 Blaze", "09:46 Storm"]
+
+    tab.click("Options for Blaze")
+    tab.click("Move to")
+    tab.click("Six, 6:00 PM")
+    tab.click("Move it")
+    expect texts(tab, ".story strong") == ["Storm", "Blaze"] and tab.is_visible("Moved to Six.")
+
+    tab.click("Options for Blaze")
+    tab.click("Drop from the lineup")
+    tab.click("Drop it")
+    expect texts(tab, ".story strong") == ["Storm"]
+  })
+}
+
+test "a move that won't fit is explained" {
+  play(() => {
+    room = open_newsroom()
+    _ = room.ann.send(ask_for("Budget", room.six, 200))
+    tab = room.pat.open_tab("/")
+    tab.click("Options for Budget")
+    tab.click("Move to")
+    tab.click("Noon, 12:00 PM")
+    tab.click("Move it")
+    expect tab.screen().contains("Only 179 minutes would fit before Noon.")
+  })
+}

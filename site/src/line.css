@@ -15,3 +15,4 @@ ol { margin: 0; padding: 0; list-style: none }
 .about { flex: 1; min-width: 0; overflow-wrap: anywhere }
 .about strong { font-weight: 600 }
 .about small { display: block; color: var(--muted-foreground) }
+.options { flex: none; width: 2rem }

@@ -1,5 +1,6 @@
 // The waiting stories in the order of work, under the newscasts that they're for.
 import ../../src/board { Board, Newscast, Outlook, Slot }
+import ./story_menu { StoryMenu }
 import ./times
 
 // A story with less than this to spare is marked, so that its reporter stays close to the suite.
@@ -37,7 +38,7 @@ view NewscastCard(newscast: Newscast, board: Board) {
     </header>
     if not @slots.is_empty() {
       <ol>
-        for slot in @slots key slot.booking.ticket { <StoryRow slot={slot} now={board.now}/> }
+        for slot in @slots key slot.booking.ticket { <StoryRow slot={slot} board={board}/> }
       </ol>
     }
   </div>
@@ -47,17 +48,20 @@ pub fn room_text(minutes: Int) -> Text {
   if minutes == 0 { "Full" } else { "Room for {minutes} min" }
 }
 
-view StoryRow(slot: Slot, now: Moment) {
+view StoryRow(slot: Slot, board: Board) {
   <li class="story" class.mine={slot.is_mine}>
-    <time class="starts">{times.on_day(slot.starts_at, now)}</time>
+    <time class="starts">{times.on_day(slot.starts_at, board.now)}</time>
     <div class="about">
       <strong>{slot.booking.slug}</strong>
       <small>
         "{if slot.is_mine { "You" } else { slot.reporter }} · {slot.booking.minutes} min · "
-        "ready {times.on_day(slot.ready_at, now)}"
+        "ready {times.on_day(slot.ready_at, board.now)}"
       </small>
     </div>
     <OutlookBadge outlook={slot.outlook}/>
+    <div class="options">
+      if slot.may_drop { <StoryMenu slot={slot} board={board}/> }
+    </div>
   </li>
 }
 

@@ -1,0 +1,85 @@
+// What a person can do to a story that's waiting.
+import calls
+import editing { Draft }
+import icons { Icon }
+import widgets/dialog
+import widgets/menus
+import widgets/toasts
+import ../../src/board { Board, Booking, Newscast, Slot }
+import ../../src/requests { Details }
+import ./layout { Field }
+import ./times
+
+pub view StoryMenu(slot: Slot, board: Board) {
+  live decision = calls.deciding_on(slot.booking)
+  live others = board.newscasts.filter(it => it.airs_at > board.now and it.airs_at != slot.airs_at)
+  var is_changing = false
+
+  fn move_to(newscast: Newscast) {
+    question = "Move “{slot.booking.slug}” to {newscast.name}?"
+    detail = "It gives up its place, and goes behind the stories already booked for that newscast."
+    if await dialog.confirm(question, detail: detail, accept: "Move it") {
+      await Server.requests.move(@decision.seen, newscast.id)
+      toasts.show("Moved to {newscast.name}.", kind: :success)
+    }
+  }
+
+  fn drop() {
+    question = "Drop “{slot.booking.slug}”?"
+    detail = "Its {slot.booking.minutes} min will be free for others."
+    if await dialog.confirm(question, detail: detail, accept: "Drop it", is_destructive: true) {
+      await Server.requests.drop(@decision.seen)
+    }
+  }
+
+  <menus.Menu aria-label="Options for {slot.booking.slug}" class="ghost icon small">
+    view label() { <Icon name={icons.ellipsis}/> }
+    if slot.may_change {
+      <menus.MenuItem on.click={@is_changing = true}>"Change name or minutes"</menus.MenuItem>
+    }
+    if slot.may_change and not @others.is_empty() {
+      <menus.Submenu>
+        view label() { "Move to" }
+        for newscast in @others {
+          <menus.MenuItem on.click={await move_to(newscast)}>
+            "{newscast.name}, {times.on_day(newscast.airs_at, board.now)}"
+          </menus.MenuItem>
+        }
+      </menus.Submenu>
+    }
+    <menus.MenuItem on.click={await drop()}>"Drop from the lineup"</menus.MenuItem>
+  </menus.Menu>
+  if @is_changing {
+    <ChangeDialog booking={slot.booking} on.close={@is_changing = false}/>
+  }
+}
+
+view ChangeDialog(booking: Booking, on.close) {
+  var draft = Draft.of(Details { slug: booking.slug, minutes: booking.minutes })
+
+  <dialog.Dialog aria-label="Change this story" on.close={on.close()}>
+    <form
+      edits={edit @draft}
+      key={booking.ticket}
+      on.submit={
+        await Server.requests.change(booking.ticket, form)
+        on.close()
+      }
+    >
+      <h2>"Change this story"</h2>
+      <p class="muted">"It keeps its place. It can only get longer if nothing would be late."</p>
+      <Field label="Story name" value={edit @draft.slug} required autocomplete="off"/>
+      <Field
+        label="Editing minutes"
+        inputmode="numeric"
+        value={edit @draft.minutes}
+        required
+        autofocus
+      />
+      <footer>
+        <button type="button" on.click={on.close()}>"Cancel"</button>
+        <button class="primary">"Save"</button>
+      </footer>
+    </form>
+  </dialog.Dialog>
+}
