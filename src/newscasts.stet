@@ -1,9 +1,10 @@
 // The newscasts that a producer lists.
-import calls
+import calls { Edit, Seen }
 import server/backend { Now, Tx, User }
 import ./access
 import ./clock
 import ./clock { Minute }
+import ./replanning
 import ./state { State }
 
 pub type NewscastName = state.NewscastName
@@ -30,6 +31,39 @@ export mutation add(user: User, edit db: State, edit tx: Tx, details: Details) {
   airs_at = clock.round_down(details.airs_at)
   check_airtime(db, airs_at, clock.round_up(tx.now))
   db.newscasts.insert(tx.new_id(), state.Newscast { name: details.name, airs_at })
+}
+
+export mutation update(
+  user: User,
+  edit db: State,
+  edit tx: Tx,
+  id: Text,
+  change: Edit<Details>,
+) -> Details {
+  access.permit(user, :plan_day)
+  saved = db.newscasts.get(id) else fail calls.invalid("That newscast is no longer listed.")
+  wanted = change.over(shown(id, saved).details)
+  updated = state.Newscast { name: wanted.name, airs_at: clock.round_down(wanted.airs_at) }
+  if updated.airs_at != saved.airs_at {
+    now = clock.round_up(tx.now)
+    check_airtime(db, updated.airs_at, now)
+    replanning.adopt(edit db.suite, replanning.with_airtime(db.suite, id, updated.airs_at), now)
+  }
+
+  db.newscasts.put(id, updated)
+  shown(id, updated).details
+}
+
+export mutation remove(user: User, edit db: State, seen: Seen<Newscast>) {
+  access.permit(user, :plan_day)
+  id = seen.value.id
+  saved = db.newscasts.get(id) else return
+  seen.check_unchanged(shown(id, saved))
+  if db.suite.stories().first_where(story => story.newscast_id == id) is some(story) {
+    fail calls.invalid("{saved.name} can't be removed while “{story.slug}” is booked for it.")
+  }
+
+  db.newscasts.remove(id)
 }
 
 fn shown(id: Text, saved: state.Newscast) -> Newscast {

@@ -1,8 +1,9 @@
 import test_tabs
 import server/scenarios
 import ./main { play }
-import ./newsroom { at, list_newscast, texts }
+import ./newsroom { Newsroom, ask_for, at, line, list_newscast, open_newsroom, start_next, texts }
 import ./people { invited }
+import ./board
 
 with scenarios
 
@@ -34,5 +35,58 @@ test "an airtime can't be past, far off or taken" {
       and e.message == "Choose a time in the next 7 days."
     expect list_newscast(pat, "Midday", at("12:00") + 30s) fails e
       and e.message == "Noon already airs at that time."
+  })
+}
+
+fn retime(room: Newsroom, id: Str, airs_at: Moment) {
+  listed = room.pat.send(Server.newscasts.schedule()).newscasts
+  was = listed.first_where(newscast => newscast.id == id)?.details else panic("not listed")
+  _ = room.pat.send(Server.newscasts.update(id, Edit.of(was, Details { ..was, airs_at })))
+}
+
+test "stories follow their newscast to a new airtime, unless one would be late" {
+  play(() => {
+    room = open_newsroom()
+    _ = room.ann.send(ask_for("Fire", room.noon, 100))
+    for slug in ["Budget", "Otters"] { _ = room.bo.send(ask_for(slug, room.six, 40)) }
+    expect retime(room, room.noon, at("10:40")) fails e and e.message.contains("“Fire” late")
+
+    // Six's own stories would make 11:00, but going first they'd push Fire past noon.
+    expect retime(room, room.six, at("11:00")) fails e and e.message.contains("“Fire” late")
+    retime(room, room.noon, at("19:00"))
+    expect line(room.ann) == ["09:01 Budget", "09:41 Otters", "10:21 Fire"]
+  })
+}
+
+test "a new airtime can't make the job in the suite late" {
+  play(() => {
+    room = open_newsroom()
+    _ = room.ann.send(ask_for("Fire", room.noon, 100))
+    start_next(room.ed)
+    expect retime(room, room.noon, at("10:40")) fails e
+      and e.message == "That would make “Fire” late, and it's being edited now."
+    retime(room, room.noon, at("10:41"))
+    expect room.ann.send(Server.board.current()).job?.slot.outlook == :spare(0)
+  })
+}
+
+test "a producer edits a newscast, and can remove one that has no stories" with test_tabs {
+  play(() => {
+    room = open_newsroom()
+    _ = room.ann.send(ask_for("Fire", room.noon, 30))
+    tab = room.pat.open_tab("/plan")
+    tab.click("Edit Noon")
+    tab.type("Newscast name", "Midday")
+    tab.type("Airtime", "2027-03-01T12:30")
+    tab.click("Save")
+    for name in ["Midday", "Six"] {
+      tab.click("Remove {name}")
+      tab.click("Remove it")
+      if name == "Midday" {
+        expect tab.screen().contains("Midday can't be removed while “Fire” is booked for it.")
+      }
+    }
+
+    expect texts(tab, ".day time, .day strong") == ["12:30 PM", "Midday"]
   })
 }

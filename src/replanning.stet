@@ -2,6 +2,7 @@
 import calls
 import ./clock { Minute }
 import ./promises
+import ./story { Story }
 import ./suite { Suite }
 
 // Replaces `suite` with `proposed`, or refuses and names the story that would suffer.
@@ -18,4 +19,16 @@ pub fn adopt(edit suite: Suite, take proposed: Suite, now: Minute) {
   }
 
   suite = proposed
+}
+
+// The suite as it would be if this newscast aired at another time.
+pub fn with_airtime(suite: Suite, newscast_id: Str, airs_at: Minute) -> Suite {
+  var proposed = copy suite
+  proposed.waiting = suite.waiting.map(story => retimed(story, newscast_id, airs_at))
+  if edit proposed.job is some(job) { job.story = retimed(job.story, newscast_id, airs_at) }
+  proposed
+}
+
+fn retimed(story: Story, newscast_id: Str, airs_at: Minute) -> Story {
+  Story { ..story, airs_at: if story.newscast_id == newscast_id { airs_at } else { story.airs_at } }
 }

@@ -4,4 +4,3 @@
 .inline-form > button { margin-top: var(--label-height) }
 
 .day h3 { margin-block: 0.75rem 0.25rem; color: var(--muted-foreground); font-size: 0.875rem }
-.day time { width: 5rem; font-weight: 600 }

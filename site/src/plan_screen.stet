@@ -1,9 +1,9 @@
 // Where a producer lists the day's newscasts.
-import locale
 import time
 import ../../src/newscasts { Newscast, Schedule }
 import ./hours_form { HoursForm }
 import ./layout { Field, Shell }
+import ./newscast_row { NewscastRow }
 import ./times
 import ../../src/hours
 
@@ -39,7 +39,7 @@ view Days(schedule: Schedule) {
       <h3>{times.day_name(day, @today)}</h3>
       <ul class="list">
         for newscast in schedule.newscasts if day_of(newscast) == day {
-          <NewscastRow newscast={newscast}/>
+          <NewscastRow newscast={newscast} now={schedule.now}/>
         }
       </ul>
     </div>
@@ -55,13 +55,6 @@ fn days_from(today: time.Date, listed: [Newscast]) -> List<time.Date> {
   }
 
   days
-}
-
-view NewscastRow(newscast: Newscast) {
-  <li>
-    <time>{locale.moment_time(newscast.details.airs_at)}</time>
-    <div><strong>{newscast.details.name}</strong></div>
-  </li>
 }
 
 view NewNewscastForm() {

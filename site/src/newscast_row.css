@@ -1,0 +1,2 @@
+time { width: 5rem; font-weight: 600 }
+strong { font-weight: 500; overflow-wrap: anywhere }
