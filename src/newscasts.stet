@@ -28,6 +28,15 @@ export query schedule(user: User, db: State, now: Now) -> Schedule {
 
 export mutation add(user: User, edit db: State, edit tx: Tx, details: Details) {
   access.permit(user, :plan_day)
+  insert(edit db, edit tx, details)
+}
+
+export mutation add_all(user: User, edit db: State, edit tx: Tx, newscasts: List<Details>) {
+  access.permit(user, :plan_day)
+  for details in newscasts { insert(edit db, edit tx, details) }
+}
+
+fn insert(edit db: State, edit tx: Tx, details: Details) {
   airs_at = clock.round_down(details.airs_at)
   check_airtime(db, airs_at, clock.round_up(tx.now))
   db.newscasts.insert(tx.new_id(), state.Newscast { name: details.name, airs_at })

@@ -1,5 +1,6 @@
 import test_tabs
-import server/scenarios
+import server/scenarios { wait }
+import ./account { sign_in_by_form }
 import ./main { play }
 import ./newsroom { Newsroom, ask_for, at, line, list_newscast, open_newsroom, start_next, texts }
 import ./people { invited }
@@ -88,5 +89,34 @@ test "a producer edits a newscast, and can remove one that has no stories" with 
     }
 
     expect texts(tab, ".day time, .day strong") == ["12:30 PM", "Midday"]
+  })
+}
+
+test "a producer copies a day's newscasts to the next" with test_tabs {
+  play(() => {
+    tab = open_newsroom().pat.open_tab("/plan")
+    tab.click("Copy 2 newscasts to Tomorrow")
+    expect texts(tab, ".day time") == ["12:00 PM", "6:00 PM", "12:00 PM", "6:00 PM"]
+    expect tab.is_visible("Copy 2 newscasts to Wednesday, Mar 3")
+  })
+}
+
+test "a copy keeps the clock's time when the clocks change, and skips what's past" with test_tabs {
+  play(() => {
+    (pat, _) = invited("pat", :producer)
+
+    // New York's clocks go forward on Sunday, March 14. These are Saturday's 6 AM and 6 PM there.
+    saturday = 24h * 12
+    wait(saturday)
+    list_newscast(pat, "Sunrise", at("11:00") + saturday)
+    list_newscast(pat, "Six", at("23:00") + saturday)
+    wait(30h)
+
+    tab = test_tabs.open_blank_tab()
+    tab.set_time_zone("America/New_York")
+    tab.visit("/plan")
+    sign_in_by_form(tab, "pat", "a-password")
+    tab.click("Copy 1 newscast to Today")
+    expect texts(tab, ".day time, .day strong") == ["6:00 PM", "Six"]
   })
 }

@@ -4,6 +4,7 @@ import ../../src/newscasts { Newscast, Schedule }
 import ./hours_form { HoursForm }
 import ./layout { Field, Shell }
 import ./newscast_row { NewscastRow }
+import ./repeat_day { RepeatDayButton }
 import ./times
 import ../../src/hours
 
@@ -21,6 +22,7 @@ view PlanScreen() at "/plan" in Shell {
       <h2>"Newscasts"</h2>
       <NewNewscastForm/>
       <Days schedule={@schedule}/>
+      <div><RepeatDayButton schedule={@schedule}/></div>
     </div>
     <aside class="stack">
       <h2>"Suite hours"</h2>

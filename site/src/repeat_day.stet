@@ -1,0 +1,42 @@
+// Most days have the same newscasts as the day before, so a producer can list them in one press.
+import icons { Icon }
+import locale
+import time
+import ../../src/newscasts { Details, Schedule }
+import ./times
+
+data Repeat { day: time.Date, newscasts: List<Details> }
+
+pub view RepeatDayButton(schedule: Schedule) {
+  live today = times.day_of(schedule.now)
+  live repeat = next_repeat(schedule)
+
+  if @repeat is some(Repeat { day, newscasts }) {
+    <button on.click={await Server.newscasts.add_all(newscasts)}>
+      <Icon name={icons.copy_plus}/>
+      "Copy {newscasts.size.with_noun("newscast", "newscasts")} to {times.day_name(day, @today)}"
+    </button>
+  }
+}
+
+// The last day that's listed, copied to the first day after it that has any of them still to air.
+fn next_repeat(schedule: Schedule) -> Repeat? {
+  last_day = times.day_of((try schedule.newscasts.last()).details.airs_at)
+  originals =
+    schedule.newscasts.map(it => it.details).filter(it => times.day_of(it.airs_at) == last_day)
+  today = times.day_of(schedule.now)
+
+  // The server takes newscasts up to a week ahead, which leaves six whole days.
+  for day in today.through(try today.plus_days(6)) {
+    copies = originals.filter_map(it => on_day(it, day)).filter(it => it.airs_at > schedule.now)
+    if day > last_day and not copies.is_empty() { return Repeat { day, newscasts: copies } }
+  }
+
+  none
+}
+
+// This keeps the time that a clock shows, even when the clocks have changed in between.
+fn on_day(newscast: Details, day: time.Date) -> Details? {
+  of_day = time.time_of_day(newscast.airs_at + try locale.utc_offset(newscast.airs_at))
+  Details { ..newscast, airs_at: try locale.moment_at(day, of_day) }
+}
