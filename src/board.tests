@@ -1,9 +1,13 @@
 // These read the lineup back from the page.
-import test_tabs { BrowserTab }
+import test_tabs { BrowserTab, css }
 import server/scenarios { becomes_true, wait }
 import ./main { play }
-import ./newsroom { ask_for, at, line, list_newscast, open_newsroom, set_hours, texts, wait_until }
+import ./newsroom {
+  ask_for, at, line, list_newscast, open_newsroom, set_hours, start_next, texts, wait_until,
+}
 import ./people { invited }
+import ./newscasts
+import ./work
 
 with scenarios, test_tabs
 
@@ -162,3 +166,30 @@ test "a move that won't fit is explained" {
     expect tab.screen().contains("Only 179 minutes would fit before Noon.")
   })
 }
+
+test "the timeline draws each story to scale, in its newscast's lane" {
+  play(() => {
+    room = open_newsroom()
+    list_newscast(room.pat, "One", at("13:00"))
+    set_hours(room.pat, at("09:30"), at("23:00"))
+    one = copy room.pat.send(Server.newscasts.schedule()).newscasts[1].id
+    _ = room.ann.send(ask_for("Budget", one, 30))
+    _ = room.bo.send(ask_for("Fire", room.noon, 60))
+
+    // The scale runs from 9 to 1, so an hour is a quarter of it.
+    tab = room.ann.open_tab("/")
+    expect texts(tab, ".hours span") == ["9:00 AM", "10:00 AM", "11:00 AM", "12:00 PM"]
+    expect texts(tab, ".lane .name, .bar") == ["Noon", "Fire", "One", "Budget"]
+    expect style_of(tab, ".bar:not(.mine)") == "left: 12.5%; width: 25%;"
+    expect style_of(tab, ".bar.mine") == "left: 37.5%; width: 12.5%;"
+    expect style_of(tab, ".lane:nth-child(2) .flag") == "left: 75%;"
+
+    wait_until("10:00")
+    start_next(room.ed)
+    room.ed.send(Server.work.add_time(2, 60))
+    expect becomes_true(3s, () => texts(tab, ".bar.started.late") == ["Fire"])
+    expect texts(tab, ".bar:not(.late)") == ["Budget"]
+  })
+}
+
+fn style_of(tab: BrowserTab, selector: Literal) -> Text? { tab.attribute(css(selector), "style") }

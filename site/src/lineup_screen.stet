@@ -7,6 +7,7 @@ import ./layout { Shell }
 import ./line { Line }
 import ./request_form { RequestForm }
 import ./suite_panel { SuitePanel }
+import ./timeline { Timeline }
 import ./times
 
 view LineupScreen() at "/" in Shell {
@@ -32,6 +33,7 @@ view LineupScreen() at "/" in Shell {
     <time class="clock">{times.on_day(@board.now, @board.now)}</time>
   </header>
   <SuitePanel board={@board} may_run={@me.duties.has(:run_suite)}/>
+  <Timeline board={@board}/>
   <div class.with-aside={@me.duties.has(:request_time)}>
     <Line board={@board} may_plan={@me.duties.has(:plan_day)}/>
     if @me.duties.has(:request_time) {

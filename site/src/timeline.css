@@ -1,0 +1,34 @@
+.timeline { display: block; padding: 0.75em 1.25em 1em 1em }
+.lane { display: grid; grid-template-columns: 7.5em minmax(0, 1fr); gap: 0.75em; align-items: center }
+.name { overflow: hidden; font-size: 0.85em; font-weight: 500; text-overflow: ellipsis; white-space: nowrap }
+
+.hours { position: relative; height: 1.5em }
+.hours span { position: absolute; color: var(--muted-foreground); font-size: 0.75em; white-space: nowrap }
+
+.track { position: relative; height: 2em }
+.track > span { position: absolute }
+.before-air { inset-block: 0.2em; left: 0; background: var(--muted) }
+.tick { inset-block: 0; border-left: 1px solid var(--border) }
+.now { inset-block: 0; border-left: 2px solid #ff3b30 }
+
+.flag { inset-block: 0.2em; width: 0.7em; border-left: 2px solid var(--foreground) }
+.flag::after {
+  content: ""; display: block; width: 0.6em; height: 0.7em;
+  background: var(--foreground); clip-path: polygon(0 0, 100% 50%, 0 100%);
+}
+
+.bar {
+  inset-block: 0.27em; min-width: 3px; overflow: hidden; border-radius: 0.35em; outline: 1px solid var(--card);
+  background: color-mix(in oklab, var(--primary) 28%, var(--card)); color: var(--foreground);
+  font-size: 0.75em; font-weight: 550; line-height: 2.1em; text-indent: 0.5em; text-overflow: ellipsis; white-space: nowrap;
+}
+.bar.mine { background: var(--primary); color: var(--primary-foreground) }
+.bar.started { background: var(--foreground); color: var(--card) }
+.bar.late { background: #c81e1e; color: #fff }
+
+@media (max-width: 40rem) {
+  .lane { grid-template-columns: 5.5em minmax(0, 1fr); gap: 0.25em }
+  .name { font-size: 0.75em }
+  .hours span:not(:nth-child(3n + 1)) { display: none }
+  .bar { text-indent: 100%; text-overflow: clip }
+}

@@ -1,0 +1,78 @@
+// The plan as a picture. Each newscast has a lane, with its stories as bars and a flag at its
+// airtime, so the gap between the two is the time to spare.
+import locale
+import ../../src/board { Board, Newscast, Slot }
+import ./scale { Scale, covering }
+
+pub view Timeline(board: Board) {
+  live slots = if board.job is some(job) { [job.slot] + board.line } else { board.line }
+  live scale = scale_for(@slots, board.now)
+  live lanes = board.newscasts.filter(newscast => {
+    newscast.airs_at <= @scale.end or @slots.any(slot => slot.airs_at == newscast.airs_at)
+  })
+
+  if not @slots.is_empty() {
+    <div class="card timeline" role="img" aria-label="A timeline of the stories in the lineup">
+      <div class="lane">
+        <span></span>
+        <div class="hours">
+          for tick in @scale.ticks() key tick.ms() {
+            <span style.left="{@scale.percent(tick)}%">{locale.moment_time(tick)}</span>
+          }
+        </div>
+      </div>
+      for newscast in @lanes {
+        <Lane newscast={newscast} slots={@slots} scale={@scale} board={board}/>
+      }
+    </div>
+  }
+}
+
+fn scale_for(slots: [Slot], now: Moment) -> Scale {
+  // A job that was left running overnight mustn't push the rest off the scale.
+  first = max(now - 2h, min(now, slots.first()?.starts_at else now))
+  last = slots.map(slot => max(slot.ready_at, slot.airs_at)).max() else now
+  covering(first, last, locale.utc_offset(now) else 0s)
+}
+
+view Lane(newscast: Newscast, slots: List<Slot>, scale: Scale, board: Board) {
+  live started_ticket = board.job?.slot.booking.ticket
+
+  <div class="lane">
+    <span class="name">{newscast.name}</span>
+    <div class="track">
+      <span class="before-air" style.width="{scale.percent(newscast.airs_at)}%"></span>
+      for tick in scale.ticks() key tick.ms() {
+        <span class="tick" style.left="{scale.percent(tick)}%"></span>
+      }
+      <span class="now" style.left="{scale.percent(board.now)}%"></span>
+      for slot in slots if slot.airs_at == newscast.airs_at key slot.booking.ticket {
+        <Bar slot={slot} scale={scale} is_started={slot.booking.ticket == @started_ticket}/>
+      }
+      if scale.start <= newscast.airs_at <= scale.end {
+        <span
+          class="flag"
+          style.left="{scale.percent(newscast.airs_at)}%"
+          data-tip="{newscast.name} airs at {locale.moment_time(newscast.airs_at)}"
+        ></span>
+      }
+    </div>
+  </div>
+}
+
+view Bar(slot: Slot, scale: Scale, is_started: Bool) {
+  live left = scale.percent(slot.starts_at)
+  live span = "{locale.moment_time(slot.starts_at)} to {locale.moment_time(slot.ready_at)}"
+
+  <span
+    class="bar"
+    class.mine={slot.is_mine}
+    class.started={is_started}
+    class.late={slot.outlook is not :spare(_)}
+    style.left="{@left}%"
+    style.width="{scale.percent(slot.ready_at) - @left}%"
+    data-tip="{slot.booking.slug} ({slot.reporter}), {@span}"
+  >
+    {slot.booking.slug}
+  </span>
+}
