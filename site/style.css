@@ -4,12 +4,13 @@
 @palette { color: #1f4fd8; gray: cool }
 
 /* A button beside a field is set down by this much, so that it stays put when an error appears. */
-:root { --label-height: 1.65rem }
+:root { --label-height: 1.6rem }
 
 time { font-variant-numeric: tabular-nums; white-space: nowrap }
 
 .account { height: auto; text-align: start; line-height: 1.2 }
 .account small { display: block; color: var(--muted-foreground); font-weight: 400; text-transform: capitalize }
+.masthead { display: flex; flex-flow: row nowrap; align-items: center; justify-content: space-between }
 .clock { font-size: 2rem; font-weight: 650; letter-spacing: -0.02em }
 .short-form { max-width: 28rem }
 

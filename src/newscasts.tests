@@ -95,9 +95,9 @@ test "a producer edits a newscast, and can remove one that has no stories" with 
 test "a producer copies a day's newscasts to the next" with test_tabs {
   play(() => {
     tab = open_newsroom().pat.open_tab("/plan")
-    tab.click("Copy 2 newscasts to Tomorrow")
+    tab.click("Repeat 2 newscasts tomorrow")
     expect texts(tab, ".day time") == ["12:00 PM", "6:00 PM", "12:00 PM", "6:00 PM"]
-    expect tab.is_visible("Copy 2 newscasts to Wednesday, Mar 3")
+    expect tab.is_visible("Repeat 2 newscasts on Wednesday, Mar 3")
   })
 }
 
@@ -116,7 +116,7 @@ test "a copy keeps the clock's time when the clocks change, and skips what's pas
     tab.set_time_zone("America/New_York")
     tab.visit("/plan")
     sign_in_by_form(tab, "pat", "a-password")
-    tab.click("Copy 1 newscast to Today")
+    tab.click("Repeat 1 newscast today")
     expect texts(tab, ".day time, .day strong") == ["6:00 PM", "Six"]
   })
 }

@@ -103,9 +103,9 @@ test "the editor works through the line, and a reporter sees their time move" wi
     editor.click("Start Fire")
     wait_until("09:12")
     expect texts(ann, ".current h2, .current .byline") == ["Fire", "bo, for Noon"]
-    expect texts(ann, ".current .timing") == ["Started 9:00 AM · ready 9:31 AM · 18 min left"]
+    expect texts(ann, ".current .timing") == ["Started 9:00 AM · ready 9:31 AM · 19 min left"]
     expect ann.attribute(css("progress"), "max") == "30"
-      and ann.attribute(css("progress"), "value") == "12"
+      and ann.attribute(css("progress"), "value") == "11"
     expect ann.title() == "9:31 AM: Storm" and not ann.is_visible("Finish Fire")
 
     wait_until("09:34")

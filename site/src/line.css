@@ -3,11 +3,12 @@
 
 .newscast { padding: 0 }
 .newscast > header { display: flex; flex-wrap: wrap; align-items: baseline; gap: 0 0.75rem; padding: 0.75rem 1rem }
-.newscast h2 { font-size: 1rem; overflow-wrap: anywhere }
+.newscast > header, .newscast > header > *, .newscast > ol { margin: 0 }
+.newscast h2 { flex: initial; font-size: 1rem; overflow-wrap: anywhere }
 .airtime, .room { color: var(--muted-foreground); font-size: 0.875rem }
-.room { margin-inline-start: auto }
+.newscast .room { margin-inline-start: auto }
 
-ol { margin: 0; padding: 0; list-style: none }
+ol { padding: 0; list-style: none }
 .story { display: flex; align-items: center; gap: 0.25rem 0.75rem; padding: 0.65rem 1rem; border-top: 1px solid var(--border) }
 .story.mine { background: color-mix(in oklab, var(--primary) 7%, transparent) }
 .story:last-child { border-radius: 0 0 var(--radius) var(--radius) }
@@ -16,3 +17,11 @@ ol { margin: 0; padding: 0; list-style: none }
 .about strong { font-weight: 600 }
 .about small { display: block; color: var(--muted-foreground) }
 .options { flex: none; width: 2rem }
+
+@media (max-width: 40rem) {
+  .newscast h2 { width: 100% }
+  .story { display: grid; grid-template-columns: 4.5rem minmax(0, 1fr) auto; gap: 0.25rem 0.5rem; align-items: start }
+  .story > .badge { grid-area: 2 / 2; justify-self: start }
+  .starts { width: auto }
+  .options { width: auto }
+}

@@ -1,4 +1,5 @@
 // The first screen, which has the order of work in the suite.
+import locale
 import tab
 import ../../src/account
 import ../../src/board { Board }
@@ -13,6 +14,8 @@ import ./times
 view LineupScreen() at "/" in Shell {
   live me = await Server.account.me()
   live board = await Server.board.current()
+  live may_request = @me.duties.has(:request_time)
+  live may_plan = @me.duties.has(:plan_day)
 
   // A hidden tab doesn't follow changes by itself, and its title has to stay true.
   task keep_title_fresh {
@@ -25,21 +28,32 @@ view LineupScreen() at "/" in Shell {
   }
 
   <title>{title(@board)}</title>
-  <header>
-    <hgroup>
-      <h1>"Lineup"</h1>
-      <SuiteStatus hours={@board.hours} now={@board.now}/>
-    </hgroup>
-    <time class="clock">{times.on_day(@board.now, @board.now)}</time>
-  </header>
-  <SuitePanel board={@board} may_run={@me.duties.has(:run_suite)}/>
-  <Timeline board={@board}/>
-  <div class.with-aside={@me.duties.has(:request_time)}>
-    <Line board={@board} may_plan={@me.duties.has(:plan_day)}/>
-    if @me.duties.has(:request_time) {
-      <aside><RequestForm board={@board}/></aside>
-    }
+  <Masthead title="Lineup" board={@board}/>
+  if @may_request and @board.hours is not none {
+    <a class="button primary narrow-only" href="#request">"Ask for edit time"</a>
+  }
+  if @may_plan and @board.hours is none and not @board.newscasts.is_empty() {
+    <p class="alert warning">
+      <span>
+        "Reporters can't ask for time until you " <a href="/plan">"open the suite"</a> "."
+      </span>
+    </p>
+  }
+  <div class.with-aside={@may_request}>
+    <div class="stack">
+      <SuitePanel board={@board} may_run={@me.duties.has(:run_suite)}/>
+      <Timeline board={@board}/>
+      <Line board={@board} may_plan={@may_plan}/>
+    </div>
+    if @may_request { <aside><RequestForm board={@board}/></aside> }
   </div>
+}
+
+pub view Masthead(title: Str, board: Board) {
+  <header class="masthead">
+    <hgroup><h1>{title}</h1><SuiteStatus hours={board.hours} now={board.now}/></hgroup>
+    <time class="clock">{locale.moment_time(board.now)}</time>
+  </header>
 }
 
 // A reporter who is writing in another tab can still see when their turn comes.

@@ -13,14 +13,16 @@ view PlanScreen() at "/plan" in Shell {
   live hours = await Server.hours.current()
 
   <title>"Day plan"</title>
-  <hgroup>
-    <h1>"Day plan"</h1>
-    <p>"List the newscasts and open the suite. Reporters can then ask for time."</p>
-  </hgroup>
+  <header>
+    <hgroup>
+      <h1>"Day plan"</h1>
+      <p>"List the newscasts and open the suite. Reporters can then ask for time."</p>
+    </hgroup>
+  </header>
   <div class="with-aside">
     <div class="stack">
       <h2>"Newscasts"</h2>
-      <NewNewscastForm/>
+      <NewNewscastForm now={@schedule.now}/>
       <Days schedule={@schedule}/>
       <div><RepeatDayButton schedule={@schedule}/></div>
     </div>
@@ -59,7 +61,8 @@ fn days_from(today: time.Date, listed: [Newscast]) -> List<time.Date> {
   days
 }
 
-view NewNewscastForm() {
+view NewNewscastForm(now: Moment) {
+  // allow(unchecked-edit): the form only adds, and only suggests a time today.
   <form
     class="card inline-form"
     on.submit={
@@ -68,7 +71,13 @@ view NewNewscastForm() {
     }
   >
     <Field label="Name" name="name" placeholder="News at Six" required autocomplete="off"/>
-    <Field label="Airs at" name="airs_at" type="datetime-local" required/>
+    <Field
+      label="Airs at"
+      name="airs_at"
+      type="datetime-local"
+      value="{times.day_of(now)}T18:00"
+      required
+    />
     <button>"Add newscast"</button>
   </form>
 }

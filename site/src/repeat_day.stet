@@ -14,9 +14,14 @@ pub view RepeatDayButton(schedule: Schedule) {
   if @repeat is some(Repeat { day, newscasts }) {
     <button on.click={await Server.newscasts.add_all(newscasts)}>
       <Icon name={icons.copy_plus}/>
-      "Copy {newscasts.size.with_noun("newscast", "newscasts")} to {times.day_name(day, @today)}"
+      "Repeat {newscasts.size.with_noun("newscast", "newscasts")} {when(day, @today)}"
     </button>
   }
+}
+
+fn when(day: time.Date, today: time.Date) -> Text {
+  name = times.day_name(day, today)
+  if time.days_between(today, day) <= 1 { name.lower_ascii() } else { "on {name}" }
 }
 
 // The last day that's listed, copied to the first day after it that has any of them still to air.

@@ -1,4 +1,5 @@
 h2 { font-size: 1.05rem }
+#request { scroll-margin-top: 4.5rem }
 
 .choices { display: grid; gap: 0.35rem; padding: 0; border: 0 }
 .choices legend { margin-bottom: 0.4rem; padding: 0; font-size: 0.875rem; font-weight: 500 }

@@ -52,7 +52,7 @@ view Headline(slot: Slot) {
 view CurrentJob(job: Job, now: Moment) {
   live slot = job.slot
   live total = (@slot.ready_at - @slot.starts_at) / 1m
-  live left = min(@total, (@slot.ready_at - now) / 1m - 1)
+  live left = min(@total, (@slot.ready_at - now) / 1m)
 
   <p class="tally lit">"In the suite"</p>
   <Headline slot={@slot}/>
@@ -60,7 +60,7 @@ view CurrentJob(job: Job, now: Moment) {
     aria-label="Time used"
     class.over={job.minutes_over > 0}
     max={@total}
-    value={@total - @left}
+    value={if job.minutes_over > 0 { @total } else { @total - @left }}
   ></progress>
   <div class="row">
     <p class="timing">
@@ -69,7 +69,7 @@ view CurrentJob(job: Job, now: Moment) {
         <strong class="warning">"{times.length(job.minutes_over)} over"</strong>
       } else {
         "ready {times.on_day(@slot.ready_at, now)} · "
-        <strong>"{times.length(max(0, @left))} left"</strong>
+        <strong>"{times.length(@left)} left"</strong>
       }
     </p>
     <span class="end"><OutlookBadge outlook={@slot.outlook}/></span>
