@@ -5,6 +5,7 @@ import ./layout { Plain }
 import ./account_screen
 import ./plan_screen
 import ./lineup_screen
+import ./log_screen
 import ./people_screen
 import ./reset_screens
 import ./sign_in { SignInForm }

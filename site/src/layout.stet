@@ -37,16 +37,11 @@ pub view Shell(children: view()) in Layout {
     <header>
       <a class="brand" href="/"><Icon name={icons.clapperboard}/>"Edit Time"</a>
       <nav>
-        <a href="/" aria-current={if is_at("") { "page" }}>
-          <Icon name={icons.list_ordered}/>"Lineup"
-        </a>
+        <a href="/" aria-current={current("")}><Icon name={icons.list_ordered}/>"Lineup"</a>
+        <a href="/log" aria-current={current("log")}><Icon name={icons.scroll_text}/>"Log"</a>
         if @me.duties.has(:plan_day) {
-          <a href="/plan" aria-current={if is_at("plan") { "page" }}>
-            <Icon name={icons.calendar_clock}/>"Day plan"
-          </a>
-          <a href="/people" aria-current={if is_at("people") { "page" }}>
-            <Icon name={icons.users}/>"People"
-          </a>
+          <a href="/plan" aria-current={current("plan")}><Icon name={icons.calendar}/>"Day plan"</a>
+          <a href="/people" aria-current={current("people")}><Icon name={icons.users}/>"People"</a>
         }
       </nav>
       <AccountMenu me={@me}/>
@@ -55,7 +50,9 @@ pub view Shell(children: view()) in Layout {
   </div>
 }
 
-fn is_at(screen: Str) -> Bool { (router.segments().first() else "") == screen }
+fn current(screen: Str) -> Literal? {
+  if (router.segments().first() else "") == screen { "page" } else { none }
+}
 
 view AccountMenu(me: account.Me) {
   <menus.Menu aria-label="Account menu" class="ghost account">

@@ -1,0 +1,51 @@
+import calls { Seen }
+import test_tabs
+import server/scenarios { wait }
+import ./main { play }
+import ./newsroom {
+  ask_for, at, finish_job, next_booking, open_newsroom, start_next, texts, wait_until,
+}
+import ./requests
+
+with scenarios
+
+test "the log says what became of each story, and adds up those that were edited" with test_tabs {
+  play(() => {
+    room = open_newsroom()
+    _ = room.ann.send(ask_for("Fire", room.noon, 60))
+    for slug in ["Storm", "Otters", "Budget"] { _ = room.bo.send(ask_for(slug, room.noon, 30)) }
+    start_next(room.ed)
+    wait_until("11:20")
+    finish_job(room.ed)
+    start_next(room.ed)
+    room.pat.send(Server.requests.drop(Seen.of(next_booking(room.pat))))
+    room.bo.send(Server.requests.move(Seen.of(next_booking(room.bo)), room.six))
+    wait_until("12:04")
+    finish_job(room.ed)
+
+    tab = room.ann.open_tab("/log")
+    expect texts(tab, ".stats dd") == ["2", "1 of 2", "1 h 30 min", "3 h 4 min"]
+    expect texts(tab, "tbody td").chunks(7).map(cells => cells.join("|")) == [
+      "Fire|ann|Noon|60|140|Made air|11:20 AM",
+      "Otters|bo|Noon|30||Dropped by pat|11:20 AM",
+      "Budget|bo|Noon|30||Moved to Six|11:20 AM",
+      "Storm|bo|Noon|30|44|5 min late|12:04 PM",
+    ]
+  })
+}
+
+test "each day has its own log" with test_tabs {
+  play(() => {
+    room = open_newsroom()
+    _ = room.ann.send(ask_for("Fire", room.noon, 60))
+    start_next(room.ed)
+    finish_job(room.ed)
+    wait(24h)
+    tab = room.ann.open_tab("/log")
+    expect tab.is_visible("No story was finished, moved or dropped on this day.")
+    tab.click("Day before")
+    expect texts(tab, ".shown-day") == ["Yesterday"] and tab.is_visible("Fire")
+    expect room.ann.send(Server.history.day(at("00:00"), at("00:00") + 48h)) fails e
+      and e.message == "The log is read a day at a time."
+  })
+}
