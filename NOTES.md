@@ -39,3 +39,4 @@ Someone who isn't signed in sees nothing, and nobody joins without an invitation
 - A newscast is listed up to a week ahead, and no two air in the same minute. One can't be removed while a story is waiting or being edited for it.
 - The lineup offers the newscasts of the next 24 hours.
 - Times are shown in the time zone of the reader's device, but go by the server's clock.
+- If someone else drops a reporter's story, the reporter's lineup says so for an hour.

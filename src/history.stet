@@ -1,6 +1,7 @@
 // The log of stories that have been finished, moved or dropped.
 import calls
 import server/backend { Now, User }
+import ./access
 import ./account
 import ./clock
 import ./state { LogEntry, State }
@@ -26,6 +27,15 @@ export query this_minute(_user: User, now: Now) -> Moment { clock.moment(clock.r
 export query day(_user: User, db: State, from: Moment, until: Moment) -> List<Entry> {
   if until - from > 26h { fail calls.invalid("The log is read a day at a time.") }
   db.log.all_by(it => it.time).from(from).before(until).map(row => shown(db, row.value()))
+}
+
+// The user's stories that someone else has dropped in the last hour. They'd otherwise just vanish
+// from the lineup.
+export query dropped_by_others(user: User, db: State, now: Now) -> List<Entry> {
+  recent = db.log.all_by(it => it.time).from(now - 1h).values()
+  dropped =
+    recent.filter(entry => entry.outcome is :dropped and entry.by_id != entry.story.reporter_id)
+  dropped.filter(entry => access.is_own(user, entry.story)).map(entry => shown(db, entry))
 }
 
 fn shown(db: State, entry: LogEntry) -> Entry {

@@ -49,3 +49,19 @@ test "each day has its own log" with test_tabs {
       and e.message == "The log is read a day at a time."
   })
 }
+
+test "for an hour, a reporter is told that someone else has dropped their story" with test_tabs {
+  play(() => {
+    room = open_newsroom()
+    for slug in ["Fire", "Storm"] { _ = room.ann.send(ask_for(slug, room.noon, 30)) }
+    for person in [copy room.ed, copy room.ann] {
+      person.send(Server.requests.drop(Seen.of(next_booking(person))))
+    }
+
+    tab = room.ann.open_tab("/")
+    expect texts(tab, ".dropped") == ["ed dropped your story “Fire” at 9:00 AM."]
+    expect room.bo.send(Server.history.dropped_by_others()).is_empty()
+    wait_until("10:01")
+    expect texts(tab, ".dropped").is_empty()
+  })
+}

@@ -3,6 +3,7 @@ import locale
 import tab
 import ../../src/account
 import ../../src/board { Board }
+import ../../src/history
 import ./hours_form { SuiteStatus }
 import ./layout { Shell }
 import ./line { Line }
@@ -14,6 +15,7 @@ import ./times
 view LineupScreen() at "/" in Shell {
   live me = await Server.account.me()
   live board = await Server.board.current()
+  live dropped = await Server.history.dropped_by_others()
   live may_request = @me.duties.has(:request_time)
   live may_plan = @me.duties.has(:plan_day)
 
@@ -38,6 +40,13 @@ view LineupScreen() at "/" in Shell {
         "Reporters can't ask for time until you " <a href="/plan">"open the suite"</a> "."
       </span>
     </p>
+  }
+  for entry in @dropped key entry.ticket {
+    if entry.ending is :dropped(by) {
+      <p class="alert danger dropped" role="status">
+        "{by} dropped your story “{entry.slug}” at {locale.moment_time(entry.at)}."
+      </p>
+    }
   }
   <div class.with-aside={@may_request}>
     <div class="stack">
