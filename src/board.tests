@@ -193,3 +193,17 @@ test "the timeline draws each story to scale, in its newscast's lane" {
 }
 
 fn style_of(tab: BrowserTab, selector: Literal) -> Text? { tab.attribute(css(selector), "style") }
+
+test "the wall display follows the suite, and has no buttons even for the editor" {
+  play(() => {
+    room = open_newsroom()
+    tab = room.ed.open_tab("/wall")
+    _ = room.bo.send(ask_for("Fire", room.noon, 30))
+    for number in 1..=8 { _ = room.ann.send(ask_for("Part {number}", room.six, 10)) }
+    start_next(room.ed)
+    expect becomes_true(3s, () => texts(tab, ".current h2") == ["Fire"])
+    expect texts(tab, "li:last-child > *")
+      == ["10:21 AM", "Part 6", "ann", "Six", "7 h 29 min to spare"]
+    expect tab.is_visible("And 2 more") and tab.count(css("main button")) == 0
+  })
+}

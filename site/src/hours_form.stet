@@ -6,6 +6,7 @@ import time
 import widgets/toasts
 import ../../src/hours { Hours }
 import ./layout { Field }
+import ./masthead { SuiteStatus }
 import ./times
 
 pub view HoursForm(saved: Hours?, now: Moment) {
@@ -36,20 +37,6 @@ view CloseButton(hours: Hours) {
   live decision = calls.deciding_on(hours)
 
   <button type="button" on.click={await Server.hours.close_now(@decision.seen)}>"Close now"</button>
-}
-
-pub view SuiteStatus(hours: Hours?, now: Moment) {
-  match hours {
-    none => <p class="status suite-status">"The suite is closed"</p>
-    some(shift) if now < shift.opens_at => {
-      <p class="status warning suite-status">
-        "The suite opens at {times.on_day(shift.opens_at, now)}"
-      </p>
-    }
-    some(shift) => {
-      <p class="status success suite-status">"Open until {times.on_day(shift.closes_at, now)}"</p>
-    }
-  }
 }
 
 // From now until the next 11:30 at night, which is after most stations' late news.

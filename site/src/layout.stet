@@ -39,6 +39,7 @@ pub view Shell(children: view()) in Layout {
       <nav>
         <a href="/" aria-current={current("")}><Icon name={icons.list_ordered}/>"Lineup"</a>
         <a href="/log" aria-current={current("log")}><Icon name={icons.scroll_text}/>"Log"</a>
+        <a href="/wall" class="wide-only"><Icon name={icons.tv}/>"Wall display"</a>
         if @me.duties.has(:plan_day) {
           <a href="/plan" aria-current={current("plan")}><Icon name={icons.calendar}/>"Day plan"</a>
           <a href="/people" aria-current={current("people")}><Icon name={icons.users}/>"People"</a>

@@ -4,9 +4,9 @@ import tab
 import ../../src/account
 import ../../src/board { Board }
 import ../../src/history
-import ./hours_form { SuiteStatus }
 import ./layout { Shell }
 import ./line { Line }
+import ./masthead { Masthead }
 import ./request_form { RequestForm }
 import ./suite_panel { SuitePanel }
 import ./timeline { Timeline }
@@ -56,13 +56,6 @@ view LineupScreen() at "/" in Shell {
     </div>
     if @may_request { <aside><RequestForm board={@board}/></aside> }
   </div>
-}
-
-pub view Masthead(title: Str, board: Board) {
-  <header class="masthead">
-    <hgroup><h1>{title}</h1><SuiteStatus hours={board.hours} now={board.now}/></hgroup>
-    <time class="clock">{locale.moment_time(board.now)}</time>
-  </header>
 }
 
 // A reporter who is writing in another tab can still see when their turn comes.

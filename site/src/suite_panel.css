@@ -22,7 +22,7 @@ h2 { font-size: 1.35em; line-height: 1.2; overflow-wrap: anywhere }
 .current .lit { color: #ff8a80 }
 .current .lit::before { background: #ff3b30; box-shadow: 0 0 0.8em #ff3b30 }
 
-progress { width: 100%; height: 0.5em; margin-block: 0.5em 0.25em }
+progress { width: 100%; margin-block: 0.5em 0.25em }
 progress.over { --primary: var(--warning) }
 
 .buttons { display: flex; flex-wrap: wrap; gap: 0.5rem; margin-top: 0.6rem }
