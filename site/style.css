@@ -12,9 +12,15 @@ time { font-variant-numeric: tabular-nums; white-space: nowrap }
 .account small { display: block; color: var(--muted-foreground); font-weight: 400; text-transform: capitalize }
 .masthead { display: flex; flex-flow: row nowrap; align-items: center; justify-content: space-between }
 .clock { font-size: 2rem; font-weight: 650; letter-spacing: -0.02em }
+
+/* This keeps its width when a row has no menu, so that the rows line up. */
+.options { flex: none; width: 2rem }
 .short-form { max-width: 28rem }
 
 .sign-in { width: 100%; max-width: 24rem; margin-inline: auto }
+.welcome { display: grid; gap: 0.75rem; justify-items: center; margin-block: 10vh 2rem; text-align: center }
+.welcome > * { margin: 0 }
+.welcome svg { width: 3.5rem; height: 3.5rem; padding: 0.7rem; border-radius: 1rem; background: var(--primary); color: var(--primary-foreground) }
 .signed-out { visibility: hidden }
 .sign-in-again { width: 26rem; border: 0; background: none; box-shadow: none }
 .sign-in-again[open] { display: grid; gap: 1rem }

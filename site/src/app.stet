@@ -1,5 +1,6 @@
 // The page. Each screen is a view with an address. Each is in a file that's imported here.
 import calls { CallError }
+import icons { Icon }
 import site
 import ./layout { Plain }
 import ./account_screen
@@ -19,6 +20,11 @@ const config = site.Config {}
 view ErrorPage(error: CallError) at else in Plain {
   // If a session has just ended, the layout is already offering a sign-in.
   if error.kind is :signed_out and not Server.session_ended {
+    <div class="welcome">
+      <Icon name={icons.clapperboard}/>
+      <h1>"Edit Time Before Air"</h1>
+      <p class="muted">"Book your minutes in the edit suite, and know that you'll make air."</p>
+    </div>
     <SignInForm/>
   } else {
     <h1>{error.message}</h1>

@@ -16,7 +16,6 @@ ol { padding: 0; list-style: none }
 .about { flex: 1; min-width: 0; overflow-wrap: anywhere }
 .about strong { font-weight: 600 }
 .about small { display: block; color: var(--muted-foreground) }
-.options { flex: none; width: 2rem }
 
 @media (max-width: 40rem) {
   .newscast h2 { width: 100% }

@@ -29,11 +29,9 @@ pub view LogTable(entries: List<Entry>) {
     data_table.column("outcome", "Outcome"),
     data_table.column("at", "Time", searchable: false),
   ]
-  live table =
-    data_table.table(entries.map(row_for), row => "{row.ticket}", @columns, is_paged: false)
+  live table = data_table.table(entries.map(row_for), row => "{row.ticket}", @columns)
 
-  <data_table.Toolbar table={@table}/>
-  <data_table.Table table={@table} label="Log">
+  <data_table.DataTable table={@table} label="Log">
     view cell(row, field) {
       match field {
         "at" => <time>{locale.moment_time(row.at)}</time>
@@ -49,7 +47,7 @@ pub view LogTable(entries: List<Entry>) {
         else => "{@table.cell_text(row, field)}"
       }
     }
-  </data_table.Table>
+  </data_table.DataTable>
 }
 
 fn row_for(entry: Entry) -> Row {
