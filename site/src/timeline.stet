@@ -29,9 +29,9 @@ pub view Timeline(board: Board) {
 }
 
 fn scale_for(slots: [Slot], now: Moment) -> Scale {
-  // A job that was left running overnight mustn't push the rest off the scale.
+  // Neither a job that was left running overnight nor a distant airtime may squeeze out the rest.
   first = max(now - 2h, min(now, slots.first()?.starts_at else now))
-  last = slots.map(slot => max(slot.ready_at, slot.airs_at)).max() else now
+  last = slots.map(slot => max(slot.ready_at, min(slot.airs_at, slot.ready_at + 2h))).max() else now
   covering(first, last, locale.utc_offset(now) else 0s)
 }
 
