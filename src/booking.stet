@@ -1,5 +1,6 @@
 // Accepting a request for time in the suite, or for more of it.
 import ./clock { Minute }
+import ./promises
 import ./story { Minutes, Slug, Story, Ticket }
 import ./suite { Suite, max_waiting }
 
@@ -30,6 +31,8 @@ pub fn book(edit suite: Suite, request: Request, now: Minute) -> Story {
   claim if succeeds {
     suite.waiting == old suite.waiting + [result] and suite.job == old suite.job
   }
+
+  claim promises.makes_nothing_late(old suite, suite, now)
 
   // This is the harm to avoid. No story ends up past its airtime because of the new one.
   claim if succeeds {

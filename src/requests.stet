@@ -8,6 +8,7 @@ import ./booking
 import ./booking { Request }
 import ./clock
 import ./clock { Minute }
+import ./promises
 import ./state { Newscast, State }
 import ./story { Story }
 
@@ -68,7 +69,9 @@ export mutation move(
   seen: Seen<Booking>,
   newscast_id: Text,
 ) {
+  spec with_story = db.suite
   saved = take_from_line(edit db, user, seen, :change)
+  spec without_story = db.suite
   if saved.newscast_id == newscast_id { fail calls.invalid("It's already for that newscast.") }
 
   now = clock.round_up(tx.now)
@@ -76,6 +79,7 @@ export mutation move(
   Story { slug, reporter_id, minutes, .. } = saved
   request = Request { slug, reporter_id, newscast_id, airs_at: newscast.airs_at, minutes }
   _ = book(edit db, request, newscast, now)
+  proof promises.lateness_chains(with_story, without_story, db.suite, now)
   db.record(tx, saved, :moved(newscast.name))
 }
 
@@ -110,6 +114,8 @@ fn open_newscast(db: State, id: Str, now: Minute) -> Newscast {
 }
 
 fn book(edit db: State, request: Request, newscast: Newscast, now: Minute) -> Story {
+  claim promises.makes_nothing_late(old db.suite, db.suite, now)
+
   booking.book(edit db.suite, request, now) catch refusal { fail explain(refusal, newscast) }
 }
 

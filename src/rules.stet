@@ -1,25 +1,8 @@
-// The rules that every change to the store has to follow, as NOTES.md gives them.
+// The rules about the log and about who may change what. `State.rules` checks them on every change.
 import server/saved_state { Tx }
-import ./clock
-import ./promises
 import ./roles
 import ./state { State }
 import ./suite { Suite }
-
-pub fn check_line(before: Suite, after: Suite, edit tx: Tx) {
-  nothing_late = promises.makes_nothing_late(before, after, clock.round_up(tx.now))
-    or promises.only_adds_time(before, after)
-  tx.guard_rule("no change makes a story late", nothing_late)
-
-  in_order = promises.keeps_request_order(before, after)
-  tx.guard_rule("a story keeps its turn, and a new one goes last", in_order)
-
-  in_place = promises.leaves_job_in_place(before, after)
-  tx.guard_rule("a job that has started is never moved", in_place)
-
-  in_turn = promises.starts_in_turn(before, after, tx.now)
-  tx.guard_rule("only the next story can start", in_turn)
-}
 
 pub fn check_log(before: State, after: State, edit tx: Tx) {
   tx.guard_rule("the log is never rewritten", after.log.all_old_rows(before.log, _ => false))

@@ -3,7 +3,9 @@
 import server/members
 import server/saved_state
 import server/store
+import ./clock
 import ./clock { Minute }
+import ./promises
 import ./roles { Role }
 import ./rules
 import ./story { Story, Ticket }
@@ -85,7 +87,24 @@ pub State is saved_state.Stored {
   fn rules(before: State, after: State, edit tx: saved_state.Tx) {
     rules.check_duties(before, after, edit tx)
     rules.check_owners(before.suite, after.suite, edit tx)
-    rules.check_line(before.suite, after.suite, edit tx)
+
+    nothing_late = promises.makes_nothing_late(before.suite, after.suite, clock.round_up(tx.now))
+      or promises.only_adds_time(before.suite, after.suite)
+    kept_nothing_late = tx.keeps_rule("no change makes a story late", nothing_late)
+    proved require kept_nothing_late
+
+    in_order = promises.keeps_request_order(before.suite, after.suite)
+    kept_in_order = tx.keeps_rule("a story keeps its turn, and a new one goes last", in_order)
+    proved require kept_in_order
+
+    in_place = promises.leaves_job_in_place(before.suite, after.suite)
+    kept_in_place = tx.keeps_rule("a job that has started is never moved", in_place)
+    proved require kept_in_place
+
+    in_turn = promises.starts_in_turn(before.suite, after.suite, tx.now)
+    kept_in_turn = tx.keeps_rule("only the next story can start", in_turn)
+    proved require kept_in_turn
+
     rules.check_log(before, after, edit tx)
   }
 

@@ -58,8 +58,10 @@ test "no change makes a story late" {
 
 test "a story keeps its turn, and a new one goes last" {
   rule = "a story keeps its turn, and a new one goes last"
-  expect broken_by(:admin, db => db.suite.waiting[1].ticket = 0) == rule
-  expect broken_by(:admin, db => db.suite.waiting.push(story_for(0, 120, 5))) == rule
+  var before = sample_state()
+  before.suite.next_ticket = 9
+  expect broken_from(before, :admin, db => db.suite.waiting[1].ticket = 3) == rule
+  expect broken_from(before, :admin, db => db.suite.waiting.push(story_for(3, 120, 5))) == rule
   expect broken_by(:admin, db => db.suite.waiting[0] = story_for(1, 60, 40)) == rule
 }
 

@@ -14,7 +14,14 @@ pub data Suite {
   job: Job? = none,
   waiting: List<Story> = [],
   next_ticket: Ticket = 1,
-} where @waiting.size <= max_waiting and @waiting.all(story => story.ticket < @next_ticket)
+} where @waiting.size <= max_waiting and has_tickets_in_order(@waiting, @next_ticket)
+
+fn has_tickets_in_order(stories: [Story], next_ticket: Ticket) -> Bool {
+  every later in 0..stories.size {
+    stories[later].ticket < next_ticket
+      and every earlier in 0..later { stories[earlier].ticket < stories[later].ticket }
+  }
+}
 
 // Requests are taken before opening time too, so a suite that's due to open isn't closed.
 pub fn Suite.is_closed(self, now: Minute) -> Bool { @hours.closes_at < now }
