@@ -1,58 +1,117 @@
+import calls { Seen }
 import server/access_test { Customer }
-import server/scenarios { anonymous }
+import server/scenarios { TestClient, anonymous }
 import server/two_worlds
-import ./account { joined, signed_in }
+import ./account { signed_in }
 import ./main { play }
+import ./newsroom {
+  ask_for, at, finish_job, list_newscast, next_booking, open_newsroom, set_hours, start_next,
+}
 import ./people { invited }
+import ./newscasts
+import ./work
+import ./requests
+import ./board
 
-// This fails if a user can see or change what's another's, or use what's only for staff. It finds
-// each export by itself. What the whole newsroom is meant to share is listed here.
-test "each route keeps users apart" with scenarios {
+// This finds each export by itself, and fails if one lets in a stranger, someone who has left, or a
+// role that isn't listed for it below. The newsroom's work is all shared.
+test "each route refuses those whom it isn't for" with scenarios {
   set_time_limit(5m)
-  access_test.run(play, set_up_users, [
-    :shared("/_calls/account/join"),
-    :shared("/_calls/reset/*"),
-    :shared("/_calls/board/current"),
-    :shared("/_calls/requests/ask"),
-    :shared("/_calls/history/*"),
-    :shared("/_calls/hours/*"),
-    :shared("/_calls/newscasts/*"),
-  ])
+  access_test.run(play, set_up_users, [:shared("/*")])
 }
 
-// The test above lets a `:shared` route send anything. This one plays a scene twice, changing only
-// a secret, and fails if any route then sends an outsider something different.
-test "only producers and admins can tell what a member's email address is" with scenarios {
+test "someone who tries another's job is told whose it is" with scenarios {
+  play(() => {
+    room = open_newsroom()
+    _ = room.ann.send(ask_for("Fire", room.noon, 30))
+    expect room.ed.send(ask_for("Storm", room.noon, 30)) fails e
+      and e.message == "Only a reporter can ask for edit time."
+    expect start_next(room.pat) fails e
+      and e.message == "Only the video editor can start, extend or finish a job."
+    expect list_newscast(room.ann, "Late", at("23:00")) fails e
+      and e.message == "Only a producer can set the newscasts and the suite's hours."
+    expect room.bo.send(Server.requests.drop(Seen.of(next_booking(room.bo)))) fails e
+      and e.message == "Only its reporter, a producer or the editor can drop a story."
+    expect anonymous().send(Server.board.current()) fails e and e.kind is :signed_out
+  })
+}
+
+// This plays a scene twice, changing only a secret, and fails if any route then sends an outsider
+// something different.
+test "only producers and admins can tell what someone's email address is" with scenarios {
   set_time_limit(5m)
   two_worlds.run(play, worlds => {
-    (admin, (bo, _)) = (signed_in("admin"), invited("bo"))
+    (admin, (bo, _), (ed, _)) = (signed_in("admin"), invited("bo"), invited("ed", :editor))
     _ = worlds.secretly_either(
       owner: admin,
-      outsiders: [bo, anonymous()],
+      outsiders: [bo, ed, anonymous()],
       () => admin.post_call(Server.people.invite("Ann", "ann@example.com", :reporter)),
       () => admin.post_call(Server.people.invite("Ann", "amy@example.com", :reporter)),
     )
   })
 }
 
-// List what a lower role may use after `except`, so that a route that's added later is refused too.
-const only_for_admins = """
-  /_calls/people/* except /_calls/people/list /_calls/people/invite /_calls/people/withdraw
-  /_calls/people/set_disabled
+// Each role is refused everything but what's after `except`, so a route that's added later is too.
+const open_to_visitors = """
+  /_calls/account/join /_calls/account/sign_in /_calls/reset/* /_calls/session /_calls/sign_out
+  /_calls/live
   """
 
-// This is called for each of two users, on one server. If the test can't make an export work, it
-// prints a line to add here, and a release waits for that.
+const open_to_all = """
+  {open_to_visitors} /_calls/account/* /_calls/board/* /_calls/history/* /_calls/hours/current
+  /_calls/requests/change /_calls/requests/move /_calls/requests/drop
+  """
+
+const not_for_visitors = "/_calls/* except {open_to_visitors}"
+const not_for_reporters = "/_calls/* except {open_to_all} /_calls/requests/ask"
+const not_for_editors = "/_calls/* except {open_to_all} /_calls/work/*"
+
+const not_for_producers = """
+  /_calls/* except {open_to_all} /_calls/hours/* /_calls/newscasts/* /_calls/people/list
+  /_calls/people/invite /_calls/people/withdraw /_calls/people/set_disabled
+  """
+
+// This is called twice on one server.
 fn set_up_users(name: Str) -> Customer {
-  (user, signed_out, admin) = (joined(name), joined("old-{name}"), signed_in("admin"))
+  (admin, (reporter, _)) = (signed_in("admin"), invited(name))
+  ((editor, _), (producer, _)) = (invited("ed-{name}", :editor), invited("pat-{name}", :producer))
+  ((signed_out, _), (leaver, leaver_id)) = (invited("old-{name}"), invited("left-{name}", :admin))
   expect signed_out.post("/_calls/sign_out", "").status() == 204
-  ((clerk, _), (leaver, leaver_id)) =
-    (invited("clerk-{name}", :producer), invited("left-{name}", :producer))
+  admin.send(Server.people.set_disabled(leaver_id, true))
+  use_every_route(name, reporter, editor, producer)
   Customer {
-    people: [user],
-    staff: [copy admin, copy clerk],  // They may see every user's data.
-    staff_only: ["/_calls/people/*"],
-    refused: [(signed_out, "/_calls/account/me"), (clerk, only_for_admins)],
-    leavers: [(leaver, admin.new_call(Server.people.set_disabled(leaver_id, true)))],
+    people: [admin, copy producer, copy editor, copy reporter],
+    refused: [
+      (signed_out, not_for_visitors),
+      (leaver, not_for_visitors),
+      (reporter, not_for_reporters),
+      (editor, not_for_editors),
+      (producer, not_for_producers),
+    ],
   }
+}
+
+// Gives the test working requests to copy, and leaves stories in line for it to try the rest on.
+fn use_every_route(name: Str, reporter: TestClient, editor: TestClient, producer: TestClient) {
+  first_airtime = at(if name == access_test.names[0] { "10:00" } else { "12:00" })
+  list_newscast(producer, "Early {name}", first_airtime)
+  list_newscast(producer, "Late {name}", first_airtime + 1h)
+  set_hours(producer, at("09:00"), first_airtime + 1h)
+  [.., early, late] = producer.send(Server.newscasts.schedule()).newscasts else never
+  for _ in 0..5 { _ = reporter.send(ask_for("About {name}", early.id, 11)) }
+
+  start_next(editor)
+  editor.send(Server.work.add_time(current_ticket(editor), 1))
+  finish_job(editor)
+  producer.send(Server.requests.move(Seen.of(next_booking(producer)), late.id))
+  editor.send(Server.requests.drop(Seen.of(next_booking(editor))))
+
+  // These have no stories, so they can be removed.
+  spares =
+    [10m, 20m].map(gap => newscasts.Details { name: "Spare {name}", airs_at: first_airtime - gap })
+  producer.send(Server.newscasts.add_all(spares))
+}
+
+fn current_ticket(editor: TestClient) -> Int {
+  editor.send(Server.board.current()).job?.slot.booking.ticket else panic("the suite is idle")
 }
