@@ -47,6 +47,7 @@ test "each day has its own log" with test_tabs {
     expect texts(tab, ".shown-day") == ["Yesterday"] and tab.is_visible("Fire")
     expect room.ann.send(Server.history.day(at("00:00"), at("00:00") + 48h)) fails e
       and e.message == "The log is read a day at a time."
+    expect room.ann.send(Server.history.day(at("23:00"), at("00:00"))).is_empty()
   })
 }
 

@@ -9,16 +9,17 @@ import ./suite { Suite }
 pub fn adopt(edit suite: Suite, take proposed: Suite, now: Minute) {
   if not promises.makes_nothing_late(suite, proposed, now) {
     story = promises.first_made_late(suite, proposed, now) else panic("one was made late")
-    fail calls.invalid(
-      if proposed.job?.story.ticket == story.ticket {
-        "That would make “{story.slug}” late, and it's being edited now."
-      } else {
-        "That would make “{story.slug}” late. Shorten, move or drop it first."
-      }
-    )
+    fail calls.invalid(explain(suite, story, now))
   }
 
   suite = proposed
+}
+
+fn explain(suite: Suite, story: Story, now: Minute) -> Text {
+  position = suite.position_of(story.ticket)
+    else return "That would make “{story.slug}” late, and it's being edited now."
+  how_late = if suite.spare(suite.waiting[position], now) < 0 { "even later" } else { "late" }
+  "That would make “{story.slug}” {how_late}. Shorten, move or drop it first."
 }
 
 // The suite as it would be if this newscast aired at another time.

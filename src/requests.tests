@@ -1,8 +1,8 @@
 import tasks
-import server/scenarios { kill, start }
+import server/scenarios { kill, start, wait }
 import ./main { play }
 import ./newsroom {
-  ask_for, at, line, next_booking, open_newsroom, set_hours, start_next, wait_until,
+  ask_for, at, line, list_newscast, next_booking, open_newsroom, set_hours, start_next, wait_until,
 }
 import ./people { invited }
 import ./hours
@@ -98,6 +98,24 @@ test "a request is booked once, even if the server crashes or its disk fails" {
     kill()
     start([])
     expect room.bo.send(Server.board.current()).line.map(slot => slot.booking.slug) == ["Fire"]
+  })
+}
+
+test "a story that's left overnight stays in line, and the suite can open around it" {
+  play(() => {
+    room = open_newsroom()
+    _ = room.ann.send(ask_for("Fire", room.noon, 60))
+    wait(24h)
+    expect set_hours(room.pat, at("10:00") + 24h, at("23:00") + 24h) fails e
+      and e.message == "That would make “Fire” even later. Shorten, move or drop it first."
+    set_hours(room.pat, at("09:00") + 24h, at("23:00") + 24h)
+    list_newscast(room.pat, "Tuesday noon", at("12:00") + 24h)
+
+    listed = room.bo.send(Server.board.current()).newscasts
+    expect listed.map(newscast => (newscast.name, newscast.room))
+      == [("Noon", 0), ("Tuesday noon", 119)]
+    room.ann.send(Server.requests.move(Seen.of(next_booking(room.ann)), listed[1].id))
+    expect room.ann.send(Server.board.current()).line[0].outlook == :spare(119)
   })
 }
 
