@@ -207,3 +207,24 @@ test "the wall display follows the suite, and has no buttons even for the editor
     expect tab.is_visible("And 2 more") and tab.count(css("main button")) == 0
   })
 }
+
+test "only a story with under ten minutes to spare is marked as tight" {
+  play(() => {
+    room = open_newsroom()
+    _ = room.ann.send(ask_for("Fire", room.noon, 169))
+    _ = room.ann.send(ask_for("Storm", room.noon, 1))
+    expect texts(room.bo.open_tab("/"), ".story .badge.warning") == ["9 min to spare"]
+  })
+}
+
+test "a newscast that has aired keeps its late story, but can't be chosen" {
+  play(() => {
+    room = open_newsroom()
+    _ = room.ann.send(ask_for("Fire", room.noon, 30))
+    wait_until("12:00")
+    tab = room.bo.open_tab("/")
+    expect texts(tab, ".airtime") == ["Aired at 12:00 PM", "6:00 PM, in 6 h"]
+    expect texts(tab, ".story .badge") == ["31 min late"]
+    expect texts(tab, ".choices label > small") == ["Room for 329 min"]
+  })
+}

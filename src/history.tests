@@ -66,3 +66,18 @@ test "for an hour, a reporter is told that someone else has dropped their story"
     expect texts(tab, ".dropped").is_empty()
   })
 }
+
+test "a story made air with seconds to spare, and didn't if it was seconds over" {
+  play(() => {
+    room = open_newsroom()
+    for slug in ["Fire", "Storm"] { _ = room.ann.send(ask_for(slug, room.noon, 30)) }
+    for minute in ["11:59", "12:00"] {
+      start_next(room.ed)
+      wait_until(minute)
+      finish_job(room.ed)
+    }
+
+    entries = room.ann.send(Server.history.day(at("00:00"), at("23:00")))
+    expect entries.map(entry => entry.ending) == [Ending.made_air, Ending.missed_air(1)]
+  })
+}

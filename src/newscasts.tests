@@ -120,3 +120,17 @@ test "a copy keeps the clock's time when the clocks change, and skips what's pas
     expect texts(tab, ".day time, .day strong") == ["6:00 PM", "Six"]
   })
 }
+
+test "a newscast isn't removed while its story is being edited, or from a stale screen" {
+  play(() => {
+    room = open_newsroom()
+    _ = room.ann.send(ask_for("Fire", room.noon, 30))
+    start_next(room.ed)
+    [noon, six] = room.pat.send(Server.newscasts.schedule()).newscasts else never
+    expect room.pat.send(Server.newscasts.remove(Seen.of(noon))) fails e
+      and e.message == "Noon can't be removed while “Fire” is booked for it."
+    retime(room, room.six, at("18:30"))
+    expect room.pat.send(Server.newscasts.remove(Seen.of(six))) fails e
+      and e.code == "changed_elsewhere"
+  })
+}

@@ -145,3 +145,15 @@ test "a hidden tab's title keeps up with the line" with test_tabs {
     expect tab.title() == "9:31 AM: Budget"
   })
 }
+
+test "Start isn't offered until the suite opens" with test_tabs {
+  play(() => {
+    room = open_newsroom()
+    set_hours(room.pat, at("09:05"), at("23:00"))
+    _ = room.ann.send(ask_for("Fire", room.noon, 30))
+    tab = room.ed.open_tab("/")
+    expect not tab.is_visible("Start Fire")
+    wait_until("09:05")
+    expect tab.is_visible("Start Fire")
+  })
+}
