@@ -28,6 +28,7 @@ pub fn Request.with_ticket(self, ticket: Ticket) -> Story {
 pub fn book(edit suite: Suite, request: Request, now: Minute) -> Story {
   claim succeeds == (old suite.waiting.size < max_waiting and fits(old suite, request, now))
   claim if fails { identical(suite, old suite) }
+  claim if succeeds { result == request.with_ticket(old suite.next_ticket) }
   claim if succeeds {
     suite.waiting == old suite.waiting + [result] and suite.job == old suite.job
   }

@@ -69,6 +69,7 @@ export mutation move(
   seen: Seen<Booking>,
   newscast_id: Text,
 ) {
+  // The two `spec` values are only for the proof that a move makes nothing late.
   spec with_story = db.suite
   saved = take_from_line(edit db, user, seen, :change)
   spec without_story = db.suite
@@ -94,6 +95,8 @@ fn take_from_line(
   seen: Seen<Booking>,
   action: access.StoryAction,
 ) -> Story {
+  claim every now: Minute { promises.makes_nothing_late(old db.suite, db.suite, now) }
+
   position = access.waiting_story(db, user, seen.value.ticket, action)
   seen.check_unchanged(board.booking(db.suite.waiting[position]))
   db.suite.waiting.remove(position)

@@ -24,6 +24,8 @@ pub data Story {
 
 // The order of work is by airtime, and then by who asked first.
 pub fn Story.is_ahead_of(self, other: Story) -> Bool {
+  claim result == ((@airs_at, @ticket) < (other.airs_at, other.ticket))
+
   @airs_at < other.airs_at or (@airs_at == other.airs_at and @ticket < other.ticket)
 }
 
@@ -39,4 +41,10 @@ fn Job.planned_end(self) -> Int {
 pub fn Job.minutes_over(self, now: Minute) -> Int { max(0, now - @planned_end()) }
 
 // A job that has run over is taken to be about to finish.
-pub fn Job.ready_at(self, now: Minute) -> Int { max(now, @planned_end()) }
+pub fn Job.ready_at(self, now: Minute) -> Int {
+  // The plan leaves a job every second of its time.
+  claim result * 60_000_000 >= @started_at.micros() + (@story.minutes + @extra_minutes) * 60_000_000
+  claim result >= now
+
+  max(now, @planned_end())
+}

@@ -40,6 +40,7 @@ pub fn Suite.position_of(self, ticket: Ticket) -> Size? {
 pub fn Suite.free_at(self, now: Minute) -> Int {
   claim result >= now and result >= @hours.opens_at
   claim if @job is some(job) { result >= job.ready_at(now) }
+  claim result == now or result == @hours.opens_at or @job?.ready_at(now) == result
 
   max(@hours.opens_at, if @job is some(job) { job.ready_at(now) } else { now })
 }
