@@ -16,6 +16,7 @@ time { font-variant-numeric: tabular-nums; white-space: nowrap }
 /* This keeps its width when a row has no menu, so that the rows line up. */
 .options { flex: none; width: 2rem }
 .short-form { max-width: 28rem }
+main > .alert { max-width: none }
 
 .sign-in { width: 100%; max-width: 24rem; margin-inline: auto }
 .welcome { display: grid; gap: 0.75rem; justify-items: center; margin-block: 10vh 2rem; text-align: center }

@@ -19,7 +19,7 @@
 
 .bar {
   inset-block: 0.27em; min-width: 3px; overflow: hidden; border-radius: 0.35em; outline: 1px solid var(--card);
-  background: color-mix(in oklab, var(--primary) 28%, var(--card)); color: var(--foreground);
+  background: color-mix(in oklab, var(--primary-text) 32%, var(--card)); color: var(--foreground);
   font-size: 0.75em; font-weight: 550; line-height: 2.1em; text-indent: 0.5em; text-overflow: ellipsis; white-space: nowrap;
 }
 .bar.mine { background: var(--primary); color: var(--primary-foreground) }
