@@ -22,7 +22,7 @@
 | Drop a waiting story | their own | any | any | any |
 | Start and finish jobs, and add time to one | | yes | | yes |
 | List newscasts and set the suite's hours | | | yes | yes |
-| See email addresses, and invite reporters | | | yes | yes |
+| See email addresses, invite reporters, and disable reporters and editors | | | yes | yes |
 | Give roles | | | | yes |
 
 Someone who isn't signed in sees nothing, and nobody joins without an invitation.
@@ -36,7 +36,8 @@ Someone who isn't signed in sees nothing, and nobody joins without an invitation
 - A request is for 1 to 480 minutes, and the reporter has to say that their footage is in hand. At most 100 stories can wait at once.
 - Requests are taken from when the hours are set until closing time. The editor can't start before opening time, but can work on after closing.
 - There's one line, which carries on past midnight, so tonight's suite can edit for tomorrow morning's newscast.
-- A newscast is listed up to a week ahead, and no two air in the same minute. One can't be removed while a story is waiting or being edited for it.
+- "Close now" is refused while the suite has work to do.
+- A newscast or a closing time can be up to a week ahead. No two newscasts air in the same minute, and one can't be removed while a story is waiting or being edited for it.
 - The lineup offers the newscasts of the next 24 hours.
 - Times are shown in the time zone of the reader's device, but go by the server's clock.
 - If someone else drops a reporter's story, the reporter's lineup says so for an hour.
