@@ -41,7 +41,9 @@ test "requests are answered as by trying every length" (requests: List<(Hour, Sh
     airs_at: Minute = hour * 60
     var most = 0
     while is_all_in_time(inserted(line, airs_at, most + 1)) { most += 1 }
-    if minutes <= most {
+    if line.size == 100 {
+      expect book(edit suite, request_for(airs_at, minutes), 0) fails Refusal.line_is_full
+    } else if minutes <= most {
       _ = book(edit suite, request_for(airs_at, minutes), 0)
       line = inserted(line, airs_at, minutes)
     } else {
