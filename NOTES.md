@@ -29,6 +29,7 @@ Someone who isn't signed in sees nothing, and nobody joins without an invitation
 
 ## Other rules
 - A story is in time if it's finished by its newscast's airtime and by closing time. Finishing on the dot counts.
+- A late story gets later if it would be ready further past the earlier of those two times, or further past its airtime. So one that misses only closing time is never made to miss air.
 - Plans are in whole minutes, and a minute that has begun is gone. At 9:00:20, the next story is planned for 9:01.
 - A job that runs over is taken to be about to finish, until the editor adds time to it.
 - A late story keeps its place, even after its newscast has aired, until it's edited, moved or dropped.

@@ -2,7 +2,10 @@ import test_tabs
 import server/scenarios { wait }
 import ./account { sign_in_by_form }
 import ./main { play }
-import ./newsroom { Newsroom, ask_for, at, line, list_newscast, open_newsroom, start_next, texts }
+import ./newsroom {
+  Newsroom, ask_for, at, line, list_newscast, open_newsroom, set_hours, start_next, texts,
+  wait_until,
+}
 import ./people { invited }
 import ./board
 
@@ -68,6 +71,20 @@ test "a new airtime can't make the job in the suite late" {
       and e.message == "That would make “Fire” late, and it's being edited now."
     retime(room, room.noon, at("10:41"))
     expect room.ann.send(Server.board.current()).job?.slot.outlook == :spare(0)
+  })
+}
+
+test "a new airtime can't come before a story that's running past closing time is ready" {
+  is_started = each(false, true)
+  play(() => {
+    room = open_newsroom()
+    set_hours(room.pat, at("09:00"), at("10:00"))
+    _ = room.ann.send(ask_for("Fire", room.noon, 50))
+    wait_until("09:39")
+    if is_started { start_next(room.ed) }
+    expect retime(room, room.noon, at("10:29")) fails e
+      and e.message.starts_with("That would make “Fire”")
+    retime(room, room.noon, at("10:30"))
   })
 }
 

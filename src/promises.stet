@@ -23,17 +23,34 @@ pub fn first_made_late(before: Suite, after: Suite, now: Minute) -> Story? {
   after.lineup().first_where(story => not is_no_worse_off(story, before, after, now))
 }
 
+// How many minutes too late a story will be ready. Airtime is counted by itself as well, since the
+// editor can work on after closing, and so a story that misses closing time may still make air.
+data Lateness { past_deadline: Int, past_air: Int }
+
+fn Lateness.is_within(self, limit: Lateness) -> Bool {
+  @past_deadline <= limit.past_deadline and @past_air <= limit.past_air
+}
+
+fn lateness(suite: Suite, story: Story, ready_at: Int) -> Lateness {
+  Lateness {
+    past_deadline: max(0, ready_at - suite.deadline(story.airs_at)),
+    past_air: max(0, ready_at - story.airs_at),
+  }
+}
+
 fn is_no_worse_off(story: Story, before: Suite, after: Suite, now: Minute) -> Bool {
-  spare = after.spare(story, now)
-  spare >= 0
-    or before.waiting.any(was => was.ticket == story.ticket and spare >= before.spare(was, now))
+  late = lateness(after, story, after.ready_at(story, now))
+  late.past_deadline == 0 or before.waiting.any(was => {
+    was.ticket == story.ticket and late.is_within(lateness(before, was, before.ready_at(was, now)))
+  })
 }
 
 // A job that has only just started is as it was promised, since it starts when the plan said.
 fn job_is_no_worse_off(before: Suite, after: Suite, now: Minute) -> Bool {
   was = before.job else return true
   job = after.job else return true
-  after.job_spare(job, now) >= min(0, before.job_spare(was, now))
+  late = lateness(after, job.story, job.ready_at(now))
+  late.is_within(lateness(before, was.story, was.ready_at(now)))
 }
 
 // A newscast's stories go by their tickets. So they stay in the order of the requests if no story

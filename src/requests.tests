@@ -119,6 +119,20 @@ test "a story that's left overnight stays in line, and the suite can open around
   })
 }
 
+test "new hours can't cost a story its newscast, even once it has missed closing time" {
+  play(() => {
+    room = open_newsroom()
+    set_hours(room.pat, at("09:00"), at("10:00"))
+    _ = room.ann.send(ask_for("Fire", room.noon, 50))
+    wait_until("10:30")
+    expect room.ann.send(Server.board.current()).line[0].outlook is :past_closing
+    expect set_hours(room.pat, at("11:11"), at("23:00")) fails e
+      and e.message == "That would make “Fire” even later. Shorten, move or drop it first."
+    set_hours(room.pat, at("11:10"), at("23:00"))
+    expect room.ann.send(Server.board.current()).line[0].outlook == :spare(0)
+  })
+}
+
 // ## Changing a request
 
 fn resize(seen: Booking, minutes: Minutes) -> calls.ExportCall<Details> {

@@ -61,10 +61,6 @@ pub fn Suite.spare(self, story: Story, now: Minute) -> Int {
   @deadline(story.airs_at) - @ready_at(story, now)
 }
 
-pub fn Suite.job_spare(self, job: Job, now: Minute) -> Int {
-  @deadline(job.story.airs_at) - job.ready_at(now)
-}
-
 // The waiting stories, in the order that they'll be edited.
 pub fn Suite.lineup(self) -> List<Story> {
   claim is_permutation(result, @waiting)
