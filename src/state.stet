@@ -5,6 +5,7 @@ import server/saved_state
 import server/store
 import ./clock
 import ./clock { Minute }
+import ./harms
 import ./promises
 import ./roles { Role }
 import ./rules
@@ -59,6 +60,16 @@ pub fn State.newscast_of(self, story: Story) -> Newscast {
   @newscasts.get(story.newscast_id) else panic("a story's newscast is always listed")
 }
 
+// Every story is for a listed newscast, and its copy of the airtime is right.
+pub spec fn State.is_valid(self) -> Bool {
+  every story in @suite.waiting { @newscasts.row(story.newscast_id)?.airs_at == story.airs_at }
+    and if @suite.job is some(job) {
+      @newscasts.row(job.story.newscast_id)?.airs_at == job.story.airs_at
+    }
+}
+
+pub proof fn new_state_is_valid() { claim State {}.is_valid() }
+
 pub fn State.record(edit self, tx: saved_state.Tx, story: Story, outcome: Outcome) {
   newscast = @newscast_of(story).name
   @log.insert(story.ticket, LogEntry { story, newscast, outcome, at: tx.now, by_id: tx.user_id })
@@ -88,8 +99,9 @@ pub State is saved_state.Stored {
     rules.check_duties(before, after, edit tx)
     rules.check_owners(before.suite, after.suite, edit tx)
 
-    nothing_late = promises.makes_nothing_late(before.suite, after.suite, clock.round_up(tx.now))
-      or promises.only_adds_time(before.suite, after.suite)
+    now = clock.round_up(tx.now)
+    only_adds_time = promises.only_adds_time(before.suite, after.suite)
+    nothing_late = promises.makes_nothing_late(before.suite, after.suite, now) or only_adds_time
     kept_nothing_late = tx.keeps_rule("no change makes a story late", nothing_late)
     proved require kept_nothing_late
 
@@ -106,14 +118,25 @@ pub State is saved_state.Stored {
     proved require kept_in_turn
 
     rules.check_log(before, after, edit tx)
+
+    // These never run. The first shows that no change relies on the guard in `invariants`.
+    if not tx.skips_proof {
+      proved require if before.is_valid() { after.is_valid() }
+      proved require if before.is_valid() { harms.plans_in_request_order(after, now) }
+      proved require if before.is_valid() { harms.starts_in_request_order(before, after) }
+      proved require if before.is_valid() and not only_adds_time {
+        harms.costs_no_story_its_newscast(before, after, now)
+      }
+    }
   }
 
   // These hold of all that's saved, and a new release tests them before it starts.
-  fn invariants(_before: State, after: State, edit checks: saved_state.Checks) {
+  fn invariants(before: State, after: State, edit checks: saved_state.Checks) {
     airtimes_agree = after.suite.stories().all(story => {
       after.newscasts.get(story.newscast_id)?.airs_at == story.airs_at
     })
 
     checks.guard_rule("a story is planned by its newscast's airtime", airtimes_agree)
+    proved require if before.is_valid() and checks.have_passed() { after.is_valid() }
   }
 }

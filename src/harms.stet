@@ -1,0 +1,56 @@
+// What must never happen to a reporter, in the brief's own terms. These go by the airtime that's
+// listed for a newscast, and not by a story's copy of it, and they share nothing with
+// promises.stet. `State.rules` proves each of them for every change.
+import ./clock { Minute }
+import ./state { State }
+import ./story { Job, Story }
+
+// Every story will be ready for its newscast, unless it was going to miss it before this change.
+pub spec fn costs_no_story_its_newscast(before: State, after: State, now: Minute) -> Bool {
+  every story in after.suite.waiting {
+    makes_air(after, story, now) or was_missing_air(before, story, now)
+  }
+    and if after.suite.job is some(job) {
+      job_makes_air(after, job, now) or was_missing_air(before, job.story, now)
+    }
+}
+
+spec fn was_missing_air(before: State, story: Story, now: Minute) -> Bool {
+  any was in before.suite.waiting {
+    was.ticket == story.ticket and not makes_air(before, was, now)
+  }
+    or (before.suite.job is some(job)
+      and job.story.ticket == story.ticket
+      and not job_makes_air(before, job, now))
+}
+
+spec fn makes_air(state: State, story: Story, now: Minute) -> Bool {
+  state.newscasts.row(story.newscast_id) is some(newscast)
+    and state.suite.ready_at(story, now) <= newscast.airs_at
+}
+
+spec fn job_makes_air(state: State, job: Job, now: Minute) -> Bool {
+  state.newscasts.row(job.story.newscast_id) is some(newscast)
+    and job.ready_at(now) <= newscast.airs_at
+}
+
+// Of two stories for one newscast, the first to be requested is planned to end before the other
+// starts.
+pub spec fn plans_in_request_order(state: State, now: Minute) -> Bool {
+  every first in state.suite.waiting {
+    every second in state.suite.waiting {
+      if first.newscast_id == second.newscast_id and first.ticket < second.ticket {
+        state.suite.ready_at(first, now) <= state.suite.starts_at(second, now)
+      }
+    }
+  }
+}
+
+// No job starts while an earlier request for its newscast is waiting.
+pub spec fn starts_in_request_order(before: State, after: State) -> Bool {
+  if before.suite.job is none and after.suite.job is some(job) {
+    every other in before.suite.waiting {
+      other.newscast_id != job.story.newscast_id or job.story.ticket <= other.ticket
+    }
+  }
+}
