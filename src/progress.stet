@@ -7,6 +7,7 @@ import ./suite { Suite }
 pub type Obstacle = busy(with: Story) | not_open | not_waiting | out_of_turn(next: Story)
 
 pub fn start(edit suite: Suite, ticket: Ticket, now: Moment) {
+  claim succeeds == may_start(old suite, ticket, now)
   claim if fails { identical(suite, old suite) }
   claim if succeeds {
     old suite.job is none
@@ -16,7 +17,7 @@ pub fn start(edit suite: Suite, ticket: Ticket, now: Moment) {
   }
 
   if suite.job is some(job) { fail Obstacle.busy(job.story) }
-  if now < clock.moment(suite.hours.opens_at) { fail Obstacle.not_open }
+  if clock.round_down(now) < suite.hours.opens_at { fail Obstacle.not_open }
   position = suite.position_of(ticket) else fail Obstacle.not_waiting
   story = copy suite.waiting[position]
   if suite.lineup().first_where(other => other.is_ahead_of(story)) is some(next) {
@@ -25,6 +26,15 @@ pub fn start(edit suite: Suite, ticket: Ticket, now: Moment) {
 
   _ = suite.waiting.remove(position)
   suite.job = Job { story, started_at: now }
+}
+
+// The suite is free and open, and this story is next in line.
+spec fn may_start(suite: Suite, ticket: Ticket, now: Moment) -> Bool {
+  suite.job is none
+    and clock.round_down(now) >= suite.hours.opens_at
+    and any story in suite.waiting {
+      story.ticket == ticket and every other in suite.waiting { not other.is_ahead_of(story) }
+    }
 }
 
 // The job as it is once it needs `more` minutes than the plan now gives it. This is none if that

@@ -1,4 +1,5 @@
 // What the suite has promised its reporters, as tests on a change from one Suite to the next.
+import ./clock
 import ./clock { Minute }
 import ./story { Story }
 import ./suite { Suite }
@@ -77,13 +78,22 @@ pub fn leaves_job_in_place(before: Suite, after: Suite) -> Bool {
     and job.started_at == was.started_at
 }
 
-// Whether a job that has just started was waiting, with no story ahead of it, and started now.
+// Whether a job that has just started was next in line and has left the line, and started now with
+// just the minutes that were booked.
 pub fn starts_in_turn(before: Suite, after: Suite, now: Moment) -> Bool {
   job = after.job else return true
   before.job is not none
     or (job.started_at == now
+      and job.extra_minutes == 0
       and before.waiting.has(job.story)
-      and not before.waiting.any(other => other.is_ahead_of(job.story)))
+      and not before.waiting.any(other => other.is_ahead_of(job.story))
+      and not after.waiting.any(other => other.ticket == job.story.ticket))
+}
+
+// Whether a job that has just started did so at opening time or later.
+pub fn waits_for_opening(before: Suite, after: Suite) -> Bool {
+  job = after.job else return true
+  before.job is not none or clock.round_down(job.started_at) >= before.hours.opens_at
 }
 
 // Whether all that has changed is how long the editor expects the job to take.

@@ -117,6 +117,10 @@ pub State is saved_state.Stored {
     kept_in_turn = tx.keeps_rule("only the next story can start", in_turn)
     proved require kept_in_turn
 
+    is_open = promises.waits_for_opening(before.suite, after.suite)
+    kept_is_open = tx.keeps_rule("no job starts before opening time", is_open)
+    proved require kept_is_open
+
     rules.check_log(before, after, edit tx)
 
     // These never run. The first shows that no change relies on the guard in `invariants`.

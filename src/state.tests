@@ -95,6 +95,37 @@ test "only the editor starts a story, and only the next one" {
     == "only the editor runs the suite"
 }
 
+test "a story starts now and as it was booked, and leaves the line" {
+  rule = "only the next story can start"
+  first = story_for(1, 120, 40)
+  changed = each(
+    Job { story: first, started_at: Moment.epoch() + 1s },
+    Job { story: first, started_at: Moment.epoch(), extra_minutes: 1 },
+    Job { story: story_for(1, 120, 39), started_at: Moment.epoch() },
+  )
+  expect broken_by(:editor, db => {
+    start_story(edit db, 0)
+    db.suite.job = changed
+  }) == rule
+
+  var short = sample_state()
+  short.suite.waiting[0].minutes = 5
+  expect broken_from(short, :editor, db => {
+    db.suite.job = Job { story: db.suite.waiting[0], started_at: Moment.epoch() }
+  }) == rule
+}
+
+test "no job starts before opening time" {
+  rule = "no job starts before opening time"
+  var before = sample_state()
+  before.suite.hours.opens_at = 1
+  expect broken_from(before, :editor, db => start_story(edit db, 0)) == rule
+  expect broken_from(before, :admin, db => {
+    db.suite.hours.opens_at = 0
+    start_story(edit db, 0)
+  }) == rule
+}
+
 test "a job that has started is never moved" {
   first = story_for(1, 120, 40)
   moved = each(
