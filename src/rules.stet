@@ -1,24 +1,8 @@
-// The rules about the log and about who may change what. `State.rules` checks them on every change.
+// The rules about who may change what. `State.rules` checks them on every change.
 import server/saved_state { Tx }
 import ./roles
 import ./state { State }
 import ./suite { Suite }
-
-pub fn check_log(before: State, after: State, edit tx: Tx) {
-  tx.guard_rule("the log is never rewritten", after.log.all_old_rows(before.log, _ => false))
-
-  job_is_kept = match (before.suite.job, after.suite.job) {
-    (some(job), none) => after.log.get(job.story.ticket)?.outcome == :finished(job.started_at)
-    else => true
-  }
-
-  tx.guard_rule("a job leaves the suite only by being finished", job_is_kept)
-
-  remaining = after.suite.stories().map(story => story.ticket)
-  all_kept =
-    before.suite.waiting.all(story => remaining.has(story.ticket) or after.log.has(story.ticket))
-  tx.guard_rule("a story that leaves the line goes in the log", all_kept)
-}
 
 pub fn check_duties(before: State, after: State, edit tx: Tx) {
   State { names, newscasts, suite, log: _ } = after

@@ -6,6 +6,7 @@ import server/store
 import ./clock
 import ./clock { Minute }
 import ./harms
+import ./logbook
 import ./promises
 import ./roles { Role }
 import ./rules
@@ -121,7 +122,21 @@ pub State is saved_state.Stored {
     kept_is_open = tx.keeps_rule("no job starts before opening time", is_open)
     proved require kept_is_open
 
-    rules.check_log(before, after, edit tx)
+    log_is_fixed = after.log.all_old_rows(before.log, _ => false)
+    kept_log_is_fixed = tx.keeps_rule("the log is never rewritten", log_is_fixed)
+    proved require kept_log_is_fixed
+
+    is_finished = logbook.job_leaves_finished(before, after)
+    kept_is_finished = tx.keeps_rule("a job leaves the suite only by being finished", is_finished)
+    proved require kept_is_finished
+
+    none_lost = logbook.loses_no_story(before, after)
+    kept_none_lost = tx.keeps_rule("a story that leaves the line goes in the log", none_lost)
+    proved require kept_none_lost
+
+    log_is_true = logbook.tells_the_truth(before, after, tx)
+    kept_log_is_true = tx.keeps_rule("the log says just what happened", log_is_true)
+    proved require kept_log_is_true
 
     // These never run. The first shows that no change relies on the guard in `invariants`.
     if not tx.skips_proof {

@@ -155,6 +155,84 @@ test "no story vanishes, and the log is never rewritten" {
   expect broken_from(busy_state(), :admin, db => db.log.remove(0)) == "the log is never rewritten"
 }
 
+fn finish_job(edit db: State) {
+  job = db.suite.job.take() else panic("the suite is idle")
+  log_story(edit db, job.story, :finished(job.started_at))
+}
+
+test "a job can't go back in line, even if it's logged as finished" {
+  rule = "a job leaves the suite only by being finished"
+  expect broken_from(busy_state(), :editor, db => finish_job(edit db)) is none
+  expect broken_from(busy_state(), :admin, db => {
+    finish_job(edit db)
+    add_story(edit db, 120, 40)
+  }) == rule
+
+  outcome = each(Outcome.dropped, :moved("News"), :finished(Moment.epoch() - 1m))
+  expect broken_from(busy_state(), :admin, db => {
+    db.suite.job = none
+    log_story(edit db, story_for(1, 120, 40), outcome)
+  }) == rule
+}
+
+const true_log = "the log says just what happened"
+
+test "the log can't misreport a story that's taken out of line" {
+  story = story_for(2, 120, 60)
+  honest = LogEntry { story, newscast: "News", outcome: :dropped, at: Moment.epoch(), by_id: "ann" }
+  entry = each(
+    honest,
+    LogEntry { ..honest, outcome: :finished(Moment.epoch()) },
+    LogEntry { ..honest, outcome: :moved("News") },
+    LogEntry { ..honest, story: story_for(2, 120, 5) },
+    LogEntry { ..honest, story: story_for(2, 60, 60) },
+    LogEntry { ..honest, story: story_for(7, 120, 60) },
+    LogEntry { ..honest, newscast: "Sport" },
+    LogEntry { ..honest, at: Moment.epoch() - 1m },
+    LogEntry { ..honest, by_id: "bo" },
+  )
+  broken = broken_by(:reporter, db => {
+    _ = db.suite.waiting.remove(1)
+    db.log.put(2, entry)
+  })
+
+  expect broken == if entry == honest { none } else { some(Text(true_log)) }
+}
+
+test "the log can't misreport a job, or name a story that hasn't left" {
+  expect broken_from(busy_state(), :editor, db => {
+    db.suite.job = none
+    log_story(edit db, story_for(1, 120, 5), :finished(Moment.epoch()))
+  }) == true_log
+
+  story = each(story_for(1, 120, 40), story_for(2, 120, 60), story_for(9, 120, 5))
+  outcome = each(Outcome.dropped, :finished(Moment.epoch()))
+  expect broken_from(busy_state(), :admin, db => log_story(edit db, story, outcome)) == true_log
+}
+
+test "a story that has just started isn't logged as dropped" {
+  expect broken_by(:editor, db => {
+    start_story(edit db, 0)
+    log_story(edit db, story_for(1, 120, 40), :dropped)
+  }) == true_log
+}
+
+// Logs the first story as moved to the newscast of this name, and books `successor` in its place.
+fn move_first(edit db: State, to: NewscastName, successor: Story) {
+  story = db.suite.waiting.remove(0)
+  log_story(edit db, story, :moved(to))
+  db.suite.next_ticket += 1
+  db.suite.waiting.push(successor)
+}
+
+test "a story that's logged as moved is in line for that newscast, just as it was" {
+  moved = story_for(3, 60, 40)
+  expect broken_by(:producer, db => move_first(edit db, "News", moved)) is none
+  expect broken_by(:producer, db => move_first(edit db, "Sport", moved)) == true_log
+  other = each(story_for(3, 60, 39), story_for(3, 120, 40), Story { ..moved, slug: "Other" })
+  expect broken_by(:admin, db => move_first(edit db, "News", other)) == true_log
+}
+
 test "a reporter can't touch another's story, and the editor can only drop it" {
   var before = sample_state()
   before.suite.waiting[1].reporter_id = "bo"
