@@ -73,8 +73,7 @@ fn is_same_request(was: Story, story: Story) -> Bool {
 pub fn leaves_job_in_place(before: Suite, after: Suite) -> Bool {
   was = before.job else return true
   job = after.job else return true
-  is_same_request(was.story, job.story)
-    and job.story.minutes == was.story.minutes
+  job.story == Story { ..was.story, airs_at: job.story.airs_at }
     and job.started_at == was.started_at
 }
 

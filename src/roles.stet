@@ -30,3 +30,11 @@ pub table Role.has_duty(self, duty: Duty) -> Bool {
   :producer | :plan_day     => true
   _         | _             => false
 }
+
+// The mutations and the store's rules both go by these functions, so only this would notice a
+// mistake in one.
+pub proof fn duties_by_rank(rank: Int) {
+  claim with_rank(rank).has_duty(:request_time) == (rank <= 0 or rank >= 5)
+  claim with_rank(rank).has_duty(:run_suite) == (rank == 1 or rank >= 5)
+  claim with_rank(rank).has_duty(:plan_day) == (rank >= 2)
+}

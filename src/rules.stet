@@ -1,43 +1,49 @@
-// The rules about who may change what. `State.rules` checks them on every change.
+// Who may change what, as tests on a change from one State to the next.
 import server/saved_state { Tx }
 import ./roles
+import ./roles { Duty }
 import ./state { State }
+import ./story { Story }
 import ./suite { Suite }
 
-pub fn check_duties(before: State, after: State, edit tx: Tx) {
-  State { names, newscasts, suite, log: _ } = after
-  role = roles.with_rank(tx.role)
+fn has_duty(tx: Tx, duty: Duty) -> Bool { roles.with_rank(tx.role).has_duty(duty) }
 
-  only_own_name = names.all_changes(before.names, (member_id, _, _) => member_id == tx.user_id)
-  tx.guard_rule(
-    "only a producer can set someone else's name",
-    only_own_name or role.has_duty(:plan_day),
-  )
-
-  same_newscasts = newscasts.all_changes(before.newscasts, (_, _, _) => false)
-  same_plan = same_newscasts and suite.hours == before.suite.hours
-  tx.guard_rule("only a producer plans the day", same_plan or role.has_duty(:plan_day))
-
-  same_work = suite.job?.started_at == before.suite.job?.started_at
-    and suite.job?.extra_minutes == before.suite.job?.extra_minutes
-  tx.guard_rule("only the editor runs the suite", same_work or role.has_duty(:run_suite))
+pub fn may_set_names(before: State, after: State, tx: Tx) -> Bool {
+  has_duty(tx, :plan_day)
+    or after.names.all_changes(before.names, (member_id, _, _) => member_id == tx.user_id)
 }
 
-pub fn check_owners(before: Suite, after: Suite, edit tx: Tx) {
-  role = roles.with_rank(tx.role)
-  is_producer = role.has_duty(:plan_day)
+pub fn may_set_plan(before: State, after: State, tx: Tx) -> Bool {
+  same_newscasts = after.newscasts.all_changes(before.newscasts, (_, _, _) => false)
+  has_duty(tx, :plan_day) or (same_newscasts and after.suite.hours == before.suite.hours)
+}
 
-  only_own_written =
-    after.waiting.all(story => story.reporter_id == tx.user_id or before.waiting.has(story))
-  tx.guard_rule(
-    "only its reporter or a producer books or changes a story",
-    only_own_written or is_producer,
-  )
+pub fn may_set_job(before: Suite, after: Suite, tx: Tx) -> Bool {
+  same_work = after.job?.started_at == before.job?.started_at
+    and after.job?.extra_minutes == before.job?.extra_minutes
+  same_work or has_duty(tx, :run_suite)
+}
 
-  only_own_removed =
-    before.waiting.all(story => story.reporter_id == tx.user_id or after.waiting.has(story))
-  tx.guard_rule(
-    "a reporter can't take another's story out of line",
-    only_own_removed or is_producer or role.has_duty(:run_suite),
-  )
+pub fn may_write_stories(before: Suite, after: Suite, tx: Tx) -> Bool {
+  has_duty(tx, :plan_day)
+    or after.waiting.all(story => story.reporter_id == tx.user_id or before.waiting.has(story))
+}
+
+pub fn may_remove_stories(before: Suite, after: Suite, tx: Tx) -> Bool {
+  has_duty(tx, :plan_day)
+    or has_duty(tx, :run_suite)
+    or before.waiting.all(story => story.reporter_id == tx.user_id or after.waiting.has(story))
+}
+
+// A story with a new ticket is either a reporter's own request, or one that has just been moved.
+pub fn may_add_stories(before: State, after: State, tx: Tx) -> Bool {
+  after.suite.waiting.all(story => {
+    story.ticket < before.suite.next_ticket
+      or (story.reporter_id == tx.user_id and has_duty(tx, :request_time))
+      or before.suite.waiting.any(was => was_moved_to(story, was, after))
+  })
+}
+
+fn was_moved_to(story: Story, was: Story, after: State) -> Bool {
+  was.reporter_id == story.reporter_id and after.log.get(was.ticket)?.outcome is some(:moved(_))
 }

@@ -97,9 +97,36 @@ pub State is saved_state.Stored {
   // This runs after every change, whichever mutation, job or sign-up made it. If a rule is broken,
   // nothing is saved. state.tests breaks each one on purpose.
   fn rules(before: State, after: State, edit tx: saved_state.Tx) {
-    rules.check_duties(before, after, edit tx)
-    rules.check_owners(before.suite, after.suite, edit tx)
+    // A new table won't compile until it's listed here, so that it isn't left without rules.
+    State { names: _, newscasts: _, suite: _, log } = after
 
+    // Who may change what.
+    own_name = rules.may_set_names(before, after, tx)
+    kept_own_name = tx.keeps_rule("only a producer can set someone else's name", own_name)
+    proved require kept_own_name
+
+    may_plan = rules.may_set_plan(before, after, tx)
+    kept_may_plan = tx.keeps_rule("only a producer plans the day", may_plan)
+    proved require kept_may_plan
+
+    may_run = rules.may_set_job(before.suite, after.suite, tx)
+    kept_may_run = tx.keeps_rule("only the editor runs the suite", may_run)
+    proved require kept_may_run
+
+    may_write = rules.may_write_stories(before.suite, after.suite, tx)
+    kept_may_write =
+      tx.keeps_rule("only its reporter or a producer books or changes a story", may_write)
+    proved require kept_may_write
+
+    may_remove = rules.may_remove_stories(before.suite, after.suite, tx)
+    kept_may_remove = tx.keeps_rule("a reporter can't take another's story out of line", may_remove)
+    proved require kept_may_remove
+
+    may_add = rules.may_add_stories(before, after, tx)
+    kept_may_add = tx.keeps_rule("only a reporter asks for time, in their own name", may_add)
+    proved require kept_may_add
+
+    // What the suite has promised.
     now = clock.round_up(tx.now)
     only_adds_time = promises.only_adds_time(before.suite, after.suite)
     nothing_late = promises.makes_nothing_late(before.suite, after.suite, now) or only_adds_time
@@ -122,7 +149,8 @@ pub State is saved_state.Stored {
     kept_is_open = tx.keeps_rule("no job starts before opening time", is_open)
     proved require kept_is_open
 
-    log_is_fixed = after.log.all_old_rows(before.log, _ => false)
+    // What the log has to say.
+    log_is_fixed = log.all_old_rows(before.log, _ => false)
     kept_log_is_fixed = tx.keeps_rule("the log is never rewritten", log_is_fixed)
     proved require kept_log_is_fixed
 

@@ -133,6 +133,7 @@ test "a job that has started is never moved" {
     Job { story: story_for(1, 120, 30), started_at: Moment.epoch() },
     Job { story: story_for(1, 60, 40), started_at: Moment.epoch() },
     Job { story: story_for(2, 120, 40), started_at: Moment.epoch() },
+    Job { story: Story { ..first, slug: "Other" }, started_at: Moment.epoch() },
   )
   expect broken_from(busy_state(), :admin, db => db.suite.job = moved)
     == "a job that has started is never moved"
@@ -247,6 +248,16 @@ test "a reporter can't touch another's story, and the editor can only drop it" {
   expect broken_from(before, :editor, db => drop_second(edit db)) is none
   expect broken_from(before, :reporter, db => drop_second(edit db))
     == "a reporter can't take another's story out of line"
+}
+
+test "only a reporter asks for time, and only in their own name" {
+  rule = "only a reporter asks for time, in their own name"
+  expect broken_by(:reporter, db => add_story(edit db, 120, 5)) is none
+  expect broken_by(each(Role.editor, Role.producer), db => add_story(edit db, 120, 5)) == rule
+  expect broken_by(:admin, db => {
+    add_story(edit db, 120, 5)
+    db.suite.waiting[2].reporter_id = "bo"
+  }) == rule
 }
 
 fn drop_second(edit db: State) {
