@@ -27,6 +27,8 @@ pub fn Request.with_ticket(self, ticket: Ticket) -> Story {
 
 pub fn book(edit suite: Suite, request: Request, now: Minute) -> Story {
   claim succeeds == (old suite.waiting.size < max_waiting and fits(old suite, request, now))
+  claim (fails Refusal.line_is_full) == (old suite.waiting.size >= 100)
+  claim if fails Refusal.no_room(most) { is_most_that_fits(most, old suite, request, now) }
   claim if fails { identical(suite, old suite) }
   claim if succeeds { result == request.with_ticket(old suite.next_ticket) }
   claim if succeeds {
@@ -56,7 +58,21 @@ pub fn book(edit suite: Suite, request: Request, now: Minute) -> Story {
 // Changes the minutes of the story at this position in `waiting`. It can always be made shorter.
 pub fn resize(edit suite: Suite, position: Size, minutes: Minutes, now: Minute) {
   require position < suite.waiting.size
-  claim if minutes <= old suite.waiting[position].minutes { succeeds }
+  spec story = old suite.waiting[position]
+  claim if minutes <= story.minutes { succeeds }
+  claim succeeds == fits_in_place(old suite, story, minutes, now)
+  claim if fails {
+    identical(suite, old suite)
+      and fails Refusal.no_room(most)
+      and is_most_in_place(most, old suite, story, now)
+  }
+
+  claim if succeeds {
+    identical(suite, Suite { ..old suite, waiting: suite.waiting })
+      and suite.waiting == old suite.waiting.map(other => {
+        if other.ticket == story.ticket { Story { ..story, minutes } } else { other }
+      })
+  }
 
   room = suite.room_to_grow(suite.waiting[position], now)
   if minutes > room { fail Refusal.no_room(room) }
@@ -65,7 +81,7 @@ pub fn resize(edit suite: Suite, position: Size, minutes: Minutes, now: Minute) 
 
 // What the brief asks for, with no thought of how `room` works it out. The new story finishes in
 // time behind all those that air no later, and the rest still do when they're pushed back by it.
-spec fn fits(suite: Suite, request: Request, now: Minute) -> Bool {
+pub spec fn fits(suite: Suite, request: Request, now: Minute) -> Bool {
   ahead =
     suite.waiting.sum(other => if other.airs_at <= request.airs_at { other.minutes } else { 0 })
   is_in_time(suite, request.airs_at, suite.free_at(now) + ahead + request.minutes)
@@ -73,6 +89,28 @@ spec fn fits(suite: Suite, request: Request, now: Minute) -> Bool {
       story.airs_at <= request.airs_at
         or is_in_time(suite, story.airs_at, finish(suite, story, now) + request.minutes)
     }
+}
+
+// A story keeps its place at this length if it's no longer than it was, or else if it and all those
+// behind it still finish in time.
+pub spec fn fits_in_place(suite: Suite, story: Story, minutes: Minutes, now: Minute) -> Bool {
+  more = minutes - story.minutes
+  more <= 0 or every other in suite.waiting {
+    other.is_ahead_of(story) or is_in_time(suite, other.airs_at, finish(suite, other, now) + more)
+  }
+}
+
+// The request would fit with any minutes up to `most`, and with no more. It's 0 if none would.
+pub spec fn is_most_that_fits(most: Int, suite: Suite, request: Request, now: Minute) -> Bool {
+  0 <= most <= 480 and every minutes: Minutes {
+    fits(suite, Request { ..request, minutes }, now) == (minutes <= most)
+  }
+}
+
+pub spec fn is_most_in_place(most: Int, suite: Suite, story: Story, now: Minute) -> Bool {
+  most <= 480 and every minutes: Minutes {
+    fits_in_place(suite, story, minutes, now) == (minutes <= most)
+  }
 }
 
 spec fn is_in_time(suite: Suite, airs_at: Minute, ready_at: Int) -> Bool {
