@@ -15,6 +15,10 @@ pub data Request {
 pub type Refusal = line_is_full | no_room(minutes_that_fit: Int)
 
 pub fn Request.with_ticket(self, ticket: Ticket) -> Story {
+  // `book` and its claims both call this, so only these would notice a mistake in it.
+  claim result.ticket == ticket and result.slug == @slug and result.reporter_id == @reporter_id
+  claim (result.newscast_id, result.airs_at, result.minutes) == (@newscast_id, @airs_at, @minutes)
+
   Story {
     ticket,
     slug: @slug,

@@ -11,6 +11,7 @@ import ./clock { Minute }
 import ./promises
 import ./state { Newscast, State }
 import ./story { Story }
+import ./suite { Suite }
 
 pub type Slug = story.Slug
 pub type Minutes = story.Minutes
@@ -20,6 +21,29 @@ pub data Wanted { slug: Slug, newscast_id: Text, minutes: Minutes, has_footage: 
 // Returns when the story will start. Mutations run one at a time, so of two reporters who ask at
 // once, the second is judged with the first one's story already in line.
 export mutation ask(user: User, edit db: State, edit tx: Tx, wanted: Wanted) -> Moment {
+  spec line = old db.suite
+  spec minute = clock.round_up(old tx.now)
+  spec listed = old db.newscasts.row(wanted.newscast_id)
+  spec may_ask = access.has_duty(user, :request_time) and wanted.has_footage
+
+  claim succeeds
+    == (may_ask
+      and listed is some(newscast)
+      and line.waiting.size < 100
+      and booking.fits(line, request_for(wanted, old tx.user_id, newscast), minute))
+  claim if succeeds and listed is some(newscast) {
+    story = request_for(wanted, old tx.user_id, newscast).with_ticket(line.next_ticket)
+    db.suite.waiting == line.waiting + [story]
+      and result == clock.moment(db.suite.starts_at(story, minute))
+  }
+
+  claim if fails and may_ask and listed is some(newscast) and is_open_for(line, newscast, minute) {
+    most = line.room(newscast.airs_at, minute)
+    booking.is_most_that_fits(most, line, request_for(wanted, old tx.user_id, newscast), minute)
+      and fails calls.CallError(refusal)
+      and names_minutes(refusal.message, most)
+  }
+
   access.permit(user, :request_time)
   Wanted { slug, newscast_id, minutes, has_footage } = wanted
   if not has_footage {
@@ -49,6 +73,27 @@ export mutation change(
   ticket: Int,
   change: Edit<Details>,
 ) -> Details {
+  spec line = old db.suite
+  spec minute = clock.round_up(old tx.now)
+
+  // Someone who may change a story, and has seen it as it is, gets what fits or is told the most.
+  claim every story in line.waiting {
+    if story.ticket == ticket
+        and line.job?.story.ticket != ticket
+        and access.story_refusal(user, story, :change) is none
+        and change.over(Details { slug: story.slug, minutes: story.minutes }) returns asked {
+      most = line.room_to_grow(story, minute)
+      succeeds == booking.fits_in_place(line, story, asked.minutes, minute)
+        and if succeeds {
+          db.suite.waiting.has(Story { ..story, slug: asked.slug, minutes: asked.minutes })
+        } else {
+          booking.is_most_in_place(most, line, story, minute)
+            and fails calls.CallError(refusal)
+            and names_minutes(refusal.message, most)
+        }
+    }
+  }
+
   position = access.waiting_story(db, user, ticket, :change)
   saved = copy db.suite.waiting[position]
   wanted = change.over(Details { slug: saved.slug, minutes: saved.minutes })
@@ -118,6 +163,11 @@ fn open_newscast(db: State, id: Str, now: Minute) -> Newscast {
 
 fn book(edit db: State, request: Request, newscast: Newscast, now: Minute) -> Story {
   claim promises.makes_nothing_late(old db.suite, db.suite, now)
+  claim if old db.suite.waiting.size < 100 and fails calls.CallError(refusal) {
+    most = (old db.suite).room(request.airs_at, now)
+    booking.is_most_that_fits(most, old db.suite, request, now)
+      and names_minutes(refusal.message, most)
+  }
 
   booking.book(edit db.suite, request, now) catch refusal { fail explain(refusal, newscast) }
 }
@@ -128,4 +178,20 @@ fn explain(refusal: booking.Refusal, newscast: Newscast) -> calls.CallError {
     :no_room(0) => "No minutes would fit before {newscast.name}."
     :no_room(most) => "Only {most.with_noun("minute", "minutes")} would fit before {newscast.name}."
   })
+}
+
+// ## Only for the claims above
+
+spec fn request_for(wanted: Wanted, reporter_id: Text, newscast: Newscast) -> Request {
+  Wanted { slug, newscast_id, minutes, .. } = wanted
+  Request { slug, reporter_id, newscast_id, airs_at: newscast.airs_at, minutes }
+}
+
+// The newscast is still to air, the suite hasn't closed, and the line isn't full.
+spec fn is_open_for(suite: Suite, newscast: Newscast, now: Minute) -> Bool {
+  now <= newscast.airs_at and now <= suite.hours.closes_at and suite.waiting.size < 100
+}
+
+spec fn names_minutes(message: Text, most: Int) -> Bool {
+  message.starts_with(if most == 0 { "No minutes would fit" } else { "Only {most} minute" })
 }

@@ -42,8 +42,11 @@ pub fn Job.minutes_over(self, now: Minute) -> Int { max(0, now - @planned_end())
 
 // A job that has run over is taken to be about to finish.
 pub fn Job.ready_at(self, now: Minute) -> Int {
-  // The plan leaves a job every second of its time.
-  claim result * 60_000_000 >= @started_at.micros() + (@story.minutes + @extra_minutes) * 60_000_000
+  spec due = @started_at.micros() + (@story.minutes + @extra_minutes) * 60_000_000
+
+  // The plan leaves a job every second of its time, and not a whole minute more.
+  claim result * 60_000_000 >= due
+  claim result == now or (result - 1) * 60_000_000 < due
   claim result >= now
 
   max(now, @planned_end())
