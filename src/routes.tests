@@ -1,86 +1,161 @@
-// Generated days in the newsroom, judged only by what the lineup shows before and after each step.
+// Generated days in the newsroom. Each reply and each lineup is compared with model.tests, and is
+// also judged with no model, by what the lineup showed before the step.
 import calls { Edit, Seen }
 import server/scenarios { Reply, wait }
-import ./board { Board, Slot }
+import ./board { Board, Outlook, Slot }
+import ./history { Ending }
 import ./main { play }
+import ./model { Day, Logged, Planned, Refused, newscast_names }
 import ./newsroom { Newsroom, ask_for, at, list_newscast, open_newsroom }
 import ./story { Minutes }
 
+with scenarios
+
 type Pick = Int where 0 <= it <= 3
 type Length = Int where 1 <= it <= 120
-type Hour = Int where 9 <= it <= 15
+type Quarter = Int where 9 * 4 <= it <= 15 * 4  // of an hour, since midnight
+
+// Lengths that are drawn blindly would seldom land on the limit.
+type Amount = minutes(Length) | all_that_fit | one_too_many
 
 type Step =
-  | ask(newscast: Pick, minutes: Length)
-  | resize(story: Pick, minutes: Length)
+  | ask(newscast: Pick, amount: Amount)
+  | resize(story: Pick, amount: Amount)
   | move(story: Pick, newscast: Pick)
   | drop(story: Pick)
   | start(story: Pick)
+  | start_next
   | finish
   | add_time(minutes: Length)
-  | retime(newscast: Pick, airs_at: Hour)
-  | set_hours(opens_at: Hour, closes_at: Hour)
+  | retime(newscast: Pick, airs_at: Quarter)
+  | set_hours(opens_at: Quarter, closes_at: Quarter)
   | pass_time(minutes: Length)
 
-test "whatever people do, the lineup keeps its promises" (steps: List<Step>) with scenarios {
+test "whatever people do, the lineup keeps its promises" (steps: List<Step>) {
   set_time_limit(5m)
-  play(() => {
-    room = busy_newsroom()
-    for step in steps {
-      before = room.pat.send(Server.board.current())
-      reply = take_step(room, before, step)
-      after = room.pat.send(Server.board.current())
-
-      // A 500 would mean that only `State.rules` stood in the way, with no words for the person.
-      expect reply?.status() is none | some(200 | 400)
-      expect_orderly(after)
-      if before.job is some(job) and step is not :finish {
-        expect after.job?.slot.starts_at == job.slot.starts_at
-      }
-
-      if step is not :add_time(_) | :pass_time(_) { expect_nothing_made_late(before, after) }
-    }
-  })
+  play(() => play_day(steps))
 }
 
-fn busy_newsroom() -> Newsroom {
+// Each of these has two stories that are late, and then tries every way of delaying them.
+test "a late story gets no later, whatever made it late" {
+  set_time_limit(5m)
+  made_late: List<Step> = each(
+    [Step.pass_time(120)],
+    [Step.start_next, :add_time(120), :add_time(20)],
+    [Step.set_hours(9 * 4, 11 * 4 + 1), :pass_time(30)],
+    [Step.set_hours(9 * 4, 11 * 4 + 1), :start_next, :add_time(100)],
+  )
+
+  delays: List<Step> = [
+    :ask(0, :minutes(1)), :resize(0, :one_too_many), :retime(1, 11 * 4 + 2), :retime(1, 10 * 4),
+    :ask(2, :all_that_fit), :move(2, 0), :retime(2, 11 * 4 + 3), :set_hours(11 * 4, 15 * 4),
+    :set_hours(9 * 4, 10 * 4), :set_hours(9 * 4, 15 * 4), :move(0, 3), :finish, :start_next,
+  ]
+
+  play(() => play_day(made_late + delays))
+}
+
+// `ids` are in the order of `newscast_names`.
+data Station { room: Newsroom, ids: List<Text> }
+
+fn play_day(steps: [Step]) {
+  station = open_station()
+  opening: List<Step> = [:ask(1, :minutes(50)), :ask(1, :minutes(70))]
+  var day = Day {}, before = station.room.pat.send(Server.board.current())
+  for step in opening + steps {
+    take_step(station, edit day, before, step)
+    after = station.room.pat.send(Server.board.current())
+    expect_as_modeled(after, day)
+    expect_orderly(after)
+    if before.job is some(job) and step is not :finish {
+      expect after.job?.slot.starts_at == job.slot.starts_at
+    }
+
+    if step is not :add_time(_) | :pass_time(_) { expect_nothing_made_late(before, after, step) }
+    before = after
+  }
+
+  expect_log_as_modeled(station.room, day)
+}
+
+fn open_station() -> Station {
   room = open_newsroom()
   list_newscast(room.pat, "Eleven", at("11:00"))
   list_newscast(room.pat, "Two", at("14:00"))
-  for minutes in [50, 70] { _ = room.bo.send(ask_for("Story", room.noon, minutes)) }
-  room
+  ids = room.pat.send(Server.newscasts.schedule()).newscasts.map(newscast => newscast.id)
+  Station { room, ids }
 }
 
-// This returns none if there was no call to make, as when the step picks a story that isn't there.
-fn take_step(room: Newsroom, board: Board, step: Step) -> Reply? {
-  (line, newscasts) = (board.line, board.newscasts)
+// Takes the step on the server and in the model. It's skipped if it picks what isn't there.
+fn take_step(station: Station, edit day: Day, board: Board, step: Step) {
+  Station { room, ids } = station
+  line = day.line()
   match step {
-    :ask(newscast, minutes) =>
-      room.ann.post_call(ask_for("Story", (try newscasts.get(newscast)).id, minutes))
-    :resize(story, minutes) => resize(room, try line.get(story), minutes)
-    :move(story, newscast) => {
-      seen = Seen.of((try line.get(story)).booking)
-      room.pat.post_call(Server.requests.move(seen, (try newscasts.get(newscast)).id))
+    :ask(newscast, amount) => {
+      minutes = minutes_for(amount, day.room(newscast))
+      reply = room.ann.post_call(ask_for("Story", ids[newscast], minutes))
+      expect_same_answer(reply, () => day.ask(newscast, minutes))
     }
-    :drop(story) => room.ed.post_call(Server.requests.drop(Seen.of((try line.get(story)).booking)))
-    :start(story) => room.ed.post_call(Server.work.start(Seen.of((try line.get(story)).booking)))
-    :finish => room.ed.post_call(Server.work.finish(try board.job?.slot.booking.ticket))
-    :add_time(minutes) =>
-      room.ed.post_call(Server.work.add_time(try board.job?.slot.booking.ticket, minutes))
-    :retime(newscast, hour) => retime(room, try newscasts.get(newscast), at_hour(hour))
-    :set_hours(opens_at, closes_at) => {
-      wanted = hours.Hours { opens_at: at_hour(opens_at), closes_at: at_hour(closes_at) }
-      room.pat.post_call(Server.hours.set(Edit.of(board.hours, some(wanted))))
+    :resize(story, amount) => {
+      item = line.get(story)?.item else return
+      minutes = minutes_for(amount, day.room_for(item))
+      expect_same_answer(resize(room, board.line[story], minutes), () => day.resize(item, minutes))
+    }
+    :move(story, newscast) => {
+      item = line.get(story)?.item else return
+      moving = Server.requests.move(Seen.of(board.line[story].booking), ids[newscast])
+      expect_same_answer(room.pat.post_call(moving), () => day.move(item, newscast))
+    }
+    :drop(story) => {
+      item = line.get(story)?.item else return
+      reply = room.ed.post_call(Server.requests.drop(Seen.of(board.line[story].booking)))
+      expect_same_answer(reply, () => day.drop(item))
+    }
+    :start(story) => {
+      item = line.get(story)?.item else return
+      reply = room.ed.post_call(Server.work.start(Seen.of(board.line[story].booking)))
+      expect_same_answer(reply, () => day.start(item))
+    }
+    :start_next => take_step(station, edit day, board, :start(0))
+    :finish => {
+      job = day.current_job() else return
+      reply = room.ed.post_call(Server.work.finish(job.item.ticket))
+      expect_same_answer(reply, () => day.finish(job))
+    }
+    :add_time(minutes) => {
+      job = day.current_job() else return
+      reply = room.ed.post_call(Server.work.add_time(job.item.ticket, minutes))
+      expect_same_answer(reply, () => day.add_time(job, minutes))
+    }
+    :retime(newscast, quarter) => {
+      name = newscast_names[newscast]
+      was = newscasts.Details { name, airs_at: moment(day.airtimes[newscast]) }
+      change = Edit.of(was, newscasts.Details { name, airs_at: moment(quarter * 15) })
+      reply = room.pat.post_call(Server.newscasts.update(ids[newscast], change))
+      expect_same_answer(reply, () => day.retime(newscast, quarter * 15))
+    }
+    :set_hours(opens, closes) => {
+      wanted = hours.Hours { opens_at: moment(opens * 15), closes_at: moment(closes * 15) }
+      reply = room.pat.post_call(Server.hours.set(Edit.of(board.hours, some(wanted))))
+      expect_same_answer(reply, () => day.set_hours(opens * 15, closes * 15))
     }
     :pass_time(minutes) => {
       // This ends early in a minute, so that the clock doesn't tick during another step.
-      wait(board.now + 1m * minutes + 1s - Clock.now(), jumps: 1)
-      none
+      day.clock += minutes
+      wait(moment(day.clock) + 1s - Clock.now(), jumps: 1)
     }
   }
 }
 
-fn at_hour(hour: Hour) -> Moment { at("00:00") + 1h * hour }
+fn moment(minute: Int) -> Moment { at("00:00") + 1m * minute }
+
+fn minutes_for(amount: Amount, room: Int) -> Minutes {
+  match amount {
+    :minutes(minutes) => minutes
+    :all_that_fit => max(room, 1)
+    :one_too_many => min(room + 1, 480)
+  }
+}
 
 fn resize(room: Newsroom, slot: Slot, minutes: Minutes) -> Reply {
   was = requests.Details { slug: slot.booking.slug, minutes: slot.booking.minutes }
@@ -88,13 +163,98 @@ fn resize(room: Newsroom, slot: Slot, minutes: Minutes) -> Reply {
   room.pat.post_call(Server.requests.change(slot.booking.ticket, change))
 }
 
-fn retime(room: Newsroom, newscast: board.Newscast, airs_at: Moment) -> Reply {
-  was = newscasts.Details { name: newscast.name, airs_at: newscast.airs_at }
-  room.pat.post_call(Server.newscasts.update(newscast.id, Edit.of(was, newscasts.Details {
-    ..was,
-    airs_at,
-  })))
+// ## Against the model
+
+// A 500 would mean that only `State.rules` stood in the way, with no words for the person.
+fn expect_same_answer(reply: Reply, in_model: fn() fails Refused) {
+  in_model() catch Refused { words } {
+    expect reply.status() == 400 and reply.contains(words)
+    return
+  }
+
+  expect reply.status() == 200
 }
+
+fn expect_as_modeled(board: Board, day: Day) {
+  expect (board.job is none) == (day.job is none)
+  expect all_slots(board).map(shown_slot) == day.plan().map(planned => modeled_slot(day, planned))
+
+  hours = hours.Hours { opens_at: moment(day.opens_at), closes_at: moment(day.closes_at) }
+  expect board.hours == if day.closes_at < day.now() { none } else { some(hours) }
+
+  offered = [0, 1, 2, 3].sorted_by(newscast => day.airtimes[newscast]).filter(newscast => {
+    day.airtimes[newscast] >= day.now() or day.plan().any(it => it.item.newscast == newscast)
+  })
+
+  expect board.newscasts.map(it => (it.name, it.airs_at, it.room, it.next_start))
+    == offered.map(newscast => modeled_newscast(day, newscast))
+}
+
+data Row { ticket: Int, newscast: Text, starts_at: Moment, ready_at: Moment, outlook: Outlook }
+
+fn shown_slot(slot: Slot) -> Row {
+  Slot { booking, newscast, starts_at, ready_at, outlook, .. } = slot
+  minute_started = moment((starts_at - moment(0)) / 1m)
+  Row { ticket: booking.ticket, newscast, starts_at: minute_started, ready_at, outlook }
+}
+
+fn modeled_slot(day: Day, planned: Planned) -> Row {
+  (past_air, past_either) = (day.past_air(planned), day.past_either(planned))
+  Row {
+    ticket: planned.item.ticket,
+    newscast: newscast_names[planned.item.newscast],
+    starts_at: moment(planned.starts_at),
+    ready_at: moment(planned.ready_at),
+    outlook: if past_air > 0 {
+      :misses_air(past_air)
+    } else if past_either > 0 {
+      :past_closing
+    } else {
+      :spare(-past_either)
+    },
+  }
+}
+
+fn modeled_newscast(day: Day, newscast: Int) -> (Text, Moment, Int, Moment) {
+  line = day.with_request(newscast, 1).line()
+  next = line.first_where(it => it.item.ticket > day.last_ticket) else panic("it was just added")
+  (
+    newscast_names[newscast],
+    moment(day.airtimes[newscast]),
+    day.room(newscast),
+    moment(next.starts_at),
+  )
+}
+
+fn expect_log_as_modeled(room: Newsroom, day: Day) {
+  var entries = List<history.Entry>()
+  for from in 0..=day.clock by 24 * 60 {
+    entries += room.bo.send(Server.history.day(moment(from), moment(from) + 24h))
+  }
+
+  shown = entries.map(entry => Logged {
+    item: model.Item {
+      ticket: entry.ticket,
+      newscast: newscast_names.find(entry.newscast) else panic("no such newscast"),
+      minutes: entry.minutes_booked,
+    },
+    minutes_taken: entry.minutes_taken,
+    ending: in_words(entry.ending),
+  })
+
+  expect shown.sorted_by(it => it.item.ticket) == day.log.sorted_by(it => it.item.ticket)
+}
+
+fn in_words(ending: Ending) -> Text {
+  match ending {
+    :made_air => "made air"
+    :missed_air(minutes) => "{minutes} late"
+    :moved(to) => "moved to {to}"
+    :dropped(name) => "dropped by {name}"
+  }
+}
+
+// ## With no model
 
 // Each story starts as the one before it ends, and they go by airtime and then by request.
 fn expect_orderly(board: Board) {
@@ -107,15 +267,20 @@ fn expect_orderly(board: Board) {
   }
 }
 
-fn expect_nothing_made_late(before: Board, after: Board) {
+fn expect_nothing_made_late(before: Board, after: Board, step: Step) {
   for slot in all_slots(after) {
     if slot.outlook is :spare(_) {
       expect slot.ready_at <= slot.airs_at
       continue
     }
 
-    was = all_slots(before).first_where(it => it.booking.ticket == slot.booking.ticket)
-    expect was is some(earlier) and earlier.outlook is not :spare(_)
+    earlier = all_slots(before).first_where(it => it.booking.ticket == slot.booking.ticket)
+      else panic("a story was booked to be late")
+    expect earlier.outlook is not :spare(_)
+    expect slot.ready_at - slot.airs_at <= max(0s, earlier.ready_at - earlier.airs_at)
+
+    // Only a producer's change, which can move its deadline too, may put a late story back.
+    if step is not :retime(_, _) | :set_hours(_, _) { expect slot.ready_at <= earlier.ready_at }
   }
 }
 
