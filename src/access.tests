@@ -1,17 +1,20 @@
-import calls { Seen }
+import calls { Edit, Seen }
 import server/access_test { Customer }
-import server/scenarios { TestClient, anonymous }
+import server/scenarios { Reply, TestClient, anonymous, checkpoint }
 import server/two_worlds
-import ./account { signed_in }
+import ./account { mailed_code, signed_in }
 import ./main { play }
 import ./newsroom {
-  ask_for, at, finish_job, list_newscast, next_booking, open_newsroom, set_hours, start_next,
+  Newsroom, ask_for, at, finish_job, list_newscast, next_booking, open_newsroom, set_hours,
+  start_next,
 }
 import ./people { invited }
 import ./newscasts
 import ./work
 import ./requests
 import ./board
+import ./reset
+import ./hours
 
 // This finds each export by itself, and fails if one lets in a stranger, someone who has left, or a
 // role that isn't listed for it below. The newsroom's work is all shared.
@@ -41,14 +44,53 @@ test "someone who tries another's job is told whose it is" with scenarios {
 test "only producers and admins can tell what someone's email address is" with scenarios {
   set_time_limit(5m)
   two_worlds.run(play, worlds => {
-    (admin, (bo, _), (ed, _)) = (signed_in("admin"), invited("bo"), invited("ed", :editor))
+    (admin, room) = (signed_in("admin"), open_newsroom())
     _ = worlds.secretly_either(
       owner: admin,
-      outsiders: [bo, ed, anonymous()],
-      () => admin.post_call(Server.people.invite("Ann", "ann@example.com", :reporter)),
-      () => admin.post_call(Server.people.invite("Ann", "amy@example.com", :reporter)),
+      outsiders: [copy room.bo, copy room.ed, anonymous()],
+      () => join_and_book(admin, "cy", room.noon),
+      () => join_and_book(admin, "di", room.noon),
     )
+
+    work_on_stories(room)
   })
+}
+
+// Whichever addresses they have, Ann is only invited, and Cass joins and books four stories.
+fn join_and_book(admin: TestClient, address: Str, newscast_id: Str) -> Reply {
+  admin.send(Server.people.invite("Ann", "{address}.ann@example.com", :reporter))
+  since = checkpoint()
+  reply = admin.post_call(Server.people.invite("Cass", "{address}@example.com", :reporter))
+  anonymous().send(Server.reset.set_password(mailed_code(address, since), "a-password"))
+  cass = signed_in(address)
+  for _ in 0..4 { _ = cass.send(ask_for("Fire", newscast_id, 20)) }
+
+  // The outsiders replay the scene's calls, and so they'd sign in with her old password.
+  cass.send(Server.account.change_password("a-password", "her-own-password"))
+  reply
+}
+
+// The outsiders try each mutation on Cass's stories, which end up in the log, the suite and the
+// line. Many of these are refused, and a refusal could name her.
+fn work_on_stories(room: Newsroom) {
+  start_next(room.ed)
+  finish_job(room.ed)
+  room.ed.send(Server.requests.drop(Seen.of(next_booking(room.ed))))
+  for person in [anonymous(), copy room.bo, copy room.ed] {
+    next = next_booking(room.bo)
+    details = requests.Details { slug: next.slug, minutes: next.minutes }
+    noon = newscasts.Details { name: "Noon", airs_at: at("12:00") }
+    open = hours.Hours { opens_at: at("09:00"), closes_at: at("23:00") }
+    _ = person.post_call(Server.hours.close_now(Seen.of(open)))
+    _ = person.post_call(ask_for("Storm", room.noon, 170))
+    _ = person.post_call(Server.newscasts.update(room.noon, Edit.of(noon, noon)))
+    _ = person.post_call(Server.requests.change(next.ticket, Edit.of(details, details)))
+    _ = person.post_call(Server.requests.move(Seen.of(next), room.six))
+    _ = person.post_call(Server.work.finish(next.ticket))
+    _ = person.post_call(Server.work.start(Seen.of(next)))
+    _ = person.post_call(Server.work.add_time(next.ticket, 5))
+    _ = person.post_call(Server.requests.drop(Seen.of(next)))
+  }
 }
 
 // Each role is refused everything but what's after `except`, so a route that's added later is too.
