@@ -36,6 +36,14 @@ fn inserted(line: [(Minute, Int)], airs_at: Minute, minutes: Int) -> List<(Minut
 }
 
 test "requests are answered as by trying every length" (requests: List<(Hour, Short)>) {
+  compare_with_model(requests)
+}
+
+test "the model agrees about a full line, which generated requests seldom reach" {
+  compare_with_model(List.filled(101, (Hour(5), Short(1))))
+}
+
+fn compare_with_model(requests: [(Hour, Short)]) {
   var suite = suite_with([]), line = List<(Minute, Int)>()
   for (hour, minutes) in requests {
     airs_at: Minute = hour * 60

@@ -1,5 +1,6 @@
 import tasks
 import server/scenarios { kill, start, wait }
+import ./account { signed_in }
 import ./main { play }
 import ./newsroom {
   ask_for, at, line, list_newscast, next_booking, open_newsroom, set_hours, start_next, wait_until,
@@ -8,6 +9,7 @@ import ./people { invited }
 import ./hours
 import ./board
 import ./work
+import ./newscasts
 
 with scenarios
 
@@ -48,6 +50,44 @@ test "of five reporters who ask at once for an hour before noon, just two get it
       expect replies.count(reply => reply.status() == 200) == 2
       expect replies.count(reply => reply.contains("Only 59 minutes would fit")) == 3
       expect line(room.pat) == ["09:01 Fire", "10:01 Fire"]
+    })
+  })
+}
+
+type Rival = request | longer_booking | earlier_airtime | earlier_closing
+
+// One admin does everything here, which keeps each run short enough to try many orders.
+test "of a request and a rival change that can't both fit, just one is made" {
+  rival = each(Rival.request, :longer_booking, :earlier_airtime, :earlier_closing)
+  play(() => {
+    admin = signed_in("admin")
+    list_newscast(admin, "Noon", at("12:00"))
+    set_hours(admin, at("09:00"), at("23:00"))
+    noon = copy admin.send(Server.newscasts.schedule()).newscasts[0]
+    _ = admin.send(ask_for("Fire", noon.id, 30))
+    (fire, open) = (next_booking(admin), admin.send(Server.hours.current()))
+
+    simulate(only: [], () => {
+      replies = tasks.map_index(2, i => {
+        if i == 0 { return admin.post_call(ask_for("Storm", noon.id, 100)) }
+        match rival {
+          :request => admin.post_call(ask_for("Otters", noon.id, 50))
+          :longer_booking => admin.post_call(resize(fire, 80))
+          :earlier_airtime => {
+            earlier = newscasts.Details { ..noon.details, airs_at: at("11:10") }
+            admin.post_call(Server.newscasts.update(noon.id, Edit.of(noon.details, earlier)))
+          }
+          :earlier_closing => {
+            shorter = hours.Hours { opens_at: at("09:00"), closes_at: at("11:10") }
+            admin.post_call(Server.hours.set(Edit.of(open, some(shorter))))
+          }
+        }
+      })
+
+      expect replies.map(reply => reply.status()).sorted() == [200, 400]
+      slots = admin.send(Server.board.current()).line
+      expect slots.all(slot => slot.outlook is :spare(_))
+      expect slots.any(slot => slot.booking.slug == "Storm") == (replies[0].status() == 200)
     })
   })
 }
