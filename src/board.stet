@@ -47,6 +47,9 @@ pub data Board {
 }
 
 export query current(user: User, db: State, now: Now) -> Board {
+  // The room that's shown is the room that a request would be judged by.
+  claim succeeds and every shown in result.newscasts { shows_room(shown, db, clock.round_up(now)) }
+
   minute = clock.round_up(now)
   Board {
     now: clock.moment(clock.round_down(now)),
@@ -97,6 +100,8 @@ fn outlook(db: State, story: Story, ready_at: Int) -> Outlook {
 // Those of the next 24 hours, and any other that a story is still for, in the order that they
 // air.
 fn newscasts(db: State, now: Minute) -> List<Newscast> {
+  claim every shown in result { shows_room(shown, db, now) }
+
   coming = db.newscasts.all_by(it => it.airtime).from(now).before(now + clock.day).keys()
   ids = Set.of(coming + db.suite.stories().map(story => story.newscast_id))
   var listed = List<Newscast>()
@@ -112,4 +117,8 @@ fn newscasts(db: State, now: Minute) -> List<Newscast> {
   }
 
   listed.sorted_by(newscast => newscast.airs_at)
+}
+
+spec fn shows_room(shown: Newscast, db: State, now: Minute) -> Bool {
+  db.newscasts.row(shown.id) is some(saved) and shown.room == db.suite.room(saved.airs_at, now)
 }
