@@ -9,9 +9,9 @@
 1. A new request never makes an accepted story late, or a late one later, even when two reporters ask at once. Nor does a longer booking, a move to another newscast, a new airtime or new hours. Only the clock can, or the editor's word that a job needs longer.
 2. A request is accepted only if it finishes in time. If it doesn't, the reporter is told the most minutes that would fit.
 3. Work is lined up by airtime, and stories for the same newscast stay in the order they were requested.
-4. The suite has one job at a time, and only the story that's next in line can start.
+4. The suite has one job at a time, and only the story that's next in line can start, once the suite has opened.
 5. A job that has started is never moved. It leaves the suite only by being finished.
-6. No story vanishes. One that's finished or dropped goes in the log, and the log is never rewritten.
+6. No story vanishes. One that's finished or dropped goes in the log, which says just what happened and is never rewritten.
 7. People do only what their role allows:
 
 | | Reporter | Editor | Producer | Admin |
@@ -41,4 +41,5 @@ Someone who isn't signed in sees nothing, and nobody joins without an invitation
 - A newscast or a closing time can be up to a week ahead. No two newscasts air in the same minute, and one can't be removed while a story is waiting or being edited for it.
 - The lineup offers the newscasts of the next 24 hours.
 - Times are shown in the time zone of the reader's device, but go by the server's clock.
+- A reporter who's given another role can still change, move and drop the stories that they have in line.
 - If someone else drops a reporter's story, the reporter's lineup says so for an hour.

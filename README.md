@@ -15,24 +15,34 @@ Sign in at http://127.0.0.1:8081. An admin can do everyone's job, so start at Da
     stet release          # writes a release of the server, with the page in it, to out/
 
 ## How sure it is
-**Proved for every mutation,** and checked again as each is saved (`State.rules` in src/state.stet):
-- Booking, lengthening, moving, dropping, starting or finishing a story never makes a waiting story late, or a late one later. Only the clock can, or the editor's adding time to a job.
-- A waiting story keeps its newscast and its turn among that newscast's stories, and a new or moved one goes behind them.
-- Only the story that's next in line can start. While a job is in the suite, its start time, booked minutes and newscast never change, and no other takes its place.
+**Proved for every mutation,** including any that's added later, and checked again as each is saved (`State.rules` in src/state.stet):
+- No change makes a story late, or a late one later. That goes for a producer's new airtime or new hours, as it does for booking, lengthening or moving a story. The one exception is the editor's adding time to a job, and the clock can do it too.
+- A story is always planned by the airtime that's listed for its newscast.
+- A waiting story keeps its newscast and its turn, and a new or moved one goes behind the others there. So a newscast's stories are planned, and started, in the order they were requested.
+- Only the story that's next in line can start, and not before opening time.
+- While a job is in the suite, its story, start time and booked minutes never change, apart from following its newscast's airtime. It leaves only by being logged as finished, and no story can join the line in that change.
+- A waiting story leaves the line only by starting, or by being logged as dropped or moved. Each log entry has the story as it was, what really became of it, when, and who did it. The log is never rewritten.
+- Only those whom NOTES.md allows can ask for time, change, move or drop a story, run the suite or plan the day.
 
-**Proved of the functions that plan** (src/suite.stet and src/booking.stet):
-- The line is in order of airtime and then of request, and no two stories' planned times overlap.
-- Unless 100 stories are waiting, a request is booked exactly when it and every story that it pushes back would finish in time. The room that's worked out for a newscast is exactly the most that would. Looking up the airtime, and passing that number on to the reporter, are only tested.
+A server that refused everything would keep those rules, so these are **proved of the answers** (src/requests.stet, src/booking.stet and src/progress.stet):
+- Unless 100 stories are waiting, a reporter with footage is booked exactly when their story, and every one that it pushes back, would finish in time.
+- A booking is made longer exactly when it and every story behind it would still finish in time. It can always be made shorter.
+- When a request, a longer booking or a move is refused for lack of time, the number in the message is exactly the most minutes that would fit. The lineup's room for each newscast is that same number, even while the line is full.
+- The suite takes a story exactly when it's free and open, and that story is next. The line is in order of airtime and then of request, and no two stories' planned times overlap.
 
-**Checked on every change, and tested:** a new airtime or new hours make nothing late, people change only what their role allows, a story is planned by its own newscast's airtime, and a job or a story leaves only by way of the log, which is never rewritten.
+**Where the proofs stop.** They take it on trust that Stet's store runs changes one at a time, and keeps rows as it says. They cover this build's changes, so of data that another release saved, only the airtimes are checked, when the server starts. `stet prove` calls a line or two in src/state.stet "empty", because each follows from the lines above it. They're there to fail if one of those is weakened.
 
-**Only tested:** who may read what, how much a booking may grow, the log's figures, and all that the page shows. Scenes cover people acting at once, stale screens, lost replies, crashes and generated days of work. The proofs take it on trust that Stet's store runs changes one at a time.
+**Only tested:**
+- That the server accepts every fair move, drop, start, finish, new airtime and change of hours, and the times and figures that the lineup and the log are sent. Generated days compare all of these, and each refusal, with a plain model (src/routes.tests and src/model.tests).
+- Who may read what, inviting and disabling people, giving roles, and all that the page shows.
+- People acting at once, stale screens, lost replies and crashes, which scenes cover.
 
-No table is private, since the whole newsroom may read all of its work. Email addresses are kept by Stet's accounts, and a test shows that reporters and editors can't tell what they are.
+No table is private, since the whole newsroom may read all of its work. Email addresses are kept by Stet's accounts, and a test shows that reporters and editors can't tell what they are, from the lineup, the log or a refusal.
 
 ## Where things are
-- src/suite.stet is the plan, and the place to start reading. booking, progress and replanning change it, and promises says what no change may do.
-- src/state.stet is what's saved, and src/access.stet says who may do what. The page calls the files that src/routes.stet lists.
+- src/suite.stet is the plan, and the place to start reading. booking, progress and replanning change it.
+- src/state.stet is what's saved, and lists the rules for every change, which are written out in promises, logbook, rules and harms.
+- src/access.stet says who may do what. The page calls the files that src/routes.stet lists.
 - site/ is the page, which starts in site/src/app.stet. The .tests files are the tests.
 
 The page uses Stet's look, data table, dialogs, menus, toasts, tooltips and icons. It leaves out extra/sortable, since nobody may reorder the line by hand, and the combobox, since a day's few newscasts are better all in view with their room. The lineup is a list and not a data table, because it has one true order, and a heading even for a newscast with no stories.
