@@ -65,6 +65,7 @@ pub fn resize(edit suite: Suite, position: Size, minutes: Minutes, now: Minute) 
   spec story = old suite.waiting[position]
   claim if minutes <= story.minutes { succeeds }
   claim succeeds == fits_in_place(old suite, story, minutes, now)
+  claim promises.makes_nothing_late(old suite, suite, now)
   claim if fails {
     identical(suite, old suite)
       and fails Refusal.no_room(most)

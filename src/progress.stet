@@ -1,6 +1,7 @@
 // How the suite changes as the editor works through the line.
 import ./clock
 import ./clock { Minute }
+import ./promises
 import ./story { ExtraMinutes, Job, Minutes, Story, Ticket }
 import ./suite { Suite }
 
@@ -9,6 +10,7 @@ pub type Obstacle = busy(with: Story) | not_open | not_waiting | out_of_turn(nex
 pub fn start(edit suite: Suite, ticket: Ticket, now: Moment) {
   claim succeeds == may_start(old suite, ticket, now)
   claim if fails { identical(suite, old suite) }
+  claim promises.makes_nothing_late(old suite, suite, clock.round_up(now))
   claim if succeeds {
     old suite.job is none
       and suite.job is some(job)
@@ -24,8 +26,18 @@ pub fn start(edit suite: Suite, ticket: Ticket, now: Moment) {
     fail Obstacle.out_of_turn(next)
   }
 
+  spec before = suite
+  spec started = story
   _ = suite.waiting.remove(position)
   suite.job = Job { story, started_at: now }
+
+  // The job takes the minutes that were planned for it, so no other story's time changes.
+  spec minute = clock.round_up(now)
+  prove suite.free_at(minute) == before.free_at(minute) + started.minutes
+  prove every other in suite.waiting { before.waiting.has(other) and started.is_ahead_of(other) }
+  prove every other in suite.waiting {
+    suite.starts_at(other, minute) == before.starts_at(other, minute)
+  }
 }
 
 // The suite is free and open, and this story is next in line.
