@@ -52,6 +52,33 @@ test "a producer can't give a role, or change their equals or an admin" with sce
   })
 }
 
+test "a producer who sends an editor's invitation again leaves them an editor" with scenarios {
+  play(() => {
+    (admin, (pat, _)) = (signed_in("admin"), invited("pat", :producer))
+    first = checkpoint()
+    admin.send(Server.people.invite("Ed", "ed@example.com", :editor))
+    _ = mailed_code("ed", first)
+
+    // A producer's form offers no role but reporter.
+    second = checkpoint()
+    pat.send(Server.people.invite("Ed", "ed@example.com", :reporter))
+    anonymous().send(Server.reset.set_password(mailed_code("ed", second), "a-password"))
+    expect signed_in("ed").send(Server.account.me()).role == :editor
+  })
+}
+
+test "an admin who invites someone again can give them another role" with scenarios {
+  (first, second) = (each(Role.reporter, Role.editor), each(Role.reporter, Role.producer))
+  play(() => {
+    admin = signed_in("admin")
+    for role in [first, second] {
+      admin.send(Server.people.invite("Ed", "ed@example.com", role))
+    }
+
+    expect admin.send(Server.people.list()).map(person => person.role) == [Role.admin, second]
+  })
+}
+
 test "an admin can disable another, even the first, but not themselves" with scenarios {
   play(() => {
     ((ann, ann_id), first) = (invited("ann", :admin), signed_in("admin"))
