@@ -13,6 +13,11 @@ pub fn may_set_names(before: State, after: State, tx: Tx) -> Bool {
     or after.names.all_changes(before.names, (member_id, _, _) => member_id == tx.user_id)
 }
 
+// Everyone joins as a reporter, so an invitation from a producer has no role to set.
+pub fn may_set_roles(tx: Tx) -> Bool {
+  roles.with_rank(tx.role) is :admin or tx.members.new_roles().is_empty()
+}
+
 pub fn may_set_plan(before: State, after: State, tx: Tx) -> Bool {
   same_newscasts = after.newscasts.all_changes(before.newscasts, (_, _, _) => false)
   has_duty(tx, :plan_day) or (same_newscasts and after.suite.hours == before.suite.hours)

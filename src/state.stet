@@ -105,6 +105,9 @@ pub State is saved_state.Stored {
     kept_own_name = tx.keeps_rule("only a producer can set someone else's name", own_name)
     proved require kept_own_name
 
+    // This one is checked but not proved, since the prover can't tell which roles a change sets.
+    tx.guard_rule("only an admin sets someone's role", rules.may_set_roles(tx))
+
     may_plan = rules.may_set_plan(before, after, tx)
     kept_may_plan = tx.keeps_rule("only a producer plans the day", may_plan)
     proved require kept_may_plan

@@ -33,6 +33,16 @@ test "only a producer can set someone else's name" {
     == "only a producer can set someone else's name"
 }
 
+test "only an admin sets someone's role" {
+  (role, given) = (each(Role.all), each(Role.all))
+  var tx = saved_state.fake_tx("ann", Moment.epoch(), role.rank())
+  bo = members.add_account(edit tx, "bo@example.com", members.no_password(), database)
+  members.set_role(edit tx, bo.id, given.rank(), members.allowed_by_app(), database)
+  saved_state.run_rules(sample_state(), sample_state(), edit tx)
+  expect tx.broken_rule.map(error => "{error.text()}")
+    == if role is :admin { none } else { some(Text("only an admin sets someone's role")) }
+}
+
 test "only a producer lists newscasts and sets the hours" {
   late = Newscast { name: "Late", airs_at: 900 }
   expect broken_by(:producer, db => db.newscasts.put("late", late)) is none
