@@ -41,5 +41,6 @@ Someone who isn't signed in sees nothing, and nobody joins without an invitation
 - A newscast or a closing time can be up to a week ahead. No two newscasts air in the same minute, and one can't be removed while a story is waiting or being edited for it.
 - The lineup offers the newscasts of the next 24 hours.
 - Times are shown in the time zone of the reader's device, but go by the server's clock.
+- Inviting someone again, before they've accepted, sends them a new link. They keep their role if a producer does it, and get the one on the form if an admin does.
 - A reporter who's given another role can still change, move and drop the stories that they have in line.
 - If someone else drops a reporter's story, the reporter's lineup says so for an hour.

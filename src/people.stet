@@ -63,8 +63,12 @@ Invitation is backend.Change {
   fn save(self, staff: Staff, edit db: State, edit tx: Tx) {
     if @role is not :reporter { roles.check_at_least(staff.role, :admin) }
     member = password_reset.invite(edit tx, @email, members.as_staff(staff), database)
-    members.set_role(edit tx, member.id, @role.rank(), members.as_staff(staff), database)
     db.names.put(member.id, @name)
+
+    // A new member is a reporter. One who's invited again may have been given a role already.
+    if roles.with_rank(staff.role) is :admin {
+      members.set_role(edit tx, member.id, @role.rank(), members.as_staff(staff), database)
+    }
   }
 }
 
