@@ -200,6 +200,23 @@ test "a longer booking keeps its place, if those behind it can spare the time" {
   })
 }
 
+test "a late story that asks for more is told how many minutes would really fit" {
+  play(() => {
+    room = open_newsroom()
+    _ = room.ann.send(ask_for("Fire", room.noon, 30))
+    fire = next_booking(room.ann)
+    wait_until("11:49")
+    expect room.ann.send(resize(fire, 35)) fails e
+      and e.message == "Only 10 minutes would fit before Noon."
+    wait_until("13:00")
+    expect room.ann.send(resize(fire, 35)) fails e
+      and e.message == "No minutes would fit before Noon."
+
+    // It can still be kept as it is, or cut.
+    for minutes in [30, 29] { _ = room.ann.send(resize(fire, minutes)) }
+  })
+}
+
 test "a story that's moved goes behind the others, and one that won't fit stays put" {
   play(() => {
     room = open_newsroom()
