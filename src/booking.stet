@@ -63,13 +63,17 @@ pub fn book(edit suite: Suite, request: Request, now: Minute) -> Story {
 pub fn resize(edit suite: Suite, position: Size, minutes: Minutes, now: Minute) {
   require position < suite.waiting.size
   spec story = old suite.waiting[position]
-  claim if minutes <= story.minutes { succeeds }
-  claim succeeds == fits_in_place(old suite, story, minutes, now)
+  claim succeeds == (minutes <= story.minutes or fits_in_place(old suite, story, minutes, now))
   claim promises.makes_nothing_late(old suite, suite, now)
   claim if fails {
     identical(suite, old suite)
       and fails Refusal.no_room(most)
       and is_most_in_place(most, old suite, story, now)
+  }
+
+  // This is the harm to avoid. A reporter who takes the minutes that they're offered makes air.
+  claim if fails Refusal.no_room(most) and most > 0 {
+    suite.starts_at(story, now) + most <= story.airs_at
   }
 
   claim if succeeds {
@@ -96,13 +100,13 @@ pub spec fn fits(suite: Suite, request: Request, now: Minute) -> Bool {
     }
 }
 
-// A story keeps its place at this length if it's no longer than it was, or else if it and all those
-// behind it still finish in time.
+// At this length the story finishes in time, and so do all those that it pushes back.
 pub spec fn fits_in_place(suite: Suite, story: Story, minutes: Minutes, now: Minute) -> Bool {
   more = minutes - story.minutes
-  more <= 0 or every other in suite.waiting {
-    other.is_ahead_of(story) or is_in_time(suite, other.airs_at, finish(suite, other, now) + more)
-  }
+  is_in_time(suite, story.airs_at, finish(suite, story, now) + more)
+    and (more <= 0 or every other in suite.waiting {
+      other.is_ahead_of(story) or is_in_time(suite, other.airs_at, finish(suite, other, now) + more)
+    })
 }
 
 // The request would fit with any minutes up to `most`, and with no more. It's 0 if none would.
@@ -113,7 +117,7 @@ pub spec fn is_most_that_fits(most: Int, suite: Suite, request: Request, now: Mi
 }
 
 pub spec fn is_most_in_place(most: Int, suite: Suite, story: Story, now: Minute) -> Bool {
-  most <= 480 and every minutes: Minutes {
+  0 <= most <= 480 and every minutes: Minutes {
     fits_in_place(suite, story, minutes, now) == (minutes <= most)
   }
 }

@@ -88,7 +88,11 @@ pub fn Day.room(self, newscast: Int) -> Int {
 }
 
 pub fn Day.room_for(self, item: Item) -> Int {
-  every_length.partition_point(minutes => @has_room_for(@with_minutes(item.ticket, minutes)))
+  every_length.partition_point(minutes => {
+    next = @with_minutes(item.ticket, minutes)
+    @has_room_for(next)
+      and next.line().any(it => it.item.ticket == item.ticket and next.past_either(it) <= 0)
+  })
 }
 
 fn check_room(minutes: Int, room: Int, newscast: Int) {
@@ -111,7 +115,7 @@ pub fn Day.ask(edit self, newscast: Int, minutes: Int) {
 }
 
 pub fn Day.resize(edit self, item: Item, minutes: Int) {
-  check_room(minutes, @room_for(item), item.newscast)
+  if minutes > item.minutes { check_room(minutes, @room_for(item), item.newscast) }
   self = @with_minutes(item.ticket, minutes)
 }
 

@@ -83,7 +83,8 @@ export mutation change(
         and access.story_refusal(user, story, :change) is none
         and change.over(Details { slug: story.slug, minutes: story.minutes }) returns asked {
       most = line.room_to_grow(story, minute)
-      succeeds == booking.fits_in_place(line, story, asked.minutes, minute)
+      is_no_longer = asked.minutes <= story.minutes
+      succeeds == (is_no_longer or booking.fits_in_place(line, story, asked.minutes, minute))
         and if succeeds {
           db.suite.waiting.has(Story { ..story, slug: asked.slug, minutes: asked.minutes })
         } else {

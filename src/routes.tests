@@ -98,7 +98,7 @@ fn take_step(station: Station, edit day: Day, board: Board, step: Step) {
     }
     :resize(story, amount) => {
       item = line.get(story)?.item else return
-      minutes = minutes_for(amount, day.room_for(item))
+      minutes = minutes_for(amount, max(item.minutes, day.room_for(item)))
       expect_same_answer(resize(room, board.line[story], minutes), () => day.resize(item, minutes))
     }
     :move(story, newscast) => {
