@@ -83,8 +83,8 @@ pub fn resize(edit suite: Suite, position: Size, minutes: Minutes, now: Minute) 
       })
   }
 
-  room = suite.room_to_grow(suite.waiting[position], now)
-  if minutes > room { fail Refusal.no_room(room) }
+  room = suite.room_in_place(suite.waiting[position], now)
+  if minutes > max(room, suite.waiting[position].minutes) { fail Refusal.no_room(room) }
   suite.waiting[position].minutes = minutes
 }
 

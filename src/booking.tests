@@ -69,7 +69,8 @@ test "a story can grow by what it and those behind it have to spare" {
   resize(edit suite, 1, 55, 0)
   expect start_times(suite, 0) == [(1, 0), (2, 95), (3, 150), (4, 200)]
 
-  // Half an hour on they're all late, and can only shrink.
+  // Half an hour on, it's in time but the next is late, so it can only shrink.
   expect resize(edit suite, 1, 56, 30) fails Refusal.no_room(55)
+  expect resize(edit suite, 2, 51, 30) fails Refusal.no_room(20)
   resize(edit suite, 1, 54, 30)
 }

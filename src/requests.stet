@@ -82,7 +82,7 @@ export mutation change(
         and line.job?.story.ticket != ticket
         and access.story_refusal(user, story, :change) is none
         and change.over(Details { slug: story.slug, minutes: story.minutes }) returns asked {
-      most = line.room_to_grow(story, minute)
+      most = line.room_in_place(story, minute)
       is_no_longer = asked.minutes <= story.minutes
       succeeds == (is_no_longer or booking.fits_in_place(line, story, asked.minutes, minute))
         and if succeeds {

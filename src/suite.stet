@@ -85,11 +85,13 @@ pub fn Suite.room(self, airs_at: Minute, now: Minute) -> Int {
   max(0, min(own_room, least_spare))
 }
 
-// The most minutes that a waiting story could have without giving up its place.
-pub fn Suite.room_to_grow(self, story: Story, now: Minute) -> Int {
+// The most minutes with which a waiting story would be in time, without giving up its place. If
+// it's late, that's fewer than it has.
+pub fn Suite.room_in_place(self, story: Story, now: Minute) -> Int {
   affected = @waiting.filter(other => not other.is_ahead_of(story))
   least_spare = affected.map(other => @spare(other, now)).min() else 0
-  story.minutes + max(0, least_spare)
+  change = min(@spare(story, now), max(0, least_spare))
+  max(0, story.minutes + change)
 }
 
 // The plan never gives two stories the same minute.
