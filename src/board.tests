@@ -91,6 +91,19 @@ test "of two reporters who both see room, the second is told what's left" {
   })
 }
 
+test "while the line is full, no newscast is said to have room" {
+  play(() => {
+    room = open_newsroom()
+    for _ in 0..100 { _ = room.ann.send(ask_for("Brief", room.six, 1)) }
+    tab = room.bo.open_tab("/")
+    fill_in_request(tab, "Fire", "Noon", "10")
+    expect texts(tab, ".forecast") == ["Noon is full."] and texts(tab, ".room") == ["Full", "Full"]
+
+    start_next(room.ed)
+    expect becomes_true(3s, () => texts(tab, ".room") == ["Room for 178 min", "Room for 439 min"])
+  })
+}
+
 test "a request is booked once, whatever the network does" {
   play(() => {
     room = open_newsroom()
