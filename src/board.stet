@@ -2,6 +2,7 @@
 import server/backend { Now, User }
 import ./access
 import ./account
+import ./booking { Request, is_accepted, room_is_exact }
 import ./clock
 import ./clock { Minute }
 import ./hours
@@ -47,7 +48,7 @@ pub data Board {
 }
 
 export query current(user: User, db: State, now: Now) -> Board {
-  // The room that's shown is the room that a request would be judged by.
+  // A request would be booked exactly when it's for no more than the room that's shown.
   claim succeeds and every shown in result.newscasts { shows_room(shown, db, clock.round_up(now)) }
 
   minute = clock.round_up(now)
@@ -107,6 +108,13 @@ fn newscasts(db: State, now: Minute) -> List<Newscast> {
   var listed = List<Newscast>()
   for id in ids {
     saved = db.newscasts.get(id) else panic("a story's newscast is always listed")
+    prove every request: Request {
+      is_accepted(db.suite, request, now)
+        == (request.minutes <= db.suite.room(request.airs_at, now))
+    } by {
+      room_is_exact(db.suite, request, now)
+    }
+
     listed.push(Newscast {
       id,
       name: saved.name,
@@ -120,5 +128,9 @@ fn newscasts(db: State, now: Minute) -> List<Newscast> {
 }
 
 spec fn shows_room(shown: Newscast, db: State, now: Minute) -> Bool {
-  db.newscasts.row(shown.id) is some(saved) and shown.room == db.suite.room(saved.airs_at, now)
+  db.newscasts.row(shown.id) is some(saved) and 0 <= shown.room <= 480 and every request: Request {
+    if request.airs_at == saved.airs_at {
+      is_accepted(db.suite, request, now) == (request.minutes <= shown.room)
+    }
+  }
 }

@@ -2,7 +2,7 @@
 import ./clock { Minute }
 import ./promises
 import ./story { Minutes, Slug, Story, Ticket }
-import ./suite { Suite, max_waiting }
+import ./suite { Suite }
 
 pub data Request {
   slug: Slug,
@@ -30,7 +30,7 @@ pub fn Request.with_ticket(self, ticket: Ticket) -> Story {
 }
 
 pub fn book(edit suite: Suite, request: Request, now: Minute) -> Story {
-  claim succeeds == (old suite.waiting.size < max_waiting and fits(old suite, request, now))
+  claim succeeds == is_accepted(old suite, request, now)
   claim (fails Refusal.line_is_full) == (old suite.waiting.size >= 100)
   claim if fails Refusal.no_room(most) { is_most_that_fits(most, old suite, request, now) }
   claim if fails { identical(suite, old suite) }
@@ -48,7 +48,7 @@ pub fn book(edit suite: Suite, request: Request, now: Minute) -> Story {
     }
   }
 
-  if suite.waiting.size >= max_waiting { fail Refusal.line_is_full }
+  if suite.is_full() { fail Refusal.line_is_full }
   proof room_is_exact(suite, request, now)
   room = suite.room(request.airs_at, now)
   if request.minutes > room { fail Refusal.no_room(room) }
@@ -86,6 +86,10 @@ pub fn resize(edit suite: Suite, position: Size, minutes: Minutes, now: Minute) 
   room = suite.room_in_place(suite.waiting[position], now)
   if minutes > max(room, suite.waiting[position].minutes) { fail Refusal.no_room(room) }
   suite.waiting[position].minutes = minutes
+}
+
+pub spec fn is_accepted(suite: Suite, request: Request, now: Minute) -> Bool {
+  suite.waiting.size < 100 and fits(suite, request, now)
 }
 
 // What the brief asks for, with no thought of how `room` works it out. The new story finishes in
@@ -131,7 +135,7 @@ spec fn finish(suite: Suite, story: Story, now: Minute) -> Int {
   suite.free_at(now) + ahead + story.minutes
 }
 
-// The number that a reporter is told is exact. Any request up to it fits, and none that's longer.
+// The number that a reporter is told is exact. Any request up to it is booked, and no longer one.
 pub proof fn room_is_exact(suite: Suite, request: Request, now: Minute) {
-  claim fits(suite, request, now) == (request.minutes <= suite.room(request.airs_at, now))
+  claim is_accepted(suite, request, now) == (request.minutes <= suite.room(request.airs_at, now))
 }

@@ -1,4 +1,4 @@
-import ./suite { start_times, suite_with }
+import ./suite { max_waiting, start_times, suite_with }
 
 pub fn request_for(airs_at: Minute, minutes: Minutes) -> Request {
   Request { slug: "Story", reporter_id: "ann", newscast_id: "at {airs_at}", airs_at, minutes }

@@ -84,6 +84,7 @@ fn Day.has_room_for(self, next: Day) -> Bool {
 const every_length: List<Int> = List.filled_by(480, i => i + 1)
 
 pub fn Day.room(self, newscast: Int) -> Int {
+  if @requests.size == 100 { return 0 }
   every_length.partition_point(minutes => @has_room_for(@with_request(newscast, minutes)))
 }
 

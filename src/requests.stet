@@ -29,8 +29,7 @@ export mutation ask(user: User, edit db: State, edit tx: Tx, wanted: Wanted) -> 
   claim succeeds
     == (may_ask
       and listed is some(newscast)
-      and line.waiting.size < 100
-      and booking.fits(line, request_for(wanted, old tx.user_id, newscast), minute))
+      and booking.is_accepted(line, request_for(wanted, old tx.user_id, newscast), minute))
   claim if succeeds and listed is some(newscast) {
     story = request_for(wanted, old tx.user_id, newscast).with_ticket(line.next_ticket)
     db.suite.waiting == line.waiting + [story]

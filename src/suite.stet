@@ -26,6 +26,8 @@ fn has_tickets_in_order(stories: [Story], next_ticket: Ticket) -> Bool {
 // Requests are taken before opening time too, so a suite that's due to open isn't closed.
 pub fn Suite.is_closed(self, now: Minute) -> Bool { @hours.closes_at < now }
 
+pub fn Suite.is_full(self) -> Bool { @waiting.size >= max_waiting }
+
 // Every story that's waiting or being edited.
 pub fn Suite.stories(self) -> List<Story> {
   if @job is some(job) { [job.story] + @waiting } else { @waiting }
