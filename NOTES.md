@@ -35,7 +35,7 @@ Someone who isn't signed in sees nothing, and nobody joins without an invitation
 - A late story keeps its place, even after its newscast has aired, until it's edited, moved or dropped.
 - A story that's moved to another newscast counts as a new request, and goes behind the others there. One whose minutes change keeps its place.
 - A late story can be shortened by any amount, even if it's still late. If it asks for more, it's told the most that would be in time, which is less than it has.
-- A request is for 1 to 480 minutes, and the reporter has to say that their footage is in hand. At most 100 stories can wait at once.
+- A request is for 1 to 480 minutes, and the reporter has to say that their footage is in hand. At most 100 stories can wait at once, and then every newscast is shown as full.
 - Requests are taken from when the hours are set until closing time. The editor can't start before opening time, but can work on after closing.
 - There's one line, which carries on past midnight, so tonight's suite can edit for tomorrow morning's newscast.
 - "Close now" is refused while the suite has work to do.

@@ -81,6 +81,7 @@ pub fn Suite.next_start(self, airs_at: Minute, now: Minute) -> Int {
 // The most minutes that a new story for this airtime could have. It has to meet its own deadline,
 // and it can take no more than any story that it would push back has to spare.
 pub fn Suite.room(self, airs_at: Minute, now: Minute) -> Int {
+  if @is_full() { return 0 }
   own_room = min(max_minutes, @deadline(airs_at) - @next_start(airs_at, now))
   pushed_back = @waiting.filter(story => story.airs_at > airs_at)
   least_spare = pushed_back.map(story => @spare(story, now)).min() else own_room
