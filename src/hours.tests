@@ -1,5 +1,6 @@
 import test_tabs
 import server/scenarios { wait }
+import ./account { sign_in_by_form }
 import ./main { play }
 import ./newsroom { at, set_hours, texts, wait_until }
 import ./people { invited }
@@ -22,6 +23,21 @@ test "a producer opens the suite, changes its hours and closes it" with test_tab
 
     tab.click("Close now")
     expect texts(tab, ".suite-status") == ["The suite is closed"]
+  })
+}
+
+test "the usual closing time is 11:30 at night, even when the clocks change first" with test_tabs {
+  play(() => {
+    _ = invited("pat", :producer)
+
+    // This is 11:45 PM in New York on Saturday, March 13, and its clocks go forward that night.
+    wait(at("04:45") + 24h * 13 - Clock.now())
+    tab = test_tabs.open_blank_tab()
+    tab.set_time_zone("America/New_York")
+    tab.visit("/plan")
+    sign_in_by_form(tab, "pat", "a-password")
+    tab.click("Open the suite")
+    expect texts(tab, ".suite-status") == ["Open until 11:30 PM tomorrow"]
   })
 }
 
