@@ -42,6 +42,8 @@ view CloseButton(hours: Hours) {
 // From now until the next 11:30 at night, which is after most stations' late news.
 fn usual_hours(now: Moment) -> Hours {
   night = time.TimeOfDay { hour: 23, minute: 30, second: 0, ms: 0 }
-  tonight = locale.moment_at(times.day_of(now), night) else now
-  Hours { opens_at: now, closes_at: if tonight > now { tonight } else { tonight + 24h } }
+  today = times.day_of(now)
+  tonight = locale.moment_at(today, night) else now
+  next_night = locale.moment_at(today.plus_days(1) else today, night) else now + 24h
+  Hours { opens_at: now, closes_at: if tonight > now { tonight } else { next_night } }
 }
