@@ -114,10 +114,37 @@ export mutation move(
   seen: Seen<Booking>,
   newscast_id: Text,
 ) {
-  // The two `spec` values are only for the proof that a move makes nothing late.
-  spec with_story = db.suite
+  spec line = old db.suite
+  spec minute = clock.round_up(old tx.now)
+
+  // Someone who may move a story, and has seen it as it is, is answered as if it had left the line
+  // and they were asking afresh.
+  claim every position in 0..line.waiting.size {
+    story = line.waiting[position]
+    rest = Suite { ..line, waiting: line.waiting[..position] + line.waiting[position + 1..] }
+    if seen.value.ticket == story.ticket
+        and seen.check_unchanged(board.booking(story)) returns _
+        and line.job?.story.ticket != story.ticket
+        and access.story_refusal(user, story, :change) is none
+        and story.newscast_id != newscast_id
+        and old db.newscasts.row(newscast_id) is some(newscast)
+        and is_open_for(rest, newscast, minute) {
+      Story { slug, reporter_id, minutes, .. } = story
+      request = Request { slug, reporter_id, newscast_id, airs_at: newscast.airs_at, minutes }
+      most = rest.room(newscast.airs_at, minute)
+      succeeds == booking.fits(rest, request, minute)
+        and if succeeds {
+          db.suite.waiting == rest.waiting + [request.with_ticket(line.next_ticket)]
+        } else {
+          booking.is_most_that_fits(most, rest, request, minute)
+            and fails calls.CallError(refusal)
+            and names_minutes(refusal.message, most)
+        }
+    }
+  }
+
   saved = take_from_line(edit db, user, seen, :change)
-  spec without_story = db.suite
+  spec without_story = db.suite  // for the proof that a move makes nothing late
   if saved.newscast_id == newscast_id { fail calls.invalid("It's already for that newscast.") }
 
   now = clock.round_up(tx.now)
@@ -125,7 +152,7 @@ export mutation move(
   Story { slug, reporter_id, minutes, .. } = saved
   request = Request { slug, reporter_id, newscast_id, airs_at: newscast.airs_at, minutes }
   _ = book(edit db, request, newscast, now)
-  proof promises.lateness_chains(with_story, without_story, db.suite, now)
+  proof promises.lateness_chains(line, without_story, db.suite, now)
   db.record(tx, saved, :moved(newscast.name))
 }
 
