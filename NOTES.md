@@ -4,6 +4,13 @@
 - **What if a story is late already,** because an edit ran long or the suite stood idle? The brief accepts a request "only if everything still finishes in time". We read that as: the new story finishes in time, and so does every story that it pushes back. So a late story for the noon news doesn't stop a request for the evening, which goes behind it, but nothing may go ahead of it.
 - **May the editor take stories out of turn?** We say no, since the app arranges the order. If a reporter doesn't turn up, the editor can drop their story.
 - **Does the suite close?** The brief only has it open. We have the producer give a closing time too, since minutes with no editor in the chair can't be promised.
+- **Should a story that has missed its newscast give way?** It keeps its place until someone moves or drops it. So at 12:05, an hour's story for noon makes a half-hour one miss the one o'clock news, which it could still have made. It could go to the back instead.
+- **Should requests wait while a job is running over?** The job is taken to be about to finish, even after an hour over. So a request can be booked, and be late a minute later. We could refuse requests until the editor adds time or finishes.
+- **May a late story move, if that makes nothing later?** A move is judged as a new request, so it's refused if a story behind it would be late, even one that's just as late already. Allowing it would sometimes save the story that's moved.
+- **Should a story that's left after closing be easier to carry over?** It can't be moved while the suite is closed, and tomorrow's hours are refused if they'd make it later. A producer has to drop it, or else open from now, move it, and then set the real hours.
+- **Should a booking leave any slack?** It leaves none. An hour for noon is accepted when the suite opens at 11:00, and is shown as a minute late as soon as 11:00 has passed.
+- **Should the editor be able to undo Start, Finish or extra time?** They can't, and on a phone, Finish appears where Start was. They're asked before extra time makes a waiting story late, but not before it does that to the job itself, or makes a story that's past closing time miss air.
+- **Should one reporter's share be limited?** It isn't, so one can take all 100 places or every minute. The log is kept for ever, in memory.
 
 ## Rules that must always hold
 1. A new request never makes an accepted story late, or a late one later, even when two reporters ask at once. Nor does a longer booking, a move to another newscast, a new airtime or new hours. Only the clock can, or the editor's word that a job needs longer.
@@ -22,7 +29,7 @@
 | Drop a waiting story | their own | any | any | any |
 | Start and finish jobs, and add time to one | | yes | | yes |
 | List newscasts and set the suite's hours | | | yes | yes |
-| See email addresses, invite reporters, and disable reporters and editors | | | yes | yes |
+| See email addresses, invite reporters, and disable reporters and editors or withdraw their invitations | | | yes | yes |
 | Give roles | | | | yes |
 
 Someone who isn't signed in sees nothing, and nobody joins without an invitation.

@@ -24,16 +24,20 @@ Sign in at http://127.0.0.1:8081. An admin can do everyone's job, so start at Da
 - A waiting story leaves the line only by starting, or by being logged as dropped or moved. Each log entry has the story as it was, what really became of it, when, and who did it. The log is never rewritten.
 - Only those whom NOTES.md allows can ask for time, change, move or drop a story, run the suite or plan the day.
 
-A server that refused everything would keep those rules, so these are **proved of the answers** (src/requests.stet, src/booking.stet and src/progress.stet):
+That only an admin sets someone's role isn't proved, but is checked as each change is saved.
+
+A server that refused everything would keep those rules, so these are **proved of the answers** (src/requests.stet, src/booking.stet, src/board.stet and src/progress.stet):
 - Unless 100 stories are waiting, a reporter with footage is booked exactly when their story, and every one that it pushes back, would finish in time.
 - A booking is made longer exactly when it and every story behind it would still finish in time. It can always be made shorter.
-- When a request, a longer booking or a move is refused for lack of time, the number in the message is exactly the most minutes that would fit. The lineup's room for each newscast is that same number, even while the line is full.
-- The suite takes a story exactly when it's free and open, and that story is next. The line is in order of airtime and then of request, and no two stories' planned times overlap.
+- A story is moved exactly when it would be booked as a new request, with its old booking gone.
+- When a request, a longer booking or a move is refused for lack of time, the number in the message is exactly the most minutes that would fit, even for a story that's late already.
+- The room that the lineup is sent for a newscast is exactly the most minutes that a request would be booked for at that moment.
+- The suite takes a story exactly when it's free, opening time has come, and that story is next. The line is in order of airtime and then of request, and no two stories' planned times overlap.
 
-**Where the proofs stop.** They take it on trust that Stet's store runs changes one at a time, and keeps rows as it says. They cover this build's changes, so of data that another release saved, only the airtimes are checked, when the server starts. `stet prove` calls a line or two in src/state.stet "empty", because each follows from the lines above it. They're there to fail if one of those is weakened.
+**Where the proofs stop.** They take it on trust that Stet's store runs changes one at a time, and keeps rows as it says. They cover this build's changes, so of data that another release saved, only the airtimes are checked, when the server starts. The rule on who may ask for time would let a later mutation that moves a story book extra ones for its reporter, which today's `move` is proved not to do. `stet prove` calls a line or two in src/state.stet "empty", because each follows from the lines above it. They're there to fail if one of those is weakened.
 
 **Only tested:**
-- That the server accepts every fair move, drop, start, finish, new airtime and change of hours, and the times and figures that the lineup and the log are sent. Generated days compare all of these, and each refusal, with a plain model (src/routes.tests and src/model.tests).
+- That the server accepts every fair drop, start, finish, new airtime and change of hours, and the times and figures that the lineup and the log are sent. Generated days compare all of these, and each refusal, with a plain model (src/routes.tests and src/model.tests).
 - Who may read what, inviting and disabling people, giving roles, and all that the page shows.
 - People acting at once, stale screens, lost replies and crashes, which scenes cover.
 
