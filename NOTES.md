@@ -1,22 +1,17 @@
 # Notes
 
 ## Open questions
-- **What if a story is late already,** because an edit ran long or the suite stood idle? The brief accepts a request "only if everything still finishes in time". We read that as: the new story finishes in time, and so does every story that it pushes back. So a late story for the noon news doesn't stop a request for the evening, which goes behind it, but nothing may go ahead of it.
-- **May the editor take stories out of turn?** We say no, since the app arranges the order. If a reporter doesn't turn up, the editor can drop their story.
-- **Does the suite close?** The brief only has it open. We have the producer give a closing time too, since minutes with no editor in the chair can't be promised.
 - **Should a story that has missed its newscast give way?** It keeps its place until someone moves or drops it. So at 12:05, an hour's story for noon makes a half-hour one miss the one o'clock news, which it could still have made. It could go to the back instead.
 - **Should requests wait while a job is running over?** The job is taken to be about to finish, even after an hour over. So a request can be booked, and be late a minute later. We could refuse requests until the editor adds time or finishes.
 - **May a late story move, if that makes nothing later?** A move is judged as a new request, so it's refused if a story behind it would be late, even one that's just as late already. Allowing it would sometimes save the story that's moved.
 - **Should a story that's left after closing be easier to carry over?** It can't be moved while the suite is closed, and tomorrow's hours are refused if they'd make it later. A producer has to drop it, or else open from now, move it, and then set the real hours.
-- **Should a booking leave any slack?** It leaves none. An hour for noon is accepted when the suite opens at 11:00, and is shown as a minute late as soon as 11:00 has passed.
-- **Should the editor be able to undo Start, Finish or extra time?** They can't, and on a phone, Finish appears where Start was. They're asked before extra time makes a waiting story late, but not before it does that to the job itself, or makes a story that's past closing time miss air.
-- **Should one reporter's share be limited?** It isn't, so one can take all 100 places or every minute. The log is kept for ever, in memory.
+- **When should the editor be warned about extra time?** They're asked before extra time makes a waiting story late, but not before it does that to the job itself, or makes a story that's past closing time miss air.
 
 ## Rules that must always hold
 1. A new request never makes an accepted story late, or a late one later, even when two reporters ask at once. Nor does a longer booking, a move to another newscast, a new airtime or new hours. Only the clock can, or the editor's word that a job needs longer.
-2. A request is accepted only if it finishes in time. If it doesn't, the reporter is told the most minutes that would fit.
+2. A request is accepted only if it finishes in time, and so does every story that it pushes back. Otherwise, the reporter is told the most minutes that would fit.
 3. Work is lined up by airtime, and stories for the same newscast stay in the order they were requested.
-4. The suite has one job at a time, and only the story that's next in line can start, once the suite has opened.
+4. The suite has one job at a time, and only the story that's next in line can start, once the suite has opened. If its reporter doesn't turn up, the editor can drop it.
 5. A job that has started is never moved. It leaves the suite only by being finished.
 6. No story vanishes. One that's finished or dropped goes in the log, which says just what happened and is never rewritten.
 7. People do only what their role allows:
@@ -35,19 +30,23 @@
 Someone who isn't signed in sees nothing, and nobody joins without an invitation.
 
 ## Other rules
-- A story is in time if it's finished by its newscast's airtime and by closing time. Finishing on the dot counts.
+- A story is in time if it's finished by its newscast's airtime and by closing time. Finishing on the dot counts, and a booking gets no slack. So an hour for noon is accepted when the suite opens at 11:00, and is a minute late as soon as 11:00 has passed.
+- A late story doesn't block a request that goes behind it, but no request may go ahead of it.
 - A late story gets later if it would be ready further past the earlier of those two times, or further past its airtime. So one that misses only closing time is never made to miss air.
 - Plans are in whole minutes, and a minute that has begun is gone. At 9:00:20, the next story is planned for 9:01.
 - A job that runs over is taken to be about to finish, until the editor adds time to it.
 - A late story keeps its place, even after its newscast has aired, until it's edited, moved or dropped.
 - A story that's moved to another newscast counts as a new request, and goes behind the others there. One whose minutes change keeps its place.
 - A late story can be shortened by any amount, even if it's still late. If it asks for more, it's told the most that would be in time, which is less than it has.
-- A request is for 1 to 480 minutes, and the reporter has to say that their footage is in hand. At most 100 stories can wait at once, and then every newscast is shown as full.
-- Requests are taken from when the hours are set until closing time. The editor can't start before opening time, but can work on after closing.
+- A request is for 1 to 480 minutes, and the reporter has to say that their footage is in hand. At most 100 stories can wait at once, and then every newscast is shown as full. No reporter has a quota.
+- The suite has a closing time as well as an opening one. Requests are taken from when the hours are set until closing time. The editor can't start before opening time, but can work on after closing.
+- New hours have to respect a story that's left over after closing, if its newscast is yet to air.
+- Start, Finish and extra time can't be undone.
 - There's one line, which carries on past midnight, so tonight's suite can edit for tomorrow morning's newscast.
 - "Close now" is refused while the suite has work to do.
 - A newscast or a closing time can be up to a week ahead. No two newscasts air in the same minute, and one can't be removed while a story is waiting or being edited for it.
 - The lineup offers the newscasts of the next 24 hours.
+- The log is kept for ever, in memory.
 - Times are shown in the time zone of the reader's device, but go by the server's clock.
 - Inviting someone again, before they've accepted, sends them a new link. They keep their role if a producer does it, and get the one on the form if an admin does.
 - A reporter who's given another role can still change, move and drop the stories that they have in line.
