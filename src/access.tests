@@ -155,5 +155,5 @@ fn use_every_route(name: Str, reporter: TestClient, editor: TestClient, producer
 }
 
 fn current_ticket(editor: TestClient) -> Int {
-  editor.send(Server.board.current()).job?.slot.booking.ticket else panic("the suite is idle")
+  editor.send(Server.board.current()).job?.slot.story.booking.ticket else panic("the suite is idle")
 }

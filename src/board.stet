@@ -18,7 +18,7 @@ pub type Outlook = spare(minutes: Int) | misses_air(minutes: Int) | past_closing
 pub data Booking { key ticket: Int, slug: Slug, minutes: Minutes }
 
 // `may_change` and `may_drop` only apply while the story is waiting.
-pub data Slot {
+pub data Listing {
   booking: Booking,
   reporter: Text,
   is_mine: Bool,
@@ -26,10 +26,10 @@ pub data Slot {
   may_drop: Bool,
   newscast: Text,
   airs_at: Moment,
-  starts_at: Moment,
-  ready_at: Moment,
-  outlook: Outlook,
 }
+
+// A story with its times in the plan.
+pub data Slot { story: Listing, starts_at: Moment, ready_at: Moment, outlook: Outlook }
 
 // The story in the suite. `minutes_over` is how far it has run past its expected finish.
 pub data Job { slot: Slot, minutes_over: Int }
@@ -79,6 +79,15 @@ fn waiting(db: State, user: User, story: Story, now: Minute) -> Slot {
 
 fn slot(db: State, user: User, story: Story, starts_at: Moment, ready_at: Int) -> Slot {
   Slot {
+    story: listing(db, user, story),
+    starts_at,
+    ready_at: clock.moment(ready_at),
+    outlook: outlook(db, story, ready_at),
+  }
+}
+
+fn listing(db: State, user: User, story: Story) -> Listing {
+  Listing {
     booking: booking(story),
     reporter: account.name_of(db, story.reporter_id),
     is_mine: access.is_own(user, story),
@@ -86,9 +95,6 @@ fn slot(db: State, user: User, story: Story, starts_at: Moment, ready_at: Int) -
     may_drop: access.story_refusal(user, story, :drop) is none,
     newscast: db.newscast_of(story).name,
     airs_at: clock.moment(story.airs_at),
-    starts_at,
-    ready_at: clock.moment(ready_at),
-    outlook: outlook(db, story, ready_at),
   }
 }
 

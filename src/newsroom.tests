@@ -44,7 +44,7 @@ pub fn ask_for(slug: Slug, newscast_id: Str, minutes: Minutes) -> ExportCall<Mom
 }
 
 pub fn next_booking(person: TestClient) -> board.Booking {
-  copy person.send(Server.board.current()).line[0].booking
+  copy person.send(Server.board.current()).line[0].story.booking
 }
 
 pub fn start_next(editor: TestClient) {
@@ -53,13 +53,13 @@ pub fn start_next(editor: TestClient) {
 
 pub fn finish_job(editor: TestClient) {
   job = editor.send(Server.board.current()).job else panic("the suite is idle")
-  editor.send(Server.work.finish(job.slot.booking.ticket))
+  editor.send(Server.work.finish(job.slot.story.booking.ticket))
 }
 
 // The waiting stories as this person is sent them, each as in "09:31 Storm".
 pub fn line(person: TestClient) -> List<Text> {
   slots = person.send(Server.board.current()).line
-  slots.map(slot => "{zone.format("%H:%M", slot.starts_at)} {slot.booking.slug}")
+  slots.map(slot => "{zone.format("%H:%M", slot.starts_at)} {slot.story.booking.slug}")
 }
 
 // A time on the scene's first day, such as "17:30".

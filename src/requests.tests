@@ -87,7 +87,7 @@ test "of a request and a rival change that can't both fit, just one is made" {
       expect replies.map(reply => reply.status()).sorted() == [200, 400]
       slots = admin.send(Server.board.current()).line
       expect slots.all(slot => slot.outlook is :spare(_))
-      expect slots.any(slot => slot.booking.slug == "Storm") == (replies[0].status() == 200)
+      expect slots.any(slot => slot.story.booking.slug == "Storm") == (replies[0].status() == 200)
     })
   })
 }
@@ -137,7 +137,8 @@ test "a request is booked once, even if the server crashes or its disk fails" {
     _ = same_call.send(ask_for("Fire", room.noon, 60))
     kill()
     start([])
-    expect room.bo.send(Server.board.current()).line.map(slot => slot.booking.slug) == ["Fire"]
+    expect room.bo.send(Server.board.current()).line.map(slot => slot.story.booking.slug)
+      == ["Fire"]
   })
 }
 
@@ -222,14 +223,15 @@ test "a story that's moved goes behind the others, and one that won't fit stays 
     room = open_newsroom()
     _ = room.ann.send(ask_for("Fire", room.noon, 60))
     _ = room.bo.send(ask_for("Budget", room.six, 200))
-    budget = copy room.bo.send(Server.board.current()).line[1].booking
+    budget = copy room.bo.send(Server.board.current()).line[1].story.booking
     expect room.bo.send(Server.requests.move(Seen.of(budget), room.noon)) fails e
       and e.message == "Only 119 minutes would fit before Noon."
     expect line(room.bo) == ["09:01 Fire", "10:01 Budget"]
 
     room.pat.send(Server.requests.move(Seen.of(next_booking(room.pat)), room.six))
     expect line(room.bo) == ["09:01 Budget", "12:21 Fire"]
-    expect room.ann.send(Server.board.current()).line.map(slot => slot.is_mine) == [false, true]
+    expect room.ann.send(Server.board.current()).line.map(slot => slot.story.is_mine)
+      == [false, true]
   })
 }
 
@@ -258,9 +260,9 @@ test "each person is offered just what the server lets them do to Ann's story" {
     ] {
       _ = room.ann.send(ask_for("Fire", room.noon, 10))
       slot = copy person.send(Server.board.current()).line[0]
-      expect slot.may_change == may_change and slot.may_drop == may_drop
+      expect slot.story.may_change == may_change and slot.story.may_drop == may_drop
       status = if may_change { 200 } else { 403 }
-      expect person.post_call(resize(slot.booking, 20)).status() == status
+      expect person.post_call(resize(slot.story.booking, 20)).status() == status
       moving = Server.requests.move(Seen.of(next_booking(person)), room.six)
       expect person.post_call(moving).status() == status
       dropping = Server.requests.drop(Seen.of(next_booking(person)))

@@ -2,7 +2,7 @@
 // also judged with no model, by what the lineup showed before the step.
 import calls { Edit, Seen }
 import server/scenarios { Reply, wait }
-import ./board { Board, Outlook, Slot }
+import ./board { Board, Listing, Outlook, Slot }
 import ./history { Ending }
 import ./main { play }
 import ./model { Day, Logged, Planned, Refused, newscast_names }
@@ -103,17 +103,17 @@ fn take_step(station: Station, edit day: Day, board: Board, step: Step) {
     }
     :move(story, newscast) => {
       item = line.get(story)?.item else return
-      moving = Server.requests.move(Seen.of(board.line[story].booking), ids[newscast])
+      moving = Server.requests.move(Seen.of(board.line[story].story.booking), ids[newscast])
       expect_same_answer(room.pat.post_call(moving), () => day.move(item, newscast))
     }
     :drop(story) => {
       item = line.get(story)?.item else return
-      reply = room.ed.post_call(Server.requests.drop(Seen.of(board.line[story].booking)))
+      reply = room.ed.post_call(Server.requests.drop(Seen.of(board.line[story].story.booking)))
       expect_same_answer(reply, () => day.drop(item))
     }
     :start(story) => {
       item = line.get(story)?.item else return
-      reply = room.ed.post_call(Server.work.start(Seen.of(board.line[story].booking)))
+      reply = room.ed.post_call(Server.work.start(Seen.of(board.line[story].story.booking)))
       expect_same_answer(reply, () => day.start(item))
     }
     :start_next => take_step(station, edit day, board, :start(0))
@@ -158,9 +158,9 @@ fn minutes_for(amount: Amount, room: Int) -> Minutes {
 }
 
 fn resize(room: Newsroom, slot: Slot, minutes: Minutes) -> Reply {
-  was = requests.Details { slug: slot.booking.slug, minutes: slot.booking.minutes }
+  was = requests.Details { slug: slot.story.booking.slug, minutes: slot.story.booking.minutes }
   change = Edit.of(was, requests.Details { ..was, minutes })
-  room.pat.post_call(Server.requests.change(slot.booking.ticket, change))
+  room.pat.post_call(Server.requests.change(slot.story.booking.ticket, change))
 }
 
 // ## Against the model
@@ -193,7 +193,8 @@ fn expect_as_modeled(board: Board, day: Day) {
 data Row { ticket: Int, newscast: Text, starts_at: Moment, ready_at: Moment, outlook: Outlook }
 
 fn shown_slot(slot: Slot) -> Row {
-  Slot { booking, newscast, starts_at, ready_at, outlook, .. } = slot
+  Slot { story, starts_at, ready_at, outlook } = slot
+  Listing { booking, newscast, .. } = story
   minute_started = moment((starts_at - moment(0)) / 1m)
   Row { ticket: booking.ticket, newscast, starts_at: minute_started, ready_at, outlook }
 }
@@ -259,25 +260,27 @@ fn in_words(ending: Ending) -> Text {
 // Each story starts as the one before it ends, and they go by airtime and then by request.
 fn expect_orderly(board: Board) {
   for i, slot in board.line {
-    expect slot.ready_at == slot.starts_at + 1m * slot.booking.minutes
+    expect slot.ready_at == slot.starts_at + 1m * slot.story.booking.minutes
     expect slot.starts_at >= max(board.now, board.job?.slot.ready_at else board.now)
     previous = board.line.get(i - 1) else continue
     expect slot.starts_at == previous.ready_at
-    expect (previous.airs_at, previous.booking.ticket) < (slot.airs_at, slot.booking.ticket)
+    expect (previous.story.airs_at, previous.story.booking.ticket)
+      < (slot.story.airs_at, slot.story.booking.ticket)
   }
 }
 
 fn expect_nothing_made_late(before: Board, after: Board, step: Step) {
   for slot in all_slots(after) {
     if slot.outlook is :spare(_) {
-      expect slot.ready_at <= slot.airs_at
+      expect slot.ready_at <= slot.story.airs_at
       continue
     }
 
-    earlier = all_slots(before).first_where(it => it.booking.ticket == slot.booking.ticket)
+    earlier = all_slots(before)
+        .first_where(it => it.story.booking.ticket == slot.story.booking.ticket)
       else panic("a story was booked to be late")
     expect earlier.outlook is not :spare(_)
-    expect slot.ready_at - slot.airs_at <= max(0s, earlier.ready_at - earlier.airs_at)
+    expect slot.ready_at - slot.story.airs_at <= max(0s, earlier.ready_at - earlier.story.airs_at)
 
     // Only a producer's change, which can move its deadline too, may put a late story back.
     if step is not :retime(_, _) | :set_hours(_, _) { expect slot.ready_at <= earlier.ready_at }

@@ -18,7 +18,7 @@ test "a job that has started isn't moved by a more urgent story, or by a restart
     expect room.bo.send(ask_for("Fire", room.noon, 59)) == at("11:01")
     scenarios.kill()
     scenarios.start([])
-    expect room.bo.send(Server.board.current()).job?.slot.booking.slug == "Budget"
+    expect room.bo.send(Server.board.current()).job?.slot.story.booking.slug == "Budget"
     expect line(room.bo) == ["11:01 Fire"]
   })
 }

@@ -19,7 +19,7 @@ pub view Line(board: Board, may_plan: Bool) {
 }
 
 view NewscastCard(newscast: Newscast, board: Board) {
-  live slots = board.line.filter(slot => slot.airs_at == newscast.airs_at)
+  live slots = board.line.filter(slot => slot.story.airs_at == newscast.airs_at)
   live until_air = (newscast.airs_at - board.now) / 1m
 
   <div class="card newscast">
@@ -38,7 +38,7 @@ view NewscastCard(newscast: Newscast, board: Board) {
     </header>
     if not @slots.is_empty() {
       <ol>
-        for slot in @slots key slot.booking.ticket { <StoryRow slot={slot} board={board}/> }
+        for slot in @slots key slot.story.booking.ticket { <StoryRow slot={slot} board={board}/> }
       </ol>
     }
   </div>
@@ -49,18 +49,18 @@ pub fn room_text(minutes: Int) -> Text {
 }
 
 view StoryRow(slot: Slot, board: Board) {
-  <li class="story" class.mine={slot.is_mine}>
+  <li class="story" class.mine={slot.story.is_mine}>
     <time class="starts">{times.on_day(slot.starts_at, board.now)}</time>
     <div class="about">
-      <strong>{slot.booking.slug}</strong>
+      <strong>{slot.story.booking.slug}</strong>
       <small>
-        "{if slot.is_mine { "You" } else { slot.reporter }} · {slot.booking.minutes} min · "
+        "{if slot.story.is_mine { "You" } else { slot.story.reporter }} · {slot.story.booking.minutes} min · "
         "ready {times.on_day(slot.ready_at, board.now)}"
       </small>
     </div>
     <OutlookBadge outlook={slot.outlook}/>
     <div class="options">
-      if slot.may_drop { <StoryMenu slot={slot} board={board}/> }
+      if slot.story.may_drop { <StoryMenu story={slot.story} board={board}/> }
     </div>
   </li>
 }

@@ -60,6 +60,6 @@ view LineupScreen() at "/" in Shell {
 
 // A reporter who is writing in another tab can still see when their turn comes.
 fn title(board: Board) -> Text {
-  mine = board.line.first_where(slot => slot.is_mine) else return "Lineup"
-  "{times.on_day(mine.starts_at, board.now)}: {mine.booking.slug}"
+  mine = board.line.first_where(slot => slot.story.is_mine) else return "Lineup"
+  "{times.on_day(mine.starts_at, board.now)}: {mine.story.booking.slug}"
 }

@@ -5,18 +5,18 @@ import icons { Icon }
 import widgets/dialog
 import widgets/menus
 import widgets/toasts
-import ../../src/board { Board, Booking, Newscast, Slot }
+import ../../src/board { Board, Booking, Listing, Newscast }
 import ../../src/requests { Details }
 import ./layout { Field }
 import ./times
 
-pub view StoryMenu(slot: Slot, board: Board) {
-  live decision = calls.deciding_on(slot.booking)
-  live others = board.newscasts.filter(it => it.airs_at > board.now and it.airs_at != slot.airs_at)
+pub view StoryMenu(story: Listing, board: Board) {
+  live decision = calls.deciding_on(story.booking)
+  live others = board.newscasts.filter(it => it.airs_at > board.now and it.airs_at != story.airs_at)
   var is_changing = false
 
   fn move_to(newscast: Newscast) {
-    question = "Move “{slot.booking.slug}” to {newscast.name}?"
+    question = "Move “{story.booking.slug}” to {newscast.name}?"
     detail = "It gives up its place, and goes behind the stories already booked for that newscast."
     if await dialog.confirm(question, detail: detail, accept: "Move it") {
       await Server.requests.move(@decision.seen, newscast.id)
@@ -25,19 +25,19 @@ pub view StoryMenu(slot: Slot, board: Board) {
   }
 
   fn drop() {
-    question = "Drop “{slot.booking.slug}”?"
-    detail = "Its {slot.booking.minutes} min will be free for others."
+    question = "Drop “{story.booking.slug}”?"
+    detail = "Its {story.booking.minutes} min will be free for others."
     if await dialog.confirm(question, detail: detail, accept: "Drop it", is_destructive: true) {
       await Server.requests.drop(@decision.seen)
     }
   }
 
-  <menus.Menu aria-label="Options for {slot.booking.slug}" class="ghost icon small">
+  <menus.Menu aria-label="Options for {story.booking.slug}" class="ghost icon small">
     view label() { <Icon name={icons.ellipsis}/> }
-    if slot.may_change {
+    if story.may_change {
       <menus.MenuItem on.click={@is_changing = true}>"Change name or minutes"</menus.MenuItem>
     }
-    if slot.may_change and not @others.is_empty() {
+    if story.may_change and not @others.is_empty() {
       <menus.Submenu>
         view label() { "Move to" }
         for newscast in @others {
@@ -50,7 +50,7 @@ pub view StoryMenu(slot: Slot, board: Board) {
     <menus.MenuItem on.click={await drop()}>"Drop from the lineup"</menus.MenuItem>
   </menus.Menu>
   if @is_changing {
-    <ChangeDialog booking={slot.booking} on.close={@is_changing = false}/>
+    <ChangeDialog booking={story.booking} on.close={@is_changing = false}/>
   }
 }
 

@@ -16,7 +16,7 @@ pub view SuitePanel(board: Board, may_run: Bool) {
       if board.job is some(job) {
         <CurrentJob job={job} now={board.now}/>
         if may_run {
-          <JobButtons booking={job.slot.booking} line={board.line}/>
+          <JobButtons booking={job.slot.story.booking} line={board.line}/>
         }
       } else {
         <p class="tally">"In the suite"</p>
@@ -28,10 +28,10 @@ pub view SuitePanel(board: Board, may_run: Bool) {
       if board.line.first() is some(slot) {
         <Headline slot={slot}/>
         <p class="timing">
-          "{times.on_day(slot.starts_at, board.now)}, for {slot.booking.minutes} min"
+          "{times.on_day(slot.starts_at, board.now)}, for {slot.story.booking.minutes} min"
         </p>
         if may_run and board.job is none and not is_before_opening(board) {
-          <StartButton booking={slot.booking} key={slot.booking.ticket}/>
+          <StartButton booking={slot.story.booking} key={slot.story.booking.ticket}/>
         }
       } else {
         <h2 class="muted">"Nobody is waiting"</h2>
@@ -45,8 +45,8 @@ fn is_before_opening(board: Board) -> Bool {
 }
 
 view Headline(slot: Slot) {
-  <h2>{slot.booking.slug}</h2>
-  <p class="byline">"{slot.reporter}, for {slot.newscast}"</p>
+  <h2>{slot.story.booking.slug}</h2>
+  <p class="byline">"{slot.story.reporter}, for {slot.story.newscast}"</p>
 }
 
 view CurrentJob(job: Job, now: Moment) {
@@ -95,7 +95,7 @@ view JobButtons(booking: Booking, line: List<Slot>) {
     ticket = booking.ticket
     if line.first_where(slot => slot.outlook is :spare(minutes) and minutes < more) is some(slot) {
       question = "Add {more} minutes?"
-      detail = "“{slot.booking.slug}” would no longer be ready in time."
+      detail = "“{slot.story.booking.slug}” would no longer be ready in time."
       if not await dialog.confirm(question, detail: detail, accept: "Add them anyway") { return }
     }
 

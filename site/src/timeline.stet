@@ -8,7 +8,7 @@ pub view Timeline(board: Board) {
   live slots = if board.job is some(job) { [job.slot] + board.line } else { board.line }
   live scale = scale_for(@slots, board.now)
   live lanes = board.newscasts.filter(newscast => {
-    newscast.airs_at <= @scale.end or @slots.any(slot => slot.airs_at == newscast.airs_at)
+    newscast.airs_at <= @scale.end or @slots.any(slot => slot.story.airs_at == newscast.airs_at)
   })
 
   if not @slots.is_empty() {
@@ -31,12 +31,13 @@ pub view Timeline(board: Board) {
 fn scale_for(slots: [Slot], now: Moment) -> Scale {
   // Neither a job that was left running overnight nor a distant airtime may squeeze out the rest.
   first = max(now - 2h, min(now, slots.first()?.starts_at else now))
-  last = slots.map(slot => max(slot.ready_at, min(slot.airs_at, slot.ready_at + 2h))).max() else now
+  last = slots.map(slot => max(slot.ready_at, min(slot.story.airs_at, slot.ready_at + 2h))).max()
+    else now
   covering(first, last, locale.utc_offset(now) else 0s)
 }
 
 view Lane(newscast: Newscast, slots: List<Slot>, scale: Scale, board: Board) {
-  live started_ticket = board.job?.slot.booking.ticket
+  live started_ticket = board.job?.slot.story.booking.ticket
 
   <div class="lane">
     <span class="name">{newscast.name}</span>
@@ -46,8 +47,8 @@ view Lane(newscast: Newscast, slots: List<Slot>, scale: Scale, board: Board) {
         <span class="tick" style.left="{scale.percent(tick)}%"></span>
       }
       <span class="now" style.left="{scale.percent(board.now)}%"></span>
-      for slot in slots if slot.airs_at == newscast.airs_at key slot.booking.ticket {
-        <Bar slot={slot} scale={scale} is_started={slot.booking.ticket == @started_ticket}/>
+      for slot in slots if slot.story.airs_at == newscast.airs_at key slot.story.booking.ticket {
+        <Bar slot={slot} scale={scale} is_started={slot.story.booking.ticket == @started_ticket}/>
       }
       if scale.start <= newscast.airs_at <= scale.end {
         <span
@@ -66,13 +67,13 @@ view Bar(slot: Slot, scale: Scale, is_started: Bool) {
 
   <span
     class="bar"
-    class.mine={slot.is_mine}
+    class.mine={slot.story.is_mine}
     class.started={is_started}
     class.late={slot.outlook is not :spare(_)}
     style.left="{@left}%"
     style.width="{scale.percent(slot.ready_at) - @left}%"
-    data-tip="{slot.booking.slug} ({slot.reporter}), {@span}"
+    data-tip="{slot.story.booking.slug} ({slot.story.reporter}), {@span}"
   >
-    {slot.booking.slug}
+    {slot.story.booking.slug}
   </span>
 }

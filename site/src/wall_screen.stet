@@ -19,12 +19,12 @@ view WallScreen() at "/wall" in Layout {
     <Masthead title="Edit suite" board={@board}/>
     <SuitePanel board={@board} may_run={false}/>
     <ol>
-      for slot in @board.line[..min(most_rows, @board.line.size)] key slot.booking.ticket {
+      for slot in @board.line[..min(most_rows, @board.line.size)] key slot.story.booking.ticket {
         <li>
           <time>{times.on_day(slot.starts_at, @board.now)}</time>
-          <strong>{slot.booking.slug}</strong>
-          <span>{slot.reporter}</span>
-          <span>{slot.newscast}</span>
+          <strong>{slot.story.booking.slug}</strong>
+          <span>{slot.story.reporter}</span>
+          <span>{slot.story.newscast}</span>
           <OutlookBadge outlook={slot.outlook}/>
         </li>
       }
