@@ -73,8 +73,18 @@ pub fn wait_until(of_day: Str) {
   wait(10s)
 }
 
+// A scene can't act on the dot of a time, but what it does just before is planned from that dot.
+pub fn wait_for_dot(of_day: Str) { wait(at(of_day) - 40s - Clock.now()) }
+
 pub fn list_newscast(producer: TestClient, name: Str, airs_at: Moment) {
   producer.send(Server.newscasts.add(newscasts.Details { name, airs_at }))
+}
+
+// Lists a newscast, and returns its id.
+pub fn new_newscast(room: Newsroom, name: Str, airs_at: Moment) -> Text {
+  list_newscast(room.pat, name, airs_at)
+  listed = room.pat.send(Server.newscasts.schedule()).newscasts
+  listed.first_where(it => it.details.airs_at == airs_at)?.id else panic("not listed")
 }
 
 pub fn set_hours(producer: TestClient, opens_at: Moment, closes_at: Moment) {
