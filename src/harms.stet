@@ -1,9 +1,10 @@
 // What must never happen to a reporter, in the brief's own terms. These go by the airtime that's
 // listed for a newscast, and not by a story's copy of it, and they share nothing with
-// promises.stet. `State.rules` proves each of them for every change.
+// promises.stet. `State.rules` proves each of them for every change, apart from the last.
 import ./clock { Minute }
 import ./state { State }
 import ./story { Job, Story }
+import ./suite { Suite }
 
 // Every story will be ready for its newscast, unless it was going to miss it before this change.
 pub spec fn costs_no_story_its_newscast(before: State, after: State, now: Minute) -> Bool {
@@ -52,5 +53,17 @@ pub spec fn starts_in_request_order(before: State, after: State) -> Bool {
     every other in before.suite.waiting {
       other.newscast_id != job.story.newscast_id or job.story.ticket <= other.ticket
     }
+  }
+}
+
+// This holds of any suite, since it takes only the clock to do this harm. With a story whose
+// airtime has passed, every start time is as it would be without it, and so is a request's room.
+pub proof fn missed_story_delays_nobody(suite: Suite, position: Size, now: Minute) {
+  require position < suite.waiting.size and suite.waiting[position].airs_at < now
+
+  spec rest = Suite { ..suite, waiting: suite.waiting[..position] + suite.waiting[position + 1..] }
+  claim every story: Story { suite.starts_at(story, now) == rest.starts_at(story, now) }
+  claim every airs_at: Minute {
+    suite.is_full() or suite.room(airs_at, now) == rest.room(airs_at, now)
   }
 }
