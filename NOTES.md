@@ -1,20 +1,19 @@
 # Notes
 
 ## Open questions
-- **Should a story that has missed its newscast give way?** It keeps its place until someone moves or drops it. So at 12:05, an hour's story for noon makes a half-hour one miss the one o'clock news, which it could still have made. It could go to the back instead.
 - **Should requests wait while a job is running over?** The job is taken to be about to finish, even after an hour over. So a request can be booked, and be late a minute later. We could refuse requests until the editor adds time or finishes.
 - **May a late story move, if that makes nothing later?** A move is judged as a new request, so it's refused if a story behind it would be late, even one that's just as late already. Allowing it would sometimes save the story that's moved.
-- **Should a story that's left after closing be easier to carry over?** It can't be moved while the suite is closed, and tomorrow's hours are refused if they'd make it later. A producer has to drop it, or else open from now, move it, and then set the real hours.
 - **When should the editor be warned about extra time?** They're asked before extra time makes a waiting story late, but not before it does that to the job itself, or makes a story that's past closing time miss air.
 
 ## Rules that must always hold
-1. A new request never makes an accepted story late, or a late one later, even when two reporters ask at once. Nor does a longer booking, a move to another newscast, a new airtime or new hours. Only the clock can, or the editor's word that a job needs longer.
+1. A new request never makes a story in line late, or a late one later, even when two reporters ask at once. Nor does a longer booking, a move to another newscast, a new airtime or new hours. Only the clock can, or the editor's word that a job needs longer.
 2. A request is accepted only if it finishes in time, and so does every story that it pushes back. Otherwise, the reporter is told the most minutes that would fit.
 3. Work is lined up by airtime, and stories for the same newscast stay in the order they were requested.
 4. The suite has one job at a time, and only the story that's next in line can start, once the suite has opened. If its reporter doesn't turn up, the editor can drop it.
 5. A job that has started is never moved. It leaves the suite only by being finished.
 6. No story vanishes. One that's finished or dropped goes in the log, which says just what happened and is never rewritten.
-7. People do only what their role allows:
+7. A story that has missed its newscast never delays another, and stays in view until someone deals with it.
+8. People do only what their role allows:
 
 | | Reporter | Editor | Producer | Admin |
 |-|-|-|-|-|
@@ -35,16 +34,19 @@ Someone who isn't signed in sees nothing, and nobody joins without an invitation
 - A late story gets later if it would be ready further past the earlier of those two times, or further past its airtime. So one that misses only closing time is never made to miss air.
 - Plans are in whole minutes, and a minute that has begun is gone. At 9:00:20, the next story is planned for 9:01.
 - A job that runs over is taken to be about to finish, until the editor adds time to it.
-- A late story keeps its place, even after its newscast has aired, until it's edited, moved or dropped.
+- A late story keeps its place up to and on the dot of its airtime. If it's still waiting after that, it's *missed*, and is no longer in line. A job that has started is never missed.
+- A missed story stays under its newscast, marked "Missed its newscast", with no start or ready time. It takes no minutes, is never up next, and can't be started. It can be renamed, shortened, moved or dropped, but not lengthened.
+- A missed story is never why new hours or another newscast's airtime are refused.
+- If a newscast is given an airtime that's still to come, its missed stories rejoin the line in their old order, in time or not. That's refused if it would make a story that wasn't missed late or later.
 - A story that's moved to another newscast counts as a new request, and goes behind the others there. One whose minutes change keeps its place.
 - A late story can be shortened by any amount, even if it's still late. If it asks for more, it's told the most that would be in time, which is less than it has.
-- A request is for 1 to 480 minutes, and the reporter has to say that their footage is in hand. At most 100 stories can wait at once, and then every newscast is shown as full. No reporter has a quota.
+- A request is for 1 to 480 minutes, and the reporter has to say that their footage is in hand. At most 100 stories can wait at once, counting missed ones, and then every newscast is shown as full. No reporter has a quota.
 - The suite has a closing time as well as an opening one. Requests are taken from when the hours are set until closing time. The editor can't start before opening time, but can work on after closing.
 - New hours have to respect a story that's left over after closing, if its newscast is yet to air.
 - Start, Finish and extra time can't be undone.
 - There's one line, which carries on past midnight, so tonight's suite can edit for tomorrow morning's newscast.
 - "Close now" is refused while the suite has work to do.
-- A newscast or a closing time can be up to a week ahead. No two newscasts air in the same minute, and one can't be removed while a story is waiting or being edited for it.
+- A newscast or a closing time can be up to a week ahead. No two newscasts air in the same minute, and one can't be removed while a story is waiting or being edited for it, even a missed one.
 - The lineup offers the newscasts of the next 24 hours.
 - The log is kept for ever, in memory.
 - Times are shown in the time zone of the reader's device, but go by the server's clock.

@@ -38,12 +38,14 @@ pub data Job { slot: Slot, minutes_over: Int }
 // start.
 pub data Newscast { key id: Text, name: Text, airs_at: Moment, room: Int, next_start: Moment }
 
-// `now` is the minute that the clock shows. `line` is in the order of work.
+// `now` is the minute that the clock shows. `line` is in the order of work, and `missed` has the
+// other waiting stories, which have no times.
 pub data Board {
   now: Moment,
   hours: Hours?,
   job: Job?,
   line: List<Slot>,
+  missed: List<Listing>,
   newscasts: List<Newscast>,
 }
 
@@ -56,7 +58,8 @@ export query current(user: User, db: State, now: Now) -> Board {
     now: clock.moment(clock.round_down(now)),
     hours: hours.shown(db.suite, now),
     job: db.suite.job.map(saved => job(db, user, saved, minute)),
-    line: db.suite.lineup().map(story => waiting(db, user, story, minute)),
+    line: db.suite.line(minute).map(story => waiting(db, user, story, minute)),
+    missed: db.suite.missed(minute).map(story => listing(db, user, story)),
     newscasts: newscasts(db, minute),
   }
 }

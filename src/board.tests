@@ -230,14 +230,15 @@ test "only a story with under ten minutes to spare is marked as tight" {
   })
 }
 
-test "a newscast that has aired keeps its late story, but can't be chosen" {
+test "a newscast that has aired keeps its missed story, but can't be chosen" {
   play(() => {
     room = open_newsroom()
     _ = room.ann.send(ask_for("Fire", room.noon, 30))
     wait_until("12:00")
     tab = room.bo.open_tab("/")
     expect texts(tab, ".airtime") == ["Aired at 12:00 PM", "6:00 PM, in 6 h"]
-    expect texts(tab, ".story .badge") == ["31 min late"]
-    expect texts(tab, ".choices label > small") == ["Room for 329 min"]
+    expect texts(tab, ".story .badge") == ["Missed its newscast"]
+    expect texts(tab, ".story time, .story small") == ["ann · 30 min"]
+    expect texts(tab, ".choices label > small") == ["Room for 359 min"]
   })
 }

@@ -93,10 +93,14 @@ pub spec fn is_accepted(suite: Suite, request: Request, now: Minute) -> Bool {
 }
 
 // What the brief asks for, with no thought of how `room` works it out. The new story finishes in
-// time behind all those that air no later, and the rest still do when they're pushed back by it.
+// time behind all those in line that air no later, and the rest still do when it pushes them back.
 pub spec fn fits(suite: Suite, request: Request, now: Minute) -> Bool {
-  ahead =
-    suite.waiting.sum(other => if other.airs_at <= request.airs_at { other.minutes } else { 0 })
+  ahead = suite.waiting.sum(other => if now <= other.airs_at <= request.airs_at {
+    other.minutes
+  } else {
+    0
+  })
+
   is_in_time(suite, request.airs_at, suite.free_at(now) + ahead + request.minutes)
     and every story in suite.waiting {
       story.airs_at <= request.airs_at
@@ -131,7 +135,12 @@ spec fn is_in_time(suite: Suite, airs_at: Minute, ready_at: Int) -> Bool {
 }
 
 spec fn finish(suite: Suite, story: Story, now: Minute) -> Int {
-  ahead = suite.waiting.sum(other => if other.is_ahead_of(story) { other.minutes } else { 0 })
+  ahead = suite.waiting.sum(other => if now <= other.airs_at and other.is_ahead_of(story) {
+    other.minutes
+  } else {
+    0
+  })
+
   suite.free_at(now) + ahead + story.minutes
 }
 

@@ -59,7 +59,7 @@ fn compare_with_model(requests: [(Hour, Short)]) {
         and room == most
     }
 
-    expect suite.lineup().map(story => (story.airs_at, Int(story.minutes))) == line
+    expect suite.line(0).map(story => (story.airs_at, Int(story.minutes))) == line
   }
 }
 

@@ -35,12 +35,14 @@ spec fn job_makes_air(state: State, job: Job, now: Minute) -> Bool {
     and job.ready_at(now) <= newscast.airs_at
 }
 
-// Of two stories for one newscast, the first to be requested is planned to end before the other
-// starts.
+// Of two stories for a newscast that's still to air, the first to be requested is planned to end
+// before the other starts.
 pub spec fn plans_in_request_order(state: State, now: Minute) -> Bool {
   every first in state.suite.waiting {
     every second in state.suite.waiting {
-      if first.newscast_id == second.newscast_id and first.ticket < second.ticket {
+      if first.newscast_id == second.newscast_id
+          and first.ticket < second.ticket
+          and now <= first.airs_at {
         state.suite.ready_at(first, now) <= state.suite.starts_at(second, now)
       }
     }

@@ -30,10 +30,19 @@ pub fn Day.current_job(self) -> Planned? {
   @job.map(job => Planned { ..job, ready_at: max(job.ready_at, @now()) })
 }
 
+pub fn Day.has_aired(self, newscast: Int) -> Bool { @airtimes[newscast] < @now() }
+
+pub fn Day.missed(self) -> List<Item> {
+  @requests.filter(item => @has_aired(item.newscast)).sorted_by(item => @airtimes[item.newscast])
+}
+
+pub fn Day.free_at(self) -> Int { max(@opens_at, @current_job()?.ready_at else @now()) }
+
 // Plays the day through. The sort is stable, so a newscast's stories stay as they were requested.
 pub fn Day.line(self) -> List<Planned> {
-  var time = max(@opens_at, @current_job()?.ready_at else @now()), line = List<Planned>()
+  var time = @free_at(), line = List<Planned>()
   for item in @requests.sorted_by(item => @airtimes[item.newscast]) {
+    if @has_aired(item.newscast) { continue }
     line.push(Planned { item, starts_at: time, ready_at: time + item.minutes })
     time += item.minutes
   }
@@ -84,7 +93,7 @@ fn Day.has_room_for(self, next: Day) -> Bool {
 const every_length: List<Int> = List.filled_by(480, i => i + 1)
 
 pub fn Day.room(self, newscast: Int) -> Int {
-  if @requests.size == 100 { return 0 }
+  if @requests.size == 100 or @has_aired(newscast) { return 0 }
   every_length.partition_point(minutes => @has_room_for(@with_request(newscast, minutes)))
 }
 
@@ -108,7 +117,7 @@ fn check_room(minutes: Int, room: Int, newscast: Int) {
 }
 
 pub fn Day.ask(edit self, newscast: Int, minutes: Int) {
-  if @airtimes[newscast] < @now() { fail Refused { words: "has already gone to air" } }
+  if @has_aired(newscast) { fail Refused { words: "has already gone to air" } }
   if @closes_at < @now() { fail Refused { words: "The suite is closed" } }
   if @requests.size == 100 { fail Refused { words: "The line is full" } }
   check_room(minutes, @room(newscast), newscast)
@@ -138,6 +147,7 @@ pub fn Day.drop(edit self, item: Item) {
 pub fn Day.start(edit self, item: Item) {
   if @job is not none { fail Refused { words: "Finish it first" } }
   if @clock < @opens_at { fail Refused { words: "hasn't opened yet" } }
+  if @missed().has(item) { fail Refused { words: "has missed its newscast" } }
   if @line()[0].item != item { fail Refused { words: "is next in line now" } }
   self = @without(item)
   @job = Planned { item, starts_at: @clock, ready_at: @now() + item.minutes }

@@ -5,7 +5,12 @@ import ./promises
 import ./story { ExtraMinutes, Job, Minutes, Story, Ticket }
 import ./suite { Suite }
 
-pub type Obstacle = busy(with: Story) | not_open | not_waiting | out_of_turn(next: Story)
+pub type Obstacle =
+  | busy(with: Story)
+  | not_open
+  | not_waiting
+  | missed(story: Story)
+  | out_of_turn(next: Story)
 
 pub fn start(edit suite: Suite, ticket: Ticket, now: Moment) {
   claim succeeds == may_start(old suite, ticket, now)
@@ -15,14 +20,19 @@ pub fn start(edit suite: Suite, ticket: Ticket, now: Moment) {
     old suite.job is none
       and suite.job is some(job)
       and job.story.ticket == ticket
-      and every other in old suite.waiting { not other.is_ahead_of(job.story) }
+      and now <= clock.moment(job.story.airs_at)
+      and every other in old suite.waiting {
+        other.is_missed(clock.round_up(now)) or not other.is_ahead_of(job.story)
+      }
   }
 
   if suite.job is some(job) { fail Obstacle.busy(job.story) }
   if clock.round_down(now) < suite.hours.opens_at { fail Obstacle.not_open }
   position = suite.position_of(ticket) else fail Obstacle.not_waiting
   story = copy suite.waiting[position]
-  if suite.lineup().first_where(other => other.is_ahead_of(story)) is some(next) {
+  minute = clock.round_up(now)
+  if story.is_missed(minute) { fail Obstacle.missed(story) }
+  if suite.line(minute).first_where(other => other.is_ahead_of(story)) is some(next) {
     fail Obstacle.out_of_turn(next)
   }
 
@@ -32,20 +42,25 @@ pub fn start(edit suite: Suite, ticket: Ticket, now: Moment) {
   suite.job = Job { story, started_at: now }
 
   // The job takes the minutes that were planned for it, so no other story's time changes.
-  spec minute = clock.round_up(now)
   prove suite.free_at(minute) == before.free_at(minute) + started.minutes
-  prove every other in suite.waiting { before.waiting.has(other) and started.is_ahead_of(other) }
   prove every other in suite.waiting {
-    suite.starts_at(other, minute) == before.starts_at(other, minute)
+    before.waiting.has(other) and (other.is_missed(minute) or started.is_ahead_of(other))
+  }
+
+  prove every other in suite.waiting {
+    other.is_missed(minute) or suite.starts_at(other, minute) == before.starts_at(other, minute)
   }
 }
 
 // The suite is free and open, and this story is next in line.
 spec fn may_start(suite: Suite, ticket: Ticket, now: Moment) -> Bool {
+  minute = clock.round_up(now)
   suite.job is none
     and clock.round_down(now) >= suite.hours.opens_at
     and any story in suite.waiting {
-      story.ticket == ticket and every other in suite.waiting { not other.is_ahead_of(story) }
+      story.ticket == ticket
+        and minute <= story.airs_at
+        and every other in suite.waiting { other.airs_at < minute or not other.is_ahead_of(story) }
     }
 }
 

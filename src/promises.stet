@@ -5,7 +5,7 @@ import ./story { Story }
 import ./suite { Suite }
 
 // Whether this change leaves every story in time, apart from those that were at least as late
-// before it.
+// before it, or had missed their newscast.
 pub fn makes_nothing_late(before: Suite, after: Suite, now: Minute) -> Bool {
   after.waiting.all(story => is_no_worse_off(story, before, after, now))
     and job_is_no_worse_off(before, after, now)
@@ -21,7 +21,7 @@ pub proof fn lateness_chains(first: Suite, second: Suite, third: Suite, now: Min
 // The story to name when `makes_nothing_late` is false.
 pub fn first_made_late(before: Suite, after: Suite, now: Minute) -> Story? {
   if not job_is_no_worse_off(before, after, now) { return after.job?.story }
-  after.lineup().first_where(story => not is_no_worse_off(story, before, after, now))
+  after.line(now).first_where(story => not is_no_worse_off(story, before, after, now))
 }
 
 // How many minutes too late a story will be ready. Airtime is counted by itself as well, since the
@@ -42,7 +42,14 @@ fn lateness(suite: Suite, story: Story, ready_at: Int) -> Lateness {
 fn is_no_worse_off(story: Story, before: Suite, after: Suite, now: Minute) -> Bool {
   late = lateness(after, story, after.ready_at(story, now))
   late.past_deadline == 0 or before.waiting.any(was => {
-    was.ticket == story.ticket and late.is_within(lateness(before, was, before.ready_at(was, now)))
+    was.ticket == story.ticket
+      and if was.is_missed(now) {
+        // It had no time to lose, and may rejoin the line late. It only mustn't grow.
+        story.minutes <= was.minutes
+      } else {
+        not story.is_missed(now)
+          and late.is_within(lateness(before, was, before.ready_at(was, now)))
+      }
   })
 }
 
@@ -81,11 +88,13 @@ pub fn leaves_job_in_place(before: Suite, after: Suite) -> Bool {
 // just the minutes that were booked.
 pub fn starts_in_turn(before: Suite, after: Suite, now: Moment) -> Bool {
   job = after.job else return true
+  minute = clock.round_up(now)
   before.job is not none
     or (job.started_at == now
       and job.extra_minutes == 0
       and before.waiting.has(job.story)
-      and not before.waiting.any(other => other.is_ahead_of(job.story))
+      and not job.story.is_missed(minute)
+      and before.waiting.all(other => other.is_missed(minute) or not other.is_ahead_of(job.story))
       and not after.waiting.any(other => other.ticket == job.story.ticket))
 }
 

@@ -3,7 +3,8 @@ import server/scenarios { kill, start, wait }
 import ./account { signed_in }
 import ./main { play }
 import ./newsroom {
-  ask_for, at, line, list_newscast, next_booking, open_newsroom, set_hours, start_next, wait_until,
+  ask_for, at, line, list_newscast, new_newscast, next_booking, open_newsroom, set_hours,
+  start_next, wait_until,
 }
 import ./people { invited }
 import ./hours
@@ -142,21 +143,32 @@ test "a request is booked once, even if the server crashes or its disk fails" {
   })
 }
 
-test "a story that's left overnight stays in line, and the suite can open around it" {
+test "new hours have to respect a story that's left overnight, if its newscast is yet to air" {
+  play(() => {
+    room = open_newsroom()
+    _ = room.ann.send(ask_for("Fire", new_newscast(room, "Sunrise", at("06:00") + 24h), 60))
+    wait_until("23:30")
+    expect set_hours(room.pat, at("05:01") + 24h, at("23:00") + 24h) fails e
+      and e.message == "That would make “Fire” even later. Shorten, move or drop it first."
+    set_hours(room.pat, at("05:00") + 24h, at("23:00") + 24h)
+    expect room.ann.send(Server.board.current()).line[0].outlook == :spare(0)
+  })
+}
+
+test "a story that's missed and left overnight can be moved once the suite opens" {
   play(() => {
     room = open_newsroom()
     _ = room.ann.send(ask_for("Fire", room.noon, 60))
+    fire = next_booking(room.ann)
     wait(24h)
-    expect set_hours(room.pat, at("10:00") + 24h, at("23:00") + 24h) fails e
-      and e.message == "That would make “Fire” even later. Shorten, move or drop it first."
-    set_hours(room.pat, at("09:00") + 24h, at("23:00") + 24h)
+    set_hours(room.pat, at("10:00") + 24h, at("23:00") + 24h)
     list_newscast(room.pat, "Tuesday noon", at("12:00") + 24h)
 
     listed = room.bo.send(Server.board.current()).newscasts
     expect listed.map(newscast => (newscast.name, newscast.room))
-      == [("Noon", 0), ("Tuesday noon", 119)]
-    room.ann.send(Server.requests.move(Seen.of(next_booking(room.ann)), listed[1].id))
-    expect room.ann.send(Server.board.current()).line[0].outlook == :spare(119)
+      == [("Noon", 0), ("Tuesday noon", 120)]
+    room.ann.send(Server.requests.move(Seen.of(fire), listed[1].id))
+    expect room.ann.send(Server.board.current()).line[0].outlook == :spare(60)
   })
 }
 

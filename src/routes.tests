@@ -2,7 +2,7 @@
 // also judged with no model, by what the lineup showed before the step.
 import calls { Edit, Seen }
 import server/scenarios { Reply, wait }
-import ./board { Board, Listing, Outlook, Slot }
+import ./board { Board, Booking, Listing, Outlook, Slot }
 import ./history { Ending }
 import ./main { play }
 import ./model { Day, Logged, Planned, Refused, newscast_names }
@@ -55,6 +55,19 @@ test "a late story gets no later, whatever made it late" {
   play(() => play_day(made_late + delays))
 }
 
+test "missed stories stay out of the way, whatever is done about them" {
+  set_time_limit(5m)
+  missing: List<Step> = [:ask(2, :minutes(90)), :pass_time(120), :pass_time(65)]
+  dealt_with: List<Step> = each(
+    [Step.start(0), :resize(0, :one_too_many), :resize(1, :minutes(5)), :move(1, 2), :move(0, 2)],
+    [Step.retime(1, 12 * 4 + 2), :resize(0, :minutes(5)), :drop(1), :retime(1, 12 * 4 + 1)],
+    [Step.set_hours(12 * 4 + 2, 14 * 4), :retime(2, 15 * 4), :retime(1, 14 * 4)],
+    [Step.start_next, :retime(1, 13 * 4), :pass_time(120), :add_time(5), :finish],
+  )
+
+  play(() => play_day(missing + dealt_with + [Step.ask(3, :all_that_fit), :start_next]))
+}
+
 // `ids` are in the order of `newscast_names`.
 data Station { room: Newsroom, ids: List<Text> }
 
@@ -89,7 +102,8 @@ fn open_station() -> Station {
 // Takes the step on the server and in the model. It's skipped if it picks what isn't there.
 fn take_step(station: Station, edit day: Day, board: Board, step: Step) {
   Station { room, ids } = station
-  line = day.line()
+  items = day.missed() + day.line().map(planned => planned.item)
+  bookings = (board.missed + board.line.map(slot => slot.story)).map(story => story.booking)
   match step {
     :ask(newscast, amount) => {
       minutes = minutes_for(amount, day.room(newscast))
@@ -97,26 +111,23 @@ fn take_step(station: Station, edit day: Day, board: Board, step: Step) {
       expect_same_answer(reply, () => day.ask(newscast, minutes))
     }
     :resize(story, amount) => {
-      item = line.get(story)?.item else return
+      item = items.get(story) else return
       minutes = minutes_for(amount, max(item.minutes, day.room_for(item)))
-      expect_same_answer(resize(room, board.line[story], minutes), () => day.resize(item, minutes))
+      expect_same_answer(resize(room, bookings[story], minutes), () => day.resize(item, minutes))
     }
     :move(story, newscast) => {
-      item = line.get(story)?.item else return
-      moving = Server.requests.move(Seen.of(board.line[story].story.booking), ids[newscast])
+      item = items.get(story) else return
+      moving = Server.requests.move(Seen.of(bookings[story]), ids[newscast])
       expect_same_answer(room.pat.post_call(moving), () => day.move(item, newscast))
     }
     :drop(story) => {
-      item = line.get(story)?.item else return
-      reply = room.ed.post_call(Server.requests.drop(Seen.of(board.line[story].story.booking)))
+      item = items.get(story) else return
+      reply = room.ed.post_call(Server.requests.drop(Seen.of(bookings[story])))
       expect_same_answer(reply, () => day.drop(item))
     }
-    :start(story) => {
-      item = line.get(story)?.item else return
-      reply = room.ed.post_call(Server.work.start(Seen.of(board.line[story].story.booking)))
-      expect_same_answer(reply, () => day.start(item))
-    }
-    :start_next => take_step(station, edit day, board, :start(0))
+    :start(story) => start(room, edit day, items.get(story) else return, bookings[story])
+    :start_next =>
+      start(room, edit day, day.line().first()?.item else return, board.line[0].story.booking)
     :finish => {
       job = day.current_job() else return
       reply = room.ed.post_call(Server.work.finish(job.item.ticket))
@@ -157,10 +168,15 @@ fn minutes_for(amount: Amount, room: Int) -> Minutes {
   }
 }
 
-fn resize(room: Newsroom, slot: Slot, minutes: Minutes) -> Reply {
-  was = requests.Details { slug: slot.story.booking.slug, minutes: slot.story.booking.minutes }
+fn start(room: Newsroom, edit day: Day, item: model.Item, booking: Booking) {
+  reply = room.ed.post_call(Server.work.start(Seen.of(booking)))
+  expect_same_answer(reply, () => day.start(item))
+}
+
+fn resize(room: Newsroom, booking: Booking, minutes: Minutes) -> Reply {
+  was = requests.Details { slug: booking.slug, minutes: booking.minutes }
   change = Edit.of(was, requests.Details { ..was, minutes })
-  room.pat.post_call(Server.requests.change(slot.story.booking.ticket, change))
+  room.pat.post_call(Server.requests.change(booking.ticket, change))
 }
 
 // ## Against the model
@@ -178,12 +194,17 @@ fn expect_same_answer(reply: Reply, in_model: fn() fails Refused) {
 fn expect_as_modeled(board: Board, day: Day) {
   expect (board.job is none) == (day.job is none)
   expect all_slots(board).map(shown_slot) == day.plan().map(planned => modeled_slot(day, planned))
+  expect board.missed.map(
+    story => (story.booking.ticket, story.newscast, Int(story.booking.minutes))
+  ) == day.missed().map(item => (item.ticket, newscast_names[item.newscast], item.minutes))
 
   hours = hours.Hours { opens_at: moment(day.opens_at), closes_at: moment(day.closes_at) }
   expect board.hours == if day.closes_at < day.now() { none } else { some(hours) }
 
   offered = [0, 1, 2, 3].sorted_by(newscast => day.airtimes[newscast]).filter(newscast => {
-    day.airtimes[newscast] >= day.now() or day.plan().any(it => it.item.newscast == newscast)
+    not day.has_aired(newscast)
+      or day.job?.item.newscast == newscast
+      or day.requests.any(item => item.newscast == newscast)
   })
 
   expect board.newscasts.map(it => (it.name, it.airs_at, it.room, it.next_start))
@@ -218,13 +239,14 @@ fn modeled_slot(day: Day, planned: Planned) -> Row {
 
 fn modeled_newscast(day: Day, newscast: Int) -> (Text, Moment, Int, Moment) {
   line = day.with_request(newscast, 1).line()
-  next = line.first_where(it => it.item.ticket > day.last_ticket) else panic("it was just added")
-  (
-    newscast_names[newscast],
-    moment(day.airtimes[newscast]),
-    day.room(newscast),
-    moment(next.starts_at),
-  )
+  next_start = if day.has_aired(newscast) {
+    day.free_at()
+  } else {
+    line.first_where(it => it.item.ticket > day.last_ticket)?.starts_at
+      else panic("it was just added")
+  }
+
+  (newscast_names[newscast], moment(day.airtimes[newscast]), day.room(newscast), moment(next_start))
 }
 
 fn expect_log_as_modeled(room: Newsroom, day: Day) {
@@ -259,7 +281,9 @@ fn in_words(ending: Ending) -> Text {
 
 // Each story starts as the one before it ends, and they go by airtime and then by request.
 fn expect_orderly(board: Board) {
+  expect board.missed.all(story => story.airs_at <= board.now)
   for i, slot in board.line {
+    expect slot.story.airs_at > board.now
     expect slot.ready_at == slot.starts_at + 1m * slot.story.booking.minutes
     expect slot.starts_at >= max(board.now, board.job?.slot.ready_at else board.now)
     previous = board.line.get(i - 1) else continue
@@ -275,6 +299,9 @@ fn expect_nothing_made_late(before: Board, after: Board, step: Step) {
       expect slot.ready_at <= slot.story.airs_at
       continue
     }
+
+    was_missed = before.missed.any(story => story.booking == slot.story.booking)
+    if was_missed and step is :retime(_, _) { continue }
 
     earlier = all_slots(before)
         .first_where(it => it.story.booking.ticket == slot.story.booking.ticket)

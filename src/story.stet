@@ -29,6 +29,14 @@ pub fn Story.is_ahead_of(self, other: Story) -> Bool {
   @airs_at < other.airs_at or (@airs_at == other.airs_at and @ticket < other.ticket)
 }
 
+// Whether a story that's waiting has missed its newscast. On the dot of its airtime, it hasn't yet.
+pub fn Story.is_missed(self, now: Minute) -> Bool { @airs_at < now }
+
+// The minutes that the plan sets aside for a story that's waiting.
+pub fn Story.planned_minutes(self, now: Minute) -> Int {
+  if @is_missed(now) { 0 } else { @minutes }
+}
+
 pub type ExtraMinutes = Int where 0 <= it <= 24 * 60
 
 // A story that the editor has started. `extra_minutes` is what they've added to its booking.

@@ -8,7 +8,8 @@ pub const max_waiting = 100
 
 pub data Hours { opens_at: Minute = 0, closes_at: Minute = 0 }
 
-// `waiting` is in the order of the requests, and `lineup` gives the order of work.
+// `waiting` is in the order of the requests, and `line` gives the order of work. A story that has
+// missed its newscast is still waiting, but isn't in line.
 pub data Suite {
   hours: Hours = Hours {},
   job: Job? = none,
@@ -50,8 +51,10 @@ pub fn Suite.free_at(self, now: Minute) -> Int {
 // When a story for this airtime has to be finished.
 pub fn Suite.deadline(self, airs_at: Minute) -> Minute { min(airs_at, @hours.closes_at) }
 
+// This and the next two are for a story that's in line.
 pub fn Suite.starts_at(self, story: Story, now: Minute) -> Int {
-  @free_at(now) + @waiting.sum(other => if other.is_ahead_of(story) { other.minutes } else { 0 })
+  @free_at(now)
+    + @waiting.sum(other => if other.is_ahead_of(story) { other.planned_minutes(now) } else { 0 })
 }
 
 pub fn Suite.ready_at(self, story: Story, now: Minute) -> Int {
@@ -63,19 +66,27 @@ pub fn Suite.spare(self, story: Story, now: Minute) -> Int {
   @deadline(story.airs_at) - @ready_at(story, now)
 }
 
-// The waiting stories, in the order that they'll be edited.
-pub fn Suite.lineup(self) -> List<Story> {
-  claim is_permutation(result, @waiting)
+// The stories that can still be edited for their newscast, in the order that they will be.
+pub fn Suite.line(self, now: Minute) -> List<Story> {
+  claim is_permutation(result, @waiting.filter(story => story.airs_at >= now))
   claim every later in 0..result.size {
     every earlier in 0..later { not result[later].is_ahead_of(result[earlier]) }
   }
 
-  @waiting.sorted_by(story => (story.airs_at, story.ticket))
+  @waiting
+    .filter(story => not story.is_missed(now))
+    .sorted_by(story => (story.airs_at, story.ticket))
+}
+
+// The other waiting stories, in the order that they had.
+pub fn Suite.missed(self, now: Minute) -> List<Story> {
+  @waiting.filter(story => story.is_missed(now)).sorted_by(story => (story.airs_at, story.ticket))
 }
 
 // When a story for this airtime would start, if it were requested now.
 pub fn Suite.next_start(self, airs_at: Minute, now: Minute) -> Int {
-  @free_at(now) + @waiting.sum(other => if other.airs_at <= airs_at { other.minutes } else { 0 })
+  @free_at(now)
+    + @waiting.sum(other => if other.airs_at <= airs_at { other.planned_minutes(now) } else { 0 })
 }
 
 // The most minutes that a new story for this airtime could have. It has to meet its own deadline,
@@ -89,7 +100,7 @@ pub fn Suite.room(self, airs_at: Minute, now: Minute) -> Int {
 }
 
 // The most minutes with which a waiting story would be in time, without giving up its place. If
-// it's late, that's fewer than it has.
+// it's late, that's fewer than it has, and if it's missed, that's none.
 pub fn Suite.room_in_place(self, story: Story, now: Minute) -> Int {
   affected = @waiting.filter(other => not other.is_ahead_of(story))
   least_spare = affected.map(other => @spare(other, now)).min() else 0
@@ -99,6 +110,6 @@ pub fn Suite.room_in_place(self, story: Story, now: Minute) -> Int {
 
 // The plan never gives two stories the same minute.
 pub proof fn stories_never_overlap(suite: Suite, first: Story, second: Story, now: Minute) {
-  require suite.waiting.has(first) and first.is_ahead_of(second)
+  require suite.waiting.has(first) and not first.is_missed(now) and first.is_ahead_of(second)
   claim suite.ready_at(first, now) <= suite.starts_at(second, now)
 }

@@ -14,13 +14,13 @@ pub fn suite_with(requests: [(Minute, Minutes)]) -> Suite {
 }
 
 pub fn start_times(suite: Suite, now: Minute) -> List<(Ticket, Int)> {
-  suite.lineup().map(story => (story.ticket, suite.starts_at(story, now)))
+  suite.line(now).map(story => (story.ticket, suite.starts_at(story, now)))
 }
 
 test "work goes by airtime, and then by who asked first" {
   suite = suite_with([(300, 40), (100, 30), (300, 5), (100, 20)])
   expect start_times(suite, 10) == [(2, 10), (4, 40), (1, 60), (3, 100)]
-  expect suite.lineup().map(story => suite.spare(story, 10)) == [60, 40, 200, 195]
+  expect suite.line(10).map(story => suite.spare(story, 10)) == [60, 40, 200, 195]
 }
 
 test "the line waits for opening time, and for the job in the suite" {
@@ -37,7 +37,8 @@ test "room is limited by a story's own deadline, and by those that it would push
   expect suite.room(100, 0) == 20  // It has 70 to itself, but the later story can spare only 20.
   expect suite.room(15, 0) == 15
   expect suite.room(500, 0) == 320
-  expect suite.room(5_000, 600) == 220  // The suite closes first.
+  expect suite_with([(700, 30), (800, 150)]).room(5_000, 600) == 220  // The suite closes first.
+  expect suite.room(5_000, 600) == 400  // Both stories have missed their newscasts by then.
   expect suite_with([]).room(900, 0) == max_minutes
   expect Suite {}.room(900, 0) == 0
 }

@@ -14,6 +14,7 @@ ol { padding: 0; list-style: none }
 .story:last-child { border-radius: 0 0 var(--radius) var(--radius) }
 .starts { flex: none; width: 5rem; font-weight: 650; white-space: normal }
 .about { flex: 1; min-width: 0; overflow-wrap: anywhere }
+.about:first-child { margin-inline-start: 5.75rem }
 .about strong { font-weight: 600 }
 .about small { display: block; color: var(--muted-foreground) }
 
@@ -22,5 +23,6 @@ ol { padding: 0; list-style: none }
   .story { display: grid; grid-template-columns: 4.5rem minmax(0, 1fr) auto; gap: 0.25rem 0.5rem; align-items: start }
   .story > .badge { grid-area: 2 / 2; justify-self: start }
   .starts { width: auto }
+  .about:first-child { grid-column: 2; margin: 0 }
   .options { width: auto }
 }

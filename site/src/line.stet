@@ -1,5 +1,5 @@
 // The waiting stories in the order of work, under the newscasts that they're for.
-import ../../src/board { Board, Newscast, Outlook, Slot }
+import ../../src/board { Board, Listing, Newscast, Outlook }
 import ./story_menu { StoryMenu }
 import ./times
 
@@ -19,7 +19,9 @@ pub view Line(board: Board, may_plan: Bool) {
 }
 
 view NewscastCard(newscast: Newscast, board: Board) {
-  live slots = board.line.filter(slot => slot.story.airs_at == newscast.airs_at)
+  live stories = (board.missed + board.line.map(slot => slot.story)).filter(
+    story => story.airs_at == newscast.airs_at
+  )
   live until_air = (newscast.airs_at - board.now) / 1m
 
   <div class="card newscast">
@@ -36,9 +38,9 @@ view NewscastCard(newscast: Newscast, board: Board) {
         <p class="room">{room_text(newscast.room)}</p>
       }
     </header>
-    if not @slots.is_empty() {
+    if not @stories.is_empty() {
       <ol>
-        for slot in @slots key slot.story.booking.ticket { <StoryRow slot={slot} board={board}/> }
+        for story in @stories key story.booking.ticket { <StoryRow story={story} board={board}/> }
       </ol>
     }
   </div>
@@ -48,22 +50,29 @@ pub fn room_text(minutes: Int) -> Text {
   if minutes == 0 { "Full" } else { "Room for {minutes} min" }
 }
 
-view StoryRow(slot: Slot, board: Board) {
-  <li class="story" class.mine={slot.story.is_mine}>
-    <time class="starts">{times.on_day(slot.starts_at, board.now)}</time>
+// A story keeps its row when it misses its newscast, so that a dialog which is open on it stays.
+view StoryRow(story: Listing, board: Board) {
+  live slot = board.line.first_where(it => it.story.booking.ticket == story.booking.ticket)
+
+  <li class="story" class.mine={story.is_mine}>
+    if @slot is some(slot) {
+      <time class="starts">{times.on_day(slot.starts_at, board.now)}</time>
+    }
     <div class="about">
-      <strong>{slot.story.booking.slug}</strong>
+      <strong>{story.booking.slug}</strong>
       <small>
-        "{if slot.story.is_mine { "You" } else { slot.story.reporter }} · {slot.story.booking.minutes} min · "
-        "ready {times.on_day(slot.ready_at, board.now)}"
+        "{if story.is_mine { "You" } else { story.reporter }} · {story.booking.minutes} min"
+        if @slot is some(slot) { " · ready {times.on_day(slot.ready_at, board.now)}" }
       </small>
     </div>
-    <OutlookBadge outlook={slot.outlook}/>
+    if @slot is some(slot) { <OutlookBadge outlook={slot.outlook}/> } else { <MissedBadge/> }
     <div class="options">
-      if slot.story.may_drop { <StoryMenu story={slot.story} board={board}/> }
+      if story.may_drop { <StoryMenu story={story} board={board}/> }
     </div>
   </li>
 }
+
+pub view MissedBadge() { <span class="badge danger">"Missed its newscast"</span> }
 
 pub view OutlookBadge(outlook: Outlook) {
   match outlook {
