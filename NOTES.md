@@ -45,7 +45,7 @@ Someone who isn't signed in sees nothing, and nobody joins without an invitation
 - New hours have to respect a story that's left over after closing, if its newscast is yet to air.
 - Start, Finish and extra time can't be undone.
 - There's one line, which carries on past midnight, so tonight's suite can edit for tomorrow morning's newscast.
-- "Close now" is refused while the suite has work to do.
+- "Close now" is refused while a job is in the suite or a story is in line. Missed stories don't count.
 - A newscast or a closing time can be up to a week ahead. No two newscasts air in the same minute, and one can't be removed while a story is waiting or being edited for it, even a missed one.
 - The lineup offers the newscasts of the next 24 hours.
 - The log is kept for ever, in memory.

@@ -31,7 +31,7 @@ export mutation set(user: User, edit db: State, edit tx: Tx, change: Edit<Hours?
 export mutation close_now(user: User, edit db: State, edit tx: Tx, seen: Seen<Hours>) {
   access.permit(user, :plan_day)
   seen.check_unchanged(shown(db.suite, tx.now) else return)
-  if db.suite.job is not none or not db.suite.waiting.is_empty() {
+  if db.suite.job is not none or not db.suite.line(clock.round_up(tx.now)).is_empty() {
     fail calls.invalid("The suite still has work to do. It can close once that's done or dropped.")
   }
 
