@@ -74,3 +74,9 @@ test "a story can grow by what it and those behind it have to spare" {
   expect resize(edit suite, 2, 51, 30) fails Refusal.no_room(20)
   resize(edit suite, 1, 54, 30)
 }
+
+test "missed stories count toward the line's limit" {
+  var suite = suite_with(List.filled(max_waiting, (Minute(100), Minutes(1))))
+  expect suite.line(101).is_empty()
+  expect book(edit suite, request_for(900, 1), 101) fails Refusal.line_is_full
+}

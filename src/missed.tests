@@ -1,13 +1,17 @@
 // Stories that are still waiting once their newscast has aired.
-import calls { Seen }
+import calls { Edit, Seen }
+import tasks
 import server/scenarios { TestClient, kill, start }
 import ./main { play }
 import ./newsroom {
-  Newsroom, ask_for, at, line, new_newscast, open_newsroom, set_hours, wait_for_dot,
+  Newsroom, ask_for, at, line, new_newscast, next_booking, open_newsroom, set_hours, start_next,
+  wait_for_dot,
 }
 import ./board
 import ./hours
-import ./newscasts
+import ./newscasts { retime }
+import ./requests { resize }
+import ./work
 
 with scenarios
 
@@ -31,7 +35,82 @@ test "a late story keeps its place up to its airtime, and then gives way" {
     expect line(room.bo) == ["12:00 Fire", "13:00 Vote"]
     expect room.bo.send(Server.board.current()).line[0].outlook == :misses_air(60)
     wait_for_dot("12:05")
-    expect line(room.bo) == ["12:05 Vote"]
+    expect line(room.bo) == ["12:05 Vote"] and missed(room.bo) == ["Fire"]
+
+    shown = room.bo.send(Server.board.current())
+    expect shown.line[0].ready_at == at("12:35")
+    expect shown.newscasts.map(it => (it.name, it.room)) == [("Noon", 0), ("One", 25), ("Six", 325)]
+    expect room.ed.send(Server.work.start(Seen.of(shown.missed[0].booking))) fails e
+      and e.message == "“Fire” has missed its newscast. It has to be moved or dropped."
+    start_next(room.ed)
+    expect room.bo.send(Server.board.current()).job?.slot.story.booking.slug == "Vote"
+  })
+}
+
+test "a missed story can't grow, but can be cut to fit another newscast" {
+  play(() => {
+    (room, one) = with_fire_and_vote()
+    fire = next_booking(room.ann)
+    wait_for_dot("12:05")
+    expect room.ann.send(resize(fire, 61)) fails e
+      and e.message == "No minutes would fit before Noon."
+    expect room.ann.send(Server.requests.move(Seen.of(fire), one)) fails e
+      and e.message == "Only 25 minutes would fit before One."
+
+    _ = room.ann.send(resize(fire, 25))
+    expect missed(room.ann) == ["Fire"]
+    room.ann.send(Server.requests.move(Seen.of(board.Booking { ..fire, minutes: 25 }), one))
+    expect line(room.ann) == ["12:05 Vote", "12:35 Fire"] and missed(room.ann).is_empty()
+    expect room.ann.send(Server.board.current()).line[1].ready_at == at("13:00")
+  })
+}
+
+test "a missed story rejoins the line at a new airtime, unless another would be late" {
+  play(() => {
+    (room, _) = with_fire_and_vote()
+    wait_for_dot("12:05")
+    expect retime(room, room.noon, at("12:30")) fails e
+      and e.message == "That would make “Vote” late. Shorten, move or drop it first."
+    retime(room, room.noon, at("14:00"))
+    expect line(room.ann) == ["12:05 Vote", "12:35 Fire"] and missed(room.ann).is_empty()
+    expect room.ann.send(Server.board.current()).line[1].ready_at == at("13:35")
+  })
+}
+
+test "missed stories rejoin the line in their old order, even if they're late there" {
+  play(() => {
+    room = open_newsroom()
+    _ = room.ann.send(ask_for("Fire", room.noon, 60))
+    _ = room.bo.send(ask_for("Storm", room.noon, 10))
+    wait_for_dot("12:05")
+    retime(room, room.noon, at("12:30"))
+    expect line(room.ann) == ["12:05 Fire", "13:05 Storm"]
+    expect room.ann.send(Server.board.current()).line.map(slot => slot.outlook)
+      == [board.Outlook.misses_air(35), :misses_air(45)]
+  })
+}
+
+test "of a request and a rejoining story that can't both fit, just one gets the time" {
+  play(() => {
+    (room, one) = with_fire_and_vote()
+    _ = room.ann.send(resize(next_booking(room.ann), 20))
+    wait_for_dot("12:05")
+    noon = newscasts.Details { name: "Noon", airs_at: at("12:00") }
+    later = Edit.of(noon, newscasts.Details { ..noon, airs_at: at("12:30") })
+    simulate(only: [], () => {
+      replies = tasks.map_index(2, i => {
+        if i == 0 { return room.bo.post_call(ask_for("Storm", one, 20)) }
+        room.pat.post_call(Server.newscasts.update(room.noon, later))
+      })
+
+      expect replies.map(reply => reply.status()).sorted() == [200, 400]
+      expect line(room.bo)
+        == if replies[0].status() == 200 {
+          ["12:05 Vote", "12:35 Storm"]
+        } else {
+          ["12:05 Fire", "12:25 Vote"]
+        }
+    })
   })
 }
 

@@ -42,7 +42,7 @@ test "an airtime can't be past, far off or taken" {
   })
 }
 
-fn retime(room: Newsroom, id: Str, airs_at: Moment) {
+pub fn retime(room: Newsroom, id: Str, airs_at: Moment) {
   listed = room.pat.send(Server.newscasts.schedule()).newscasts
   was = listed.first_where(newscast => newscast.id == id)?.details else panic("not listed")
   _ = room.pat.send(Server.newscasts.update(id, Edit.of(was, Details { ..was, airs_at })))

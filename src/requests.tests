@@ -188,7 +188,7 @@ test "new hours can't cost a story its newscast, even once it has missed closing
 
 // ## Changing a request
 
-fn resize(seen: Booking, minutes: Minutes) -> calls.ExportCall<Details> {
+pub fn resize(seen: Booking, minutes: Minutes) -> calls.ExportCall<Details> {
   was = Details { slug: seen.slug, minutes: seen.minutes }
   Server.requests.change(seen.ticket, Edit.of(was, Details { ..was, minutes }))
 }

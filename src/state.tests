@@ -3,6 +3,7 @@
 
 import ./story { Job }
 import ./suite { story_for, suite_with }
+import ./replanning
 
 // It's minute 0. Two stories wait for minute 120, and the second has 20 minutes to spare.
 fn sample_state() -> State {
@@ -103,6 +104,42 @@ test "only the editor starts a story, and only the next one" {
   expect broken_by(:editor, db => start_story(edit db, 1)) == "only the next story can start"
   expect broken_by(each(Role.reporter, Role.producer), db => start_story(edit db, 0))
     == "only the editor runs the suite"
+}
+
+// The first story's newscast aired a minute ago.
+fn missed_state() -> State {
+  var missed = sample_state()
+  missed.newscasts.insert("at -1", Newscast { name: "News", airs_at: -1 })
+  missed.suite.waiting[0] = story_for(1, -1, 40)
+  missed
+}
+
+test "a missed story can't start, and doesn't hold up the next one" {
+  expect broken_from(missed_state(), :editor, db => start_story(edit db, 1)) is none
+  expect broken_from(missed_state(), :editor, db => start_story(edit db, 0))
+    == "only the next story can start"
+}
+
+fn set_airtime(edit db: State, id: Text, airs_at: Minute) {
+  db.newscasts.put(id, Newscast { name: "News", airs_at })
+  db.suite = replanning.with_airtime(db.suite, id, airs_at)
+}
+
+test "a missed story may rejoin the line late, but can't grow or make another late" {
+  rule = "no change makes a story late"
+  var before = missed_state()
+  expect broken_from(before, :producer, db => set_airtime(edit db, "at -1", 10)) is none
+  expect broken_from(before, :producer, db => db.suite.waiting[0].minutes = 39) is none
+  expect broken_from(before, :producer, db => db.suite.waiting[0].minutes = 41) == rule
+  before.suite.waiting[1].minutes = 81
+  expect broken_from(before, :producer, db => set_airtime(edit db, "at -1", 10)) == rule
+}
+
+test "no change makes a story missed, even one that's very late" {
+  var before = sample_state()
+  before.suite.waiting = [story_for(1, 60, 400), story_for(2, 120, 5)]
+  expect broken_from(before, :producer, db => set_airtime(edit db, "at 120", -1))
+    == "no change makes a story late"
 }
 
 test "a story starts now and as it was booked, and leaves the line" {
