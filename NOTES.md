@@ -36,6 +36,7 @@ Someone who isn't signed in sees nothing, and nobody joins without an invitation
 - A job that runs over is taken to be about to finish, until the editor adds time to it.
 - A late story keeps its place up to and on the dot of its airtime. If it's still waiting after that, it's *missed*, and is no longer in line. A job that has started is never missed.
 - A missed story stays under its newscast, marked "Missed its newscast", with no start or ready time. It takes no minutes, is never up next, and can't be started. It can be renamed, shortened, moved or dropped, but not lengthened.
+- The wall display lists missed stories after those in line, and counts the ones that it has no room for. The timeline leaves them out.
 - A missed story is never why new hours or another newscast's airtime are refused.
 - If a newscast is given an airtime that's still to come, its missed stories rejoin the line in their old order, in time or not. That's refused if it would make a story that wasn't missed late or later.
 - A story that's moved to another newscast counts as a new request, and goes behind the others there. One whose minutes change keeps its place.

@@ -1,11 +1,12 @@
 // Stories that are still waiting once their newscast has aired.
 import calls { Edit, Seen }
 import tasks
+import test_tabs
 import server/scenarios { TestClient, kill, start }
 import ./main { play }
 import ./newsroom {
   Newsroom, ask_for, at, line, new_newscast, next_booking, open_newsroom, set_hours, start_next,
-  wait_for_dot,
+  texts, wait_for_dot, wait_until,
 }
 import ./board
 import ./hours
@@ -144,5 +145,66 @@ test "a missed story is kept through a restart, and holds on to its newscast but
     six = copy room.pat.send(Server.newscasts.schedule()).newscasts[1]
     expect room.pat.send(Server.newscasts.remove(Seen.of(six))) fails e
       and e.message == "Six can't be removed while “Fire” is booked for it."
+  })
+}
+
+// ## Through the page
+
+test "a missed story is shown with no times, and is never up next" with test_tabs {
+  play(() => {
+    (room, _) = with_fire_and_vote()
+    (ann, editor, wall) = (room.ann.open_tab("/"), room.ed.open_tab("/"), room.bo.open_tab("/wall"))
+    wait_until("11:59")
+    for tab in [ann, editor, wall] { expect texts(tab, ".next h2") == ["Fire"] }
+    expect ann.title() == "12:00 PM: Fire"
+
+    wait_until("12:04")
+    for tab in [ann, editor, wall] { expect texts(tab, ".next h2") == ["Vote"] }
+    expect ann.title() == "Lineup"
+    expect editor.is_visible("Start Vote") and not editor.is_visible("Start Fire")
+    expect texts(ann, ".newscast h2, .story :is(time, strong, small, .badge)") == [
+      "Noon", "Fire", "You · 60 min", "Missed its newscast",
+      "One", "12:05 PM", "Vote", "bo · 30 min · ready 12:35 PM", "25 min to spare",
+      "Six",
+    ]
+    expect texts(ann, ".lane .name, .bar") == ["One", "Vote"]
+    expect texts(wall, "li > *") == [
+      "12:05 PM", "Vote", "bo", "One", "25 min to spare",
+      "", "Fire", "ann", "Noon", "Missed its newscast",
+    ]
+  })
+}
+
+test "the wall counts the missed stories that it has no room for" with test_tabs {
+  (in_line, footer) = each((5, "And 1 missed"), (7, "And 1 more, and 2 missed"))
+  play(() => {
+    room = open_newsroom()
+    for _ in 0..2 { _ = room.ann.send(ask_for("Fire", room.noon, 10)) }
+    for _ in 0..in_line { _ = room.bo.send(ask_for("Budget", room.six, 10)) }
+    wait_until("12:00")
+    wall = room.bo.open_tab("/wall")
+    expect texts(wall, "li").size == 6 and texts(wall, "footer p") == [footer]
+  })
+}
+
+test "a reporter who's changing a story as it's missed can carry on, and then drop it"
+    with test_tabs {
+  play(() => {
+    (room, _) = with_fire_and_vote()
+    wait_until("11:59")
+    tab = room.ann.open_tab("/")
+    tab.click("Options for Fire")
+    tab.click("Change name or minutes")
+    tab.type("Story name", "Blaze")
+    wait_until("12:00")
+    expect tab.is_visible("It has missed its newscast, so it can't get longer.")
+    tab.click("Save")
+    expect missed(room.bo) == ["Blaze"]
+
+    tab.click("Options for Blaze")
+    tab.click("Drop from the lineup")
+    expect tab.is_visible("It has missed its newscast.")
+    tab.click("Drop it")
+    expect texts(tab, ".newscast h2") == ["One", "Six"]
   })
 }

@@ -13,11 +13,17 @@ import ./times
 pub view StoryMenu(story: Listing, board: Board) {
   live decision = calls.deciding_on(story.booking)
   live others = board.newscasts.filter(it => it.airs_at > board.now and it.airs_at != story.airs_at)
+  live is_missed = board.missed.has(story)
   var is_changing = false
 
   fn move_to(newscast: Newscast) {
     question = "Move “{story.booking.slug}” to {newscast.name}?"
-    detail = "It gives up its place, and goes behind the stories already booked for that newscast."
+    detail = if @is_missed {
+      "It goes behind the stories already booked for that newscast."
+    } else {
+      "It gives up its place, and goes behind the stories already booked for that newscast."
+    }
+
     if await dialog.confirm(question, detail: detail, accept: "Move it") {
       await Server.requests.move(@decision.seen, newscast.id)
       toasts.show("Moved to {newscast.name}.", kind: :success)
@@ -26,7 +32,7 @@ pub view StoryMenu(story: Listing, board: Board) {
 
   fn drop() {
     question = "Drop “{story.booking.slug}”?"
-    detail = "Its {story.booking.minutes} min will be free for others."
+    detail = if @is_missed { "It has missed its newscast." } else { "Its {story.booking.minutes} min will be free for others." }
     if await dialog.confirm(question, detail: detail, accept: "Drop it", is_destructive: true) {
       await Server.requests.drop(@decision.seen)
     }
@@ -50,11 +56,11 @@ pub view StoryMenu(story: Listing, board: Board) {
     <menus.MenuItem on.click={await drop()}>"Drop from the lineup"</menus.MenuItem>
   </menus.Menu>
   if @is_changing {
-    <ChangeDialog booking={story.booking} on.close={@is_changing = false}/>
+    <ChangeDialog booking={story.booking} is_missed={@is_missed} on.close={@is_changing = false}/>
   }
 }
 
-view ChangeDialog(booking: Booking, on.close) {
+view ChangeDialog(booking: Booking, is_missed: Bool, on.close) {
   var draft = Draft.of(Details { slug: booking.slug, minutes: booking.minutes })
 
   <dialog.Dialog aria-label="Change this story" on.close={on.close()}>
@@ -67,7 +73,13 @@ view ChangeDialog(booking: Booking, on.close) {
       }
     >
       <h2>"Change this story"</h2>
-      <p class="muted">"It keeps its place. It can only get longer if nothing would be late."</p>
+      <p class="muted">
+        if is_missed {
+          "It has missed its newscast, so it can't get longer."
+        } else {
+          "It keeps its place. It can only get longer if nothing would be late."
+        }
+      </p>
       <Field label="Story name" value={edit @draft.slug} required autocomplete="off"/>
       <Field
         label="Editing minutes"

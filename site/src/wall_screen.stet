@@ -1,7 +1,7 @@
 // The lineup for a monitor on the newsroom's wall. It has large type, and nothing to press.
 import ../../src/board
 import ./layout { Layout }
-import ./line { OutlookBadge }
+import ./line { MissedBadge, OutlookBadge }
 import ./masthead { Masthead }
 import ./suite_panel { SuitePanel }
 import ./times
@@ -11,6 +11,8 @@ const most_rows = 6
 
 view WallScreen() at "/wall" in Layout {
   live board = await Server.board.current()
+  live slots = @board.line[..min(most_rows, @board.line.size)]
+  live missed = @board.missed[..min(most_rows - @slots.size, @board.missed.size)]
 
   task live { await Server.follow_changes() }
 
@@ -19,7 +21,7 @@ view WallScreen() at "/wall" in Layout {
     <Masthead title="Edit suite" board={@board}/>
     <SuitePanel board={@board} may_run={false}/>
     <ol>
-      for slot in @board.line[..min(most_rows, @board.line.size)] key slot.story.booking.ticket {
+      for slot in @slots key slot.story.booking.ticket {
         <li>
           <time>{times.on_day(slot.starts_at, @board.now)}</time>
           <strong>{slot.story.booking.slug}</strong>
@@ -28,12 +30,26 @@ view WallScreen() at "/wall" in Layout {
           <OutlookBadge outlook={slot.outlook}/>
         </li>
       }
+      for story in @missed key story.booking.ticket {
+        <li>
+          <span></span>
+          <strong>{story.booking.slug}</strong>
+          <span>{story.reporter}</span>
+          <span>{story.newscast}</span>
+          <MissedBadge/>
+        </li>
+      }
     </ol>
     <footer>
-      <p>
-        if @board.line.size > most_rows { "And {@board.line.size - most_rows} more" }
-      </p>
+      <p>{left_out(@board.line.size - @slots.size, @board.missed.size - @missed.size)}</p>
       <a href="/">"Back to the lineup"</a>
     </footer>
   </main>
+}
+
+table left_out(in_line: Int, missed: Int) -> Text {
+  0 | 0 => ""
+  _ | 0 => "And {in_line} more"
+  0 | _ => "And {missed} missed"
+  _ | _ => "And {in_line} more, and {missed} missed"
 }
