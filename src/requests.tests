@@ -4,7 +4,7 @@ import ./account { signed_in }
 import ./main { play }
 import ./newsroom {
   ask_for, at, line, list_newscast, new_newscast, next_booking, open_newsroom, set_hours,
-  start_next, wait_until,
+  start_next, wait_for_dot, wait_until,
 }
 import ./people { invited }
 import ./hours
@@ -244,6 +244,25 @@ test "a story that's moved goes behind the others, and one that won't fit stays 
     expect line(room.bo) == ["09:01 Budget", "12:21 Fire"]
     expect room.ann.send(Server.board.current()).line.map(slot => slot.story.is_mine)
       == [false, true]
+  })
+}
+
+test "a late story can be moved to where it makes air, if that delays nobody" {
+  play(() => {
+    room = open_newsroom()
+    quarter_past = new_newscast(room, "Quarter past", at("12:15"))
+    half_past = new_newscast(room, "Half past", at("12:30"))
+    _ = room.ann.send(ask_for("Fire", room.noon, 60))
+    _ = room.bo.send(ask_for("Vote", new_newscast(room, "One", at("13:00")), 60))
+    wait_for_dot("11:20")
+    fire = Seen.of(next_booking(room.ann))
+    expect room.ann.send(Server.requests.move(fire, quarter_past)) fails e
+      and e.message == "Only 55 minutes would fit before Quarter past."
+
+    room.ann.send(Server.requests.move(fire, half_past))
+    expect line(room.bo) == ["11:20 Fire", "12:20 Vote"]
+    expect room.bo.send(Server.board.current()).line.map(slot => slot.outlook)
+      == [board.Outlook.spare(10), :misses_air(20)]
   })
 }
 
