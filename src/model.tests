@@ -116,9 +116,13 @@ fn check_room(minutes: Int, room: Int, newscast: Int) {
   fail Refused { words: "{amount} would fit before {newscast_names[newscast]}." }
 }
 
-pub fn Day.ask(edit self, newscast: Int, minutes: Int) {
+fn Day.check_open(self, newscast: Int) {
   if @has_aired(newscast) { fail Refused { words: "has already gone to air" } }
   if @closes_at < @now() { fail Refused { words: "The suite is closed" } }
+}
+
+pub fn Day.ask(edit self, newscast: Int, minutes: Int) {
+  @check_open(newscast)
   if @requests.size == 100 { fail Refused { words: "The line is full" } }
   check_room(minutes, @room(newscast), newscast)
   self = @with_request(newscast, minutes)
@@ -131,10 +135,14 @@ pub fn Day.resize(edit self, item: Item, minutes: Int) {
 
 pub fn Day.move(edit self, item: Item, newscast: Int) {
   if newscast == item.newscast { fail Refused { words: "already for that newscast" } }
-  var next = @without(item)
-  next.ask(newscast, item.minutes)
-  next.log.push(Logged { item, minutes_taken: none, ending: "moved to {newscast_names[newscast]}" })
-  self = next
+  @check_open(newscast)
+
+  // Each length is tried against the line as it is now, with the story still in its old place.
+  rest = @without(item)
+  room = every_length.partition_point(minutes => @has_room_for(rest.with_request(newscast, minutes)))
+  check_room(item.minutes, room, newscast)
+  self = rest.with_request(newscast, item.minutes)
+  @log.push(Logged { item, minutes_taken: none, ending: "moved to {newscast_names[newscast]}" })
 }
 
 pub fn Day.drop(edit self, item: Item) {

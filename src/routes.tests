@@ -55,6 +55,16 @@ test "a late story gets no later, whatever made it late" {
   play(() => play_day(made_late + delays))
 }
 
+// The suite stands idle until some stories are late, and then until two have missed Noon.
+test "every move is answered as in the model, however late the line is" {
+  set_time_limit(5m)
+  booked: List<Step> = [:ask(2, :minutes(30)), :ask(3, :all_that_fit)]
+  idle: List<Step> =
+    each([Step.pass_time(20)], [Step.pass_time(100)], [Step.pass_time(100), :pass_time(100)])
+  move = Step.move(each(0..=3), each(0..=3))
+  play(() => play_day(booked + idle + [move]))
+}
+
 test "missed stories stay out of the way, whatever is done about them" {
   set_time_limit(5m)
   missing: List<Step> = [:ask(2, :minutes(90)), :pass_time(120), :pass_time(65)]
