@@ -2,7 +2,6 @@
 
 ## Open questions
 - **Should requests wait while a job is running over?** The job is taken to be about to finish, even after an hour over. So a request can be booked, and be late a minute later. We could refuse requests until the editor adds time or finishes.
-- **May a late story move, if that makes nothing later?** A move is judged as a new request, so it's refused if a story behind it would be late, even one that's just as late already. Allowing it would sometimes save the story that's moved.
 - **When should the editor be warned about extra time?** They're asked before extra time makes a waiting story late, but not before it does that to the job itself, or makes a story that's past closing time miss air.
 
 ## Rules that must always hold
@@ -39,7 +38,8 @@ Someone who isn't signed in sees nothing, and nobody joins without an invitation
 - The wall display lists missed stories after those in line, and counts the ones that it has no room for. The timeline leaves them out.
 - A missed story is never why new hours or another newscast's airtime are refused.
 - If a newscast is given an airtime that's still to come, its missed stories rejoin the line in their old order, in time or not. That's refused if it would make a story that wasn't missed late or later.
-- A story that's moved to another newscast counts as a new request, and goes behind the others there. One whose minutes change keeps its place.
+- A move is accepted exactly when the moved story would be in time, and no other would become late or later than it is now. A refusal gives the most minutes for which that's true.
+- A story that's moved goes behind the others for its new newscast. One whose minutes change keeps its place.
 - A late story can be shortened by any amount, even if it's still late. If it asks for more, it's told the most that would be in time, which is less than it has.
 - A request is for 1 to 480 minutes, and the reporter has to say that their footage is in hand. At most 100 stories can wait at once, counting missed ones, and then every newscast is shown as full. No reporter has a quota.
 - The suite has a closing time as well as an opening one. Requests are taken from when the hours are set until closing time. The editor can't start before opening time, but can work on after closing.

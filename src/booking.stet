@@ -1,4 +1,4 @@
-// Accepting a request for time in the suite, or for more of it.
+// Accepting a request for time in the suite, for more of it, or for another newscast.
 import ./clock { Minute }
 import ./promises
 import ./story { Minutes, Slug, Story, Ticket }
@@ -88,6 +88,36 @@ pub fn resize(edit suite: Suite, position: Size, minutes: Minutes, now: Minute) 
   suite.waiting[position].minutes = minutes
 }
 
+// Books `request` instead of the story at this position in `waiting`, and with a new ticket.
+pub fn move(edit suite: Suite, position: Size, request: Request, now: Minute) {
+  require position < suite.waiting.size
+  spec rest = without(old suite, position)
+  claim succeeds == fits_instead(old suite, position, request, now)
+  claim promises.makes_nothing_late(old suite, suite, now)
+  claim if fails {
+    identical(suite, old suite)
+      and fails Refusal.no_room(most)
+      and is_most_instead(most, old suite, position, request, now)
+  }
+
+  claim if succeeds {
+    suite.waiting == rest.waiting + [request.with_ticket(rest.next_ticket)]
+      and identical(suite, Suite {
+        ..rest,
+        waiting: suite.waiting,
+        next_ticket: rest.next_ticket + 1,
+      })
+  }
+
+  room = suite.room_to_move(position, request.airs_at, now)
+  if request.minutes > room { fail Refusal.no_room(room) }
+
+  _ = suite.waiting.remove(position)
+  story = request.with_ticket(suite.next_ticket)
+  suite.next_ticket += 1
+  suite.waiting.push(story)
+}
+
 pub spec fn is_accepted(suite: Suite, request: Request, now: Minute) -> Bool {
   suite.waiting.size < 100 and fits(suite, request, now)
 }
@@ -95,13 +125,7 @@ pub spec fn is_accepted(suite: Suite, request: Request, now: Minute) -> Bool {
 // What the brief asks for, with no thought of how `room` works it out. The new story finishes in
 // time behind all those in line that air no later, and the rest still do when it pushes them back.
 pub spec fn fits(suite: Suite, request: Request, now: Minute) -> Bool {
-  ahead = suite.waiting.sum(other => if now <= other.airs_at <= request.airs_at {
-    other.minutes
-  } else {
-    0
-  })
-
-  is_in_time(suite, request.airs_at, suite.free_at(now) + ahead + request.minutes)
+  is_in_time(suite, request.airs_at, finish_if_booked(suite, request, now))
     and every story in suite.waiting {
       story.airs_at <= request.airs_at
         or is_in_time(suite, story.airs_at, finish(suite, story, now) + request.minutes)
@@ -117,6 +141,22 @@ pub spec fn fits_in_place(suite: Suite, story: Story, minutes: Minutes, now: Min
     })
 }
 
+// With the story at this position gone, the request finishes in time, and every other story either
+// does too or finishes no later than it would have.
+pub spec fn fits_instead(suite: Suite, position: Size, request: Request, now: Minute) -> Bool {
+  rest = without(suite, position)
+  is_in_time(suite, request.airs_at, finish_if_booked(rest, request, now))
+    and every story in rest.waiting {
+      delay = if story.airs_at > request.airs_at { request.minutes } else { 0 }
+      ready_at = finish(rest, story, now) + delay
+      is_in_time(suite, story.airs_at, ready_at) or ready_at <= finish(suite, story, now)
+    }
+}
+
+pub spec fn without(suite: Suite, position: Size) -> Suite {
+  Suite { ..suite, waiting: suite.waiting[..position] + suite.waiting[position + 1..] }
+}
+
 // The request would fit with any minutes up to `most`, and with no more. It's 0 if none would.
 pub spec fn is_most_that_fits(most: Int, suite: Suite, request: Request, now: Minute) -> Bool {
   0 <= most <= 480 and every minutes: Minutes {
@@ -127,6 +167,18 @@ pub spec fn is_most_that_fits(most: Int, suite: Suite, request: Request, now: Mi
 pub spec fn is_most_in_place(most: Int, suite: Suite, story: Story, now: Minute) -> Bool {
   0 <= most <= 480 and every minutes: Minutes {
     fits_in_place(suite, story, minutes, now) == (minutes <= most)
+  }
+}
+
+pub spec fn is_most_instead(
+  most: Int,
+  suite: Suite,
+  position: Size,
+  request: Request,
+  now: Minute,
+) -> Bool {
+  0 <= most <= 480 and every minutes: Minutes {
+    fits_instead(suite, position, Request { ..request, minutes }, now) == (minutes <= most)
   }
 }
 
@@ -142,6 +194,16 @@ spec fn finish(suite: Suite, story: Story, now: Minute) -> Int {
   })
 
   suite.free_at(now) + ahead + story.minutes
+}
+
+spec fn finish_if_booked(suite: Suite, request: Request, now: Minute) -> Int {
+  ahead = suite.waiting.sum(other => if now <= other.airs_at <= request.airs_at {
+    other.minutes
+  } else {
+    0
+  })
+
+  suite.free_at(now) + ahead + request.minutes
 }
 
 // The number that a reporter is told is exact. Any request up to it is booked, and no longer one.

@@ -80,3 +80,25 @@ test "missed stories count toward the line's limit" {
   expect suite.line(101).is_empty()
   expect book(edit suite, request_for(900, 1), 101) fails Refusal.line_is_full
 }
+
+type Idle = Int where 0 <= it <= 200
+
+test "a story that's cut to the minutes in a refusal can then be moved" (
+  requests: List<(Hour, Short)>,
+  to: Hour,
+  now: Idle,
+) {
+  line = suite_with(
+    requests[..min(requests.size, max_waiting)].map(
+      ((hour, minutes)) => (Minute(hour * 60), Minutes(minutes))
+    )
+  )
+  for position, story in line.waiting {
+    var suite = copy line
+    move(edit suite, position, request_for(to * 60, story.minutes), now) catch :no_room(most) {
+      minutes = Minutes.of(most) else continue
+      resize(edit suite, position, minutes, now)
+      expect move(edit suite, position, request_for(to * 60, minutes), now) succeeds
+    }
+  }
+}

@@ -139,7 +139,8 @@ pub fn Day.move(edit self, item: Item, newscast: Int) {
 
   // Each length is tried against the line as it is now, with the story still in its old place.
   rest = @without(item)
-  room = every_length.partition_point(minutes => @has_room_for(rest.with_request(newscast, minutes)))
+  room =
+    every_length.partition_point(minutes => @has_room_for(rest.with_request(newscast, minutes)))
   check_room(item.minutes, room, newscast)
   self = rest.with_request(newscast, item.minutes)
   @log.push(Logged { item, minutes_taken: none, ending: "moved to {newscast_names[newscast]}" })

@@ -11,13 +11,6 @@ pub fn makes_nothing_late(before: Suite, after: Suite, now: Minute) -> Bool {
     and job_is_no_worse_off(before, after, now)
 }
 
-// Two changes in a row make nothing late, if neither does by itself.
-pub proof fn lateness_chains(first: Suite, second: Suite, third: Suite, now: Minute) {
-  require makes_nothing_late(first, second, now) and makes_nothing_late(second, third, now)
-  require second.job == first.job
-  claim makes_nothing_late(first, third, now)
-}
-
 // The story to name when `makes_nothing_late` is false.
 pub fn first_made_late(before: Suite, after: Suite, now: Minute) -> Story? {
   if not job_is_no_worse_off(before, after, now) { return after.job?.story }

@@ -105,8 +105,7 @@ export mutation change(
   wanted
 }
 
-// The story joins its new newscast as a new request. If that's refused, nothing is saved, and so it
-// keeps its old place.
+// The story gets a new ticket, and so goes behind the others for its new newscast.
 export mutation move(
   user: User,
   edit db: State,
@@ -117,11 +116,11 @@ export mutation move(
   spec line = old db.suite
   spec minute = clock.round_up(old tx.now)
 
-  // Someone who may move a story, and has seen it as it is, is answered as if it had left the line
-  // and they were asking afresh.
+  // Someone who may move a story, and has seen it as it is, gets the move if it fits, or is told
+  // the most minutes that would.
   claim every position in 0..line.waiting.size {
     story = line.waiting[position]
-    rest = Suite { ..line, waiting: line.waiting[..position] + line.waiting[position + 1..] }
+    rest = booking.without(line, position)
     if seen.value.ticket == story.ticket
         and seen.check_unchanged(board.booking(story)) returns _
         and line.job?.story.ticket != story.ticket
@@ -131,47 +130,50 @@ export mutation move(
         and is_open_for(rest, newscast, minute) {
       Story { slug, reporter_id, minutes, .. } = story
       request = Request { slug, reporter_id, newscast_id, airs_at: newscast.airs_at, minutes }
-      most = rest.room(newscast.airs_at, minute)
-      succeeds == booking.fits(rest, request, minute)
+      most = line.room_to_move(position, newscast.airs_at, minute)
+      succeeds == booking.fits_instead(line, position, request, minute)
         and if succeeds {
           db.suite.waiting == rest.waiting + [request.with_ticket(line.next_ticket)]
         } else {
-          booking.is_most_that_fits(most, rest, request, minute)
+          booking.is_most_instead(most, line, position, request, minute)
             and fails calls.CallError(refusal)
             and names_minutes(refusal.message, most)
         }
     }
   }
 
-  saved = take_from_line(edit db, user, seen, :change)
-  spec without_story = db.suite  // for the proof that a move makes nothing late
+  position = position_of_seen(db, user, seen, :change)
+  saved = copy db.suite.waiting[position]
   if saved.newscast_id == newscast_id { fail calls.invalid("It's already for that newscast.") }
 
   now = clock.round_up(tx.now)
   newscast = open_newscast(db, newscast_id, now)
   Story { slug, reporter_id, minutes, .. } = saved
   request = Request { slug, reporter_id, newscast_id, airs_at: newscast.airs_at, minutes }
-  _ = book(edit db, request, newscast, now)
-  proof promises.lateness_chains(line, without_story, db.suite, now)
+  booking.move(edit db.suite, position, request, now) catch refusal {
+    fail explain(refusal, newscast)
+  }
+
   db.record(tx, saved, :moved(newscast.name))
 }
 
 export mutation drop(user: User, edit db: State, edit tx: Tx, seen: Seen<Booking>) {
-  saved = take_from_line(edit db, user, seen, :drop)
+  claim every now: Minute { promises.makes_nothing_late(old db.suite, db.suite, now) }
+
+  position = position_of_seen(db, user, seen, :drop)
+  saved = db.suite.waiting.remove(position)
   db.record(tx, saved, :dropped)
 }
 
-fn take_from_line(
-  edit db: State,
+fn position_of_seen(
+  db: State,
   user: User,
   seen: Seen<Booking>,
   action: access.StoryAction,
-) -> Story {
-  claim every now: Minute { promises.makes_nothing_late(old db.suite, db.suite, now) }
-
+) -> Size {
   position = access.waiting_story(db, user, seen.value.ticket, action)
   seen.check_unchanged(board.booking(db.suite.waiting[position]))
-  db.suite.waiting.remove(position)
+  position
 }
 
 // Returns the newscast, if requests are being taken for it.

@@ -99,6 +99,21 @@ pub fn Suite.room(self, airs_at: Minute, now: Minute) -> Int {
   max(0, min(own_room, least_spare))
 }
 
+// The most minutes that the story at this position could have, if it were moved to this airtime.
+// A story that it would go ahead of may be ready as late as it is now, even if that isn't in time.
+pub fn Suite.room_to_move(self, position: Size, airs_at: Minute, now: Minute) -> Int {
+  require position < @waiting.size
+
+  var rest = copy self
+  _ = rest.waiting.remove(position)
+  own_room = min(max_minutes, @deadline(airs_at) - rest.next_start(airs_at, now))
+  behind = rest.waiting.filter(story => story.airs_at > airs_at)
+  leeways = behind.map(
+    story => max(@deadline(story.airs_at), @ready_at(story, now)) - rest.ready_at(story, now)
+  )
+  max(0, min(own_room, leeways.min() else own_room))
+}
+
 // The most minutes with which a waiting story would be in time, without giving up its place. If
 // it's late, that's fewer than it has, and if it's missed, that's none.
 pub fn Suite.room_in_place(self, story: Story, now: Minute) -> Int {

@@ -47,7 +47,9 @@ view EditDialog(newscast: Newscast, on.close) {
       }
     >
       <h2>"Edit this newscast"</h2>
-      <p class="muted">"Its stories follow a new airtime, as long as nothing in line would be late."</p>
+      <p class="muted">
+        "Its stories follow a new airtime, as long as nothing in line would be late."
+      </p>
       <Field label="Newscast name" value={edit @draft.name} required autocomplete="off"/>
       <Field label="Airtime" type="datetime-local" value={edit @draft.airs_at} required/>
       <footer>

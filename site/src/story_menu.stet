@@ -32,7 +32,12 @@ pub view StoryMenu(story: Listing, board: Board) {
 
   fn drop() {
     question = "Drop “{story.booking.slug}”?"
-    detail = if @is_missed { "It has missed its newscast." } else { "Its {story.booking.minutes} min will be free for others." }
+    detail = if @is_missed {
+      "It has missed its newscast."
+    } else {
+      "Its {story.booking.minutes} min will be free for others."
+    }
+
     if await dialog.confirm(question, detail: detail, accept: "Drop it", is_destructive: true) {
       await Server.requests.drop(@decision.seen)
     }

@@ -8,7 +8,8 @@ pub view Timeline(board: Board) {
   live slots = if board.job is some(job) { [job.slot] + board.line } else { board.line }
   live scale = scale_for(@slots, board.now)
   live lanes = board.newscasts.filter(newscast => {
-    board.now < newscast.airs_at <= @scale.end or @slots.any(slot => slot.story.airs_at == newscast.airs_at)
+    board.now < newscast.airs_at <= @scale.end
+      or @slots.any(slot => slot.story.airs_at == newscast.airs_at)
   })
 
   if not @slots.is_empty() {
