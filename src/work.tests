@@ -3,7 +3,7 @@ import server/scenarios { becomes_true, wait }
 import ./main { play }
 import ./newsroom {
   ask_for, at, finish_job, line, next_booking, open_newsroom, set_hours, start_next, texts,
-  wait_until,
+  wait_for_dot, wait_until,
 }
 
 with scenarios
@@ -131,6 +131,41 @@ test "the editor is warned before extra time makes a story late" with test_tabs 
     expect tab.is_visible("“Storm” would no longer be ready in time.")
     tab.click("Add them anyway")
     expect texts(tab, ".story .badge") == ["15 min late"]
+  })
+}
+
+test "the editor is warned before extra time makes the job itself late" with test_tabs {
+  play(() => {
+    room = open_newsroom()
+    _ = room.ann.send(ask_for("Fire", room.noon, 60))
+    wait_for_dot("10:50")
+    start_next(room.ed)
+    tab = room.ed.open_tab("/")
+    tab.click("Add 5 min")
+    expect texts(tab, ".current .badge") == ["5 min to spare"]
+    tab.click("Add 15 min")
+    expect tab.is_visible("“Fire” would no longer be ready in time.")
+    tab.click("Add them anyway")
+    expect texts(tab, ".current .badge") == ["10 min late"]
+  })
+}
+
+test "the editor is warned before a story that runs past closing is made to miss air"
+    with test_tabs {
+  play(() => {
+    room = open_newsroom()
+    set_hours(room.pat, at("09:00"), at("17:50"))
+    _ = room.ann.send(ask_for("Fire", room.six, 60))
+    _ = room.bo.send(ask_for("Vote", room.six, 30))
+    wait_for_dot("16:25")
+    start_next(room.ed)
+    tab = room.ed.open_tab("/")
+    before = room.ed.send(Server.board.current())
+    expect texts(tab, ".story .badge") == ["Runs past closing"]
+    tab.click("Add 15 min")
+    expect tab.is_visible("“Vote” would miss its newscast.")
+    tab.click("Cancel")
+    expect room.ed.send(Server.board.current()) == before
   })
 }
 
