@@ -1,5 +1,5 @@
 import test_tabs { css }
-import server/scenarios { becomes_true, wait }
+import server/scenarios { TestClient, becomes_true, wait }
 import ./main { play }
 import ./newsroom {
   ask_for, at, finish_job, line, next_booking, open_newsroom, set_hours, start_next, texts,
@@ -166,6 +166,47 @@ test "the editor is warned before a story that runs past closing is made to miss
     expect tab.is_visible("“Vote” would miss its newscast.")
     tab.click("Cancel")
     expect room.ed.send(Server.board.current()) == before
+  })
+}
+
+// This adds time until every story misses air, and compares each question with what then happens.
+test "before extra time, the editor is told of just the stories that it harms" with test_tabs {
+  set_time_limit(5m)
+  (more, started_at) = (each(5, 15), each("16:00", "16:01"))
+  (opens_at, closes_at) = (each("09:00", "17:07"), each("17:30", "17:55", "23:00"))
+  slugs: List<Text> = ["Fire", "Vote", "Otters"]
+  play(() => {
+    room = open_newsroom()
+    _ = room.ann.send(ask_for("Fire", room.six, 60))
+    for slug in ["Vote", "Otters"] { _ = room.bo.send(ask_for(slug, room.six, 10)) }
+    wait_for_dot(started_at)
+    start_next(room.ed)
+    set_hours(room.pat, at(opens_at), at(closes_at))
+    tab = room.ed.open_tab("/")
+    for _ in 0..=60 / more {
+      before = troubles(room.ed)
+      tab.click("Add {more} min")
+      question = texts(tab, "dialog[open]").join("")
+      if not question.is_empty() { tab.click("Add them anyway") }
+      harmed = troubles(room.ed).filter(it => not before.has(it)).map(it => it.0)
+      expect slugs.filter(slug => question.contains(slug)) == harmed
+      expect question.is_empty() == harmed.is_empty()
+    }
+
+    expect troubles(room.ed).count(it => it.1 is :misses_air) == 3
+  })
+}
+
+type Trouble = past_closing | misses_air
+
+// The stories that aren't in time, in the order of work.
+fn troubles(person: TestClient) -> List<(Text, Trouble)> {
+  shown = person.send(Server.board.current())
+  job = shown.job else panic("the suite is idle")
+  late = ([job.slot] + shown.line).filter(slot => slot.outlook is not :spare(_))
+  late.map(slot => {
+    trouble: Trouble = if slot.outlook is :past_closing { :past_closing } else { :misses_air }
+    (Text(slot.story.booking.slug), trouble)
   })
 }
 
