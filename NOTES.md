@@ -2,7 +2,6 @@
 
 ## Open questions
 - **Should requests wait while a job is running over?** The job is taken to be about to finish, even after an hour over. So a request can be booked, and be late a minute later. We could refuse requests until the editor adds time or finishes.
-- **When should the editor be warned about extra time?** They're asked before extra time makes a waiting story late, but not before it does that to the job itself, or makes a story that's past closing time miss air.
 
 ## Rules that must always hold
 1. A new request never makes a story in line late, or a late one later, even when two reporters ask at once. Nor does a longer booking, a move to another newscast, a new airtime or new hours. Only the clock can, or the editor's word that a job needs longer.
@@ -44,6 +43,7 @@ Someone who isn't signed in sees nothing, and nobody joins without an invitation
 - A request is for 1 to 480 minutes, and the reporter has to say that their footage is in hand. At most 100 stories can wait at once, counting missed ones, and then every newscast is shown as full. No reporter has a quota.
 - The suite has a closing time as well as an opening one. Requests are taken from when the hours are set until closing time. The editor can't start before opening time, but can work on after closing.
 - New hours have to respect a story that's left over after closing, if its newscast is yet to air.
+- The editor is asked before extra time makes a story late, the job itself included, or makes one that only ran past closing miss air. The question names each such story, going by the lineup on the editor's screen.
 - Start, Finish and extra time can't be undone.
 - There's one line, which carries on past midnight, so tonight's suite can edit for tomorrow morning's newscast.
 - "Close now" is refused while a job is in the suite or a story is in line. Missed stories don't count.

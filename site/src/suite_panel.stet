@@ -16,7 +16,7 @@ pub view SuitePanel(board: Board, may_run: Bool) {
       if board.job is some(job) {
         <CurrentJob job={job} now={board.now}/>
         if may_run {
-          <JobButtons booking={job.slot.story.booking} line={board.line}/>
+          <JobButtons job={job.slot} line={board.line}/>
         }
       } else {
         <p class="tally">"In the suite"</p>
@@ -90,12 +90,14 @@ view StartButton(booking: Booking) {
   </div>
 }
 
-view JobButtons(booking: Booking, line: List<Slot>) {
+view JobButtons(job: Slot, line: List<Slot>) {
+  live booking = job.story.booking
+
   fn add_time(more: Minutes) {
-    ticket = booking.ticket
-    if line.first_where(slot => slot.outlook is :spare(minutes) and minutes < more) is some(slot) {
-      question = "Add {more} minutes?"
-      detail = "“{slot.story.booking.slug}” would no longer be ready in time."
+    ticket = @booking.ticket
+    warnings = warnings_for(job, line, more)
+    if not warnings.is_empty() {
+      (question, detail) = ("Add {more} minutes?", warnings.join(" "))
       if not await dialog.confirm(question, detail: detail, accept: "Add them anyway") { return }
     }
 
@@ -105,8 +107,8 @@ view JobButtons(booking: Booking, line: List<Slot>) {
   <div class="buttons">
     <button
       class="primary"
-      aria-label="Finish {booking.slug}"
-      on.click={await Server.work.finish(booking.ticket)}
+      aria-label="Finish {@booking.slug}"
+      on.click={await Server.work.finish(@booking.ticket)}
     >
       <Icon name={icons.check}/>"Finish"
     </button>
@@ -114,4 +116,22 @@ view JobButtons(booking: Booking, line: List<Slot>) {
       <button on.click={await add_time(more)}>"Add {more} min"</button>
     }
   </div>
+}
+
+// A sentence for each story that these extra minutes would harm, in the order of work.
+fn warnings_for(job: Slot, line: [Slot], more: Minutes) -> List<Text> {
+  // The line is put back by less than that if it's waiting for opening time.
+  free_at = job.ready_at + 1m * more
+  delay = max(0s, free_at - (line.first()?.starts_at else free_at))
+  delays = [(job, 1m * more)] + line.map(slot => (copy slot, delay))
+  delays.filter_map(((slot, by)) => warning(slot, by))
+}
+
+fn warning(slot: Slot, delay: Duration) -> Text? {
+  slug = slot.story.booking.slug
+  match slot.outlook {
+    :spare(minutes) if delay > 1m * minutes => "“{slug}” would no longer be ready in time."
+    :past_closing if slot.ready_at + delay > slot.story.airs_at => "“{slug}” would miss its newscast."
+    else => none
+  }
 }
