@@ -1,7 +1,7 @@
 # Notes
 
 ## Open questions
-- **Should requests wait while a job is running over?** The job is taken to be about to finish, even after an hour over. So a request can be booked, and be late a minute later. We could refuse requests until the editor adds time or finishes.
+None.
 
 ## Rules that must always hold
 1. A new request never makes a story in line late, or a late one later, even when two reporters ask at once. Nor does a longer booking, a move to another newscast, a new airtime or new hours. Only the clock can, or the editor's word that a job needs longer.
@@ -31,7 +31,7 @@ Someone who isn't signed in sees nothing, and nobody joins without an invitation
 - A late story doesn't block a request that goes behind it, but no request may go ahead of it.
 - A late story gets later if it would be ready further past the earlier of those two times, or further past its airtime. So one that misses only closing time is never made to miss air.
 - Plans are in whole minutes, and a minute that has begun is gone. At 9:00:20, the next story is planned for 9:01.
-- A job that runs over is taken to be about to finish, until the editor adds time to it.
+- A job that runs over is taken to be about to finish, until the editor adds time to it. Requests are judged that way too, and meanwhile the request form warns that its times may slip.
 - A late story keeps its place up to and on the dot of its airtime. If it's still waiting after that, it's *missed*, and is no longer in line. A job that has started is never missed.
 - A missed story stays under its newscast, marked "Missed its newscast", with no start or ready time. It takes no minutes, is never up next, and can't be started. It can be renamed, shortened, moved or dropped, but not lengthened.
 - The wall display lists missed stories after those in line, and counts the ones that it has no room for. The timeline leaves them out.

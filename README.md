@@ -2,6 +2,8 @@
 
 A queue for a television newsroom's one edit suite. A producer lists the newscasts and opens the suite. Reporters ask for minutes, and are either booked or told how many would fit. The editor starts and finishes jobs, and everyone's start times follow. There's also a log of each day, and a display for the newsroom's wall. NOTES.md has the rules, and who may do what.
 
+Nobody can know when a job that's running over will end, so the plan takes it to be about to finish. A request that's booked then can be late a minute later. The request form warns of this until the editor adds time or finishes.
+
 ## Trying it
 You need Stet, and Node 22.15 or later.
 

@@ -3,7 +3,8 @@ import test_tabs { BrowserTab, css }
 import server/scenarios { becomes_true, wait }
 import ./main { play }
 import ./newsroom {
-  ask_for, at, line, list_newscast, open_newsroom, set_hours, start_next, texts, wait_until,
+  ask_for, at, finish_job, line, list_newscast, open_newsroom, set_hours, start_next, texts,
+  wait_until,
 }
 import ./people { invited }
 import ./newscasts
@@ -101,6 +102,30 @@ test "while the line is full, no newscast is said to have room" {
 
     start_next(room.ed)
     expect becomes_true(3s, () => texts(tab, ".room") == ["Room for 178 min", "Room for 439 min"])
+  })
+}
+
+test "while a job is running over, requests are booked as usual, with a warning" {
+  warning = "The job in the suite is running over, so these times may slip."
+  ends_by_finishing = each(false, true)
+  play(() => {
+    room = open_newsroom()
+    list_newscast(room.pat, "One", at("13:00"))
+    _ = room.ann.send(ask_for("Fire", room.noon, 30))
+    start_next(room.ed)
+    tab = room.bo.open_tab("/")
+    for (time, is_over) in [("09:20", false), ("09:30", false), ("09:31", true), ("12:04", true)] {
+      wait_until(time)
+      expect tab.is_visible(warning) == is_over
+    }
+
+    expect texts(tab, ".current h2") == ["Fire"] and not tab.is_visible("Missed its newscast")
+    fill_in_request(tab, "Vote", "One", "55")
+    tab.click("Book the suite")
+    expect line(room.pat) == ["12:05 Vote"]
+
+    if ends_by_finishing { finish_job(room.ed) } else { room.ed.send(Server.work.add_time(1, 5)) }
+    expect becomes_true(3s, () => not tab.is_visible(warning))
   })
 }
 

@@ -20,6 +20,11 @@ pub view RequestForm(board: Board) {
     } else if @coming.is_empty() {
       <p class="muted">"You can ask once a producer has listed a newscast."</p>
     } else {
+      if board.job is some(job) and job.minutes_over > 0 {
+        <p class="alert warning" role="status">
+          "The job in the suite is running over, so these times may slip."
+        </p>
+      }
       <Form newscasts={@coming} now={board.now}/>
     }
   </div>
