@@ -311,3 +311,12 @@ fn drop_second(edit db: State) {
   story = db.suite.waiting.remove(1)
   log_story(edit db, story, :dropped)
 }
+
+test "a producer who moves a story can't book its reporter another" {
+  moved = story_for(3, 60, 40)
+  expect broken_by(:producer, db => move_first(edit db, "News", moved)) is none
+  expect broken_by(:producer, db => {
+    move_first(edit db, "News", moved)
+    add_story(edit db, 120, 5)
+  }) == "one story moved is one story booked"
+}
