@@ -1,7 +1,7 @@
 // These tests break each rule in `State.rules` on purpose. The mutations never do, so nothing else
 // would notice if a rule were weakened or removed.
 
-import ./story { Job }
+import ./story { Job, Minutes }
 import ./suite { story_for, suite_with }
 import ./replanning
 
@@ -319,4 +319,28 @@ test "a producer who moves a story can't book its reporter another" {
     move_first(edit db, "News", moved)
     add_story(edit db, 120, 5)
   }) == "one story moved is one story booked"
+}
+
+// Ann's stories may be alike, so that one could pass for another. A producer has to book just
+// those that were moved, and Ann may also ask for more.
+test "whichever stories are moved, each is booked once" {
+  role = each(Role.producer, Role.reporter)
+  lengths: List<Minutes> = [5, each(5, 6)]
+  moved = lengths[..each(0..=2)]
+  booked = List.filled_by(each(0..=3), _ => Minutes(each(5, 6)))
+
+  var before = sample_state()
+  before.suite = suite_with([(120, lengths[0]), (120, lengths[1])])
+  broken = broken_from(before, role, db => {
+    for _ in moved {
+      story = db.suite.waiting.remove(0)
+      log_story(edit db, story, :moved("News"))
+    }
+
+    for minutes in booked { add_story(edit db, 60, minutes) }
+  })
+
+  books_each =
+    moved.all(minutes => booked.count(it => it == minutes) >= moved.count(it => it == minutes))
+  expect (broken is none) == (books_each and (role is :reporter or booked.size == moved.size))
 }
