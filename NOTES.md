@@ -11,7 +11,8 @@ None.
 5. A job that has started is never moved. It leaves the suite only by being finished.
 6. No story vanishes. One that's finished or dropped goes in the log, which says just what happened and is never rewritten.
 7. A story that has missed its newscast never delays another, and stays in view until someone deals with it.
-8. People do only what their role allows:
+8. One story moved is one story booked.
+9. People do only what their role allows:
 
 | | Reporter | Editor | Producer | Admin |
 |-|-|-|-|-|

@@ -36,7 +36,7 @@ A server that refused everything would keep those rules, so these are **proved o
 - The room that the lineup is sent for a newscast is exactly the most minutes that a request would be booked for at that moment.
 - The suite takes a story exactly when it's free, opening time has come, and that story is next. The line is in order of airtime and then of request, and no two stories' planned times overlap.
 
-**Where the proofs stop.** They take it on trust that Stet's store runs changes one at a time, and keeps rows as it says. They cover this build's changes, so of data that another release saved, only the airtimes are checked, when the server starts. The rule on who may ask for time would let a later mutation that moves a story book extra ones for its reporter, which today's `move` is proved not to do. `stet prove` calls a line or two in src/state.stet "empty", because each follows from the lines above it. They're there to fail if one of those is weakened.
+**Where the proofs stop.** They take it on trust that Stet's store runs changes one at a time, and keeps rows as it says. They cover this build's changes, so of data that another release saved, only the airtimes are checked, when the server starts. `stet prove` calls a line or two in src/state.stet "empty", because each follows from the lines above it. They're there to fail if one of those is weakened.
 
 **Only tested:**
 - That the server accepts every fair drop, start, finish, new airtime and change of hours, and the times and figures that the lineup and the log are sent. Generated days compare all of these, and each refusal, with a plain model (src/routes.tests and src/model.tests).

@@ -42,20 +42,14 @@ fn has_happened(before: State, after: State, entry: LogEntry) -> Bool {
     :dropped => has_left_line
     :moved(to) => has_left_line and after.suite.waiting.any(successor => {
       successor.ticket >= before.suite.next_ticket
-        and is_moved_copy(story, successor)
+        and successor.newscast_id != story.newscast_id
+        and successor.is_alike(story)
         and after.newscasts.get(successor.newscast_id)?.name == to
     })
   }
 }
 
-fn is_moved_copy(was: Story, story: Story) -> Bool {
-  story.newscast_id != was.newscast_id
-    and story.slug == was.slug
-    and story.reporter_id == was.reporter_id
-    and story.minutes == was.minutes
-}
-
-fn new_entry(before: State, after: State, story: Story) -> LogEntry? {
+pub fn new_entry(before: State, after: State, story: Story) -> LogEntry? {
   if before.log.has(story.ticket) { none } else { after.log.get(story.ticket) }
 }
 

@@ -1,5 +1,6 @@
 // Who may change what, as tests on a change from one State to the next.
 import server/saved_state { Tx }
+import ./logbook
 import ./roles
 import ./roles { Duty }
 import ./state { State }
@@ -44,11 +45,28 @@ pub fn may_remove_stories(before: Suite, after: Suite, tx: Tx) -> Bool {
 pub fn may_add_stories(before: State, after: State, tx: Tx) -> Bool {
   after.suite.waiting.all(story => {
     story.ticket < before.suite.next_ticket
-      or (story.reporter_id == tx.user_id and has_duty(tx, :request_time))
+      or may_ask_for(story, tx)
       or before.suite.waiting.any(was => was_moved_to(story, was, after))
   })
 }
 
 fn was_moved_to(story: Story, was: Story, after: State) -> Bool {
   was.reporter_id == story.reporter_id and after.log.get(was.ticket)?.outcome is some(:moved(_))
+}
+
+fn may_ask_for(story: Story, tx: Tx) -> Bool {
+  story.reporter_id == tx.user_id and has_duty(tx, :request_time)
+}
+
+// A moved story gets a new ticket, and two stories can be alike, so they're matched by counting.
+// Any that are left over have to be the user's own requests.
+pub fn books_each_move_once(before: State, after: State, tx: Tx) -> Bool {
+  booked = after.suite.waiting.filter(story => story.ticket >= before.suite.next_ticket)
+  moved = before.suite.waiting.filter(
+    story => logbook.new_entry(before, after, story)?.outcome is some(:moved(_))
+  )
+  booked.all(story => {
+    left_over = booked.count(it => it.is_alike(story)) - moved.count(it => it.is_alike(story))
+    left_over == 0 or (left_over > 0 and may_ask_for(story, tx))
+  })
 }

@@ -129,6 +129,10 @@ pub State is saved_state.Stored {
     kept_may_add = tx.keeps_rule("only a reporter asks for time, in their own name", may_add)
     proved require kept_may_add
 
+    one_for_one = rules.books_each_move_once(before, after, tx)
+    kept_one_for_one = tx.keeps_rule("one story moved is one story booked", one_for_one)
+    proved require kept_one_for_one
+
     // What the suite has promised.
     now = clock.round_up(tx.now)
     only_adds_time = promises.only_adds_time(before.suite, after.suite)

@@ -29,6 +29,11 @@ pub fn Story.is_ahead_of(self, other: Story) -> Bool {
   @airs_at < other.airs_at or (@airs_at == other.airs_at and @ticket < other.ticket)
 }
 
+// Whether two stories agree in all that a move leaves as it is.
+pub fn Story.is_alike(self, other: Story) -> Bool {
+  @slug == other.slug and @reporter_id == other.reporter_id and @minutes == other.minutes
+}
+
 // Whether a story that's waiting has missed its newscast. On the dot of its airtime, it hasn't yet.
 pub fn Story.is_missed(self, now: Minute) -> Bool { @airs_at < now }
 

@@ -131,7 +131,8 @@ fn warning(slot: Slot, delay: Duration) -> Text? {
   slug = slot.story.booking.slug
   match slot.outlook {
     :spare(minutes) if delay > 1m * minutes => "“{slug}” would no longer be ready in time."
-    :past_closing if slot.ready_at + delay > slot.story.airs_at => "“{slug}” would miss its newscast."
+    :past_closing if slot.ready_at + delay > slot.story.airs_at =>
+      "“{slug}” would miss its newscast."
     else => none
   }
 }
