@@ -53,6 +53,19 @@ export query current(user: User, db: State, now: Now) -> Board {
   // A request would be booked exactly when it's for no more than the room that's shown.
   claim succeeds and every shown in result.newscasts { shows_room(shown, db, clock.round_up(now)) }
 
+  // Every waiting story is sent, with its newscast. It's missed once its airtime has passed, and
+  // has times until then.
+  claim succeeds and every story in db.suite.waiting {
+    any shown in result.newscasts { shown.id == story.newscast_id }
+      and if clock.moment(story.airs_at) < now {
+        any shown in result.missed { shown.booking.ticket == story.ticket }
+      } else {
+        any slot in result.line { slot.story.booking.ticket == story.ticket }
+      }
+  }
+
+  claim succeeds and every slot in result.line { now <= slot.story.airs_at }
+
   minute = clock.round_up(now)
   Board {
     now: clock.moment(clock.round_down(now)),
@@ -111,11 +124,18 @@ fn outlook(db: State, story: Story, ready_at: Int) -> Outlook {
 // air.
 fn newscasts(db: State, now: Minute) -> List<Newscast> {
   claim every shown in result { shows_room(shown, db, now) }
+  claim every story in db.suite.waiting {
+    any shown in result { shown.id == story.newscast_id }
+  }
 
   coming = db.newscasts.all_by(it => it.airtime).from(now).before(now + clock.day).keys()
   ids = Set.of(coming + db.suite.stories().map(story => story.newscast_id))
   var listed = List<Newscast>()
   for id in ids {
+    invariant every done in ids {
+      _rest.has(done) or any shown in listed { shown.id == done }
+    }
+
     saved = db.newscasts.get(id) else panic("a story's newscast is always listed")
     prove every request: Request {
       is_accepted(db.suite, request, now)

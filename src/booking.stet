@@ -68,6 +68,7 @@ pub fn resize(edit suite: Suite, position: Size, minutes: Minutes, now: Minute) 
   claim if fails {
     identical(suite, old suite)
       and fails Refusal.no_room(most)
+      and most == (old suite).room_in_place(story, now)
       and is_most_in_place(most, old suite, story, now)
   }
 
@@ -83,6 +84,7 @@ pub fn resize(edit suite: Suite, position: Size, minutes: Minutes, now: Minute) 
       })
   }
 
+  proof room_in_place_is_exact(suite, story, now)
   room = suite.room_in_place(suite.waiting[position], now)
   if minutes > max(room, suite.waiting[position].minutes) { fail Refusal.no_room(room) }
   suite.waiting[position].minutes = minutes
@@ -91,12 +93,13 @@ pub fn resize(edit suite: Suite, position: Size, minutes: Minutes, now: Minute) 
 // Books `request` instead of the story at this position in `waiting`, and with a new ticket.
 pub fn move(edit suite: Suite, position: Size, request: Request, now: Minute) {
   require position < suite.waiting.size
-  spec rest = without(old suite, position)
+  spec rest = (old suite).without(position)
   claim succeeds == fits_instead(old suite, position, request, now)
   claim promises.makes_nothing_late(old suite, suite, now)
   claim if fails {
     identical(suite, old suite)
       and fails Refusal.no_room(most)
+      and most == (old suite).room_to_move(position, request.airs_at, now)
       and is_most_instead(most, old suite, position, request, now)
   }
 
@@ -109,13 +112,34 @@ pub fn move(edit suite: Suite, position: Size, request: Request, now: Minute) {
       })
   }
 
+  prove every minutes: Minutes {
+    fits_instead(suite, position, Request { ..request, minutes }, now)
+      == (minutes <= suite.room_to_move(position, request.airs_at, now))
+  } by {
+    room_to_move_is_exact(suite, position, Request { ..request, minutes }, now)
+  }
+
   room = suite.room_to_move(position, request.airs_at, now)
   if request.minutes > room { fail Refusal.no_room(room) }
 
-  _ = suite.waiting.remove(position)
+  suite = suite.without(position)
   story = request.with_ticket(suite.next_ticket)
   suite.next_ticket += 1
   suite.waiting.push(story)
+
+  // The moved story puts back just those that air later, and none of them by more than it may.
+  prove suite.starts_at(request.with_ticket(rest.next_ticket), now)
+    == rest.next_start(request.airs_at, now)
+  prove every other in rest.waiting {
+    delay = if other.airs_at > request.airs_at { request.minutes } else { 0 }
+    suite.starts_at(other, now) == rest.starts_at(other, now) + delay
+  }
+
+  prove every other in rest.waiting {
+    (old suite).waiting.has(other)
+      and suite.ready_at(other, now)
+        <= max(suite.deadline(other.airs_at), (old suite).ready_at(other, now))
+  }
 }
 
 pub spec fn is_accepted(suite: Suite, request: Request, now: Minute) -> Bool {
@@ -144,17 +168,13 @@ pub spec fn fits_in_place(suite: Suite, story: Story, minutes: Minutes, now: Min
 // With the story at this position gone, the request finishes in time, and every other story either
 // does too or finishes no later than it would have.
 pub spec fn fits_instead(suite: Suite, position: Size, request: Request, now: Minute) -> Bool {
-  rest = without(suite, position)
+  rest = suite.without(position)
   is_in_time(suite, request.airs_at, finish_if_booked(rest, request, now))
     and every story in rest.waiting {
       delay = if story.airs_at > request.airs_at { request.minutes } else { 0 }
       ready_at = finish(rest, story, now) + delay
       is_in_time(suite, story.airs_at, ready_at) or ready_at <= finish(suite, story, now)
     }
-}
-
-pub spec fn without(suite: Suite, position: Size) -> Suite {
-  Suite { ..suite, waiting: suite.waiting[..position] + suite.waiting[position + 1..] }
 }
 
 // The request would fit with any minutes up to `most`, and with no more. It's 0 if none would.
@@ -209,4 +229,26 @@ spec fn finish_if_booked(suite: Suite, request: Request, now: Minute) -> Int {
 // The number that a reporter is told is exact. Any request up to it is booked, and no longer one.
 pub proof fn room_is_exact(suite: Suite, request: Request, now: Minute) {
   claim is_accepted(suite, request, now) == (request.minutes <= suite.room(request.airs_at, now))
+}
+
+proof fn room_in_place_is_exact(suite: Suite, story: Story, now: Minute) {
+  require suite.waiting.has(story)
+  claim every minutes: Minutes {
+    fits_in_place(suite, story, minutes, now) == (minutes <= suite.room_in_place(story, now))
+  }
+
+  prove every other: Story { finish(suite, other, now) == suite.ready_at(other, now) }
+}
+
+proof fn room_to_move_is_exact(suite: Suite, position: Size, request: Request, now: Minute) {
+  require position < suite.waiting.size
+  claim fits_instead(suite, position, request, now)
+    == (request.minutes <= suite.room_to_move(position, request.airs_at, now))
+
+  rest = suite.without(position)
+  prove finish_if_booked(rest, request, now)
+    == rest.next_start(request.airs_at, now) + request.minutes
+  prove every story: Story { finish(suite, story, now) == suite.ready_at(story, now) }
+  prove every story: Story { finish(rest, story, now) == rest.ready_at(story, now) }
+  prove every story: Story { rest.ready_at(story, now) <= suite.ready_at(story, now) }
 }

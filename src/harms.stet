@@ -63,7 +63,7 @@ pub spec fn starts_in_request_order(before: State, after: State) -> Bool {
 pub proof fn missed_story_delays_nobody(suite: Suite, position: Size, now: Minute) {
   require position < suite.waiting.size and suite.waiting[position].airs_at < now
 
-  spec rest = Suite { ..suite, waiting: suite.waiting[..position] + suite.waiting[position + 1..] }
+  spec rest = suite.without(position)
   claim every story: Story { suite.starts_at(story, now) == rest.starts_at(story, now) }
   claim every airs_at: Minute {
     suite.is_full() or suite.room(airs_at, now) == rest.room(airs_at, now)

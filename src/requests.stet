@@ -9,6 +9,7 @@ import ./booking { Request }
 import ./clock
 import ./clock { Minute }
 import ./promises
+import ./rules
 import ./state { Newscast, State }
 import ./story { Story }
 import ./suite { Suite }
@@ -101,7 +102,13 @@ export mutation change(
     fail explain(refusal, db.newscast_of(saved))
   }
 
+  spec resized = db.suite  // for the proof that a new name changes no times
   db.suite.waiting[position].slug = wanted.slug
+  prove every story: Story {
+    db.suite.starts_at(story, minute) == resized.starts_at(story, minute)
+  }
+
+  prove promises.makes_nothing_late(line, db.suite, minute)
   wanted
 }
 
@@ -120,7 +127,7 @@ export mutation move(
   // the most minutes that would.
   claim every position in 0..line.waiting.size {
     story = line.waiting[position]
-    rest = booking.without(line, position)
+    rest = line.without(position)
     if seen.value.ticket == story.ticket
         and seen.check_unchanged(board.booking(story)) returns _
         and line.job?.story.ticket != story.ticket
@@ -155,6 +162,13 @@ export mutation move(
   }
 
   db.record(tx, saved, :moved(newscast.name))
+  proof rules.one_move_is_booked_once(
+    old db,
+    db,
+    tx,
+    position,
+    request.with_ticket(line.next_ticket),
+  )
 }
 
 export mutation drop(user: User, edit db: State, edit tx: Tx, seen: Seen<Booking>) {

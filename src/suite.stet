@@ -39,6 +39,19 @@ pub fn Suite.position_of(self, ticket: Ticket) -> Size? {
   @waiting.find_where(story => story.ticket == ticket)
 }
 
+// The suite with the story at this position gone.
+pub fn Suite.without(self, position: Size) -> Suite {
+  require position < @waiting.size
+  claim identical(result, Suite {
+    ..self,
+    waiting: @waiting[..position] + @waiting[position + 1..],
+  })
+
+  var rest = copy self
+  _ = rest.waiting.remove(position)
+  rest
+}
+
 // The first minute at which a waiting story could start.
 pub fn Suite.free_at(self, now: Minute) -> Int {
   claim result >= now and result >= @hours.opens_at
@@ -104,8 +117,7 @@ pub fn Suite.room(self, airs_at: Minute, now: Minute) -> Int {
 pub fn Suite.room_to_move(self, position: Size, airs_at: Minute, now: Minute) -> Int {
   require position < @waiting.size
 
-  var rest = copy self
-  _ = rest.waiting.remove(position)
+  rest = @without(position)
   own_room = min(max_minutes, @deadline(airs_at) - rest.next_start(airs_at, now))
   behind = rest.waiting.filter(story => story.airs_at > airs_at)
   leeways = behind.map(
