@@ -1,10 +1,10 @@
 # Notes
 
 ## Open questions
-None.
+- **Should Day plan list an earlier day's newscast while it has missed stories?** It lists only today's and later ones, so after midnight a producer can't give last night's newscast a new airtime there. Its stories can still be moved or dropped on the lineup.
 
 ## Rules that must always hold
-1. A new request never makes a story in line late, or a late one later, even when two reporters ask at once. Nor does a longer booking, a move to another newscast, a new airtime or new hours. Only the clock can, or the editor's word that a job needs longer.
+1. A new request never makes a story in line late, or a late one later, even when two reporters ask at once. Nor does a longer booking, a move to another newscast, a new airtime or new hours. Only the clock can, or the editor's word that a job needs longer. A missed story isn't in line, and may be late when it rejoins.
 2. A request is accepted only if it finishes in time, and so does every story that it pushes back. Otherwise, the reporter is told the most minutes that would fit.
 3. Work is lined up by airtime, and stories for the same newscast stay in the order they were requested.
 4. The suite has one job at a time, and only the story that's next in line can start, once the suite has opened. If its reporter doesn't turn up, the editor can drop it.

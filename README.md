@@ -1,6 +1,6 @@
 # Edit Time Before Air
 
-A queue for a television newsroom's one edit suite. A producer lists the newscasts and opens the suite. Reporters ask for minutes, and are either booked or told how many would fit. The editor starts and finishes jobs, and everyone's start times follow. There's also a log of each day, and a display for the newsroom's wall. NOTES.md has the rules, and who may do what.
+A queue for a television newsroom's one edit suite. A producer lists the newscasts and opens the suite. Reporters ask for minutes, and are either booked or told how many would fit. The editor starts and finishes jobs, and everyone's start times follow. A story that's still waiting after its airtime is marked as missed, and is out of line until someone deals with it. There's also a log of each day, and a display for the newsroom's wall. NOTES.md has the rules, and who may do what.
 
 Nobody can know when a job that's running over will end, so the plan takes it to be about to finish. A request that's booked then can be late a minute later. The request form warns of this until the editor adds time or finishes.
 
@@ -18,29 +18,34 @@ Sign in at http://127.0.0.1:8081. An admin can do everyone's job, so start at Da
 
 ## How sure it is
 **Proved for every mutation,** including any that's added later, and checked again as each is saved (`State.rules` in src/state.stet):
-- No change makes a story late, or a late one later. That goes for a producer's new airtime or new hours, as it does for booking, lengthening or moving a story. The one exception is the editor's adding time to a job, and the clock can do it too.
+- No change makes a story in line late, or a late one later. That goes for a producer's new airtime or new hours, as it does for booking, lengthening or moving a story. The one exception is the editor's adding time to a job, and the clock can do it too.
+- No change makes a story missed, or a missed one longer. A new airtime can put a missed story back in line, where it may be late.
 - A story is always planned by the airtime that's listed for its newscast.
 - A waiting story keeps its newscast and its turn, and a new or moved one goes behind the others there. So a newscast's stories are planned, and started, in the order they were requested.
-- Only the story that's next in line can start, and not before opening time.
+- Only the story that's next in line can start, never a missed one, and not before opening time.
 - While a job is in the suite, its story, start time and booked minutes never change, apart from following its newscast's airtime. It leaves only by being logged as finished, and no story can join the line in that change.
-- A waiting story leaves the line only by starting, or by being logged as dropped or moved. Each log entry has the story as it was, what really became of it, when, and who did it. The log is never rewritten.
+- A story, missed or not, stops waiting only by starting, or by being logged as dropped or moved. Each log entry has the story as it was, what really became of it, when, and who did it. The log is never rewritten.
+- One story moved is one story booked, with the same name, reporter and minutes. Any other new story is a reporter's own request.
 - Only those whom NOTES.md allows can ask for time, change, move or drop a story, run the suite or plan the day.
 
 That only an admin sets someone's role isn't proved, but is checked as each change is saved.
 
-A server that refused everything would keep those rules, so these are **proved of the answers** (src/requests.stet, src/booking.stet, src/board.stet and src/progress.stet):
+A server that refused everything would keep those rules, so these are **proved of the answers** (src/requests.stet, src/booking.stet, src/board.stet, src/progress.stet and src/harms.stet):
 - Unless 100 stories are waiting, a reporter with footage is booked exactly when their story, and every one that it pushes back, would finish in time.
 - A booking is made longer exactly when it and every story behind it would still finish in time. It can always be made shorter.
-- A story is moved exactly when it would be booked as a new request, with its old booking gone.
+- A story is moved exactly when it would finish in time, and no other would become late or later than it is now.
 - When a request, a longer booking or a move is refused for lack of time, the number in the message is exactly the most minutes that would fit, even for a story that's late already.
 - The room that the lineup is sent for a newscast is exactly the most minutes that a request would be booked for at that moment.
 - The suite takes a story exactly when it's free, opening time has come, and that story is next. The line is in order of airtime and then of request, and no two stories' planned times overlap.
+- A missed story delays nobody. Every start time, and the room for a request, is what it would be without that story, except that it counts among the 100.
+- The lineup is sent every waiting story and its newscast. A story is sent in line up to the dot of its airtime, and after that only as missed.
 
 **Where the proofs stop.** They take it on trust that Stet's store runs changes one at a time, and keeps rows as it says. They cover this build's changes, so of data that another release saved, only the airtimes are checked, when the server starts. `stet prove` calls a line or two in src/state.stet "empty", because each follows from the lines above it. They're there to fail if one of those is weakened.
 
 **Only tested:**
 - That the server accepts every fair drop, start, finish, new airtime and change of hours, and the times and figures that the lineup and the log are sent. Generated days compare all of these, and each refusal, with a plain model (src/routes.tests and src/model.tests).
-- Who may read what, inviting and disabling people, giving roles, and all that the page shows.
+- That missed stories don't stand in the way of new hours, another newscast's airtime or "Close now".
+- Who may read what, inviting and disabling people, giving roles, and all that the page shows, including its warnings about extra time and a job that's running over.
 - People acting at once, stale screens, lost replies and crashes, which scenes cover.
 
 No table is private, since the whole newsroom may read all of its work. Email addresses are kept by Stet's accounts, and a test shows that reporters and editors can't tell what they are, from the lineup, the log or a refusal.
