@@ -29,8 +29,8 @@ Someone who isn't signed in sees nothing, and nobody joins without an invitation
 
 ## Other rules
 - A story is in time if it's finished by its newscast's airtime and by closing time. Finishing on the dot counts, and a booking gets no slack. So an hour for noon is accepted when the suite opens at 11:00, and is a minute late as soon as 11:00 has passed.
+- A late story gets later if it would be ready further past the earlier of its airtime and closing time, or further past its airtime. So one that misses only closing time is never made to miss air.
 - A late story doesn't block a request that goes behind it, but no request may go ahead of it.
-- A late story gets later if it would be ready further past the earlier of those two times, or further past its airtime. So one that misses only closing time is never made to miss air.
 - Plans are in whole minutes, and a minute that has begun is gone. At 9:00:20, the next story is planned for 9:01.
 - A job that runs over is taken to be about to finish, until the editor adds time to it. Requests are judged that way too, and meanwhile the request form warns that its times may slip.
 - A late story keeps its place up to and on the dot of its airtime. If it's still waiting after that, it's *missed*, and is no longer in line. A job that has started is never missed.
