@@ -1,26 +1,28 @@
 # Notes
 
 ## Open questions
-- **Should Day plan list an earlier day's newscast while it has missed stories?** It lists only today's and later ones, so after midnight a producer can't give last night's newscast a new airtime there. Its stories can still be moved or dropped on the lineup.
+None.
 
 ## Rules that must always hold
-1. A new request never makes a story in line late, or a late one later, even when two reporters ask at once. Nor does a longer booking, a move to another newscast, a new airtime or new hours. Only the clock can, or the editor's word that a job needs longer. A missed story isn't in line, and may be late when it rejoins.
+1. A new request never makes a story in line late, or a late one later, even when two reporters ask at once. Nor does a longer booking, a move to another newscast, a new airtime, new hours or a break. Only the clock can, or the editor's word that a job needs longer. A missed story isn't in line, and may be late when it rejoins.
 2. A request is accepted only if it finishes in time, and so does every story that it pushes back. Otherwise, the reporter is told the most minutes that would fit.
 3. Work is lined up by airtime, and stories for the same newscast stay in the order they were requested.
 4. The suite has one job at a time, and only the story that's next in line can start, once the suite has opened. If its reporter doesn't turn up, the editor can drop it.
-5. A job that has started is never moved. It leaves the suite only by being finished.
+5. A job that has started is never moved. It leaves the suite only by being finished, and adding or changing a break never puts it back.
 6. No story vanishes. One that's finished or dropped goes in the log, which says just what happened and is never rewritten.
 7. A story that has missed its newscast never delays another, and stays in view until someone deals with it.
 8. One story moved is one story booked.
-9. People do only what their role allows:
+9. No minute of a break is ever promised to a story, and no job starts during one.
+10. People do only what their role allows:
 
 | | Reporter | Editor | Producer | Admin |
 |-|-|-|-|-|
-| See the lineup and the log | yes | yes | yes | yes |
+| See the lineup, its breaks and the log | yes | yes | yes | yes |
 | Ask for time, in their own name | yes | | | yes |
 | Change or move a waiting story | their own | | any | any |
 | Drop a waiting story | their own | any | any | any |
 | Start and finish jobs, and add time to one | | yes | | yes |
+| Add, change, end and remove breaks | | yes | yes | yes |
 | List newscasts and set the suite's hours | | | yes | yes |
 | See email addresses, invite reporters, and disable reporters and editors or withdraw their invitations | | | yes | yes |
 | Give roles | | | | yes |
@@ -50,8 +52,22 @@ Someone who isn't signed in sees nothing, and nobody joins without an invitation
 - "Close now" is refused while a job is in the suite or a story is in line. Missed stories don't count.
 - A newscast or a closing time can be up to a week ahead. No two newscasts air in the same minute, and one can't be removed while a story is waiting or being edited for it, even a missed one.
 - The lineup offers the newscasts of the next 24 hours.
+- Day plan doesn't list an earlier day's newscasts, even one that has missed stories. Those can still be moved or dropped on the lineup.
 - The log is kept for ever, in memory.
 - Times are shown in the time zone of the reader's device, but go by the server's clock.
 - Inviting someone again, before they've accepted, sends them a new link. They keep their role if a producer does it, and get the one on the form if an admin does.
 - A reporter who's given another role can still change, move and drop the stories that they have in line.
 - If someone else drops a reporter's story, the reporter's lineup says so for an hour.
+
+### Breaks
+- A break has a name of up to 40 characters, and lasts 1 to 240 whole minutes. It starts now or later, and ends within a week. "Now" is the minute that the clock shows, so at 12:30:20 a break can start at 12:30.
+- Breaks may touch, but not overlap. At most 20 can be under way or to come. New hours and "Close now" leave them alone.
+- A break that's under way keeps its start, and its end can't be put in the past. One that's over can't be changed or removed.
+- Removing a break that's to come, or ending one that's under way, is always accepted, and the editor can then start at once. The rest of that minute is still gone from the plan, so a job that was paused until 13:30:20 is planned from 13:31.
+- A story that reaches a break pauses there, and resumes when it ends. One that would begin during a break, or on the dot of its start, begins at its end. One that finishes on the dot of its start is ready then.
+- Every planned time, room, forecast, refusal and question allows for breaks. Time to spare leaves out their minutes, but lateness is by the clock.
+- Adding or changing a break is refused if it would make a story in line late or later, or put back the ready time of the job in the suite, even one with time to spare. Missed stories never stand in the way. The refusal names the first such story in the order of work, and gives the longest break that would be accepted from that start, or says that none would.
+- During a break, the editor can finish a job or add time to it. A break's minutes never count as time used, as running over, or as time taken in the log, and extra minutes skip them. A job with no minutes left is still taken to be about to finish.
+- During a break, the lineup and the wall display show its name and when the editor is back. If other breaks follow with no gap, that's when the last of them ends.
+- The lineup lists the breaks of the next 24 hours, and those who may change them can reach later ones too. It says which breaks a story pauses for, and the timeline shades them.
+- Breaks aren't entries in the log, and "Repeat" doesn't copy them.
