@@ -3,6 +3,7 @@ import server/backend { Now, User }
 import ./access
 import ./account
 import ./booking { Request, is_accepted, room_is_exact }
+import ./break_time { working_minutes }
 import ./clock
 import ./clock { Minute }
 import ./hours
@@ -10,7 +11,7 @@ import ./hours { Hours }
 import ./state { State }
 import ./story { Minutes, Slug, Story }
 
-// `spare` is the time left before airtime or closing, whichever comes first.
+// `spare` is the working minutes left before airtime or closing, whichever comes first.
 pub type Outlook = spare(minutes: Int) | misses_air(minutes: Int) | past_closing
 
 // A story as someone saw it when they decided what to do with it. Its times aren't here, since they
@@ -83,8 +84,8 @@ pub fn booking(story: Story) -> Booking {
 
 fn job(db: State, user: User, saved: story.Job, now: Minute) -> Job {
   Job {
-    slot: slot(db, user, saved.story, saved.started_at, saved.ready_at(now)),
-    minutes_over: saved.minutes_over(now),
+    slot: slot(db, user, saved.story, saved.started_at, saved.ready_at(db.suite.breaks, now)),
+    minutes_over: saved.minutes_over(db.suite.breaks, now),
   }
 }
 
@@ -116,8 +117,9 @@ fn listing(db: State, user: User, story: Story) -> Listing {
 
 fn outlook(db: State, story: Story, ready_at: Int) -> Outlook {
   if ready_at > story.airs_at { return :misses_air(ready_at - story.airs_at) }
-  spare = db.suite.deadline(story.airs_at) - ready_at
-  if spare < 0 { :past_closing } else { :spare(spare) }
+  deadline = db.suite.deadline(story.airs_at)
+  if ready_at > deadline { return :past_closing }
+  :spare(working_minutes(db.suite.breaks, ready_at, deadline))
 }
 
 // Those of the next 24 hours, and any other that a story is still for, in the order that they

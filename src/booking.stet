@@ -1,4 +1,5 @@
 // Accepting a request for time in the suite, for more of it, or for another newscast.
+import ./break_time { done_at }
 import ./clock { Minute }
 import ./promises
 import ./story { Minutes, Slug, Story, Ticket }
@@ -74,7 +75,7 @@ pub fn resize(edit suite: Suite, position: Size, minutes: Minutes, now: Minute) 
 
   // This is the harm to avoid. A reporter who takes the minutes that they're offered makes air.
   claim if fails Refusal.no_room(most) and most > 0 {
-    suite.starts_at(story, now) + most <= story.airs_at
+    suite.ready_at(Story { ..story, minutes: most }, now) <= story.airs_at
   }
 
   claim if succeeds {
@@ -128,11 +129,11 @@ pub fn move(edit suite: Suite, position: Size, request: Request, now: Minute) {
   suite.waiting.push(story)
 
   // The moved story puts back just those that air later, and none of them by more than it may.
-  prove suite.starts_at(request.with_ticket(rest.next_ticket), now)
-    == rest.next_start(request.airs_at, now)
+  prove suite.minutes_ahead(request.with_ticket(rest.next_ticket), now)
+    == rest.minutes_booked(request.airs_at, now)
   prove every other in rest.waiting {
     delay = if other.airs_at > request.airs_at { request.minutes } else { 0 }
-    suite.starts_at(other, now) == rest.starts_at(other, now) + delay
+    suite.minutes_ahead(other, now) == rest.minutes_ahead(other, now) + delay
   }
 
   prove every other in rest.waiting {
@@ -152,16 +153,16 @@ pub spec fn fits(suite: Suite, request: Request, now: Minute) -> Bool {
   is_in_time(suite, request.airs_at, finish_if_booked(suite, request, now))
     and every story in suite.waiting {
       story.airs_at <= request.airs_at
-        or is_in_time(suite, story.airs_at, finish(suite, story, now) + request.minutes)
+        or is_in_time(suite, story.airs_at, finish(suite, story, request.minutes, now))
     }
 }
 
 // At this length the story finishes in time, and so do all those that it pushes back.
 pub spec fn fits_in_place(suite: Suite, story: Story, minutes: Minutes, now: Minute) -> Bool {
   more = minutes - story.minutes
-  is_in_time(suite, story.airs_at, finish(suite, story, now) + more)
+  is_in_time(suite, story.airs_at, finish(suite, story, more, now))
     and (more <= 0 or every other in suite.waiting {
-      other.is_ahead_of(story) or is_in_time(suite, other.airs_at, finish(suite, other, now) + more)
+      other.is_ahead_of(story) or is_in_time(suite, other.airs_at, finish(suite, other, more, now))
     })
 }
 
@@ -172,8 +173,8 @@ pub spec fn fits_instead(suite: Suite, position: Size, request: Request, now: Mi
   is_in_time(suite, request.airs_at, finish_if_booked(rest, request, now))
     and every story in rest.waiting {
       delay = if story.airs_at > request.airs_at { request.minutes } else { 0 }
-      ready_at = finish(rest, story, now) + delay
-      is_in_time(suite, story.airs_at, ready_at) or ready_at <= finish(suite, story, now)
+      ready_at = finish(rest, story, delay, now)
+      is_in_time(suite, story.airs_at, ready_at) or ready_at <= finish(suite, story, 0, now)
     }
 }
 
@@ -206,14 +207,15 @@ spec fn is_in_time(suite: Suite, airs_at: Minute, ready_at: Int) -> Bool {
   ready_at <= airs_at and ready_at <= suite.hours.closes_at
 }
 
-spec fn finish(suite: Suite, story: Story, now: Minute) -> Int {
+// When a story would be ready, if it had to wait for `delay` more minutes of work.
+spec fn finish(suite: Suite, story: Story, delay: Int, now: Minute) -> Int {
   ahead = suite.waiting.sum(other => if now <= other.airs_at and other.is_ahead_of(story) {
     other.minutes
   } else {
     0
   })
 
-  suite.free_at(now) + ahead + story.minutes
+  done_at(suite.breaks, suite.free_at(now), ahead + story.minutes + delay)
 }
 
 spec fn finish_if_booked(suite: Suite, request: Request, now: Minute) -> Int {
@@ -223,7 +225,7 @@ spec fn finish_if_booked(suite: Suite, request: Request, now: Minute) -> Int {
     0
   })
 
-  suite.free_at(now) + ahead + request.minutes
+  done_at(suite.breaks, suite.free_at(now), ahead + request.minutes)
 }
 
 // The number that a reporter is told is exact. Any request up to it is booked, and no longer one.
@@ -237,7 +239,7 @@ proof fn room_in_place_is_exact(suite: Suite, story: Story, now: Minute) {
     fits_in_place(suite, story, minutes, now) == (minutes <= suite.room_in_place(story, now))
   }
 
-  prove every other: Story { finish(suite, other, now) == suite.ready_at(other, now) }
+  prove every other: Story { finish(suite, other, 0, now) == suite.ready_at(other, now) }
 }
 
 proof fn room_to_move_is_exact(suite: Suite, position: Size, request: Request, now: Minute) {
@@ -246,9 +248,12 @@ proof fn room_to_move_is_exact(suite: Suite, position: Size, request: Request, n
     == (request.minutes <= suite.room_to_move(position, request.airs_at, now))
 
   rest = suite.without(position)
-  prove finish_if_booked(rest, request, now)
-    == rest.next_start(request.airs_at, now) + request.minutes
-  prove every story: Story { finish(suite, story, now) == suite.ready_at(story, now) }
-  prove every story: Story { finish(rest, story, now) == rest.ready_at(story, now) }
+  prove finish_if_booked(rest, request, now) == done_at(
+    rest.breaks,
+    rest.free_at(now),
+    rest.minutes_booked(request.airs_at, now) + request.minutes,
+  )
+  prove every story: Story { finish(suite, story, 0, now) == suite.ready_at(story, now) }
+  prove every story: Story { finish(rest, story, 0, now) == rest.ready_at(story, now) }
   prove every story: Story { rest.ready_at(story, now) <= suite.ready_at(story, now) }
 }

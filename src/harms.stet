@@ -32,7 +32,7 @@ spec fn makes_air(state: State, story: Story, now: Minute) -> Bool {
 
 spec fn job_makes_air(state: State, job: Job, now: Minute) -> Bool {
   state.newscasts.row(job.story.newscast_id) is some(newscast)
-    and job.ready_at(now) <= newscast.airs_at
+    and job.ready_at(state.suite.breaks, now) <= newscast.airs_at
 }
 
 // Of two stories for a newscast that's still to air, the first to be requested is planned to end

@@ -1,4 +1,5 @@
 // How the suite changes as the editor works through the line.
+import ./break_time { Breaks, done_at }
 import ./clock
 import ./clock { Minute }
 import ./promises
@@ -42,7 +43,7 @@ pub fn start(edit suite: Suite, ticket: Ticket, now: Moment) {
   suite.job = Job { story, started_at: now }
 
   // The job takes the minutes that were planned for it, so no other story's time changes.
-  prove suite.free_at(minute) == before.free_at(minute) + started.minutes
+  prove suite.free_at(minute) == done_at(before.breaks, before.free_at(minute), started.minutes)
   prove every other in suite.waiting {
     before.waiting.has(other) and (other.is_missed(minute) or started.is_ahead_of(other))
   }
@@ -64,11 +65,13 @@ spec fn may_start(suite: Suite, ticket: Ticket, now: Moment) -> Bool {
     }
 }
 
-// The job as it is once it needs `more` minutes than the plan now gives it. This is none if that
-// would take it over a day past its booking.
-pub fn extended(job: Job, more: Minutes, now: Minute) -> Job? {
-  claim if result is some(longer) { longer.ready_at(now) == job.ready_at(now) + more }
+// The job as it is once it needs `more` working minutes than the plan now gives it. This is none if
+// that would take it over a day past its booking.
+pub fn extended(job: Job, more: Minutes, breaks: Breaks, now: Minute) -> Job? {
+  claim if result is some(longer) {
+    longer.ready_at(breaks, now) == done_at(breaks, job.ready_at(breaks, now), more)
+  }
 
-  extra_minutes = try ExtraMinutes.of(job.extra_minutes + job.minutes_over(now) + more)
+  extra_minutes = try ExtraMinutes.of(job.extra_minutes + job.minutes_over(breaks, now) + more)
   Job { ..job, extra_minutes }
 }

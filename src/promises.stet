@@ -50,8 +50,8 @@ fn is_no_worse_off(story: Story, before: Suite, after: Suite, now: Minute) -> Bo
 fn job_is_no_worse_off(before: Suite, after: Suite, now: Minute) -> Bool {
   was = before.job else return true
   job = after.job else return true
-  late = lateness(after, job.story, job.ready_at(now))
-  late.is_within(lateness(before, was.story, was.ready_at(now)))
+  late = lateness(after, job.story, job.ready_at(after.breaks, now))
+  late.is_within(lateness(before, was.story, was.ready_at(before.breaks, now)))
 }
 
 // A newscast's stories go by their tickets. So they stay in the order of the requests if no story
@@ -101,5 +101,8 @@ pub fn waits_for_opening(before: Suite, after: Suite) -> Bool {
 pub fn only_adds_time(before: Suite, after: Suite) -> Bool {
   was = before.job else return false
   job = after.job else return false
-  job.story == was.story and after.waiting == before.waiting and after.hours == before.hours
+  job.story == was.story
+    and after.waiting == before.waiting
+    and after.hours == before.hours
+    and after.breaks == before.breaks
 }

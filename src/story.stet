@@ -1,4 +1,5 @@
 // A story that has been promised time in the suite.
+import ./break_time { Breaks, done_at, work_clock, working_minutes }
 import ./clock { Minute }
 
 pub const max_minutes = 480
@@ -47,20 +48,23 @@ pub type ExtraMinutes = Int where 0 <= it <= 24 * 60
 // A story that the editor has started. `extra_minutes` is what they've added to its booking.
 pub data Job { story: Story, started_at: Moment, extra_minutes: ExtraMinutes = 0 }
 
-fn Job.planned_end(self) -> Int {
-  clock.round_up(@started_at) + @story.minutes + @extra_minutes
+// When its minutes run out. Those of a break don't count, here or below.
+pub fn Job.planned_end(self, breaks: Breaks) -> Int {
+  done_at(breaks, clock.round_up(@started_at), @story.minutes + @extra_minutes)
 }
 
-pub fn Job.minutes_over(self, now: Minute) -> Int { max(0, now - @planned_end()) }
+pub fn Job.minutes_over(self, breaks: Breaks, now: Minute) -> Int {
+  max(0, working_minutes(breaks, @planned_end(breaks), now))
+}
 
-// A job that has run over is taken to be about to finish.
-pub fn Job.ready_at(self, now: Minute) -> Int {
-  spec due = @started_at.micros() + (@story.minutes + @extra_minutes) * 60_000_000
+// A job that has no minutes left is taken to be about to finish, even during a break.
+pub fn Job.ready_at(self, breaks: Breaks, now: Minute) -> Int {
+  spec due = work_clock(breaks, clock.round_up(@started_at)) + @story.minutes + @extra_minutes
 
   // The plan leaves a job every second of its time, and not a whole minute more.
-  claim result * 60_000_000 >= due
-  claim result == now or (result - 1) * 60_000_000 < due
+  claim work_clock(breaks, result) >= due
+  claim result == now or work_clock(breaks, result - 1) < due
   claim result >= now
 
-  max(now, @planned_end())
+  max(now, @planned_end(breaks))
 }

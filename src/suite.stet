@@ -1,5 +1,6 @@
 // The station's one edit suite, and the plan that follows from it. No start time is ever saved.
 // Each is worked out from the time now, so the plan can't fall out of step with the clock.
+import ./break_time { Breaks, done_at, working_minutes }
 import ./clock { Minute }
 import ./story { Job, Story, Ticket, max_minutes }
 
@@ -15,6 +16,7 @@ pub data Suite {
   job: Job? = none,
   waiting: List<Story> = [],
   next_ticket: Ticket = 1,
+  breaks: Breaks = [],
 } where @waiting.size <= max_waiting and has_tickets_in_order(@waiting, @next_ticket)
 
 fn has_tickets_in_order(stories: [Story], next_ticket: Ticket) -> Bool {
@@ -52,31 +54,44 @@ pub fn Suite.without(self, position: Size) -> Suite {
   rest
 }
 
-// The first minute at which a waiting story could start.
+// The first minute at which a waiting story could start, unless that's in a break.
 pub fn Suite.free_at(self, now: Minute) -> Int {
   claim result >= now and result >= @hours.opens_at
-  claim if @job is some(job) { result >= job.ready_at(now) }
-  claim result == now or result == @hours.opens_at or @job?.ready_at(now) == result
+  claim if @job is some(job) { result >= job.ready_at(@breaks, now) }
+  claim result == now or result == @hours.opens_at or @job?.ready_at(@breaks, now) == result
 
-  max(@hours.opens_at, if @job is some(job) { job.ready_at(now) } else { now })
+  max(@hours.opens_at, if @job is some(job) { job.ready_at(@breaks, now) } else { now })
 }
 
 // When a story for this airtime has to be finished.
 pub fn Suite.deadline(self, airs_at: Minute) -> Minute { min(airs_at, @hours.closes_at) }
 
-// This and the next two are for a story that's in line.
+// The working minutes that the line has, up to the deadline for this airtime.
+fn Suite.minutes_until(self, airs_at: Minute, now: Minute) -> Int {
+  working_minutes(@breaks, @free_at(now), @deadline(airs_at))
+}
+
+// The start of the working minute that comes after this many of the line's.
+fn Suite.start_after(self, minutes: Int, now: Minute) -> Int {
+  done_at(@breaks, @free_at(now), minutes + 1) - 1
+}
+
+// This and the next three are for a story that's in line.
+pub fn Suite.minutes_ahead(self, story: Story, now: Minute) -> Int {
+  @waiting.sum(other => if other.is_ahead_of(story) { other.planned_minutes(now) } else { 0 })
+}
+
 pub fn Suite.starts_at(self, story: Story, now: Minute) -> Int {
-  @free_at(now)
-    + @waiting.sum(other => if other.is_ahead_of(story) { other.planned_minutes(now) } else { 0 })
+  @start_after(@minutes_ahead(story, now), now)
 }
 
 pub fn Suite.ready_at(self, story: Story, now: Minute) -> Int {
-  @starts_at(story, now) + story.minutes
+  done_at(@breaks, @free_at(now), @minutes_ahead(story, now) + story.minutes)
 }
 
-// How long before its deadline a waiting story will be ready. It's negative if the story is late.
+// How many working minutes a story can slip and still be in time. It's negative if it's late.
 pub fn Suite.spare(self, story: Story, now: Minute) -> Int {
-  @deadline(story.airs_at) - @ready_at(story, now)
+  @minutes_until(story.airs_at, now) - @minutes_ahead(story, now) - story.minutes
 }
 
 // The stories that can still be edited for their newscast, in the order that they will be.
@@ -96,17 +111,21 @@ pub fn Suite.missed(self, now: Minute) -> List<Story> {
   @waiting.filter(story => story.is_missed(now)).sorted_by(story => (story.airs_at, story.ticket))
 }
 
+// The minutes in line for this airtime and earlier ones, which a new story for it would go behind.
+pub fn Suite.minutes_booked(self, airs_at: Minute, now: Minute) -> Int {
+  @waiting.sum(other => if other.airs_at <= airs_at { other.planned_minutes(now) } else { 0 })
+}
+
 // When a story for this airtime would start, if it were requested now.
 pub fn Suite.next_start(self, airs_at: Minute, now: Minute) -> Int {
-  @free_at(now)
-    + @waiting.sum(other => if other.airs_at <= airs_at { other.planned_minutes(now) } else { 0 })
+  @start_after(@minutes_booked(airs_at, now), now)
 }
 
 // The most minutes that a new story for this airtime could have. It has to meet its own deadline,
 // and it can take no more than any story that it would push back has to spare.
 pub fn Suite.room(self, airs_at: Minute, now: Minute) -> Int {
   if @is_full() { return 0 }
-  own_room = min(max_minutes, @deadline(airs_at) - @next_start(airs_at, now))
+  own_room = min(max_minutes, @minutes_until(airs_at, now) - @minutes_booked(airs_at, now))
   pushed_back = @waiting.filter(story => story.airs_at > airs_at)
   least_spare = pushed_back.map(story => @spare(story, now)).min() else own_room
   max(0, min(own_room, least_spare))
@@ -118,11 +137,9 @@ pub fn Suite.room_to_move(self, position: Size, airs_at: Minute, now: Minute) ->
   require position < @waiting.size
 
   rest = @without(position)
-  own_room = min(max_minutes, @deadline(airs_at) - rest.next_start(airs_at, now))
+  own_room = min(max_minutes, @minutes_until(airs_at, now) - rest.minutes_booked(airs_at, now))
   behind = rest.waiting.filter(story => story.airs_at > airs_at)
-  leeways = behind.map(
-    story => max(@deadline(story.airs_at), @ready_at(story, now)) - rest.ready_at(story, now)
-  )
+  leeways = behind.map(story => rest.spare(story, now) - min(0, @spare(story, now)))
   max(0, min(own_room, leeways.min() else own_room))
 }
 

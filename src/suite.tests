@@ -1,3 +1,4 @@
+import ./break_time { breaks_at }
 import ./story { Minutes }
 
 pub fn story_for(ticket: Ticket, airs_at: Minute, minutes: Minutes) -> Story {
@@ -46,4 +47,30 @@ test "room is limited by a story's own deadline, and by those that it would push
 test "nothing fits ahead of a late story, but there's room behind it" {
   suite = suite_with([(100, 90)])
   expect suite.room(60, 20) == 0 and suite.room(100, 20) == 0 and suite.room(200, 20) == 90
+}
+
+test "a story pauses for a break, and none begins in one or on the dot of its start" {
+  var suite = suite_with([(90, 30), (300, 20), (300, 40)])
+  suite.breaks = breaks_at([(30, 45), (100, 5), (105, 10)])
+  expect start_times(suite, 0) == [(1, 0), (2, 75), (3, 95)]
+  expect suite.line(0).map(story => suite.ready_at(story, 0)) == [30, 95, 150]
+  expect suite.line(0).map(story => suite.spare(story, 0)) == [15, 190, 150]
+  expect start_times(suite, each(30, 50, 75))[0] == (1, 75)
+}
+
+test "no room is offered in a break" {
+  var suite = suite_with([])
+  suite.breaks = breaks_at([(30, 45)])
+  expect [30, 60, 90, 330].map(airs_at => suite.room(airs_at, 0)) == [30, 30, 45, 285]
+  expect suite.room(60, 40) == 0 and suite.next_start(90, 40) == 75
+}
+
+test "a break pauses the job in the suite, and isn't counted as running over" {
+  breaks = breaks_at([(30, 45)])
+  long = Job { story: story_for(1, 900, 60), started_at: clock.moment(0) }
+  expect long.ready_at(breaks, each(0, 50, 105)) == 105 and long.minutes_over(breaks, 105) == 0
+
+  short = Job { story: story_for(1, 900, 25), started_at: clock.moment(0) }
+  expect [30, 50, 80].map(now => short.ready_at(breaks, now)) == [30, 50, 80]
+  expect [30, 50, 80].map(now => short.minutes_over(breaks, now)) == [5, 5, 10]
 }

@@ -22,7 +22,8 @@ export mutation start(user: User, edit db: State, edit tx: Tx, seen: Seen<Bookin
 // This is the one change that may make stories late, since it only reports what's happening.
 export mutation add_time(user: User, edit db: State, edit tx: Tx, ticket: Int, more: Minutes) {
   access.permit(user, :run_suite)
-  db.suite.job = progress.extended(current_job(db, ticket), more, clock.round_up(tx.now))
+  now = clock.round_up(tx.now)
+  db.suite.job = progress.extended(current_job(db, ticket), more, db.suite.breaks, now)
     else fail calls.invalid("That job is a day over its booking. Please mark it finished.")
 }
 
