@@ -1,5 +1,6 @@
 // The editor's breaks, and counting minutes around them. A working minute is one that's in no
 // break.
+import ./clock
 import ./clock { Minute }
 
 // A form shows the message that follows each `where`.
@@ -20,6 +21,21 @@ pub data Break {
 
 pub fn Break.ends_at(self) -> Int { @starts_at + @minutes }
 
+// The plan goes by `ends_at`, but the editor is free from this moment.
+fn Break.over_at(self) -> Moment { @ended_at else clock.moment(@ends_at()) }
+
+pub fn Break.is_over(self, now: Moment) -> Bool { @over_at() <= now }
+
+pub fn Break.is_under_way(self, now: Moment) -> Bool {
+  claim result == (@starts_at <= clock.round_down(now) and if @ended_at is some(ended_at) {
+    now < ended_at
+  } else {
+    clock.round_down(now) < @starts_at + @minutes
+  })
+
+  clock.moment(@starts_at) <= now and not @is_over(now)
+}
+
 // These are in the order that they happen, and no two overlap.
 pub type Breaks = List<Break> where are_in_order(it)
 
@@ -27,6 +43,11 @@ pub fn are_in_order(breaks: [Break]) -> Bool {
   every later in 0..breaks.size {
     every earlier in 0..later { breaks[earlier].ends_at() <= breaks[later].starts_at }
   }
+}
+
+// Exactly how much of the time between these moments was spent on breaks.
+pub fn time_spent(breaks: Breaks, from: Moment, to: Moment) -> Duration {
+  breaks.sum(pause => max(0s, min(to, pause.over_at()) - max(from, clock.moment(pause.starts_at))))
 }
 
 // How many working minutes there are from one time to another. It's negative if they're backward.

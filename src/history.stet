@@ -51,10 +51,10 @@ fn shown(db: State, entry: LogEntry) -> Entry {
   }
 }
 
-// This is to the nearest minute.
+// This is to the nearest minute, and leaves out breaks.
 fn minutes_taken(entry: LogEntry) -> Int? {
   :finished(started_at) = entry.outcome else return none
-  (entry.at - started_at + 30s) / 1m
+  (entry.at - started_at - entry.paused + 30s) / 1m
 }
 
 fn ending(db: State, entry: LogEntry) -> Ending {

@@ -1,5 +1,6 @@
 // What the log has to say, as tests on a change from one State to the next.
 import server/saved_state { Tx }
+import ./break_time
 import ./state { LogEntry, State }
 import ./story { Story, Ticket }
 
@@ -39,6 +40,7 @@ fn has_happened(before: State, after: State, entry: LogEntry) -> Bool {
       and job.story == story
       and job.started_at == started_at
       and after.suite.job is none
+      and entry.paused == break_time.time_spent(before.suite.breaks, started_at, entry.at)
     :dropped => has_left_line
     :moved(to) => has_left_line and after.suite.waiting.any(successor => {
       successor.ticket >= before.suite.next_ticket

@@ -1,5 +1,5 @@
 // How the suite changes as the editor works through the line.
-import ./break_time { Breaks, done_at }
+import ./break_time { Break, Breaks, done_at }
 import ./clock
 import ./clock { Minute }
 import ./promises
@@ -9,6 +9,7 @@ import ./suite { Suite }
 pub type Obstacle =
   | busy(with: Story)
   | not_open
+  | on_break(pause: Break)
   | not_waiting
   | missed(story: Story)
   | out_of_turn(next: Story)
@@ -29,6 +30,10 @@ pub fn start(edit suite: Suite, ticket: Ticket, now: Moment) {
 
   if suite.job is some(job) { fail Obstacle.busy(job.story) }
   if clock.round_down(now) < suite.hours.opens_at { fail Obstacle.not_open }
+  if suite.breaks.first_where(pause => pause.is_under_way(now)) is some(pause) {
+    fail Obstacle.on_break(pause)
+  }
+
   position = suite.position_of(ticket) else fail Obstacle.not_waiting
   story = copy suite.waiting[position]
   minute = clock.round_up(now)
@@ -53,11 +58,12 @@ pub fn start(edit suite: Suite, ticket: Ticket, now: Moment) {
   }
 }
 
-// The suite is free and open, and this story is next in line.
+// The suite is free and open, the editor isn't on a break, and this story is next in line.
 spec fn may_start(suite: Suite, ticket: Ticket, now: Moment) -> Bool {
   minute = clock.round_up(now)
   suite.job is none
     and clock.round_down(now) >= suite.hours.opens_at
+    and not suite.breaks.any(pause => pause.is_under_way(now))
     and any story in suite.waiting {
       story.ticket == ticket
         and minute <= story.airs_at

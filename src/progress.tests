@@ -16,3 +16,12 @@ test "extra minutes skip a break, whether or not the job has any left" {
   ready = [20, 28, 50, 80].map(now => extended(job, 5, breaks, now)?.ready_at(breaks, now) else 0)
   expect ready == [30, 78, 80, 85]
 }
+
+test "no job starts from the dot of a break's start until the dot of its end" {
+  var suite = suite_with([(900, 60)])
+  suite.breaks = breaks_at([(30, 45)])
+  (from, to) = (clock.moment(30), clock.moment(75))
+  expect start(edit suite, 1, each(from, to - 1ms)) fails Obstacle.on_break(_)
+  expect start(edit suite, 1, each(from - 1ms, to)) succeeds
+  expect suite.job?.ready_at(suite.breaks, 75) == 135
+}

@@ -97,6 +97,12 @@ pub fn waits_for_opening(before: Suite, after: Suite) -> Bool {
   before.job is not none or clock.round_down(job.started_at) >= before.hours.opens_at
 }
 
+// Whether a job that has just started did so outside every break.
+pub fn waits_for_breaks(before: Suite, after: Suite) -> Bool {
+  job = after.job else return true
+  before.job is not none or not before.breaks.any(pause => pause.is_under_way(job.started_at))
+}
+
 // Whether all that has changed is how long the editor expects the job to take.
 pub fn only_adds_time(before: Suite, after: Suite) -> Bool {
   was = before.job else return false

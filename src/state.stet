@@ -3,6 +3,7 @@
 import server/members
 import server/saved_state
 import server/store
+import ./break_time
 import ./clock
 import ./clock { Minute }
 import ./harms
@@ -31,13 +32,14 @@ pub NewscastIndexes is store.Indexes<Text, Newscast> {
 pub type Outcome = finished(started_at: Moment) | dropped | moved(to: NewscastName)
 
 // How a story left the suite or its line. This keeps the newscast's name, which may later be
-// removed.
+// removed. `paused` is how long a job spent in breaks, which aren't kept either.
 pub data LogEntry {
   story: Story,
   newscast: NewscastName,
   outcome: Outcome,
   at: Moment,
   by_id: Text,
+  paused: Duration = 0s,
 }
 
 pub data LogIndexes { time: store.Index<Moment> }
@@ -73,7 +75,13 @@ pub proof fn new_state_is_valid() { claim State {}.is_valid() }
 
 pub fn State.record(edit self, tx: saved_state.Tx, story: Story, outcome: Outcome) {
   newscast = @newscast_of(story).name
-  @log.insert(story.ticket, LogEntry { story, newscast, outcome, at: tx.now, by_id: tx.user_id })
+  paused = match outcome {
+    :finished(started_at) => break_time.time_spent(@suite.breaks, started_at, tx.now)
+    :dropped | :moved(_) => 0s
+  }
+
+  entry = LogEntry { story, newscast, outcome, at: tx.now, by_id: tx.user_id, paused }
+  @log.insert(story.ticket, entry)
 }
 
 pub const database = saved_state.Database<State>.new()
@@ -155,6 +163,10 @@ pub State is saved_state.Stored {
     is_open = promises.waits_for_opening(before.suite, after.suite)
     kept_is_open = tx.keeps_rule("no job starts before opening time", is_open)
     proved require kept_is_open
+
+    is_back = promises.waits_for_breaks(before.suite, after.suite)
+    kept_is_back = tx.keeps_rule("no job starts during a break", is_back)
+    proved require kept_is_back
 
     // What the log has to say.
     log_is_fixed = log.all_old_rows(before.log, _ => false)

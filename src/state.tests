@@ -1,6 +1,7 @@
 // These tests break each rule in `State.rules` on purpose. The mutations never do, so nothing else
 // would notice if a rule were weakened or removed.
 
+import ./break_time { breaks_at }
 import ./story { Job, Minutes }
 import ./suite { story_for, suite_with }
 import ./replanning
@@ -173,6 +174,19 @@ test "no job starts before opening time" {
   }) == rule
 }
 
+test "no job starts during a break, even one that's removed as it does" {
+  rule = "no job starts during a break"
+  var before = sample_state()
+  before.suite.breaks = breaks_at([(-10, 10), (1, 5)])
+  expect broken_from(before, :editor, db => start_story(edit db, 0)) is none
+  before.suite.breaks = breaks_at([(each(-9, 0), 10)])
+  expect broken_from(before, :editor, db => start_story(edit db, 0)) == rule
+  expect broken_from(before, :editor, db => {
+    db.suite.breaks = []
+    start_story(edit db, 0)
+  }) == rule
+}
+
 test "a job that has started is never moved" {
   first = story_for(1, 120, 40)
   moved = each(
@@ -256,6 +270,19 @@ test "the log can't misreport a job, or name a story that hasn't left" {
   story = each(story_for(1, 120, 40), story_for(2, 120, 60), story_for(9, 120, 5))
   outcome = each(Outcome.dropped, :finished(Moment.epoch()))
   expect broken_from(busy_state(), :admin, db => log_story(edit db, story, outcome)) == true_log
+}
+
+test "the log can't misreport how long a job spent in breaks" {
+  (story, started_at, paused) = (story_for(1, 120, 40), Moment.epoch() - 30m, each(0m, 10m, 11m))
+  var before = busy_state()
+  before.suite.job = Job { story, started_at }
+  before.suite.breaks = breaks_at([(-40, 10), (-20, 7), (-3, 10)])
+  broken = broken_from(before, :editor, db => {
+    finish_job(edit db)
+    _ = db.log.update(1, entry => { entry.paused = paused })
+  })
+
+  expect broken == if paused == 10m { none } else { some(Text(true_log)) }
 }
 
 test "a story that has just started isn't logged as dropped" {

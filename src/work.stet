@@ -44,6 +44,7 @@ fn explain(obstacle: progress.Obstacle) -> Text {
   match obstacle {
     :busy(story) => "“{story.slug}” is in the suite. Finish it first."
     :not_open => "The suite hasn't opened yet."
+    :on_break(pause) => "No job can start during {pause.name}."
     :not_waiting => "That story is no longer in line."
     :missed(story) => "“{story.slug}” has missed its newscast. It has to be moved or dropped."
     :out_of_turn(next) => "“{next.slug}” is next in line now."
