@@ -3,6 +3,8 @@
 import ./clock
 import ./clock { Minute }
 
+pub const max_break_minutes = 240
+
 // A form shows the message that follows each `where`.
 pub type BreakName = Text
   where not it.is_blank() and it.char_count() <= 40, "Name the break, in up to 40 characters."
@@ -20,6 +22,10 @@ pub data Break {
 }
 
 pub fn Break.ends_at(self) -> Int { @starts_at + @minutes }
+
+pub fn Break.overlaps(self, other: Break) -> Bool {
+  @starts_at < other.ends_at() and other.starts_at < @ends_at()
+}
 
 // The plan goes by `ends_at`, but the editor is free from this moment.
 fn Break.over_at(self) -> Moment { @ended_at else clock.moment(@ends_at()) }

@@ -103,6 +103,12 @@ pub fn waits_for_breaks(before: Suite, after: Suite) -> Bool {
   before.job is not none or not before.breaks.any(pause => pause.is_under_way(job.started_at))
 }
 
+// Whether the new breaks leave a job that had started ready no later than the old ones did.
+pub fn breaks_leave_job_on_time(before: Suite, after: Suite, now: Minute) -> Bool {
+  job = before.job else return true
+  job.ready_at(after.breaks, now) <= job.ready_at(before.breaks, now)
+}
+
 // Whether all that has changed is how long the editor expects the job to take.
 pub fn only_adds_time(before: Suite, after: Suite) -> Bool {
   was = before.job else return false

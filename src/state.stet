@@ -156,6 +156,10 @@ pub State is saved_state.Stored {
     kept_in_place = tx.keeps_rule("a job that has started is never moved", in_place)
     proved require kept_in_place
 
+    on_time = promises.breaks_leave_job_on_time(before.suite, after.suite, now)
+    kept_on_time = tx.keeps_rule("no break puts back a job that has started", on_time)
+    proved require kept_on_time
+
     in_turn = promises.starts_in_turn(before.suite, after.suite, tx.now)
     kept_in_turn = tx.keeps_rule("only the next story can start", in_turn)
     proved require kept_in_turn

@@ -66,6 +66,8 @@ test "no change makes a story late" {
   expect broken_by(:admin, db => db.suite.waiting[0].minutes = 61) == rule
   expect broken_by(:admin, db => db.suite.hours.opens_at = 21) == rule
   expect broken_by(:admin, db => db.suite.hours.closes_at = 99) == rule
+  expect broken_by(:admin, db => db.suite.breaks = breaks_at([(50, 20)])) is none
+  expect broken_by(:admin, db => db.suite.breaks = breaks_at([(50, 21)])) == rule
 }
 
 test "a story keeps its turn, and a new one goes last" {
@@ -207,6 +209,17 @@ test "the editor's extra time may make a story late, but nothing else that comes
     db.suite.job = longer
     add_story(edit db, 120, 1)
   }) == "no change makes a story late"
+
+  expect broken_from(busy_state(), :admin, db => {
+    db.suite.job = longer
+    db.suite.breaks = breaks_at([(150, 1)])
+  }) == "no change makes a story late"
+}
+
+test "no break puts back a job that has started, even one with time to spare" {
+  expect broken_from(busy_state(), :editor, db => db.suite.breaks = breaks_at([(40, 1)])) is none
+  expect broken_from(busy_state(), :editor, db => db.suite.breaks = breaks_at([(39, 1)]))
+    == "no break puts back a job that has started"
 }
 
 test "no story vanishes, and the log is never rewritten" {

@@ -1,6 +1,6 @@
 // The station's one edit suite, and the plan that follows from it. No start time is ever saved.
 // Each is worked out from the time now, so the plan can't fall out of step with the clock.
-import ./break_time { Breaks, done_at, working_minutes }
+import ./break_time { Break, Breaks, done_at, working_minutes }
 import ./clock { Minute }
 import ./story { Job, Story, Ticket, max_minutes }
 
@@ -52,6 +52,13 @@ pub fn Suite.without(self, position: Size) -> Suite {
   var rest = copy self
   _ = rest.waiting.remove(position)
   rest
+}
+
+// The breaks that aren't over, and those that have paused the job in the suite. The rest no longer
+// affect anything, and are forgotten when a break is next added or changed.
+pub fn Suite.current_breaks(self, now: Moment) -> List<Break> {
+  since = min(now, @job?.started_at else now)
+  @breaks.filter(pause => not pause.is_over(since))
 }
 
 // The first minute at which a waiting story could start, unless that's in a break.

@@ -1,0 +1,93 @@
+// Adding, changing and ending breaks. Like a producer's change, a break is tried on a copy of the
+// suite.
+import ./break_time { Break, BreakMinutes, max_break_minutes }
+import ./clock
+import ./promises
+import ./story { Story }
+import ./suite { Suite }
+
+// Of those that are under way or to come.
+const max_breaks = 20
+
+pub type Refusal =
+  | is_over
+  | keeps_start
+  | starts_in_past
+  | ends_in_past
+  | too_far_off
+  | too_many
+  | overlaps(other: Break)
+  | harms(story: Story)
+
+// Adds this break, or puts it in place of the one that has its id.
+pub fn place(edit suite: Suite, wanted: Break, now: Moment) {
+  suite = with_break(suite, wanted, now)
+}
+
+// The most minutes with which this break would be accepted. It's 0 if none would.
+pub fn longest(suite: Suite, wanted: Break, now: Moment) -> Int {
+  for minutes in reverse 1..=max_break_minutes {
+    if is_accepted(suite, Break { ..wanted, minutes }, now) { return minutes }
+  }
+
+  0
+}
+
+fn is_accepted(suite: Suite, wanted: Break, now: Moment) -> Bool {
+  _ = with_break(suite, wanted, now) catch _ { return false }
+  true
+}
+
+fn with_break(suite: Suite, wanted: Break, now: Moment) -> Suite {
+  check_times(suite, wanted, now)
+  others = suite.current_breaks(now).filter(other => other.id != wanted.id)
+  if others.first_where(other => other.overlaps(wanted)) is some(other) {
+    fail Refusal.overlaps(other)
+  }
+
+  if others.count(other => not other.is_over(now)) >= max_breaks { fail Refusal.too_many }
+
+  earlier = others.filter(other => other.starts_at < wanted.starts_at)
+  later = others.filter(other => other.starts_at > wanted.starts_at)
+  proposed = Suite { ..copy suite, breaks: earlier + [wanted] + later }
+  minute = clock.round_up(now)
+  if suite.job is some(job) and not promises.breaks_leave_job_on_time(suite, proposed, minute) {
+    fail Refusal.harms(job.story)
+  }
+
+  if not promises.makes_nothing_late(suite, proposed, minute) {
+    story = promises.first_made_late(suite, proposed, minute) else panic("one was made late")
+    fail Refusal.harms(story)
+  }
+
+  proposed
+}
+
+fn check_times(suite: Suite, wanted: Break, now: Moment) {
+  saved = suite.breaks.first_where(other => other.id == wanted.id)
+  if saved is some(was) and was.is_over(now) { fail Refusal.is_over }
+  if saved is some(was) and was.is_under_way(now) {
+    if wanted.starts_at != was.starts_at { fail Refusal.keeps_start }
+  } else if wanted.starts_at < clock.round_down(now) {
+    // The minute that a clock shows counts as now, or a break could never be asked to start at
+    // once.
+    fail Refusal.starts_in_past
+  }
+
+  minute = clock.round_up(now)
+  if wanted.ends_at() < minute { fail Refusal.ends_in_past }
+  if wanted.ends_at() > minute + clock.week { fail Refusal.too_far_off }
+}
+
+// Ends the break at this position if it's under way, and removes it if it's to come.
+pub fn end(edit suite: Suite, position: Size, now: Moment) {
+  require position < suite.breaks.size
+
+  was = copy suite.breaks[position]
+  if was.is_over(now) { fail Refusal.is_over }
+  if BreakMinutes.of(clock.round_up(now) - was.starts_at) is some(minutes) {
+    suite.breaks[position] = Break { ..was, minutes, ended_at: now }
+  } else {
+    _ = suite.breaks.remove(position)
+  }
+}
