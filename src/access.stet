@@ -17,6 +17,7 @@ table whose_duty(duty: Duty) -> Str {
   :request_time => "Only a reporter can ask for edit time."
   :run_suite    => "Only the video editor can start, extend or finish a job."
   :plan_day     => "Only a producer can set the newscasts and the suite's hours."
+  :plan_breaks  => "Only the video editor or a producer can plan breaks."
 }
 
 pub fn is_own(user: User, story: Story) -> Bool { story.reporter_id == user.id }

@@ -5,10 +5,11 @@ import server/two_worlds
 import ./account { mailed_code, signed_in }
 import ./main { play }
 import ./newsroom {
-  Newsroom, ask_for, at, finish_job, list_newscast, next_booking, open_newsroom, set_hours,
-  start_next,
+  Newsroom, add_break, ask_for, at, finish_job, list_newscast, next_booking, open_newsroom,
+  set_hours, start_next,
 }
 import ./people { invited }
+import ./breaks
 import ./newscasts
 import ./work
 import ./requests
@@ -76,12 +77,18 @@ fn work_on_stories(room: Newsroom) {
   start_next(room.ed)
   finish_job(room.ed)
   room.ed.send(Server.requests.drop(Seen.of(next_booking(room.ed))))
+  room.pat.send(add_break("Repair", at("11:00"), 5))
+  repair = copy room.bo.send(Server.board.current()).breaks[0].listed
+  too_long = breaks.Details { ..repair.details, starts_at: at("09:05"), minutes: 240 }
   for person in [anonymous(), copy room.bo, copy room.ed] {
     next = next_booking(room.bo)
     details = requests.Details { slug: next.slug, minutes: next.minutes }
     noon = newscasts.Details { name: "Noon", airs_at: at("12:00") }
     open = hours.Hours { opens_at: at("09:00"), closes_at: at("23:00") }
     _ = person.post_call(Server.hours.close_now(Seen.of(open)))
+    _ = person.post_call(Server.breaks.update(repair.id, Edit.of(repair.details, too_long)))
+    _ = person.post_call(Server.breaks.end(Seen.of(repair)))
+    _ = person.post_call(Server.breaks.add(too_long))
     _ = person.post_call(ask_for("Storm", room.noon, 170))
     _ = person.post_call(Server.newscasts.update(room.noon, Edit.of(noon, noon)))
     _ = person.post_call(Server.requests.change(next.ticket, Edit.of(details, details)))
@@ -106,11 +113,11 @@ const open_to_all = """
 
 const not_for_visitors = "/_calls/* except {open_to_visitors}"
 const not_for_reporters = "/_calls/* except {open_to_all} /_calls/requests/ask"
-const not_for_editors = "/_calls/* except {open_to_all} /_calls/work/*"
+const not_for_editors = "/_calls/* except {open_to_all} /_calls/work/* /_calls/breaks/*"
 
 const not_for_producers = """
   /_calls/* except {open_to_all} /_calls/hours/* /_calls/newscasts/* /_calls/people/list
-  /_calls/people/invite /_calls/people/withdraw /_calls/people/set_disabled
+  /_calls/people/invite /_calls/people/withdraw /_calls/people/set_disabled /_calls/breaks/*
   """
 
 // This is called twice on one server.
@@ -152,6 +159,9 @@ fn use_every_route(name: Str, reporter: TestClient, editor: TestClient, producer
   spares =
     [10m, 20m].map(gap => newscasts.Details { name: "Spare {name}", airs_at: first_airtime - gap })
   producer.send(Server.newscasts.add_all(spares))
+  for gap in [8h, 9h] {
+    editor.send(add_break("Break {name}", first_airtime + gap, 10))
+  }
 }
 
 fn current_ticket(editor: TestClient) -> Int {

@@ -3,7 +3,9 @@ import server/backend { Now, User }
 import ./access
 import ./account
 import ./booking { Request, is_accepted, room_is_exact }
+import ./break_time
 import ./break_time { working_minutes }
+import ./breaks
 import ./clock
 import ./clock { Minute }
 import ./hours
@@ -39,8 +41,14 @@ pub data Job { slot: Slot, minutes_over: Int }
 // start.
 pub data Newscast { key id: Text, name: Text, airs_at: Moment, room: Int, next_start: Moment }
 
+pub type Stage = to_come | under_way | over
+
+// A break with its place in the plan. One that's over is only sent while the job that it paused is
+// still in the suite.
+pub data Pause { listed: breaks.Break, ends_at: Moment, stage: Stage }
+
 // `now` is the minute that the clock shows. `line` is in the order of work, and `missed` has the
-// other waiting stories, which have no times.
+// other waiting stories, which have no times. `breaks` is in the order that they happen.
 pub data Board {
   now: Moment,
   hours: Hours?,
@@ -48,6 +56,7 @@ pub data Board {
   line: List<Slot>,
   missed: List<Listing>,
   newscasts: List<Newscast>,
+  breaks: List<Pause>,
 }
 
 export query current(user: User, db: State, now: Now) -> Board {
@@ -75,6 +84,7 @@ export query current(user: User, db: State, now: Now) -> Board {
     line: db.suite.line(minute).map(story => waiting(db, user, story, minute)),
     missed: db.suite.missed(minute).map(story => listing(db, user, story)),
     newscasts: newscasts(db, minute),
+    breaks: db.suite.current_breaks(now).map(saved => pause(saved, now)),
   }
 }
 
@@ -120,6 +130,18 @@ fn outlook(db: State, story: Story, ready_at: Int) -> Outlook {
   deadline = db.suite.deadline(story.airs_at)
   if ready_at > deadline { return :past_closing }
   :spare(working_minutes(db.suite.breaks, ready_at, deadline))
+}
+
+fn pause(saved: break_time.Break, now: Moment) -> Pause {
+  stage: Stage = if saved.is_over(now) {
+    :over
+  } else if saved.is_under_way(now) {
+    :under_way
+  } else {
+    :to_come
+  }
+
+  Pause { listed: breaks.shown(saved), ends_at: clock.moment(saved.ends_at()), stage }
 }
 
 // Those of the next 24 hours, and any other that a story is still for, in the order that they

@@ -81,10 +81,9 @@ fn check_times(suite: Suite, wanted: Break, now: Moment) {
 
 // Ends the break at this position if it's under way, and removes it if it's to come.
 pub fn end(edit suite: Suite, position: Size, now: Moment) {
-  require position < suite.breaks.size
+  require position < suite.breaks.size and not suite.breaks[position].is_over(now)
 
   was = copy suite.breaks[position]
-  if was.is_over(now) { fail Refusal.is_over }
   if BreakMinutes.of(clock.round_up(now) - was.starts_at) is some(minutes) {
     suite.breaks[position] = Break { ..was, minutes, ended_at: now }
   } else {

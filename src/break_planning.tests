@@ -47,7 +47,6 @@ test "a break that's under way keeps its start, and one that's over stays as it 
   expect place(edit suite, lunch(10, 10), moment(20) + 1ms) fails Refusal.ends_in_past
   place(edit suite, lunch(10, 10), moment(20))
   expect place(edit suite, lunch(each(10, 30), 45), moment(20)) fails Refusal.is_over
-  expect end(edit suite, 0, moment(20)) fails Refusal.is_over
 }
 
 test "a break that's ended frees the editor at once, though that minute is gone from the plan" {

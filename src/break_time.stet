@@ -33,11 +33,13 @@ fn Break.over_at(self) -> Moment { @ended_at else clock.moment(@ends_at()) }
 pub fn Break.is_over(self, now: Moment) -> Bool { @over_at() <= now }
 
 pub fn Break.is_under_way(self, now: Moment) -> Bool {
-  claim result == (@starts_at <= clock.round_down(now) and if @ended_at is some(ended_at) {
-    now < ended_at
-  } else {
-    clock.round_down(now) < @starts_at + @minutes
-  })
+  claim result
+    == (@starts_at <= clock.round_down(now)
+      and if @ended_at is some(ended_at) {
+        now < ended_at
+      } else {
+        clock.round_down(now) < @starts_at + @minutes
+      })
 
   clock.moment(@starts_at) <= now and not @is_over(now)
 }

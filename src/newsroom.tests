@@ -4,6 +4,8 @@ import test_tabs { BrowserTab, css }
 import time
 import zone
 import server/scenarios { TestClient, wait }
+import ./breaks
+import ./breaks { BreakMinutes }
 import ./hours
 import ./newscasts
 import ./people { invited }
@@ -90,6 +92,25 @@ pub fn new_newscast(room: Newsroom, name: Str, airs_at: Moment) -> Text {
 pub fn set_hours(producer: TestClient, opens_at: Moment, closes_at: Moment) {
   change = Edit.of(producer.send(Server.hours.current()), some(hours.Hours { opens_at, closes_at }))
   _ = producer.send(Server.hours.set(change))
+}
+
+pub fn add_break(name: Str, starts_at: Moment, minutes: BreakMinutes) -> ExportCall<()> {
+  Server.breaks.add(breaks.Details { name, starts_at, minutes })
+}
+
+pub fn change_break(person: TestClient, name: Str, starts_at: Moment, minutes: BreakMinutes) {
+  seen = break_named(person, name)
+  change = Edit.of(seen.details, breaks.Details { name, starts_at, minutes })
+  _ = person.send(Server.breaks.update(seen.id, change))
+}
+
+pub fn end_break(person: TestClient, name: Str) {
+  person.send(Server.breaks.end(Seen.of(break_named(person, name))))
+}
+
+fn break_named(person: TestClient, name: Str) -> breaks.Break {
+  shown = person.send(Server.board.current()).breaks
+  shown.first_where(it => it.listed.details.name == name)?.listed else panic("no such break")
 }
 
 // The text of each element that matches. A time has a narrow space in it, which is made plain.

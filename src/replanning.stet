@@ -18,8 +18,13 @@ pub fn adopt(edit suite: Suite, take proposed: Suite, now: Minute) {
 fn explain(suite: Suite, story: Story, now: Minute) -> Text {
   position = suite.position_of(story.ticket)
     else return "That would make “{story.slug}” late, and it's being edited now."
-  how_late = if suite.spare(suite.waiting[position], now) < 0 { "even later" } else { "late" }
-  "That would make “{story.slug}” {how_late}. Shorten, move or drop it first."
+  how = how_late(suite, suite.waiting[position], now)
+  "That would make “{story.slug}” {how}. Shorten, move or drop it first."
+}
+
+// What a refused change would have made this waiting story.
+pub fn how_late(suite: Suite, story: Story, now: Minute) -> Text {
+  if suite.spare(story, now) < 0 { "even later" } else { "late" }
 }
 
 // The suite as it would be if this newscast aired at another time.

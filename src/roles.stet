@@ -21,14 +21,15 @@ pub fn check_at_least(rank: Int, least: Role) {
 }
 
 // The kinds of work in the newsroom. A higher rank doesn't bring a lower one's duties with it.
-pub type Duty = request_time | run_suite | plan_day
+pub type Duty = request_time | run_suite | plan_day | plan_breaks
 
 pub table Role.has_duty(self, duty: Duty) -> Bool {
-  :admin    | _             => true
-  :reporter | :request_time => true
-  :editor   | :run_suite    => true
-  :producer | :plan_day     => true
-  _         | _             => false
+  :admin               | _             => true
+  :reporter            | :request_time => true
+  :editor              | :run_suite    => true
+  :producer            | :plan_day     => true
+  :editor or :producer | :plan_breaks  => true
+  _                    | _             => false
 }
 
 // The mutations and the store's rules both go by these functions, so only this would notice a
@@ -37,4 +38,5 @@ pub proof fn duties_by_rank(rank: Int) {
   claim with_rank(rank).has_duty(:request_time) == (rank <= 0 or rank >= 5)
   claim with_rank(rank).has_duty(:run_suite) == (rank == 1 or rank >= 5)
   claim with_rank(rank).has_duty(:plan_day) == (rank >= 2)
+  claim with_rank(rank).has_duty(:plan_breaks) == (rank >= 1)
 }

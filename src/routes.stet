@@ -4,6 +4,7 @@ import server/http
 import ./account
 import ./account_mail
 import ./board
+import ./breaks
 import ./history
 import ./hours
 import ./newscasts
@@ -24,6 +25,7 @@ pub fn config() -> http.Config {
 pub fn add(edit router: backend.Router) {
   account.add_routes(edit router)
   board.add_routes(edit router)
+  breaks.add_routes(edit router)
   history.add_routes(edit router)
   hours.add_routes(edit router)
   newscasts.add_routes(edit router)

@@ -24,6 +24,10 @@ pub fn may_set_plan(before: State, after: State, tx: Tx) -> Bool {
   has_duty(tx, :plan_day) or (same_newscasts and after.suite.hours == before.suite.hours)
 }
 
+pub fn may_set_breaks(before: Suite, after: Suite, tx: Tx) -> Bool {
+  after.breaks == before.breaks or has_duty(tx, :plan_breaks)
+}
+
 pub fn may_set_job(before: Suite, after: Suite, tx: Tx) -> Bool {
   same_work = after.job?.started_at == before.job?.started_at
     and after.job?.extra_minutes == before.job?.extra_minutes

@@ -120,6 +120,10 @@ pub State is saved_state.Stored {
     kept_may_plan = tx.keeps_rule("only a producer plans the day", may_plan)
     proved require kept_may_plan
 
+    may_pause = rules.may_set_breaks(before.suite, after.suite, tx)
+    kept_may_pause = tx.keeps_rule("only the editor or a producer plans breaks", may_pause)
+    proved require kept_may_pause
+
     may_run = rules.may_set_job(before.suite, after.suite, tx)
     kept_may_run = tx.keeps_rule("only the editor runs the suite", may_run)
     proved require kept_may_run

@@ -54,6 +54,16 @@ test "only a producer lists newscasts and sets the hours" {
     == "only a producer plans the day"
 }
 
+test "only the editor or a producer plans breaks" {
+  role = each(Role.all)
+  expect broken_by(role, db => db.suite.breaks = breaks_at([(500, 45)]))
+    == if role is :reporter {
+      some(Text("only the editor or a producer plans breaks"))
+    } else {
+      none
+    }
+}
+
 fn add_story(edit db: State, airs_at: Minute, minutes: Int) {
   db.suite.next_ticket += 1
   db.suite.waiting.push(story_for(db.suite.next_ticket - 1, airs_at, minutes))
