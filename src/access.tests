@@ -87,6 +87,7 @@ fn work_on_stories(room: Newsroom) {
     open = hours.Hours { opens_at: at("09:00"), closes_at: at("23:00") }
     _ = person.post_call(Server.hours.close_now(Seen.of(open)))
     _ = person.post_call(Server.breaks.update(repair.id, Edit.of(repair.details, too_long)))
+    _ = person.post_call(Server.breaks.update(repair.id, Edit.of(repair.details, repair.details)))
     _ = person.post_call(Server.breaks.end(Seen.of(repair)))
     _ = person.post_call(Server.breaks.add(too_long))
     _ = person.post_call(ask_for("Storm", room.noon, 170))

@@ -40,7 +40,9 @@ fn is_accepted(suite: Suite, wanted: Break, now: Moment) -> Bool {
 
 fn with_break(suite: Suite, wanted: Break, now: Moment) -> Suite {
   check_times(suite, wanted, now)
-  others = suite.current_breaks(now).filter(other => other.id != wanted.id)
+  others = suite.current_breaks(now)
+    .filter(other => other.id != wanted.id)
+    .filter_map(other => making_way(other, wanted, now))
   if others.first_where(other => other.overlaps(wanted)) is some(other) {
     fail Refusal.overlaps(other)
   }
@@ -61,6 +63,13 @@ fn with_break(suite: Suite, wanted: Break, now: Moment) -> Suite {
   }
 
   proposed
+}
+
+// A break that was ended a moment ago gives up the rest of its last minute to one that starts now.
+fn making_way(other: Break, wanted: Break, now: Moment) -> Break? {
+  if not other.is_over(now) or not other.overlaps(wanted) { return other }
+  minutes = try BreakMinutes.of(wanted.starts_at - other.starts_at)
+  Break { ..other, minutes, ended_at: none }
 }
 
 fn check_times(suite: Suite, wanted: Break, now: Moment) {

@@ -82,3 +82,11 @@ test "a job with no minutes left doesn't stand in the way of a break" {
   expect place(edit suite, lunch(29, 5), moment(29)) fails Refusal.harms(_)
   expect place(edit suite, lunch(40, 5), moment(40) + each(0s, 20s)) succeeds
 }
+
+test "a break can start in the minute that another was ended in" {
+  job = Job { story: story_for(0, 900, 5), started_at: moment(0) }
+  var suite = Suite { job, breaks: breaks_at([(10, 45)]) }
+  end(edit suite, 0, moment(20) + 10s)
+  place(edit suite, lunch(20, 30), moment(20) + 30s)
+  expect spans(suite) == [(10, 20), (20, 50)]
+}
