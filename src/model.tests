@@ -8,10 +8,14 @@ pub data Item { ticket: Int, newscast: Int, minutes: Int }
 pub data Planned { item: Item, starts_at: Int, ready_at: Int }
 pub data Logged { item: Item, minutes_taken: Int?, ending: Text }
 
+// `until` is the first minute that isn't in it.
+pub data Rest { from: Int, until: Int, was_ended: Bool = false }
+
 // Some words that the person has to be told.
 pub data Refused { words: Text }
 
 // `clock` is the minute that a clock shows, and `requests` are in the order that they were made.
+// `rests` are all the day's breaks, including those that are over.
 pub data Day {
   clock: Int = 9 * 60,
   opens_at: Int = 9 * 60,
@@ -21,13 +25,37 @@ pub data Day {
   job: Planned? = none,
   log: List<Logged> = [],
   last_ticket: Int = 0,
+  rests: List<Rest> = [],
+  job_minutes: Int = 0,
 }
 
 // A minute that has begun is gone.
 pub fn Day.now(self) -> Int { @clock + 1 }
 
+fn Day.is_resting(self, minute: Int) -> Bool { @rests.any(rest => rest.from <= minute < rest.until) }
+
+// Works through these minutes, a stretch between breaks at a time, and returns when they're done.
+fn Day.work(self, from: Int, minutes: Int) -> Int {
+  var time = from, left = minutes
+  while left > 0 {
+    while @is_resting(time) { time += 1 }
+    stretch = min(left, @rests.filter(it => it.from > time).map(it => it.from - time).min() else left)
+    time += stretch
+    left -= stretch
+  }
+
+  time
+}
+
+pub fn Day.working_minutes(self, from: Int, until: Int) -> Int {
+  var count = 0
+  for minute in from..until { if not @is_resting(minute) { count += 1 } }
+  count
+}
+
+// `job_minutes` is all that the job has been given, from the first minute after it was started.
 pub fn Day.current_job(self) -> Planned? {
-  @job.map(job => Planned { ..job, ready_at: max(job.ready_at, @now()) })
+  @job.map(job => Planned { ..job, ready_at: max(@work(job.starts_at + 1, @job_minutes), @now()) })
 }
 
 pub fn Day.has_aired(self, newscast: Int) -> Bool { @airtimes[newscast] < @now() }
@@ -36,15 +64,21 @@ pub fn Day.missed(self) -> List<Item> {
   @requests.filter(item => @has_aired(item.newscast)).sorted_by(item => @airtimes[item.newscast])
 }
 
-pub fn Day.free_at(self) -> Int { max(@opens_at, @current_job()?.ready_at else @now()) }
+pub fn Day.free_at(self) -> Int {
+  var time = max(@opens_at, @current_job()?.ready_at else @now())
+  while @is_resting(time) { time += 1 }
+  time
+}
 
 // Plays the day through. The sort is stable, so a newscast's stories stay as they were requested.
 pub fn Day.line(self) -> List<Planned> {
   var time = @free_at(), line = List<Planned>()
   for item in @requests.sorted_by(item => @airtimes[item.newscast]) {
     if @has_aired(item.newscast) { continue }
-    line.push(Planned { item, starts_at: time, ready_at: time + item.minutes })
-    time += item.minutes
+    while @is_resting(time) { time += 1 }
+    ready_at = @work(time, item.minutes)
+    line.push(Planned { item, starts_at: time, ready_at })
+    time = ready_at
   }
 
   line
@@ -156,23 +190,28 @@ pub fn Day.drop(edit self, item: Item) {
 pub fn Day.start(edit self, item: Item) {
   if @job is not none { fail Refused { words: "Finish it first" } }
   if @clock < @opens_at { fail Refused { words: "hasn't opened yet" } }
+  if @rests.any(rest => @is_under_way(rest)) { fail Refused { words: "No job can start during" } }
   if @missed().has(item) { fail Refused { words: "has missed its newscast" } }
   if @line()[0].item != item { fail Refused { words: "is next in line now" } }
   self = @without(item)
-  @job = Planned { item, starts_at: @clock, ready_at: @now() + item.minutes }
+  @job = Planned { item, starts_at: @clock, ready_at: @work(@now(), item.minutes) }
+  @job_minutes = item.minutes
 }
 
 pub fn Day.add_time(edit self, job: Planned, minutes: Int) {
-  ready_at = job.ready_at + minutes
-  minutes_over = ready_at - (job.starts_at + 1 + job.item.minutes)
-  if minutes_over > 24 * 60 { fail Refused { words: "a day over its booking" } }
-  @job = Planned { ..job, ready_at }
+  total = @working_minutes(job.starts_at + 1, job.ready_at) + minutes
+  if total - job.item.minutes > 24 * 60 { fail Refused { words: "a day over its booking" } }
+  @job_minutes = total
 }
 
 pub fn Day.finish(edit self, job: Planned) {
   late = @now() - @airtimes[job.item.newscast]
   ending = if late > 0 { "{late} late" } else { "made air" }
-  @log.push(Logged { item: job.item, minutes_taken: @clock - job.starts_at, ending })
+
+  // Every step comes early in its minute, so nearly all of the one that a break is ended in is work.
+  resumed = @rests.count(rest => rest.was_ended and job.starts_at < rest.until <= @clock)
+  minutes_taken = @working_minutes(job.starts_at, @clock) + resumed
+  @log.push(Logged { item: job.item, minutes_taken, ending })
   @job = none
 }
 
@@ -194,14 +233,84 @@ pub fn Day.set_hours(edit self, opens_at: Int, closes_at: Int) {
 }
 
 fn Day.replan(edit self, take next: Day) {
+  if @first_made_late(next) is not none { fail Refused { words: "That would make" } }
+  self = next
+}
+
+fn Day.first_made_late(self, next: Day) -> Planned? {
+  next_plan = next.plan()
   for was in @plan() {
-    for planned in next.plan() {
+    for planned in next_plan {
       if planned.item != was.item { continue }
       is_later = next.past_air(planned) > max(0, @past_air(was))
         or next.past_either(planned) > max(0, @past_either(was))
-      if is_later { fail Refused { words: "That would make" } }
+      if is_later { return was }
     }
   }
 
+  none
+}
+
+// ## Breaks
+
+fn Day.is_under_way(self, rest: Rest) -> Bool {
+  not rest.was_ended and rest.from <= @clock < rest.until
+}
+
+// Those that are under way or to come, in order.
+pub fn Day.open_rests(self) -> List<Rest> {
+  @rests.filter(rest => not rest.was_ended and @clock < rest.until).sorted_by(rest => rest.from)
+}
+
+// The day with this break in place of `was`, if there is one. It takes over the minute that another
+// has just been ended in.
+fn Day.with_rest(self, was: Rest?, from: Int, minutes: Int) -> Day {
+  others = @rests.filter(rest => rest != was).map(rest => {
+    if rest.was_ended and rest.until == from + 1 { Rest { from: rest.from, until: from } } else { rest }
+  })
+
+  Day { ..self, rests: others + [Rest { from, until: from + minutes }] }
+}
+
+// The words for the first story that `next` would harm.
+fn Day.harm(self, next: Day) -> Text? {
+  if @current_job() is some(job) and next.current_job() is some(later) and later.ready_at > job.ready_at {
+    return "That would put back “Story {job.item.ticket}”, which is being edited now."
+  }
+
+  was = try @first_made_late(next)
+  "That would make “Story {was.item.ticket}” {if @past_either(was) > 0 { "even later" } else { "late" }}."
+}
+
+pub fn Day.longest_rest(self, was: Rest?, from: Int) -> Int {
+  every_length[..240].partition_point(minutes => @harm(@with_rest(was, from, minutes)) is none)
+}
+
+pub fn Day.plan_rest(edit self, was: Rest?, from: Int, minutes: Int) {
+  if was is some(rest) and @is_under_way(rest) {
+    if from != rest.from { fail Refused { words: "keeps its start" } }
+    if from + minutes <= @clock { fail Refused { words: "end in the past" } }
+  } else if from < @clock {
+    fail Refused { words: "has already passed" }
+  }
+
+  others = @open_rests().filter(rest => rest != was)
+  if others.any(rest => rest.from < from + minutes and from < rest.until) {
+    fail Refused { words: "would overlap" }
+  }
+
+  if others.size == 20 { fail Refused { words: "At most 20" } }
+  next = @with_rest(was, from, minutes)
+  if @harm(next) is some(harm) {
+    longest = @longest_rest(was, from)
+    offer = if longest == 0 { "No break" } else { "The longest break from that start is {longest} min" }
+    fail Refused { words: "{harm} {offer}" }
+  }
+
   self = next
+}
+
+pub fn Day.end_rest(edit self, rest: Rest) {
+  @rests.retain(other => other != rest)
+  if rest.from <= @clock { @rests.push(Rest { from: rest.from, until: @now(), was_ended: true }) }
 }

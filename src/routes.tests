@@ -3,10 +3,12 @@
 import calls { Edit, Seen }
 import server/scenarios { Reply, wait }
 import ./board { Board, Booking, Listing, Outlook, Slot }
+import ./breaks
+import ./breaks { BreakMinutes }
 import ./history { Ending }
 import ./main { play }
-import ./model { Day, Logged, Planned, Refused, newscast_names }
-import ./newsroom { Newsroom, ask_for, at, list_newscast, open_newsroom }
+import ./model { Day, Logged, Planned, Refused, Rest, newscast_names }
+import ./newsroom { Newsroom, add_break, ask_for, at, list_newscast, open_newsroom }
 import ./story { Minutes }
 
 with scenarios
@@ -17,6 +19,9 @@ type Quarter = Int where 9 * 4 <= it <= 15 * 4  // of an hour, since midnight
 
 // Lengths that are drawn blindly would seldom land on the limit.
 type Amount = minutes(Length) | all_that_fit | one_too_many
+
+// Nor would a break's start often land on the edge of a story or of another break.
+type Start = minutes_away(Length) | this_minute | last_minute | when_ready(Pick) | after_break(Pick)
 
 type Step =
   | ask(newscast: Pick, amount: Amount)
@@ -29,6 +34,9 @@ type Step =
   | add_time(minutes: Length)
   | retime(newscast: Pick, airs_at: Quarter)
   | set_hours(opens_at: Quarter, closes_at: Quarter)
+  | add_break(start: Start, amount: Amount)
+  | change_break(pause: Pick, start: Start?, amount: Amount)
+  | end_break(pause: Pick)
   | pass_time(minutes: Length)
 
 test "whatever people do, the lineup keeps its promises" (steps: List<Step>) {
@@ -78,6 +86,29 @@ test "missed stories stay out of the way, whatever is done about them" {
   play(() => play_day(missing + dealt_with + [Step.ask(3, :all_that_fit), :start_next]))
 }
 
+// The breaks are to come, and then under way with a job paused or with none, and then over.
+test "every answer allows for breaks, whatever has become of them" {
+  set_time_limit(5m)
+  planned: List<Step> = [
+    :ask(2, :minutes(30)),
+    :add_break(:minutes_away(30), :minutes(20)),
+    :add_break(:after_break(0), :minutes(10)),
+    :add_break(:when_ready(1), :one_too_many),
+    :add_break(:when_ready(1), :minutes(45)),
+  ]
+
+  started: List<Step> = each([Step.pass_time(1)], [Step.start_next])
+  asked: List<Step> = each(
+    [Step.ask(each(0, 1, 2), :one_too_many), :ask(1, :all_that_fit), :move(1, 2), :move(0, 3)],
+    [Step.resize(0, :one_too_many), :resize(1, :all_that_fit), :retime(2, 13 * 4), :add_time(5)],
+    [Step.change_break(0, none, :one_too_many), :change_break(1, none, :all_that_fit)],
+    [Step.end_break(0), :add_break(:this_minute, :minutes(5)), :end_break(0), :start_next],
+  )
+
+  waited = Step.pass_time(each(10, 35, 90))
+  play(() => play_day(planned + started + [waited] + asked + [Step.pass_time(40), :finish]))
+}
+
 // `ids` are in the order of `newscast_names`.
 data Station { room: Newsroom, ids: List<Text> }
 
@@ -92,6 +123,9 @@ fn play_day(steps: [Step]) {
     expect_orderly(after)
     if before.job is some(job) and step is not :finish {
       expect after.job?.slot.starts_at == job.slot.starts_at
+      if step is not :add_time(_) | :pass_time(_) {
+        expect after.job is some(still) and still.slot.ready_at <= job.slot.ready_at
+      }
     }
 
     if step is not :add_time(_) | :pass_time(_) { expect_nothing_made_late(before, after, step) }
@@ -117,7 +151,7 @@ fn take_step(station: Station, edit day: Day, board: Board, step: Step) {
   match step {
     :ask(newscast, amount) => {
       minutes = minutes_for(amount, day.room(newscast))
-      reply = room.ann.post_call(ask_for("Story", ids[newscast], minutes))
+      reply = room.ann.post_call(ask_for("Story {day.last_ticket + 1}", ids[newscast], minutes))
       expect_same_answer(reply, () => day.ask(newscast, minutes))
     }
     :resize(story, amount) => {
@@ -160,6 +194,26 @@ fn take_step(station: Station, edit day: Day, board: Board, step: Step) {
       reply = room.pat.post_call(Server.hours.set(Edit.of(board.hours, some(wanted))))
       expect_same_answer(reply, () => day.set_hours(opens * 15, closes * 15))
     }
+    :add_break(start, amount) => {
+      from = minute_for(start, day)
+      minutes = break_minutes_for(amount, day.longest_rest(none, from))
+      reply = room.ed.post_call(add_break("Break", moment(from), minutes))
+      expect_same_answer(reply, () => day.plan_rest(none, from, minutes))
+    }
+    :change_break(pause, start, amount) => {
+      rest = day.open_rests().get(pause) else return
+      from = if start is some(given) { minute_for(given, day) } else { rest.from }
+      minutes = break_minutes_for(amount, day.longest_rest(rest, from))
+      seen = open_breaks(board)[pause]
+      wanted = breaks.Details { name: "Break", starts_at: moment(from), minutes }
+      reply = room.pat.post_call(Server.breaks.update(seen.id, Edit.of(seen.details, wanted)))
+      expect_same_answer(reply, () => day.plan_rest(rest, from, minutes))
+    }
+    :end_break(pause) => {
+      rest = day.open_rests().get(pause) else return
+      reply = room.ed.post_call(Server.breaks.end(Seen.of(open_breaks(board)[pause])))
+      expect_same_answer(reply, () => day.end_rest(rest))
+    }
     :pass_time(minutes) => {
       // This ends early in a minute, so that the clock doesn't tick during another step.
       day.clock += minutes
@@ -176,6 +230,24 @@ fn minutes_for(amount: Amount, room: Int) -> Minutes {
     :all_that_fit => max(room, 1)
     :one_too_many => min(room + 1, 480)
   }
+}
+
+fn break_minutes_for(amount: Amount, longest: Int) -> BreakMinutes {
+  min(minutes_for(amount, longest), 240)
+}
+
+fn minute_for(start: Start, day: Day) -> Int {
+  match start {
+    :minutes_away(minutes) => day.clock + minutes
+    :this_minute => day.clock
+    :last_minute => day.clock - 1
+    :when_ready(story) => day.plan().get(story)?.ready_at else day.now()
+    :after_break(pause) => day.open_rests().get(pause)?.until else day.now()
+  }
+}
+
+fn open_breaks(board: Board) -> List<breaks.Break> {
+  board.breaks.filter(pause => pause.stage is not :over).map(pause => pause.listed)
 }
 
 fn start(room: Newsroom, edit day: Day, item: model.Item, booking: Booking) {
@@ -207,6 +279,9 @@ fn expect_as_modeled(board: Board, day: Day) {
   expect board.missed.map(
     story => (story.booking.ticket, story.newscast, Int(story.booking.minutes))
   ) == day.missed().map(item => (item.ticket, newscast_names[item.newscast], item.minutes))
+
+  expect open_breaks(board).map(it => (it.details.starts_at, Int(it.details.minutes)))
+    == day.open_rests().map(rest => (moment(rest.from), rest.until - rest.from))
 
   hours = hours.Hours { opens_at: moment(day.opens_at), closes_at: moment(day.closes_at) }
   expect board.hours == if day.closes_at < day.now() { none } else { some(hours) }
@@ -242,7 +317,7 @@ fn modeled_slot(day: Day, planned: Planned) -> Row {
     } else if past_either > 0 {
       :past_closing
     } else {
-      :spare(-past_either)
+      :spare(day.working_minutes(planned.ready_at, planned.ready_at - past_either))
     },
   }
 }
@@ -289,18 +364,31 @@ fn in_words(ending: Ending) -> Text {
 
 // ## With no model
 
-// Each story starts as the one before it ends, and they go by airtime and then by request.
+// Each story starts as the one before it ends, and they go by airtime and then by request. Each has
+// just its minutes, and none of them is a break's.
 fn expect_orderly(board: Board) {
   expect board.missed.all(story => story.airs_at <= board.now)
   for i, slot in board.line {
     expect slot.story.airs_at > board.now
-    expect slot.ready_at == slot.starts_at + 1m * slot.story.booking.minutes
+    expect time_between(board, slot.starts_at, slot.ready_at) == 1m * slot.story.booking.minutes
+    for from in [slot.starts_at, slot.ready_at - 1m] {
+      expect time_between(board, from, from + 1m) == 1m
+    }
+
     expect slot.starts_at >= max(board.now, board.job?.slot.ready_at else board.now)
     previous = board.line.get(i - 1) else continue
-    expect slot.starts_at == previous.ready_at
+    expect slot.starts_at >= previous.ready_at
+    expect time_between(board, previous.ready_at, slot.starts_at) == 0s
     expect (previous.story.airs_at, previous.story.booking.ticket)
       < (slot.story.airs_at, slot.story.booking.ticket)
   }
+}
+
+// This leaves out breaks.
+fn time_between(board: Board, from: Moment, to: Moment) -> Duration {
+  to - from - board.breaks.sum(pause => {
+    max(0s, min(to, pause.ends_at) - max(from, pause.listed.details.starts_at))
+  })
 }
 
 fn expect_nothing_made_late(before: Board, after: Board, step: Step) {
