@@ -32,14 +32,17 @@ pub data Day {
 // A minute that has begun is gone.
 pub fn Day.now(self) -> Int { @clock + 1 }
 
-fn Day.is_resting(self, minute: Int) -> Bool { @rests.any(rest => rest.from <= minute < rest.until) }
+fn Day.is_resting(self, minute: Int) -> Bool {
+  @rests.any(rest => rest.from <= minute < rest.until)
+}
 
 // Works through these minutes, a stretch between breaks at a time, and returns when they're done.
 fn Day.work(self, from: Int, minutes: Int) -> Int {
   var time = from, left = minutes
   while left > 0 {
     while @is_resting(time) { time += 1 }
-    stretch = min(left, @rests.filter(it => it.from > time).map(it => it.from - time).min() else left)
+    stretch =
+      min(left, @rests.filter(it => it.from > time).map(it => it.from - time).min() else left)
     time += stretch
     left -= stretch
   }
@@ -49,7 +52,10 @@ fn Day.work(self, from: Int, minutes: Int) -> Int {
 
 pub fn Day.working_minutes(self, from: Int, until: Int) -> Int {
   var count = 0
-  for minute in from..until { if not @is_resting(minute) { count += 1 } }
+  for minute in from..until {
+    if not @is_resting(minute) { count += 1 }
+  }
+
   count
 }
 
@@ -208,7 +214,8 @@ pub fn Day.finish(edit self, job: Planned) {
   late = @now() - @airtimes[job.item.newscast]
   ending = if late > 0 { "{late} late" } else { "made air" }
 
-  // Every step comes early in its minute, so nearly all of the one that a break is ended in is work.
+  // Every step comes early in its minute, so nearly all of the one that a break is ended in is
+  // work.
   resumed = @rests.count(rest => rest.was_ended and job.starts_at < rest.until <= @clock)
   minutes_taken = @working_minutes(job.starts_at, @clock) + resumed
   @log.push(Logged { item: job.item, minutes_taken, ending })
@@ -266,7 +273,11 @@ pub fn Day.open_rests(self) -> List<Rest> {
 // has just been ended in.
 fn Day.with_rest(self, was: Rest?, from: Int, minutes: Int) -> Day {
   others = @rests.filter(rest => rest != was).map(rest => {
-    if rest.was_ended and rest.until == from + 1 { Rest { from: rest.from, until: from } } else { rest }
+    if rest.was_ended and rest.until == from + 1 {
+      Rest { from: rest.from, until: from }
+    } else {
+      rest
+    }
   })
 
   Day { ..self, rests: others + [Rest { from, until: from + minutes }] }
@@ -274,7 +285,9 @@ fn Day.with_rest(self, was: Rest?, from: Int, minutes: Int) -> Day {
 
 // The words for the first story that `next` would harm.
 fn Day.harm(self, next: Day) -> Text? {
-  if @current_job() is some(job) and next.current_job() is some(later) and later.ready_at > job.ready_at {
+  if @current_job() is some(job)
+      and next.current_job() is some(later)
+      and later.ready_at > job.ready_at {
     return "That would put back “Story {job.item.ticket}”, which is being edited now."
   }
 
@@ -303,7 +316,12 @@ pub fn Day.plan_rest(edit self, was: Rest?, from: Int, minutes: Int) {
   next = @with_rest(was, from, minutes)
   if @harm(next) is some(harm) {
     longest = @longest_rest(was, from)
-    offer = if longest == 0 { "No break" } else { "The longest break from that start is {longest} min" }
+    offer = if longest == 0 {
+      "No break"
+    } else {
+      "The longest break from that start is {longest} min"
+    }
+
     fail Refused { words: "{harm} {offer}" }
   }
 
@@ -312,5 +330,7 @@ pub fn Day.plan_rest(edit self, was: Rest?, from: Int, minutes: Int) {
 
 pub fn Day.end_rest(edit self, rest: Rest) {
   @rests.retain(other => other != rest)
-  if rest.from <= @clock { @rests.push(Rest { from: rest.from, until: @now(), was_ended: true }) }
+  if rest.from <= @clock {
+    @rests.push(Rest { from: rest.from, until: @now(), was_ended: true })
+  }
 }

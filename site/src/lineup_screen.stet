@@ -4,6 +4,7 @@ import tab
 import ../../src/account
 import ../../src/board { Board }
 import ../../src/history
+import ./break_list { BreakList }
 import ./layout { Shell }
 import ./line { Line }
 import ./masthead { Masthead }
@@ -52,6 +53,7 @@ view LineupScreen() at "/" in Shell {
     <div class="stack">
       <SuitePanel board={@board} may_run={@me.duties.has(:run_suite)}/>
       <Timeline board={@board}/>
+      <BreakList board={@board} may_change={@me.duties.has(:plan_breaks)}/>
       <Line board={@board} may_plan={@may_plan}/>
     </div>
     if @may_request { <aside><RequestForm board={@board}/></aside> }
