@@ -3,7 +3,8 @@ import test_tabs { BrowserTab, css }
 import server/scenarios { becomes_true }
 import ./main { play }
 import ./newsroom {
-  add_break, ask_for, at, new_newscast, open_newsroom, texts, wait_for_dot, wait_until,
+  add_break, ask_for, finish_job, start_next, at, new_newscast, open_newsroom, texts, wait_for_dot,
+  wait_until,
 }
 
 with scenarios, test_tabs
@@ -93,5 +94,142 @@ test "only those who may change breaks can reach the ones after the next 24 hour
     ed.click("Show 1 later")
     expect listed_breaks(ed)[1] == "9:01 AM tomorrow|Repair|60 min · until 10:01 AM tomorrow"
     expect ed.is_visible("Change Repair") and ed.is_visible("Remove Repair")
+  })
+}
+
+test "the forecast and the lineup say which breaks a story pauses for" {
+  play(() => {
+    room = open_newsroom()
+    _ = new_newscast(room, "Two", at("14:00"))
+    room.ed.send(add_break("Lunch", at("13:00"), 45))
+    room.ed.send(add_break("Tea", at("14:30"), 10))
+    wait_for_dot("12:30")
+    tab = room.ann.open_tab("/")
+    expect texts(tab, ".room") == ["Room for 45 min", "Room for 275 min"]
+    expect forecast(tab, "Six", "76") == "from 12:30 PM to 2:41 PM, pausing for Lunch and Tea."
+    expect forecast(tab, "Two", "30") == "from 12:30 PM to 1:00 PM."
+    expect forecast(tab, "Two", "40") == "from 12:30 PM to 1:55 PM, pausing for Lunch."
+
+    tab.type("Story", "Fire")
+    tab.click("My footage is in hand")
+    tab.click("Book the suite")
+    expect texts(tab, ".story small") == ["You · 40 min · ready 1:55 PM · pauses for Lunch"]
+    expect texts(tab, ".story .badge") == ["5 min to spare"]
+    expect texts(tab, ".next .timing") == ["12:30 PM, for 40 min · pauses for Lunch"]
+    expect forecast(tab, "Six", "35") == "from 1:55 PM to 2:30 PM."
+  })
+}
+
+fn forecast(tab: BrowserTab, newscast: Str, minutes: Str) -> Text {
+  tab.click(newscast)
+  tab.type("Minutes", minutes)
+  texts(tab, ".forecast")[0].replace("That fits, ", "")
+}
+
+test "during a break, the lineup and the wall say when the editor is back, and nothing can start" {
+  play(() => {
+    room = open_newsroom()
+    two = new_newscast(room, "Two", at("14:00"))
+    room.ed.send(add_break("Lunch", at("13:00"), 45))
+    wait_for_dot("12:30")
+    _ = room.ann.send(ask_for("Fire", two, 30))
+    _ = room.bo.send(ask_for("Vote", room.six, 20))
+    (tab, wall) = (room.ed.open_tab("/"), room.ann.open_tab("/wall"))
+    expect texts(tab, ".story small")
+      == ["ann · 30 min · ready 1:00 PM", "bo · 20 min · ready 2:05 PM"]
+    tab.click("Start Fire")
+    wait_for_dot("13:00")
+    tab.click("Finish Fire")
+    expect texts(wall, ".on-break").is_empty()
+
+    wait_until("13:10")
+    expect texts(wall, ".on-break") + texts(tab, ".on-break")
+      == List.filled(2, Text("Lunch, back at 1:45 PM"))
+    expect not tab.is_visible("Start Vote")
+    wait_for_dot("13:20")
+    tab.click("End Lunch now")
+    tab.click("Start Vote")
+    expect texts(tab, ".current .timing") == ["Started 1:19 PM · ready 1:40 PM · 20 min left"]
+    expect becomes_true(3s, () => texts(wall, ".on-break").is_empty())
+  })
+}
+
+test "the editor isn't said to be back until the last of the breaks that touch has ended" {
+  play(() => {
+    room = open_newsroom()
+    room.ed.send(add_break("Lunch", at("09:00"), 45))
+    room.ed.send(add_break("Meeting", at("09:45"), 15))
+    room.ed.send(add_break("Repair", at("10:01"), 15))
+    wall = room.ann.open_tab("/wall")
+    expect texts(wall, ".on-break") == ["Lunch, back at 10:00 AM"]
+    wait_until("09:45")
+    expect texts(wall, ".on-break") == ["Meeting, back at 10:00 AM"]
+  })
+}
+
+// The job's times, and then its minutes used out of all that it has.
+fn job_shown(tab: BrowserTab) -> Text {
+  [used, total] =
+    ["value", "max"].map(name => tab.attribute(css("progress"), name) else "") else never
+  "{texts(tab, ".current .timing")[0].replace("Started 12:29 PM · ", "")} ({used} of {total})"
+}
+
+test "a job uses none of its time during a break" {
+  play(() => {
+    room = open_newsroom()
+    room.ed.send(add_break("Lunch", at("13:00"), 45))
+    _ = room.ann.send(ask_for("Fire", room.six, 60))
+    wait_for_dot("12:30")
+    start_next(room.ed)
+    tab = room.ann.open_tab("/")
+    for time in ["13:00", "13:30"] {
+      wait_until(time)
+      expect job_shown(tab) == "ready 2:15 PM · 30 min left · pauses for Lunch (30 of 60)"
+    }
+
+    wait_until("13:55")
+    expect job_shown(tab) == "ready 2:15 PM · 20 min left (40 of 60)"
+    wait_for_dot("14:15")
+    finish_job(room.ed)
+    expect texts(room.ann.open_tab("/log"), "tbody td").join("|")
+      == "Fire|ann|Six|60|60|Made air|2:14 PM"
+  })
+}
+
+test "a job with no minutes left doesn't run over during a break" {
+  play(() => {
+    room = open_newsroom()
+    room.ed.send(add_break("Lunch", at("13:00"), 45))
+    _ = room.ann.send(ask_for("Fire", room.six, 30))
+    wait_for_dot("12:30")
+    start_next(room.ed)
+    tab = room.ann.open_tab("/")
+    wait_until("13:30")
+    expect job_shown(tab) == "ready 1:31 PM · 0 min left (30 of 30)"
+    wait_until("13:49")
+    expect job_shown(tab) == "5 min over (35 of 35)"
+  })
+}
+
+test "the question before extra time allows for a break" {
+  play(() => {
+    room = open_newsroom()
+    two = new_newscast(room, "Two", at("14:00"))
+    room.ed.send(add_break("Lunch", at("13:00"), 45))
+    wait_for_dot("12:00")
+    _ = room.ann.send(ask_for("Fire", two, 55))
+    start_next(room.ed)
+    expect room.bo.send(ask_for("Vote", two, 15)) == at("12:55")
+    tab = room.ed.open_tab("/")
+    expect texts(tab, ".story small") == ["bo · 15 min · ready 1:55 PM · pauses for Lunch"]
+
+    tab.click("Add 5 min")
+    expect texts(tab, ".starts, .story small") == ["1:45 PM", "bo · 15 min · ready 2:00 PM"]
+    tab.click("Add 5 min")
+    expect tab.is_visible("“Vote” would no longer be ready in time.")
+    expect not texts(tab, "dialog[open]")[0].contains("Fire")
+    tab.click("Add them anyway")
+    expect texts(tab, ".current .timing")[0].contains("ready 1:50 PM")
+    expect texts(tab, ".story .badge") == ["5 min late"]
   })
 }

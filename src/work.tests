@@ -2,8 +2,8 @@ import test_tabs { css }
 import server/scenarios { TestClient, becomes_true, wait }
 import ./main { play }
 import ./newsroom {
-  ask_for, at, finish_job, line, next_booking, open_newsroom, set_hours, start_next, texts,
-  wait_for_dot, wait_until,
+  add_break, ask_for, at, finish_job, line, next_booking, open_newsroom, set_hours, start_next,
+  texts, wait_for_dot, wait_until,
 }
 
 with scenarios
@@ -174,9 +174,11 @@ test "before extra time, the editor is told of just the stories that it harms" w
   set_time_limit(5m)
   (more, started_at) = (each(5, 15), each("16:00", "16:01"))
   (opens_at, closes_at) = (each("09:00", "17:07"), each("17:30", "17:55", "23:00"))
+  breaks: List<Text> = each([], ["17:02", "17:27", "17:58"])
   slugs: List<Text> = ["Fire", "Vote", "Otters"]
   play(() => {
     room = open_newsroom()
+    for starts_at in breaks { room.ed.send(add_break("Tea", at(starts_at), 3)) }
     _ = room.ann.send(ask_for("Fire", room.six, 60))
     for slug in ["Vote", "Otters"] { _ = room.bo.send(ask_for(slug, room.six, 10)) }
     wait_for_dot(started_at)

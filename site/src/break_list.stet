@@ -96,6 +96,7 @@ view BreakRow(pause: Pause, now: Moment, may_change: Bool) {
 
 view AddDialog(now: Moment, on.close) {
   <dialog.Dialog aria-label="Add a break" on.close={on.close()}>
+    // allow(unchecked-edit): the form only adds, and only suggests the time now.
     <form
       on.submit={
         await Server.breaks.add(form)

@@ -1,5 +1,6 @@
 // The waiting stories in the order of work, under the newscasts that they're for.
-import ../../src/board { Board, Listing, Newscast, Outlook }
+import ../../src/board { Board, Listing, Newscast, Outlook, Pause, Slot }
+import ./break_times
 import ./story_menu { StoryMenu }
 import ./times
 
@@ -50,6 +51,12 @@ pub fn room_text(minutes: Int) -> Text {
   if minutes == 0 { "Full" } else { "Room for {minutes} min" }
 }
 
+// This goes after a story's other times, and is empty if it has no break to wait through.
+pub fn pause_text(slot: Slot, breaks: [Pause]) -> Text {
+  names = break_times.pausing(breaks, slot.starts_at, slot.ready_at) else return ""
+  " · pauses for {names}"
+}
+
 // A story keeps its row when it misses its newscast, so that a dialog which is open on it stays.
 view StoryRow(story: Listing, board: Board) {
   live slot = board.line.first_where(it => it.story.booking.ticket == story.booking.ticket)
@@ -62,7 +69,9 @@ view StoryRow(story: Listing, board: Board) {
       <strong>{story.booking.slug}</strong>
       <small>
         "{if story.is_mine { "You" } else { story.reporter }} · {story.booking.minutes} min"
-        if @slot is some(slot) { " · ready {times.on_day(slot.ready_at, board.now)}" }
+        if @slot is some(slot) {
+          " · ready {times.on_day(slot.ready_at, board.now)}{pause_text(slot, board.breaks)}"
+        }
       </small>
     </div>
     if @slot is some(slot) { <OutlookBadge outlook={slot.outlook}/> } else { <MissedBadge/> }

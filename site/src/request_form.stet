@@ -2,8 +2,9 @@
 // the request arrives. The server decides.
 import editing { Draft }
 import widgets/toasts
-import ../../src/board { Board, Newscast }
+import ../../src/board { Board, Newscast, Pause }
 import ../../src/requests { Minutes, Wanted }
+import ./break_times
 import ./layout { Field }
 import ./line
 import ./times
@@ -25,12 +26,12 @@ pub view RequestForm(board: Board) {
           "The job in the suite is running over, so these times may slip."
         </p>
       }
-      <Form newscasts={@coming} now={board.now}/>
+      <Form newscasts={@coming} breaks={board.breaks} now={board.now}/>
     }
   </div>
 }
 
-view Form(newscasts: List<Newscast>, now: Moment) {
+view Form(newscasts: List<Newscast>, breaks: List<Pause>, now: Moment) {
   var draft = Draft<Wanted>.blank()
   live chosen = newscasts.first_where(newscast => newscast.id == @draft.newscast_id.text())
 
@@ -74,6 +75,7 @@ view Form(newscasts: List<Newscast>, now: Moment) {
         <Forecast
           newscast={newscast}
           minutes={minutes}
+          breaks={breaks}
           now={now}
           on.trim={@draft.minutes.set(value)}
         />
@@ -87,11 +89,21 @@ view Form(newscasts: List<Newscast>, now: Moment) {
   </form>
 }
 
-view Forecast(newscast: Newscast, minutes: Minutes, now: Moment, on.trim: Minutes) {
+view Forecast(
+  newscast: Newscast,
+  minutes: Minutes,
+  breaks: List<Pause>,
+  now: Moment,
+  on.trim: Minutes,
+) {
   if minutes <= newscast.room {
-    ready_at = newscast.next_start + 1m * minutes
+    ready_at = break_times.done_at(breaks, newscast.next_start, 1m * minutes)
     <p class="alert success">
-      "That fits, from {times.on_day(newscast.next_start, now)} to {times.on_day(ready_at, now)}."
+      "That fits, from {times.on_day(newscast.next_start, now)} to {times.on_day(ready_at, now)}"
+      if break_times.pausing(breaks, newscast.next_start, ready_at) is some(names) {
+        ", pausing for {names}"
+      }
+      "."
     </p>
   } else if Minutes.of(newscast.room) is some(room) {
     <p class="alert warning">

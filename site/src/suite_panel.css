@@ -8,6 +8,11 @@
 .next { flex: 2 1 15em; background: #18233e }
 .panel :is(h2, p) { margin: 0 }
 
+.on-break {
+  display: flex; flex: 1 0 100%; align-items: center; gap: 0.5em; padding: 0.4em 1.3em;
+  background: #f5c451; color: #1c1503; font-size: 1.15em; font-weight: 650; overflow-wrap: anywhere;
+}
+
 h2 { font-size: 1.35em; line-height: 1.2; overflow-wrap: anywhere }
 .current h2 { font-size: 1.7em }
 .panel h2.muted { font-size: 1.35em; font-weight: 500 }

@@ -2,21 +2,30 @@
 import calls
 import icons { Icon }
 import widgets/dialog
-import ../../src/board { Board, Booking, Job, Slot }
+import ../../src/board { Board, Booking, Job, Pause, Slot }
 import ../../src/requests { Minutes }
 import ../../src/work
-import ./line { OutlookBadge }
+import ./break_times { back_at, working_time }
+import ./line { OutlookBadge, pause_text }
 import ./times
 
 const extensions: List<Minutes> = [5, 15]
 
 pub view SuitePanel(board: Board, may_run: Bool) {
+  live current_break = board.breaks.first_where(pause => pause.stage is :under_way)
+
   <div class="panel dark">
+    if @current_break is some(pause) {
+      back = times.on_day(back_at(board.breaks, pause), board.now)
+      <p class="on-break" role="status">
+        <Icon name={icons.pause}/>"{pause.listed.details.name}, back at {back}"
+      </p>
+    }
     <div class="current">
       if board.job is some(job) {
-        <CurrentJob job={job} now={board.now}/>
+        <CurrentJob job={job} breaks={board.breaks} now={board.now}/>
         if may_run {
-          <JobButtons job={job.slot} line={board.line}/>
+          <JobButtons job={job.slot} line={board.line} breaks={board.breaks}/>
         }
       } else {
         <p class="tally">"In the suite"</p>
@@ -29,8 +38,12 @@ pub view SuitePanel(board: Board, may_run: Bool) {
         <Headline slot={slot}/>
         <p class="timing">
           "{times.on_day(slot.starts_at, board.now)}, for {slot.story.booking.minutes} min"
+          {pause_text(slot, board.breaks)}
         </p>
-        if may_run and board.job is none and not is_before_opening(board) {
+        if may_run
+            and board.job is none
+            and @current_break is none
+            and not is_before_opening(board) {
           <StartButton booking={slot.story.booking} key={slot.story.booking.ticket}/>
         }
       } else {
@@ -49,10 +62,10 @@ view Headline(slot: Slot) {
   <p class="byline">"{slot.story.reporter}, for {slot.story.newscast}"</p>
 }
 
-view CurrentJob(job: Job, now: Moment) {
+view CurrentJob(job: Job, breaks: List<Pause>, now: Moment) {
   live slot = job.slot
-  live total = (@slot.ready_at - @slot.starts_at) / 1m
-  live left = min(@total, (@slot.ready_at - now) / 1m)
+  live total = working_time(breaks, @slot.starts_at, @slot.ready_at) / 1m
+  live left = min(@total, working_time(breaks, now, @slot.ready_at) / 1m)
 
   <p class="tally lit">"In the suite"</p>
   <Headline slot={@slot}/>
@@ -70,6 +83,7 @@ view CurrentJob(job: Job, now: Moment) {
       } else {
         "ready {times.on_day(@slot.ready_at, now)} · "
         <strong>"{times.length(@left)} left"</strong>
+        {pause_text(@slot, breaks)}
       }
     </p>
     <span class="end"><OutlookBadge outlook={@slot.outlook}/></span>
@@ -90,12 +104,12 @@ view StartButton(booking: Booking) {
   </div>
 }
 
-view JobButtons(job: Slot, line: List<Slot>) {
+view JobButtons(job: Slot, line: List<Slot>, breaks: List<Pause>) {
   live booking = job.story.booking
 
   fn add_time(more: Minutes) {
     ticket = @booking.ticket
-    warnings = warnings_for(job, line, more)
+    warnings = warnings_for(job, line, breaks, more)
     if not warnings.is_empty() {
       (question, detail) = ("Add {more} minutes?", warnings.join(" "))
       if not await dialog.confirm(question, detail: detail, accept: "Add them anyway") { return }
@@ -119,19 +133,20 @@ view JobButtons(job: Slot, line: List<Slot>) {
 }
 
 // A sentence for each story that these extra minutes would harm, in the order of work.
-fn warnings_for(job: Slot, line: [Slot], more: Minutes) -> List<Text> {
+fn warnings_for(job: Slot, line: [Slot], breaks: [Pause], more: Minutes) -> List<Text> {
   // The line is put back by less than that if it's waiting for opening time.
-  free_at = job.ready_at + 1m * more
-  delay = max(0s, free_at - (line.first()?.starts_at else free_at))
+  idle = working_time(breaks, job.ready_at, line.first()?.starts_at else job.ready_at)
+  delay = max(0s, 1m * more - idle)
   delays = [(job, 1m * more)] + line.map(slot => (copy slot, delay))
-  delays.filter_map(((slot, by)) => warning(slot, by))
+  delays.filter_map(((slot, by)) => warning(slot, breaks, by))
 }
 
-fn warning(slot: Slot, delay: Duration) -> Text? {
+// The delay is in working time, as the time to spare is.
+fn warning(slot: Slot, breaks: [Pause], delay: Duration) -> Text? {
   slug = slot.story.booking.slug
   match slot.outlook {
     :spare(minutes) if delay > 1m * minutes => "“{slug}” would no longer be ready in time."
-    :past_closing if slot.ready_at + delay > slot.story.airs_at =>
+    :past_closing if delay > working_time(breaks, slot.ready_at, slot.story.airs_at) =>
       "“{slug}” would miss its newscast."
     else => none
   }
