@@ -233,3 +233,17 @@ test "the question before extra time allows for a break" {
     expect texts(tab, ".story .badge") == ["5 min late"]
   })
 }
+
+test "the timeline shades the breaks that are on its scale, under its line for now" {
+  play(() => {
+    room = open_newsroom()
+    room.ed.send(add_break("Meeting", at("09:45"), 45))
+    room.ed.send(add_break("Lunch", at("13:00"), 45))
+    _ = room.ann.send(ask_for("Fire", room.noon, 60))
+
+    // The scale runs from 9 to noon, so 45 minutes are a quarter of it.
+    tab = room.ann.open_tab("/")
+    expect tab.attribute(css(".shade"), "style") == "left: 25%; width: 25%;"
+    expect tab.count(css(".bar ~ .shade ~ .now:last-child")) == 1
+  })
+}

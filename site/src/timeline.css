@@ -11,6 +11,14 @@
 .tick { inset-block: 0; border-left: 1px solid var(--border) }
 .now { inset-block: 0; border-left: 2px solid #ff3b30 }
 
+/* A bar shows faintly through this, where its story is paused. */
+.shade {
+  inset-block: 0; min-width: 2px;
+  background:
+    repeating-linear-gradient(135deg, color-mix(in oklab, var(--muted-foreground) 55%, transparent) 0 1px, transparent 1px 6px),
+    color-mix(in oklab, var(--card) 65%, transparent);
+}
+
 .flag { inset-block: 0.2em; width: 0.7em; border-left: 2px solid var(--foreground) }
 .flag::after {
   content: ""; display: block; width: 0.6em; height: 0.7em;

@@ -1,7 +1,7 @@
 // The plan as a picture. Each newscast has a lane, with its stories as bars and a flag at its
-// airtime, so the gap between the two is the time to spare.
+// airtime, so the gap between the two is the time to spare, apart from the breaks that are shaded.
 import locale
-import ../../src/board { Board, Newscast, Slot }
+import ../../src/board { Board, Newscast, Pause, Slot }
 import ./scale { Scale, covering }
 
 pub view Timeline(board: Board) {
@@ -47,10 +47,10 @@ view Lane(newscast: Newscast, slots: List<Slot>, scale: Scale, board: Board) {
       for tick in scale.ticks() key tick.ms() {
         <span class="tick" style.left="{scale.percent(tick)}%"></span>
       }
-      <span class="now" style.left="{scale.percent(board.now)}%"></span>
       for slot in slots if slot.story.airs_at == newscast.airs_at key slot.story.booking.ticket {
         <Bar slot={slot} scale={scale} is_started={slot.story.booking.ticket == @started_ticket}/>
       }
+      for pause in board.breaks key pause.listed.id { <Shade pause={pause} scale={scale}/> }
       if scale.start <= newscast.airs_at <= scale.end {
         <span
           class="flag"
@@ -58,6 +58,8 @@ view Lane(newscast: Newscast, slots: List<Slot>, scale: Scale, board: Board) {
           data-tip="{newscast.name} airs at {locale.moment_time(newscast.airs_at)}"
         ></span>
       }
+      // This is last, so that it's drawn on top.
+      <span class="now" style.left="{scale.percent(board.now)}%"></span>
     </div>
   </div>
 }
@@ -77,4 +79,20 @@ view Bar(slot: Slot, scale: Scale, is_started: Bool) {
   >
     {slot.story.booking.slug}
   </span>
+}
+
+view Shade(pause: Pause, scale: Scale) {
+  live details = pause.listed.details
+  live left = scale.percent(@details.starts_at)
+  live width = scale.percent(pause.ends_at) - @left
+  live span = "{locale.moment_time(@details.starts_at)} to {locale.moment_time(pause.ends_at)}"
+
+  if @width > 0.0 {
+    <span
+      class="shade"
+      style.left="{@left}%"
+      style.width="{@width}%"
+      data-tip="{@details.name}, {@span}"
+    ></span>
+  }
 }
