@@ -167,6 +167,16 @@ test "the editor isn't said to be back until the last of the breaks that touch h
   })
 }
 
+test "the wall gives up a row to a break's banner, and counts the story that it leaves out" {
+  play(() => {
+    room = open_newsroom()
+    room.ed.send(add_break("Repair", at("09:00"), 45))
+    for number in 1..=6 { _ = room.ann.send(ask_for("Part {number}", room.six, 10)) }
+    wall = room.ann.open_tab("/wall")
+    expect wall.count(css("li")) == 5 and wall.is_visible("And 1 more")
+  })
+}
+
 // The job's times, and then its minutes used out of all that it has.
 fn job_shown(tab: BrowserTab) -> Text {
   [used, total] =

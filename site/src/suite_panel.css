@@ -9,7 +9,7 @@
 .panel :is(h2, p) { margin: 0 }
 
 .on-break {
-  display: flex; flex: 1 0 100%; align-items: center; gap: 0.5em; padding: 0.4em 1.3em;
+  display: flex; flex: 1 0 100%; align-items: center; gap: 0.5em; max-width: none; padding: 0.4em 1.3em;
   background: #f5c451; color: #1c1503; font-size: 1.15em; font-weight: 650; overflow-wrap: anywhere;
 }
 

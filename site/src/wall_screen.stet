@@ -6,13 +6,14 @@ import ./masthead { Masthead }
 import ./suite_panel { SuitePanel }
 import ./times
 
-// This many fit on a 16:9 screen.
+// This many fit on a 16:9 screen. A break's banner takes the room of one.
 const most_rows = 6
 
 view WallScreen() at "/wall" in Layout {
   live board = await Server.board.current()
-  live slots = @board.line[..min(most_rows, @board.line.size)]
-  live missed = @board.missed[..min(most_rows - @slots.size, @board.missed.size)]
+  live rows = most_rows - @board.breaks.count(pause => pause.stage is :under_way)
+  live slots = @board.line[..min(@rows, @board.line.size)]
+  live missed = @board.missed[..min(@rows - @slots.size, @board.missed.size)]
 
   task live { await Server.follow_changes() }
 
