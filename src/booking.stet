@@ -1,5 +1,5 @@
 // Accepting a request for time in the suite, for more of it, or for another newscast.
-import ./break_time { done_at }
+import ./break_time { real_time, work_clock }
 import ./clock { Minute }
 import ./promises
 import ./story { Minutes, Slug, Story, Ticket }
@@ -113,14 +113,13 @@ pub fn move(edit suite: Suite, position: Size, request: Request, now: Minute) {
       })
   }
 
+  room = suite.room_to_move(position, request.airs_at, now)
   prove every minutes: Minutes {
-    fits_instead(suite, position, Request { ..request, minutes }, now)
-      == (minutes <= suite.room_to_move(position, request.airs_at, now))
+    fits_instead(suite, position, Request { ..request, minutes }, now) == (minutes <= room)
   } by {
     room_to_move_is_exact(suite, position, Request { ..request, minutes }, now)
   }
 
-  room = suite.room_to_move(position, request.airs_at, now)
   if request.minutes > room { fail Refusal.no_room(room) }
 
   suite = suite.without(position)
@@ -215,7 +214,7 @@ spec fn finish(suite: Suite, story: Story, delay: Int, now: Minute) -> Int {
     0
   })
 
-  done_at(suite.breaks, suite.free_at(now), ahead + story.minutes + delay)
+  after_work(suite, ahead + story.minutes + delay, now)
 }
 
 spec fn finish_if_booked(suite: Suite, request: Request, now: Minute) -> Int {
@@ -225,7 +224,12 @@ spec fn finish_if_booked(suite: Suite, request: Request, now: Minute) -> Int {
     0
   })
 
-  done_at(suite.breaks, suite.free_at(now), ahead + request.minutes)
+  after_work(suite, ahead + request.minutes, now)
+}
+
+// When the line will have had this many working minutes.
+spec fn after_work(suite: Suite, minutes: Int, now: Minute) -> Int {
+  real_time(suite.breaks, work_clock(suite.breaks, suite.free_at(now)) + minutes)
 }
 
 // The number that a reporter is told is exact. Any request up to it is booked, and no longer one.
@@ -248,12 +252,33 @@ proof fn room_to_move_is_exact(suite: Suite, position: Size, request: Request, n
     == (request.minutes <= suite.room_to_move(position, request.airs_at, now))
 
   rest = suite.without(position)
-  prove finish_if_booked(rest, request, now) == done_at(
-    rest.breaks,
-    rest.free_at(now),
-    rest.minutes_booked(request.airs_at, now) + request.minutes,
-  )
-  prove every story: Story { finish(suite, story, 0, now) == suite.ready_at(story, now) }
-  prove every story: Story { finish(rest, story, 0, now) == rest.ready_at(story, now) }
-  prove every story: Story { rest.ready_at(story, now) <= suite.ready_at(story, now) }
+  prove rest.free_at(now) == suite.free_at(now)
+  prove is_in_time(suite, request.airs_at, finish_if_booked(rest, request, now))
+    == (request.minutes
+      <= suite.minutes_until(request.airs_at, now) - rest.minutes_booked(request.airs_at, now))
+  prove every story: Story {
+    rest.minutes_ahead(story, now) <= suite.minutes_ahead(story, now)
+  }
+
+  prove every story in rest.waiting {
+    delay = if story.airs_at > request.airs_at { request.minutes } else { 0 }
+    ready_at = finish(rest, story, delay, now)
+    (is_in_time(suite, story.airs_at, ready_at) or ready_at <= finish(suite, story, 0, now))
+      == (delay <= rest.spare(story, now) - min(0, suite.spare(story, now)))
+  } by {
+    spare_is_exact(
+      rest,
+      story,
+      if story.airs_at > request.airs_at { request.minutes } else { 0 },
+      now,
+    )
+    spare_is_exact(suite, story, 0, now)
+  }
+}
+
+proof fn spare_is_exact(suite: Suite, story: Story, delay: Int, now: Minute) {
+  claim is_in_time(suite, story.airs_at, finish(suite, story, delay, now))
+    == (delay <= suite.spare(story, now))
+  claim finish(suite, story, delay, now)
+    == after_work(suite, suite.minutes_ahead(story, now) + story.minutes + delay, now)
 }

@@ -1,6 +1,6 @@
 // Adding, changing and ending breaks. Like a producer's change, a break is tried on a copy of the
 // suite.
-import ./break_time { Break, BreakMinutes, max_break_minutes }
+import ./break_time { Break, BreakMinutes, max_break_minutes, work_clock }
 import ./clock
 import ./promises
 import ./story { Story }
@@ -21,11 +21,26 @@ pub type Refusal =
 
 // Adds this break, or puts it in place of the one that has its id.
 pub fn place(edit suite: Suite, wanted: Break, now: Moment) {
+  spec minute = clock.round_up(now)
+  claim succeeds == is_accepted(old suite, wanted, now)
+  claim identical(suite, Suite { ..old suite, breaks: suite.breaks })
+  claim if fails { identical(suite, old suite) } else { suite.breaks.has(wanted) }
+  claim every other in old suite.breaks {
+    other.id == wanted.id or other.is_over(now) or suite.breaks.has(other)
+  }
+
+  claim if succeeds { promises.makes_nothing_late(old suite, suite, minute) }
+  claim if succeeds { promises.breaks_leave_job_on_time(old suite, suite, minute) }
+
   suite = with_break(suite, wanted, now)
 }
 
 // The most minutes with which this break would be accepted. It's 0 if none would.
 pub fn longest(suite: Suite, wanted: Break, now: Moment) -> Int {
+  claim 0 <= result <= 240 and every minutes: BreakMinutes {
+    minutes < result or is_accepted(suite, Break { ..wanted, minutes }, now) == (minutes == result)
+  }
+
   for minutes in reverse 1..=max_break_minutes {
     if is_accepted(suite, Break { ..wanted, minutes }, now) { return minutes }
   }
@@ -91,6 +106,15 @@ fn check_times(suite: Suite, wanted: Break, now: Moment) {
 // Ends the break at this position if it's under way, and removes it if it's to come.
 pub fn end(edit suite: Suite, position: Size, now: Moment) {
   require position < suite.breaks.size and not suite.breaks[position].is_over(now)
+  spec minute = clock.round_up(now)
+  claim identical(suite, Suite { ..old suite, breaks: suite.breaks })
+  claim promises.makes_nothing_late(old suite, suite, minute)
+  claim promises.breaks_leave_job_on_time(old suite, suite, minute)
+
+  // The editor can then start at once.
+  claim if old suite.breaks[position].is_under_way(now) {
+    not suite.breaks.any(pause => pause.is_under_way(now))
+  }
 
   was = copy suite.breaks[position]
   if BreakMinutes.of(clock.round_up(now) - was.starts_at) is some(minutes) {
@@ -98,4 +122,17 @@ pub fn end(edit suite: Suite, position: Size, now: Moment) {
   } else {
     _ = suite.breaks.remove(position)
   }
+
+  prove every from: Int, to: Int {
+    from > to
+      or work_clock(suite.breaks, to) - work_clock(suite.breaks, from)
+        >= work_clock(old suite.breaks, to) - work_clock(old suite.breaks, from)
+  } by {
+    unfold work_clock(suite.breaks, to)
+    unfold work_clock(suite.breaks, from)
+    unfold work_clock(old suite.breaks, to)
+    unfold work_clock(old suite.breaks, from)
+  }
+
+  proof promises.more_time_harms_nobody(old suite, suite, minute)
 }

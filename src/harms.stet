@@ -1,6 +1,9 @@
 // What must never happen to a reporter, in the brief's own terms. These go by the airtime that's
 // listed for a newscast, and not by a story's copy of it, and they share nothing with
-// promises.stet. `State.rules` proves each of them for every change, apart from the last.
+// promises.stet. `State.rules` proves each of them for every change, apart from the lemmas at the
+// end.
+import ./break_time { count_free, counts_free_minutes, is_free, ticks_when_free, work_clock }
+import ./clock
 import ./clock { Minute }
 import ./state { State }
 import ./story { Job, Story }
@@ -68,4 +71,32 @@ pub proof fn missed_story_delays_nobody(suite: Suite, position: Size, now: Minut
   claim every airs_at: Minute {
     suite.is_full() or suite.room(airs_at, now) == rest.room(airs_at, now)
   }
+
+  prove rest.free_at(now) == suite.free_at(now)
+  prove every story: Story { suite.minutes_ahead(story, now) == rest.minutes_ahead(story, now) }
+  prove every story: Story { suite.spare(story, now) == rest.spare(story, now) }
+  prove every airs_at: Minute { suite.minutes_booked(airs_at, now) == rest.minutes_booked(airs_at, now) }
+}
+
+// Between a story's start and its ready time, it has just its minutes outside every break. Its
+// first and last are among them, so it neither starts in a break nor waits through one for nothing.
+pub proof fn no_break_is_promised_to_a_story(suite: Suite, story: Story, now: Minute) {
+  spec starts_at = suite.starts_at(story, now)
+  spec ready_at = suite.ready_at(story, now)
+  claim count_free(suite.breaks, starts_at, ready_at) == story.minutes
+  claim is_free(suite.breaks, starts_at) and is_free(suite.breaks, ready_at - 1)
+
+  prove work_clock(suite.breaks, starts_at) == work_clock(suite.breaks, starts_at + 1) - 1
+  counts_free_minutes(suite.breaks, starts_at, ready_at)
+  ticks_when_free(suite.breaks, starts_at)
+  ticks_when_free(suite.breaks, ready_at - 1)
+}
+
+// The job in the suite has all of its minutes outside every break too, including the extra ones.
+pub proof fn no_break_is_promised_to_a_job(suite: Suite, job: Job, now: Minute) {
+  spec from = clock.round_up(job.started_at)
+  claim count_free(suite.breaks, from, job.ready_at(suite.breaks, now))
+    >= job.story.minutes + job.extra_minutes
+
+  counts_free_minutes(suite.breaks, from, job.ready_at(suite.breaks, now))
 }

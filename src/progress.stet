@@ -1,5 +1,5 @@
 // How the suite changes as the editor works through the line.
-import ./break_time { Break, Breaks, done_at }
+import ./break_time { Break, Breaks, done_at, real_time, work_clock }
 import ./clock
 import ./clock { Minute }
 import ./promises
@@ -75,7 +75,8 @@ spec fn may_start(suite: Suite, ticket: Ticket, now: Moment) -> Bool {
 // that would take it over a day past its booking.
 pub fn extended(job: Job, more: Minutes, breaks: Breaks, now: Minute) -> Job? {
   claim if result is some(longer) {
-    longer.ready_at(breaks, now) == done_at(breaks, job.ready_at(breaks, now), more)
+    longer.ready_at(breaks, now)
+      == real_time(breaks, work_clock(breaks, job.ready_at(breaks, now)) + more)
   }
 
   extra_minutes = try ExtraMinutes.of(job.extra_minutes + job.minutes_over(breaks, now) + more)

@@ -1,4 +1,5 @@
 // What the suite has promised its reporters, as tests on a change from one Suite to the next.
+import ./break_time { work_clock }
 import ./clock
 import ./clock { Minute }
 import ./story { Story }
@@ -117,4 +118,31 @@ pub fn only_adds_time(before: Suite, after: Suite) -> Bool {
     and after.waiting == before.waiting
     and after.hours == before.hours
     and after.breaks == before.breaks
+}
+
+// If all that has changed is that some minutes are no longer a break's, nothing is ready any later.
+pub proof fn more_time_harms_nobody(before: Suite, after: Suite, now: Minute) {
+  require identical(after, Suite { ..before, breaks: after.breaks })
+  require every from: Int, to: Int {
+    from > to
+      or work_clock(after.breaks, to) - work_clock(after.breaks, from)
+        >= work_clock(before.breaks, to) - work_clock(before.breaks, from)
+  }
+
+  claim breaks_leave_job_on_time(before, after, now)
+  claim makes_nothing_late(before, after, now)
+
+  prove if before.job is some(job) {
+    work_clock(after.breaks, job.planned_end(before.breaks))
+      >= work_clock(after.breaks, job.planned_end(after.breaks))
+  }
+
+  prove after.free_at(now) <= before.free_at(now)
+  prove every story in after.waiting {
+    after.ready_at(story, now) <= before.ready_at(story, now)
+  } by {
+    prove work_clock(after.breaks, before.ready_at(story, now))
+        - work_clock(after.breaks, before.free_at(now))
+      >= before.minutes_ahead(story, now) + story.minutes
+  }
 }

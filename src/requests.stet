@@ -105,7 +105,7 @@ export mutation change(
   spec resized = db.suite  // for the proof that a new name changes no times
   db.suite.waiting[position].slug = wanted.slug
   prove every story: Story {
-    db.suite.starts_at(story, minute) == resized.starts_at(story, minute)
+    db.suite.minutes_ahead(story, minute) == resized.minutes_ahead(story, minute)
   }
 
   prove promises.makes_nothing_late(line, db.suite, minute)

@@ -74,7 +74,7 @@ pub fn Suite.free_at(self, now: Minute) -> Int {
 pub fn Suite.deadline(self, airs_at: Minute) -> Minute { min(airs_at, @hours.closes_at) }
 
 // The working minutes that the line has, up to the deadline for this airtime.
-fn Suite.minutes_until(self, airs_at: Minute, now: Minute) -> Int {
+pub fn Suite.minutes_until(self, airs_at: Minute, now: Minute) -> Int {
   working_minutes(@breaks, @free_at(now), @deadline(airs_at))
 }
 
