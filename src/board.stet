@@ -161,9 +161,11 @@ fn newscasts(db: State, now: Minute) -> List<Newscast> {
     }
 
     saved = db.newscasts.get(id) else panic("a story's newscast is always listed")
+    room = db.suite.room(saved.airs_at, now)
     prove every request: Request {
-      is_accepted(db.suite, request, now)
-        == (request.minutes <= db.suite.room(request.airs_at, now))
+      if request.airs_at == saved.airs_at {
+        is_accepted(db.suite, request, now) == (request.minutes <= room)
+      }
     } by {
       room_is_exact(db.suite, request, now)
     }
@@ -172,7 +174,7 @@ fn newscasts(db: State, now: Minute) -> List<Newscast> {
       id,
       name: saved.name,
       airs_at: clock.moment(saved.airs_at),
-      room: db.suite.room(saved.airs_at, now),
+      room,
       next_start: clock.moment(db.suite.next_start(saved.airs_at, now)),
     })
   }

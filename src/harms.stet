@@ -1,13 +1,13 @@
 // What must never happen to a reporter, in the brief's own terms. These go by the airtime that's
 // listed for a newscast, and not by a story's copy of it, and they share nothing with
-// promises.stet. `State.rules` proves each of them for every change, apart from the lemmas at the
-// end.
+// promises.stet. `State.rules` proves each of them for every change, apart from the lemmas, which
+// hold of any state.
 import ./break_time { count_free, counts_free_minutes, is_free, ticks_when_free, work_clock }
 import ./clock
 import ./clock { Minute }
 import ./state { State }
 import ./story { Job, Story }
-import ./suite { Suite }
+import ./suite { Suite, stories_never_overlap }
 
 // Every story will be ready for its newscast, unless it was going to miss it before this change.
 pub spec fn costs_no_story_its_newscast(before: State, after: State, now: Minute) -> Bool {
@@ -41,6 +41,8 @@ spec fn job_makes_air(state: State, job: Job, now: Minute) -> Bool {
 // Of two stories for a newscast that's still to air, the first to be requested is planned to end
 // before the other starts.
 pub spec fn plans_in_request_order(state: State, now: Minute) -> Bool {
+  opaque
+
   every first in state.suite.waiting {
     every second in state.suite.waiting {
       if first.newscast_id == second.newscast_id
@@ -49,6 +51,20 @@ pub spec fn plans_in_request_order(state: State, now: Minute) -> Bool {
         state.suite.ready_at(first, now) <= state.suite.starts_at(second, now)
       }
     }
+  }
+}
+
+pub proof fn right_airtimes_keep_request_order(state: State, now: Minute) {
+  about plans_in_request_order(state, now)
+  claim if state.is_valid() { plans_in_request_order(state, now) }
+
+  unfold plans_in_request_order(state, now)
+  prove every first: Story, second: Story {
+    if state.suite.waiting.has(first) and now <= first.airs_at and first.is_ahead_of(second) {
+      state.suite.ready_at(first, now) <= state.suite.starts_at(second, now)
+    }
+  } by {
+    stories_never_overlap(state.suite, first, second, now)
   }
 }
 

@@ -98,17 +98,14 @@ export mutation change(
   position = access.waiting_story(db, user, ticket, :change)
   saved = copy db.suite.waiting[position]
   wanted = change.over(Details { slug: saved.slug, minutes: saved.minutes })
+  prove every story in line.waiting { story.ticket != ticket or identical(story, saved) }
   booking.resize(edit db.suite, position, wanted.minutes, clock.round_up(tx.now)) catch refusal {
     fail explain(refusal, db.newscast_of(saved))
   }
 
-  spec resized = db.suite  // for the proof that a new name changes no times
+  spec resized = db.suite
   db.suite.waiting[position].slug = wanted.slug
-  prove every story: Story {
-    db.suite.minutes_ahead(story, minute) == resized.minutes_ahead(story, minute)
-  }
-
-  prove promises.makes_nothing_late(line, db.suite, minute)
+  proof promises.new_name_harms_nobody(line, resized, db.suite, position, minute)
   wanted
 }
 

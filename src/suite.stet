@@ -85,14 +85,21 @@ fn Suite.start_after(self, minutes: Int, now: Minute) -> Int {
 
 // This and the next three are for a story that's in line.
 pub fn Suite.minutes_ahead(self, story: Story, now: Minute) -> Int {
+  claim 0 <= result <= max_waiting * max_minutes
+  claim never panics
+
   @waiting.sum(other => if other.is_ahead_of(story) { other.planned_minutes(now) } else { 0 })
 }
 
 pub fn Suite.starts_at(self, story: Story, now: Minute) -> Int {
+  claim never panics
+
   @start_after(@minutes_ahead(story, now), now)
 }
 
 pub fn Suite.ready_at(self, story: Story, now: Minute) -> Int {
+  claim never panics
+
   done_at(@breaks, @free_at(now), @minutes_ahead(story, now) + story.minutes)
 }
 
