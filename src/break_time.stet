@@ -69,6 +69,7 @@ pub fn working_minutes(breaks: Breaks, from: Count, to: Count) -> Int {
   claim result == work_clock(breaks, to) - work_clock(breaks, from)
   claim result.abs() <= (to - from).abs()
   claim never panics
+  claim terminates
 
   to - from - (minutes_before(breaks, to) - minutes_before(breaks, from))
 }
@@ -77,6 +78,7 @@ fn minutes_before(breaks: Breaks, time: Count) -> Int {
   claim result == time - work_clock(breaks, time)
   claim 0 <= result <= 240 * breaks.size
   claim never panics
+  claim terminates
 
   breaks.sum(pause => min(max(time, pause.starts_at), pause.ends_at()) - pause.starts_at)
 }
@@ -87,6 +89,7 @@ pub fn done_at(breaks: Breaks, from: Count, minutes: Count) -> Int {
   claim result == real_time(breaks, work_clock(breaks, from) + minutes)
   claim from + minutes <= result <= max(from, end_of_time) + minutes
   claim never panics
+  claim terminates
 
   proof runs_on_after_the_last(breaks, from, max(from, end_of_time) + minutes)
   var time = from + minutes - minutes_before(breaks, from)

@@ -39,7 +39,7 @@ spec fn job_makes_air(state: State, job: Job, now: Minute) -> Bool {
 }
 
 // Of two stories for a newscast that's still to air, the first to be requested is planned to end
-// before the other starts.
+// before the other starts. Both calls always return, as their own claims say.
 pub spec fn plans_in_request_order(state: State, now: Minute) -> Bool {
   opaque
 
@@ -48,7 +48,10 @@ pub spec fn plans_in_request_order(state: State, now: Minute) -> Bool {
       if first.newscast_id == second.newscast_id
           and first.ticket < second.ticket
           and now <= first.airs_at {
-        state.suite.ready_at(first, now) <= state.suite.starts_at(second, now)
+        if state.suite.ready_at(first, now) returns ends
+            and state.suite.starts_at(second, now) returns starts {
+          ends <= starts
+        }
       }
     }
   }
@@ -89,9 +92,14 @@ pub proof fn missed_story_delays_nobody(suite: Suite, position: Size, now: Minut
   }
 
   prove rest.free_at(now) == suite.free_at(now)
-  prove every story: Story { suite.minutes_ahead(story, now) == rest.minutes_ahead(story, now) }
+  prove every story: Story {
+    suite.minutes_ahead(story, now) == rest.minutes_ahead(story, now)
+  }
+
   prove every story: Story { suite.spare(story, now) == rest.spare(story, now) }
-  prove every airs_at: Minute { suite.minutes_booked(airs_at, now) == rest.minutes_booked(airs_at, now) }
+  prove every airs_at: Minute {
+    suite.minutes_booked(airs_at, now) == rest.minutes_booked(airs_at, now)
+  }
 }
 
 // Between a story's start and its ready time, it has just its minutes outside every break. Its

@@ -148,16 +148,28 @@ pub proof fn more_time_harms_nobody(before: Suite, after: Suite, now: Minute) {
 }
 
 // `after` is `resized` with a new name for the story at this position, which changes no times.
-pub proof fn new_name_harms_nobody(before: Suite, resized: Suite, after: Suite, position: Size, now: Minute) {
+pub proof fn new_name_harms_nobody(
+  before: Suite,
+  resized: Suite,
+  after: Suite,
+  position: Size,
+  now: Minute,
+) {
   require identical(after, Suite { ..resized, waiting: after.waiting })
   require position < after.waiting.size and position < resized.waiting.size
+
   spec renamed = Story { ..resized.waiting[position], slug: after.waiting[position].slug }
+
   require after.waiting == resized.waiting.with_item_at(position, renamed)
   require makes_nothing_late(before, resized, now)
+
   claim makes_nothing_late(before, after, now)
 
   prove after.free_at(now) == resized.free_at(now)
-  prove every story: Story { after.minutes_ahead(story, now) == resized.minutes_ahead(story, now) }
+  prove every story: Story {
+    after.minutes_ahead(story, now) == resized.minutes_ahead(story, now)
+  }
+
   prove every i, story in after.waiting {
     after.ready_at(story, now) == resized.ready_at(resized.waiting[i], now)
   }

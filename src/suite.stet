@@ -87,18 +87,21 @@ fn Suite.start_after(self, minutes: Int, now: Minute) -> Int {
 pub fn Suite.minutes_ahead(self, story: Story, now: Minute) -> Int {
   claim 0 <= result <= max_waiting * max_minutes
   claim never panics
+  claim terminates
 
   @waiting.sum(other => if other.is_ahead_of(story) { other.planned_minutes(now) } else { 0 })
 }
 
 pub fn Suite.starts_at(self, story: Story, now: Minute) -> Int {
   claim never panics
+  claim terminates
 
   @start_after(@minutes_ahead(story, now), now)
 }
 
 pub fn Suite.ready_at(self, story: Story, now: Minute) -> Int {
   claim never panics
+  claim terminates
 
   done_at(@breaks, @free_at(now), @minutes_ahead(story, now) + story.minutes)
 }
