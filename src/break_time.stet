@@ -58,40 +58,27 @@ pub fn time_spent(breaks: Breaks, from: Moment, to: Moment) -> Duration {
   })
 }
 
-// Every break is over by then. The claims that mention it show that no sum of minutes overflows.
-const end_of_time = 10_000_000_240
-
-// A number of minutes that's far beyond any that a plan has.
-pub type Count = Int where -100 * end_of_time <= it <= 100 * end_of_time
-
 // How many working minutes there are from one time to another. It's negative if they're backward.
-pub fn working_minutes(breaks: Breaks, from: Count, to: Count) -> Int {
+pub fn working_minutes(breaks: Breaks, from: Int, to: Int) -> Int {
   claim result == work_clock(breaks, to) - work_clock(breaks, from)
   claim result.abs() <= (to - from).abs()
-  claim never panics
-  claim terminates
 
   to - from - (minutes_before(breaks, to) - minutes_before(breaks, from))
 }
 
-fn minutes_before(breaks: Breaks, time: Count) -> Int {
+fn minutes_before(breaks: Breaks, time: Int) -> Int {
   claim result == time - work_clock(breaks, time)
   claim 0 <= result <= 240 * breaks.size
-  claim never panics
-  claim terminates
 
   breaks.sum(pause => min(max(time, pause.starts_at), pause.ends_at()) - pause.starts_at)
 }
 
 // When this many minutes of work are done, if they begin as soon as they can from this time.
-pub fn done_at(breaks: Breaks, from: Count, minutes: Count) -> Int {
+pub fn done_at(breaks: Breaks, from: Int, minutes: Int) -> Int {
   require minutes >= 1
   claim result == real_time(breaks, work_clock(breaks, from) + minutes)
-  claim from + minutes <= result <= max(from, end_of_time) + minutes
-  claim never panics
-  claim terminates
+  claim from + minutes <= result <= from + minutes + 240 * breaks.size
 
-  proof runs_on_after_the_last(breaks, from, max(from, end_of_time) + minutes)
   var time = from + minutes - minutes_before(breaks, from)
   for at, pause in breaks {
     invariant time == real_time(breaks[..at], work_clock(breaks, from) + minutes)

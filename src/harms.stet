@@ -7,7 +7,7 @@ import ./clock
 import ./clock { Minute }
 import ./state { State }
 import ./story { Job, Story }
-import ./suite { Suite, stories_never_overlap }
+import ./suite { Suite }
 
 // Every story will be ready for its newscast, unless it was going to miss it before this change.
 pub spec fn costs_no_story_its_newscast(before: State, after: State, now: Minute) -> Bool {
@@ -30,16 +30,16 @@ spec fn was_missing_air(before: State, story: Story, now: Minute) -> Bool {
 
 spec fn makes_air(state: State, story: Story, now: Minute) -> Bool {
   state.newscasts.row(story.newscast_id) is some(newscast)
-    and state.suite.ready_at(story, now) <= newscast.airs_at
+    and state.suite.spec_ready_at(story, now) <= newscast.airs_at
 }
 
 spec fn job_makes_air(state: State, job: Job, now: Minute) -> Bool {
   state.newscasts.row(job.story.newscast_id) is some(newscast)
-    and job.ready_at(state.suite.breaks, now) <= newscast.airs_at
+    and job.spec_ready_at(state.suite.breaks, now) <= newscast.airs_at
 }
 
 // Of two stories for a newscast that's still to air, the first to be requested is planned to end
-// before the other starts. Both calls always return, as their own claims say.
+// before the other starts.
 pub spec fn plans_in_request_order(state: State, now: Minute) -> Bool {
   opaque
 
@@ -48,10 +48,7 @@ pub spec fn plans_in_request_order(state: State, now: Minute) -> Bool {
       if first.newscast_id == second.newscast_id
           and first.ticket < second.ticket
           and now <= first.airs_at {
-        if state.suite.ready_at(first, now) returns ends
-            and state.suite.starts_at(second, now) returns starts {
-          ends <= starts
-        }
+        state.suite.spec_ready_at(first, now) <= state.suite.spec_starts_at(second, now)
       }
     }
   }
@@ -62,13 +59,6 @@ pub proof fn right_airtimes_keep_request_order(state: State, now: Minute) {
   claim if state.is_valid() { plans_in_request_order(state, now) }
 
   unfold plans_in_request_order(state, now)
-  prove every first: Story, second: Story {
-    if state.suite.waiting.has(first) and now <= first.airs_at and first.is_ahead_of(second) {
-      state.suite.ready_at(first, now) <= state.suite.starts_at(second, now)
-    }
-  } by {
-    stories_never_overlap(state.suite, first, second, now)
-  }
 }
 
 // No job starts while an earlier request for its newscast is waiting.

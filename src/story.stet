@@ -1,5 +1,5 @@
 // A story that has been promised time in the suite.
-import ./break_time { Breaks, done_at, work_clock, working_minutes }
+import ./break_time { Breaks, done_at, real_time, work_clock, working_minutes }
 import ./clock { Minute }
 
 pub const max_minutes = 480
@@ -65,6 +65,13 @@ pub fn Job.ready_at(self, breaks: Breaks, now: Minute) -> Int {
   claim work_clock(breaks, result) >= due
   claim result == now or work_clock(breaks, result - 1) < due
   claim result >= now
+  claim result == @spec_ready_at(breaks, now)
 
   max(now, @planned_end(breaks))
+}
+
+// The same time, for a claim that can't suppose that code returns.
+pub spec fn Job.spec_ready_at(self, breaks: Breaks, now: Minute) -> Int {
+  started = work_clock(breaks, clock.round_up(@started_at))
+  max(now, real_time(breaks, started + @story.minutes + @extra_minutes))
 }

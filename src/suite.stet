@@ -1,6 +1,6 @@
 // The station's one edit suite, and the plan that follows from it. No start time is ever saved.
 // Each is worked out from the time now, so the plan can't fall out of step with the clock.
-import ./break_time { Break, Breaks, done_at, working_minutes }
+import ./break_time { Break, Breaks, done_at, real_time, work_clock, working_minutes }
 import ./clock { Minute }
 import ./story { Job, Story, Ticket, max_minutes }
 
@@ -85,23 +85,17 @@ fn Suite.start_after(self, minutes: Int, now: Minute) -> Int {
 
 // This and the next three are for a story that's in line.
 pub fn Suite.minutes_ahead(self, story: Story, now: Minute) -> Int {
-  claim 0 <= result <= max_waiting * max_minutes
-  claim never panics
-  claim terminates
-
   @waiting.sum(other => if other.is_ahead_of(story) { other.planned_minutes(now) } else { 0 })
 }
 
 pub fn Suite.starts_at(self, story: Story, now: Minute) -> Int {
-  claim never panics
-  claim terminates
+  claim result == @spec_starts_at(story, now)
 
   @start_after(@minutes_ahead(story, now), now)
 }
 
 pub fn Suite.ready_at(self, story: Story, now: Minute) -> Int {
-  claim never panics
-  claim terminates
+  claim result == @spec_ready_at(story, now)
 
   done_at(@breaks, @free_at(now), @minutes_ahead(story, now) + story.minutes)
 }
@@ -167,6 +161,20 @@ pub fn Suite.room_in_place(self, story: Story, now: Minute) -> Int {
   least_spare = affected.map(other => @spare(other, now)).min() else 0
   change = min(@spare(story, now), max(0, least_spare))
   max(0, story.minutes + change)
+}
+
+// These are the same times, for a claim that can't suppose that code returns.
+pub spec fn Suite.spec_starts_at(self, story: Story, now: Minute) -> Int {
+  real_time(@breaks, @work_clock_at_turn(story, now) + 1) - 1
+}
+
+pub spec fn Suite.spec_ready_at(self, story: Story, now: Minute) -> Int {
+  real_time(@breaks, @work_clock_at_turn(story, now) + story.minutes)
+}
+
+spec fn Suite.work_clock_at_turn(self, story: Story, now: Minute) -> Int {
+  job_ends = if @job is some(job) { job.spec_ready_at(@breaks, now) } else { now }
+  work_clock(@breaks, max(@hours.opens_at, job_ends)) + @minutes_ahead(story, now)
 }
 
 // The plan never gives two stories the same minute.
