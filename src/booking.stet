@@ -73,6 +73,13 @@ pub fn resize(edit suite: Suite, position: Size, minutes: Minutes, now: Minute) 
       and is_most_in_place(most, old suite, story, now)
   }
 
+  claim if succeeds {
+    every i, other in suite.waiting {
+      suite.spec_ready_at(other, now)
+        <= max(suite.deadline(other.airs_at), (old suite).spec_ready_at(old suite.waiting[i], now))
+    }
+  }
+
   // This is the harm to avoid. A reporter who takes the minutes that they're offered makes air.
   claim if fails Refusal.no_room(most) and most > 0 {
     suite.ready_at(Story { ..story, minutes: most }, now) <= story.airs_at

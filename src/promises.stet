@@ -147,34 +147,16 @@ pub proof fn more_time_harms_nobody(before: Suite, after: Suite, now: Minute) {
   }
 }
 
-// `after` is `resized` with a new name for the story at this position, which changes no times.
-pub proof fn new_name_harms_nobody(
-  before: Suite,
-  resized: Suite,
-  after: Suite,
-  position: Size,
-  now: Minute,
-) {
-  require identical(after, Suite { ..resized, waiting: after.waiting })
-  require position < after.waiting.size and position < resized.waiting.size
-
-  spec renamed = Story { ..resized.waiting[position], slug: after.waiting[position].slug }
-
-  require after.waiting == resized.waiting.with_item_at(position, renamed)
-  require makes_nothing_late(before, resized, now)
+// This is for a change that keeps each story in its place, and changes nothing but stories.
+pub proof fn none_later_makes_nothing_late(before: Suite, after: Suite, now: Minute) {
+  require identical(after, Suite { ..before, waiting: after.waiting })
+  require after.waiting.size == before.waiting.size and every i, story in after.waiting {
+    was = before.waiting[i]
+    (story.ticket, story.airs_at) == (was.ticket, was.airs_at)
+      and (not was.is_missed(now) or story.minutes <= was.minutes)
+      and after.spec_ready_at(story, now)
+        <= max(after.deadline(story.airs_at), before.spec_ready_at(was, now))
+  }
 
   claim makes_nothing_late(before, after, now)
-
-  prove after.free_at(now) == resized.free_at(now)
-  prove every story: Story {
-    after.minutes_ahead(story, now) == resized.minutes_ahead(story, now)
-  }
-
-  prove every i, story in after.waiting {
-    after.ready_at(story, now) == resized.ready_at(resized.waiting[i], now)
-  }
-
-  prove every i, story in after.waiting { is_no_worse_off(story, before, after, now) } by {
-    prove is_no_worse_off(resized.waiting[i], before, resized, now)
-  }
 }

@@ -76,6 +76,8 @@ export mutation change(
   spec line = old db.suite
   spec minute = clock.round_up(old tx.now)
 
+  claim if succeeds { promises.makes_nothing_late(line, db.suite, minute) }
+
   // Someone who may change a story, and has seen it as it is, gets what fits or is told the most.
   claim every story in line.waiting {
     if story.ticket == ticket
@@ -103,9 +105,18 @@ export mutation change(
     fail explain(refusal, db.newscast_of(saved))
   }
 
-  spec resized = db.suite
+  spec resized = db.suite  // for the proof that a new name changes no times
   db.suite.waiting[position].slug = wanted.slug
-  proof promises.new_name_harms_nobody(line, resized, db.suite, position, minute)
+  prove every story: Story {
+    db.suite.minutes_ahead(story, minute) == resized.minutes_ahead(story, minute)
+  }
+
+  prove every i, story in db.suite.waiting {
+    db.suite.spec_ready_at(story, minute) == resized.spec_ready_at(resized.waiting[i], minute)
+  }
+
+  prove not saved.is_missed(minute) or wanted.minutes <= saved.minutes
+  proof promises.none_later_makes_nothing_late(line, db.suite, minute)
   wanted
 }
 
