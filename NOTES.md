@@ -37,7 +37,7 @@ Someone who isn't signed in sees nothing, and nobody joins without an invitation
 - A job that runs over is taken to be about to finish, until the editor adds time to it. Requests are judged that way too, and meanwhile the request form warns that its times may slip.
 - A late story keeps its place up to and on the dot of its airtime. If it's still waiting after that, it's *missed*, and is no longer in line. A job that has started is never missed.
 - A missed story stays under its newscast, marked "Missed its newscast", with no start or ready time. It takes no minutes, is never up next, and can't be started. It can be renamed, shortened, moved or dropped, but not lengthened.
-- The wall display lists missed stories after those in line, and counts the ones that it has no room for. The timeline leaves them out.
+- The wall display lists missed stories after those in line, and counts the ones that it has no room for. It has one row fewer during a break. The timeline leaves them out.
 - A missed story is never why new hours or another newscast's airtime are refused.
 - If a newscast is given an airtime that's still to come, its missed stories rejoin the line in their old order, in time or not. That's refused if it would make a story that wasn't missed late or later.
 - A move is accepted exactly when the moved story would be in time, and no other would become late or later than it is now. A refusal gives the most minutes for which that's true.
@@ -63,7 +63,7 @@ Someone who isn't signed in sees nothing, and nobody joins without an invitation
 - A break has a name of up to 40 characters, and lasts 1 to 240 whole minutes. It starts now or later, and ends within a week. "Now" is the minute that the clock shows, so at 12:30:20 a break can start at 12:30.
 - Breaks may touch, but not overlap. At most 20 can be under way or to come. New hours and "Close now" leave them alone.
 - A break that's under way keeps its start, and its end can't be put in the past. One that's over can't be changed or removed.
-- Removing a break that's to come, or ending one that's under way, is always accepted, and the editor can then start at once. The rest of that minute is still gone from the plan, so a job that was paused until 13:30:20 is planned from 13:31.
+- Removing a break that's to come, or ending one that's under way, is always accepted, and the editor can then start at once. The rest of that minute is still gone from the plan, so a job that was paused until 13:30:20 is planned from 13:31. A new break can start in that minute.
 - A story that reaches a break pauses there, and resumes when it ends. One that would begin during a break, or on the dot of its start, begins at its end. One that finishes on the dot of its start is ready then.
 - Every planned time, room, forecast, refusal and question allows for breaks. Time to spare leaves out their minutes, but lateness is by the clock.
 - Adding or changing a break is refused if it would make a story in line late or later, or put back the ready time of the job in the suite, even one with time to spare. Missed stories never stand in the way. The refusal names the first such story in the order of work, and gives the longest break that would be accepted from that start, or says that none would.

@@ -1,6 +1,6 @@
 # Edit Time Before Air
 
-A queue for a television newsroom's one edit suite. A producer lists the newscasts and opens the suite. Reporters ask for minutes, and are either booked or told how many would fit. The editor starts and finishes jobs, and everyone's start times follow. A story that's still waiting after its airtime is marked as missed, and is out of line until someone deals with it. There's also a log of each day, and a display for the newsroom's wall. NOTES.md has the rules, and who may do what.
+A queue for a television newsroom's one edit suite. A producer lists the newscasts and opens the suite. Reporters ask for minutes, and are either booked or told how many would fit. The editor starts and finishes jobs, and everyone's start times follow. The editor or a producer can plan breaks, and every time and answer allows for them. A story that's still waiting after its airtime is marked as missed, and is out of line until someone deals with it. There's also a log of each day, and a display for the newsroom's wall. NOTES.md has the rules, and who may do what.
 
 Nobody can know when a job that's running over will end, so the plan takes it to be about to finish. A request that's booked then can be late a minute later. The request form warns of this until the editor adds time or finishes.
 
@@ -18,45 +18,49 @@ Sign in at http://127.0.0.1:8081. An admin can do everyone's job, so start at Da
 
 ## How sure it is
 **Proved for every mutation,** including any that's added later, and checked again as each is saved (`State.rules` in src/state.stet):
-- No change makes a story in line late, or a late one later. That goes for a producer's new airtime or new hours, as it does for booking, lengthening or moving a story. The one exception is the editor's adding time to a job, and the clock can do it too.
+- No change makes a story in line late, or a late one later. That goes for a break, a new airtime or new hours, as it does for booking, lengthening or moving a story. The one exception is the editor's adding time to a job, and the clock can do it too.
 - No change makes a story missed, or a missed one longer. A new airtime can put a missed story back in line, where it may be late.
 - A story is always planned by the airtime that's listed for its newscast.
 - A waiting story keeps its newscast and its turn, and a new or moved one goes behind the others there. So a newscast's stories are planned, and started, in the order they were requested.
-- Only the story that's next in line can start, never a missed one, and not before opening time.
+- Only the story that's next in line can start, never a missed one, and not before opening time or during a break.
+- No change to the breaks puts back the ready time of the job in the suite.
 - While a job is in the suite, its story, start time and booked minutes never change, apart from following its newscast's airtime. It leaves only by being logged as finished, and no story can join the line in that change.
 - A story, missed or not, stops waiting only by starting, or by being logged as dropped or moved. Each log entry has the story as it was, what really became of it, when, and who did it. The log is never rewritten.
 - One story moved is one story booked, with the same name, reporter and minutes. Any other new story is a reporter's own request.
-- Only those whom NOTES.md allows can ask for time, change, move or drop a story, run the suite or plan the day.
+- Only those whom NOTES.md allows can ask for time, change, move or drop a story, run the suite, plan breaks or plan the day.
 
 That only an admin sets someone's role isn't proved, but is checked as each change is saved.
 
-A server that refused everything would keep those rules, so these are **proved of the answers** (src/requests.stet, src/booking.stet, src/board.stet, src/progress.stet and src/harms.stet):
+A server that refused everything would keep those rules, so these are **proved of the answers** (src/requests.stet, src/booking.stet, src/board.stet, src/progress.stet, src/break_planning.stet and src/harms.stet), whatever breaks there are:
 - Unless 100 stories are waiting, a reporter with footage is booked exactly when their story, and every one that it pushes back, would finish in time.
 - A booking is made longer exactly when it and every story behind it would still finish in time. It can always be made shorter.
 - A story is moved exactly when it would finish in time, and no other would become late or later than it is now.
 - When a request, a longer booking or a move is refused for lack of time, the number in the message is exactly the most minutes that would fit, even for a story that's late already.
 - The room that the lineup is sent for a newscast is exactly the most minutes that a request would be booked for at that moment.
-- The suite takes a story exactly when it's free, opening time has come, and that story is next. The line is in order of airtime and then of request, and no two stories' planned times overlap.
+- The suite takes a story exactly when it's free, opening time has come, no break is under way, and that story is next. The line is in order of airtime and then of request, and no two stories' planned times overlap.
+- No minute of a break is promised to a story. From its planned start to its ready time, a waiting story has exactly its minutes outside the breaks, and its first and last minute are in none. The job in the suite has all of its minutes outside them too.
+- The longest break that's worked out for a refusal would be accepted from that start, and no longer one would. Once a break that's under way has been ended, none is under way.
 - A missed story delays nobody. Every start time, and the room for a request, is what it would be without that story, except that it counts among the 100.
 - The lineup is sent every waiting story and its newscast. A story is sent in line up to the dot of its airtime, and after that only as missed.
 
-**Where the proofs stop.** They take it on trust that Stet's store runs changes one at a time, and keeps rows as it says. They cover this build's changes, so of data that another release saved, only the airtimes are checked, when the server starts. `stet prove` calls a line or two in src/state.stet "empty", because each follows from the lines above it. They're there to fail if one of those is weakened.
+**Where the proofs stop.** They take it on trust that Stet's store runs changes one at a time, and keeps rows as it says, and that working out the plan doesn't overflow or run out of memory. They cover this build's changes, so of data that another release saved, only the airtimes are checked, when the server starts. `stet prove` calls a few lines in src/state.stet "empty", because each follows from the lines above it. They're there to fail if one of those is weakened.
 
 **Only tested:**
-- That the server accepts every fair drop, start, finish, new airtime and change of hours, and the times and figures that the lineup and the log are sent. Generated days compare all of these, and each refusal, with a plain model (src/routes.tests and src/model.tests).
-- That missed stories don't stand in the way of new hours, another newscast's airtime or "Close now".
-- Who may read what, inviting and disabling people, giving roles, and all that the page shows, including its warnings about extra time and a job that's running over.
+- That the server accepts every fair drop, start, finish, new airtime, change of hours and change to the breaks, and the times and figures that the lineup and the log are sent. Generated days compare all of these, and each refusal, with a plain model (src/routes.tests and src/model.tests).
+- A break's limits on when it starts and ends and how many there are, what its refusal says, and leaving breaks out of the time to spare, time over and time taken.
+- That missed stories don't stand in the way of a break, new hours, another newscast's airtime or "Close now".
+- Who may read what, inviting and disabling people, giving roles, and all that the page shows, including its warnings about extra time and a job that's running over. The page counts around breaks by itself for those, for the forecast and for a job's time left (site/src/break_times.stet).
 - People acting at once, stale screens, lost replies and crashes, which scenes cover.
 
 No table is private, since the whole newsroom may read all of its work. Email addresses are kept by Stet's accounts, and a test shows that reporters and editors can't tell what they are, from the lineup, the log or a refusal.
 
 ## Where things are
-- src/suite.stet is the plan, and the place to start reading. booking, progress and replanning change it.
+- src/suite.stet is the plan, and the place to start reading. booking, progress, replanning and break_planning change it, and break_time counts minutes around breaks.
 - src/state.stet is what's saved, and lists the rules for every change, which are written out in promises, logbook, rules and harms.
 - src/access.stet says who may do what. The page calls the files that src/routes.stet lists.
 - site/ is the page, which starts in site/src/app.stet. The .tests files are the tests.
 
-The page uses Stet's look, data table, dialogs, menus, toasts, tooltips and icons. It leaves out extra/sortable, since nobody may reorder the line by hand, and the combobox, since a day's few newscasts are better all in view with their room. The lineup is a list and not a data table, because it has one true order, and a heading even for a newscast with no stories.
+The page uses Stet's look, data table, dialogs, menus, toasts, tooltips and icons. It leaves out extra/sortable, since nobody may reorder the line by hand, and the combobox, since a day's few newscasts are better all in view with their room. The lineup is a list and not a data table, because it has one true order, and a heading even for a newscast with no stories. The few breaks are a list to match it.
 
 ## Putting it online
 Stet's pages are experimental, and `stet doc KNOWN.pages` lists their known bugs.
@@ -65,5 +69,6 @@ For a hosting service, run `stet release --verify --target x86_64-linux-gnu` and
 - HOST=0.0.0.0 serves other machines, and PORT is 8080 by default. HOSTS lists the names that people call it by, separated by commas, such as notes.example.com or a router's nas.lan or nas.fritz.box. The server refuses any other, apart from an address or a local name such as localhost.
 - STET_BEHIND_PROXY=https says that a proxy in front of it handles TLS. With no proxy, as on a local network, set it to `none`. Passwords and cookies then travel unencrypted.
 - DATA is the folder that it saves in, which has to be on a disk that lasts. After the first start, set DATA_THERE=1, so that it won't start empty if that disk is missing. Back it up with `out/backup --from FOLDER --to NEW_FOLDER`, and never with cp.
+- A release from before there were breaks won't open data that this one has saved, so back up before upgrading.
 - ADMIN_EMAIL and ADMIN_PASSWORD add an admin. Use an address that's yours, since its mail can reset the password. If no admin can sign in, a new address adds another.
 - SMTP is the mail relay's HOST:PORT, and SMTP_LOGIN is user:password@HOST if it needs a login. MAIL_FROM is the sender's address, and SITE_URL is where a mail's links lead.
