@@ -50,8 +50,14 @@ pub fn book(edit suite: Suite, request: Request, now: Minute) -> Story {
   }
 
   if suite.is_full() { fail Refusal.line_is_full }
-  proof room_is_exact(suite, request, now)
   room = suite.room(request.airs_at, now)
+  proof room_is_exact(suite, request, now)
+  prove every minutes: Minutes {
+    fits(suite, Request { ..request, minutes }, now) == (minutes <= room)
+  } by {
+    room_is_exact(suite, Request { ..request, minutes }, now)
+  }
+
   if request.minutes > room { fail Refusal.no_room(room) }
 
   story = request.with_ticket(suite.next_ticket)
@@ -236,12 +242,22 @@ spec fn finish_if_booked(suite: Suite, request: Request, now: Minute) -> Int {
 
 // When the line will have had this many working minutes.
 spec fn after_work(suite: Suite, minutes: Int, now: Minute) -> Int {
-  real_time(suite.breaks, work_clock(suite.breaks, suite.free_at(now)) + minutes)
+  real_time(suite.breaks, work_clock(suite.breaks, suite.spec_free_at(now)) + minutes)
 }
 
 // The number that a reporter is told is exact. Any request up to it is booked, and no longer one.
 pub proof fn room_is_exact(suite: Suite, request: Request, now: Minute) {
   claim is_accepted(suite, request, now) == (request.minutes <= suite.room(request.airs_at, now))
+
+  prove is_in_time(suite, request.airs_at, finish_if_booked(suite, request, now))
+    == (request.minutes
+      <= suite.minutes_until(request.airs_at, now) - suite.minutes_booked(request.airs_at, now))
+  prove every story in suite.waiting {
+    is_in_time(suite, story.airs_at, finish(suite, story, request.minutes, now))
+      == (request.minutes <= suite.spare(story, now))
+  } by {
+    spare_is_exact(suite, story, request.minutes, now)
+  }
 }
 
 proof fn room_in_place_is_exact(suite: Suite, story: Story, now: Minute) {
@@ -250,7 +266,12 @@ proof fn room_in_place_is_exact(suite: Suite, story: Story, now: Minute) {
     fits_in_place(suite, story, minutes, now) == (minutes <= suite.room_in_place(story, now))
   }
 
-  prove every other: Story { finish(suite, other, 0, now) == suite.ready_at(other, now) }
+  prove every other: Story, more: Int {
+    is_in_time(suite, other.airs_at, finish(suite, other, more, now))
+      == (more <= suite.spare(other, now))
+  } by {
+    spare_is_exact(suite, other, more, now)
+  }
 }
 
 proof fn room_to_move_is_exact(suite: Suite, position: Size, request: Request, now: Minute) {

@@ -66,6 +66,7 @@ pub fn Suite.free_at(self, now: Minute) -> Int {
   claim result >= now and result >= @hours.opens_at
   claim if @job is some(job) { result >= job.ready_at(@breaks, now) }
   claim result == now or result == @hours.opens_at or @job?.ready_at(@breaks, now) == result
+  claim result == @spec_free_at(now)
 
   max(@hours.opens_at, if @job is some(job) { job.ready_at(@breaks, now) } else { now })
 }
@@ -173,8 +174,11 @@ pub spec fn Suite.spec_ready_at(self, story: Story, now: Minute) -> Int {
 }
 
 spec fn Suite.work_clock_at_turn(self, story: Story, now: Minute) -> Int {
-  job_ends = if @job is some(job) { job.spec_ready_at(@breaks, now) } else { now }
-  work_clock(@breaks, max(@hours.opens_at, job_ends)) + @minutes_ahead(story, now)
+  work_clock(@breaks, @spec_free_at(now)) + @minutes_ahead(story, now)
+}
+
+pub spec fn Suite.spec_free_at(self, now: Minute) -> Int {
+  max(@hours.opens_at, if @job is some(job) { job.spec_ready_at(@breaks, now) } else { now })
 }
 
 // The plan never gives two stories the same minute.
