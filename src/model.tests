@@ -4,7 +4,7 @@
 pub const newscast_names: List<Text> = ["Eleven", "Noon", "Two", "Six"]
 
 // `newscast` is a position in `newscast_names`.
-pub data Item { ticket: Int, newscast: Int, minutes: Int }
+pub data Item { ticket: Int, slug: Text, newscast: Int, minutes: Int }
 pub data Planned { item: Item, starts_at: Int, ready_at: Int }
 pub data Logged { item: Item, minutes_taken: Int?, ending: Text }
 
@@ -105,7 +105,7 @@ pub fn Day.past_either(self, planned: Planned) -> Int {
 // ## Reporters
 
 pub fn Day.with_request(self, newscast: Int, minutes: Int) -> Day {
-  item = Item { ticket: @last_ticket + 1, newscast, minutes }
+  item = Item { ticket: @last_ticket + 1, slug: "Story {@last_ticket + 1}", newscast, minutes }
   Day { ..self, requests: @requests + [item], last_ticket: item.ticket }
 }
 
@@ -183,6 +183,7 @@ pub fn Day.move(edit self, item: Item, newscast: Int) {
     every_length.partition_point(minutes => @has_room_for(rest.with_request(newscast, minutes)))
   check_room(item.minutes, room, newscast)
   self = rest.with_request(newscast, item.minutes)
+  @requests[@requests.size - 1].slug = item.slug
   @log.push(Logged { item, minutes_taken: none, ending: "moved to {newscast_names[newscast]}" })
 }
 
@@ -288,11 +289,12 @@ fn Day.harm(self, next: Day) -> Text? {
   if @current_job() is some(job)
       and next.current_job() is some(later)
       and later.ready_at > job.ready_at {
-    return "That would put back “Story {job.item.ticket}”, which is being edited now."
+    return "That would put back “{job.item.slug}”, which is being edited now."
   }
 
   was = try @first_made_late(next)
-  "That would make “Story {was.item.ticket}” {if @past_either(was) > 0 { "even later" } else { "late" }}."
+  how = if @past_either(was) > 0 { "even later" } else { "late" }
+  "That would make “{was.item.slug}” {how}."
 }
 
 pub fn Day.longest_rest(self, was: Rest?, from: Int) -> Int {

@@ -109,6 +109,10 @@ test "every answer allows for breaks, whatever has become of them" {
   play(() => play_day(planned + started + [waited] + asked + [Step.pass_time(40), :finish]))
 }
 
+test "a break's refusal names a story that has been moved" {
+  play(() => play_day([:start_next, :move(0, 2), :add_break(:minutes_away(51), :one_too_many)]))
+}
+
 // `ids` are in the order of `newscast_names`.
 data Station { room: Newsroom, ids: List<Text> }
 
@@ -343,6 +347,7 @@ fn expect_log_as_modeled(room: Newsroom, day: Day) {
   shown = entries.map(entry => Logged {
     item: model.Item {
       ticket: entry.ticket,
+      slug: entry.slug,
       newscast: newscast_names.find(entry.newscast) else panic("no such newscast"),
       minutes: entry.minutes_booked,
     },
