@@ -1,14 +1,14 @@
 # Notes
 
 ## Open questions
-None.
+- **May a reporter's extra minutes make a story late?** The ticket counts them as the editor's are counted, and the editor's may. But it doesn't name rule 1, which leaves that to the editor alone, so the rule stands. A reporter's press is refused if it would make any story late or later, their own included, and they have to ask the editor. To allow it, rule 1 has to change.
 
 ## Rules that must always hold
-1. A new request never makes a story in line late, or a late one later, even when two reporters ask at once. Nor does a longer booking, a move to another newscast, a new airtime, new hours or a break. Only the clock can, or the editor's word that a job needs longer. A missed story isn't in line, and may be late when it rejoins.
+1. A new request never makes a story in line late, or a late one later, even when two reporters ask at once. Nor does a longer booking, a reporter's extra time, a move to another newscast, a new airtime, new hours or a break. Only the clock can, or the editor's word that a job needs longer. A missed story isn't in line, and may be late when it rejoins.
 2. A request is accepted only if it finishes in time, and so does every story that it pushes back. Otherwise, the reporter is told the most minutes that would fit.
 3. Work is lined up by airtime, and stories for the same newscast stay in the order they were requested.
 4. The suite has one job at a time, and only the story that's next in line can start, once the suite has opened. If its reporter doesn't turn up, the editor can drop it.
-5. A job that has started is never moved. It leaves the suite only by being finished, and adding or changing a break never puts it back.
+5. A job that has started is never moved, and adding time never changes its story, start time or booked minutes. It leaves the suite only by being finished, and adding or changing a break never puts it back.
 6. No story vanishes. One that's finished or dropped goes in the log, which says just what happened and is never rewritten.
 7. A story that has missed its newscast never delays another, and stays in view until someone deals with it.
 8. One story moved is one story booked.
@@ -21,7 +21,8 @@ None.
 | Ask for time, in their own name | yes | | | yes |
 | Change or move a waiting story | their own | | any | any |
 | Drop a waiting story | their own | any | any | any |
-| Start and finish jobs, and add time to one | | yes | | yes |
+| Start and finish jobs | | yes | | yes |
+| Add time to the job in the suite | their own | any | | any |
 | Add, change, end and remove breaks | | yes | yes | yes |
 | List newscasts and set the suite's hours | | | yes | yes |
 | See email addresses, invite reporters, and disable reporters and editors or withdraw their invitations | | | yes | yes |
@@ -34,7 +35,7 @@ Someone who isn't signed in sees nothing, and nobody joins without an invitation
 - A late story gets later if it would be ready further past the earlier of its airtime and closing time, or further past its airtime. So one that misses only closing time is never made to miss air.
 - A late story doesn't block a request that goes behind it, but no request may go ahead of it.
 - Plans are in whole minutes, and a minute that has begun is gone. At 9:00:20, the next story is planned for 9:01.
-- A job that runs over is taken to be about to finish, until the editor adds time to it. Requests are judged that way too, and meanwhile the request form warns that its times may slip.
+- A job that runs over is taken to be about to finish, until time is added to it. Requests are judged that way too, and meanwhile the request form warns that its times may slip.
 - A late story keeps its place up to and on the dot of its airtime. If it's still waiting after that, it's *missed*, and is no longer in line. A job that has started is never missed.
 - A missed story stays under its newscast, marked "Missed its newscast", with no start or ready time. It takes no minutes, is never up next, and can't be started. It can be renamed, shortened, moved or dropped, but not lengthened.
 - The wall display lists missed stories after those in line, and counts the ones that it has no room for. It has one row fewer during a break. The timeline leaves them out.
@@ -47,6 +48,9 @@ Someone who isn't signed in sees nothing, and nobody joins without an invitation
 - The suite has a closing time as well as an opening one. Requests are taken from when the hours are set until closing time. The editor can't start before opening time, but can work on after closing.
 - New hours have to respect a story that's left over after closing, if its newscast is yet to air.
 - The editor is asked before extra time makes a story late, the job itself included, or makes one that only ran past closing miss air. The question names each such story, going by the lineup on the editor's screen.
+- While a story is in the suite, its reporter's lineup has "Add 5 min" and "Add 15 min", even during a break or when the job is running over. The wall display never has them. A press that arrives after the job has finished is refused.
+- Extra minutes, whoever adds them, go on from the job's ready time, or from now if it's running over. A job can have up to a day of them, and the log still gives the minutes that were booked.
+- A reporter isn't asked, as the editor is. Their extra time is refused if it would make their job or a story in line late or later, and missed stories never stand in the way. The refusal names the first such story in the order of work, and gives the most minutes that would fit.
 - Start, Finish and extra time can't be undone.
 - There's one line, which carries on past midnight, so tonight's suite can edit for tomorrow morning's newscast.
 - "Close now" is refused while a job is in the suite or a story is in line. Missed stories don't count.
@@ -56,7 +60,7 @@ Someone who isn't signed in sees nothing, and nobody joins without an invitation
 - The log is kept for ever, in memory.
 - Times are shown in the time zone of the reader's device, but go by the server's clock.
 - Inviting someone again, before they've accepted, sends them a new link. They keep their role if a producer does it, and get the one on the form if an admin does.
-- A reporter who's given another role can still change, move and drop the stories that they have in line.
+- A reporter who's given another role can still change, move and drop the stories that they have in line, and add time to their own job.
 - If someone else drops a reporter's story, the reporter's lineup says so for an hour.
 
 ### Breaks
@@ -67,7 +71,7 @@ Someone who isn't signed in sees nothing, and nobody joins without an invitation
 - A story that reaches a break pauses there, and resumes when it ends. One that would begin during a break, or on the dot of its start, begins at its end. One that finishes on the dot of its start is ready then.
 - Every planned time, room, forecast, refusal and question allows for breaks. Time to spare leaves out their minutes, but lateness is by the clock.
 - Adding or changing a break is refused if it would make a story in line late or later, or put back the ready time of the job in the suite, even one with time to spare. Missed stories never stand in the way. The refusal names the first such story in the order of work, and gives the longest break that would be accepted from that start, or says that none would.
-- During a break, the editor can finish a job or add time to it. A break's minutes never count as time used, as running over, or as time taken in the log, and extra minutes skip them. A job with no minutes left is still taken to be about to finish.
+- During a break, a job can be finished or given more time. A break's minutes never count as time used, as running over, or as time taken in the log, and extra minutes skip them. A job with no minutes left is still taken to be about to finish.
 - During a break, the lineup and the wall display show its name and when the editor is back. If other breaks follow with no gap, that's when the last of them ends.
-- The lineup lists the breaks of the next 24 hours, and those who may change them can reach later ones too. It says which breaks a story pauses for, and the timeline shades them.
+- The lineup lists the breaks of the next 24 hours, and those who may change them can reach later ones too. It says which breaks a story pauses for, and the timeline shades them without covering a story's name. Each break in the list takes one line where there's room.
 - Breaks aren't entries in the log, and "Repeat" doesn't copy them.
