@@ -15,12 +15,17 @@ pub fn permit(user: User, duty: Duty) {
 
 table whose_duty(duty: Duty) -> Str {
   :request_time => "Only a reporter can ask for edit time."
-  :run_suite    => "Only the video editor can start, extend or finish a job."
+  :run_suite    => "Only the video editor can start or finish a job."
   :plan_day     => "Only a producer can set the newscasts and the suite's hours."
   :plan_breaks  => "Only the video editor or a producer can plan breaks."
 }
 
 pub fn is_own(user: User, story: Story) -> Bool { story.reporter_id == user.id }
+
+// For the story that's in the suite. The lineup asks this too.
+pub fn may_add_time(user: User, story: Story) -> Bool {
+  is_own(user, story) or has_duty(user, :run_suite)
+}
 
 pub type StoryAction = change | drop
 

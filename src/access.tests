@@ -31,7 +31,7 @@ test "someone who tries another's job is told whose it is" with scenarios {
     expect room.ed.send(ask_for("Storm", room.noon, 30)) fails e
       and e.message == "Only a reporter can ask for edit time."
     expect start_next(room.pat) fails e
-      and e.message == "Only the video editor can start, extend or finish a job."
+      and e.message == "Only the video editor can start or finish a job."
     expect list_newscast(room.ann, "Late", at("23:00")) fails e
       and e.message == "Only a producer can set the newscasts and the suite's hours."
     expect room.bo.send(Server.requests.drop(Seen.of(next_booking(room.bo)))) fails e
@@ -109,7 +109,7 @@ const open_to_visitors = """
 
 const open_to_all = """
   {open_to_visitors} /_calls/account/* /_calls/board/* /_calls/history/* /_calls/hours/current
-  /_calls/requests/change /_calls/requests/move /_calls/requests/drop
+  /_calls/requests/change /_calls/requests/move /_calls/requests/drop /_calls/work/add_time
   """
 
 const not_for_visitors = "/_calls/* except {open_to_visitors}"

@@ -70,7 +70,7 @@ fn is_same_request(was: Story, story: Story) -> Bool {
 }
 
 // Whether a job that had started is still in the suite as it was, or else has left it empty. Its
-// airtime follows its newscast's, and the editor may add time to it.
+// airtime follows its newscast's, and time may be added to it.
 pub fn leaves_job_in_place(before: Suite, after: Suite) -> Bool {
   was = before.job else return true
   job = after.job else return true
@@ -110,7 +110,7 @@ pub fn breaks_leave_job_on_time(before: Suite, after: Suite, now: Minute) -> Boo
   job.ready_at(after.breaks, now) <= job.ready_at(before.breaks, now)
 }
 
-// Whether all that has changed is how long the editor expects the job to take.
+// Whether all that has changed is how long the job is expected to take.
 pub fn only_adds_time(before: Suite, after: Suite) -> Bool {
   was = before.job else return false
   job = after.job else return false

@@ -22,9 +22,15 @@ fn explain(suite: Suite, story: Story, now: Minute) -> Text {
   "That would make “{story.slug}” {how}. Shorten, move or drop it first."
 }
 
-// What a refused change would have made this waiting story.
+// What a refused change would have made this story, which is waiting or being edited.
 pub fn how_late(suite: Suite, story: Story, now: Minute) -> Text {
-  if suite.spare(story, now) < 0 { "even later" } else { "late" }
+  is_late = if suite.job is some(job) and job.story.ticket == story.ticket {
+    job.ready_at(suite.breaks, now) > suite.deadline(story.airs_at)
+  } else {
+    suite.spare(story, now) < 0
+  }
+
+  if is_late { "even later" } else { "late" }
 }
 
 // The suite as it would be if this newscast aired at another time.

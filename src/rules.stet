@@ -1,6 +1,7 @@
 // Who may change what, as tests on a change from one State to the next.
 import server/saved_state { Tx }
 import ./logbook
+import ./promises
 import ./roles
 import ./roles { Duty }
 import ./state { State }
@@ -29,9 +30,20 @@ pub fn may_set_breaks(before: Suite, after: Suite, tx: Tx) -> Bool {
 }
 
 pub fn may_set_job(before: Suite, after: Suite, tx: Tx) -> Bool {
-  same_work = after.job?.started_at == before.job?.started_at
-    and after.job?.extra_minutes == before.job?.extra_minutes
-  same_work or has_duty(tx, :run_suite)
+  after.job?.started_at == before.job?.started_at or has_duty(tx, :run_suite)
+}
+
+pub fn may_set_extra_time(before: Suite, after: Suite, tx: Tx) -> Bool {
+  was = before.job else return true
+  job = after.job else return true
+  job.extra_minutes == was.extra_minutes
+    or has_duty(tx, :run_suite)
+    or (job.extra_minutes > was.extra_minutes and was.story.reporter_id == tx.user_id)
+}
+
+// Whether this is just the editor's word that the job needs longer, which may make stories late.
+pub fn is_editors_extra_time(before: Suite, after: Suite, tx: Tx) -> Bool {
+  has_duty(tx, :run_suite) and promises.only_adds_time(before, after)
 }
 
 pub fn may_write_stories(before: Suite, after: Suite, tx: Tx) -> Bool {

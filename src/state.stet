@@ -128,6 +128,11 @@ pub State is saved_state.Stored {
     kept_may_run = tx.keeps_rule("only the editor runs the suite", may_run)
     proved require kept_may_run
 
+    may_extend = rules.may_set_extra_time(before.suite, after.suite, tx)
+    kept_may_extend =
+      tx.keeps_rule("only its reporter or the editor adds time to a job", may_extend)
+    proved require kept_may_extend
+
     may_write = rules.may_write_stories(before.suite, after.suite, tx)
     kept_may_write =
       tx.keeps_rule("only its reporter or a producer books or changes a story", may_write)
@@ -147,8 +152,8 @@ pub State is saved_state.Stored {
 
     // What the suite has promised.
     now = clock.round_up(tx.now)
-    only_adds_time = promises.only_adds_time(before.suite, after.suite)
-    nothing_late = promises.makes_nothing_late(before.suite, after.suite, now) or only_adds_time
+    is_excused = rules.is_editors_extra_time(before.suite, after.suite, tx)
+    nothing_late = promises.makes_nothing_late(before.suite, after.suite, now) or is_excused
     kept_nothing_late = tx.keeps_rule("no change makes a story late", nothing_late)
     proved require kept_nothing_late
 
@@ -198,7 +203,7 @@ pub State is saved_state.Stored {
       proved require if before.is_valid() { after.is_valid() }
       proved require if before.is_valid() { harms.plans_in_request_order(after, now) }
       proved require if before.is_valid() { harms.starts_in_request_order(before, after) }
-      proved require if before.is_valid() and not only_adds_time {
+      proved require if before.is_valid() and not is_excused {
         harms.costs_no_story_its_newscast(before, after, now)
       }
     }

@@ -2,7 +2,7 @@
 // would notice if a rule were weakened or removed.
 
 import ./break_time { breaks_at }
-import ./story { Job, Minutes }
+import ./story { ExtraMinutes, Job, Minutes }
 import ./suite { story_for, suite_with }
 import ./replanning
 
@@ -224,6 +224,38 @@ test "the editor's extra time may make a story late, but nothing else that comes
     db.suite.job = longer
     db.suite.breaks = breaks_at([(150, 1)])
   }) == "no change makes a story late"
+}
+
+fn set_extra_minutes(edit db: State, minutes: ExtraMinutes) {
+  if edit db.suite.job is some(job) { job.extra_minutes = minutes }
+}
+
+test "only its reporter or the editor adds time to a job" {
+  rule = "only its reporter or the editor adds time to a job"
+  var before = busy_state()
+  set_extra_minutes(edit before, 5)
+  expect broken_from(before, each(Role.all), db => set_extra_minutes(edit db, 6)) is none
+  expect broken_from(before, :reporter, db => set_extra_minutes(edit db, 4)) == rule
+
+  if edit before.suite.job is some(job) { job.story.reporter_id = "bo" }
+  role = each(Role.all)
+  expect broken_from(before, role, db => set_extra_minutes(edit db, 6))
+    == if role is :editor | :admin { none } else { some(Text(rule)) }
+}
+
+test "a reporter's extra time makes no story late, not even their own" {
+  (role, rule) = (each(Role.reporter, Role.producer), "no change makes a story late")
+  var before = busy_state()
+  expect broken_from(before, role, db => set_extra_minutes(edit db, 20)) is none
+  expect broken_from(before, role, db => set_extra_minutes(edit db, 21)) == rule
+  before.suite.waiting.clear()
+  expect broken_from(before, role, db => set_extra_minutes(edit db, 80)) is none
+  expect broken_from(before, role, db => set_extra_minutes(edit db, 81)) == rule
+}
+
+test "a reporter can't finish their own job" {
+  expect broken_from(busy_state(), :reporter, db => finish_job(edit db))
+    == "only the editor runs the suite"
 }
 
 test "no break puts back a job that has started, even one with time to spare" {

@@ -45,7 +45,7 @@ pub fn Story.planned_minutes(self, now: Minute) -> Int {
 
 pub type ExtraMinutes = Int where 0 <= it <= 24 * 60
 
-// A story that the editor has started. `extra_minutes` is what they've added to its booking.
+// A story that the editor has started. `extra_minutes` is what has been added to its booking.
 pub data Job { story: Story, started_at: Moment, extra_minutes: ExtraMinutes = 0 }
 
 // When its minutes run out. Those of a break don't count, here or below.

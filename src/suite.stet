@@ -164,6 +164,17 @@ pub fn Suite.room_in_place(self, story: Story, now: Minute) -> Int {
   max(0, story.minutes + change)
 }
 
+// The most minutes that the job could be given, with neither it nor a story in line made late or
+// later. A line that's waiting for opening time isn't put back until the job reaches that.
+pub fn Suite.room_to_extend(self, job: Job, now: Minute) -> Int {
+  ready_at = job.ready_at(@breaks, now)
+  own_room = working_minutes(@breaks, ready_at, @deadline(job.story.airs_at))
+  idle = working_minutes(@breaks, ready_at, @free_at(now))
+  in_line = @waiting.filter(story => not story.is_missed(now))
+  least_spare = in_line.map(story => @spare(story, now)).min() else own_room
+  max(0, min(own_room, idle + max(0, least_spare)))
+}
+
 // These are the same times, for a claim that can't suppose that code returns.
 pub spec fn Suite.spec_starts_at(self, story: Story, now: Minute) -> Int {
   real_time(@breaks, @work_clock_at_turn(story, now) + 1) - 1

@@ -1,13 +1,18 @@
-// The video editor's part: starting jobs, adding time to them and finishing them.
+// Starting jobs, adding time to them and finishing them. That's the video editor's part, though a
+// reporter may add time to their own.
 import calls { Seen }
 import server/backend { Tx, User }
 import ./access
 import ./board
 import ./board { Booking }
 import ./clock
+import ./clock { Minute }
 import ./progress
+import ./promises
+import ./replanning
 import ./state { State }
 import ./story { Job, Minutes, Ticket }
+import ./suite { Suite }
 
 export mutation start(user: User, edit db: State, edit tx: Tx, seen: Seen<Booking>) {
   access.permit(user, :run_suite)
@@ -19,12 +24,29 @@ export mutation start(user: User, edit db: State, edit tx: Tx, seen: Seen<Bookin
   seen.check_unchanged(board.booking(current_job(db, ticket).story))
 }
 
-// This is the one change that may make stories late, since it only reports what's happening.
+// From the editor, this is the one change that may make stories late, since it only reports what's
+// happening. From a reporter it's a request, and has to fit like any other.
 export mutation add_time(user: User, edit db: State, edit tx: Tx, ticket: Int, more: Minutes) {
-  access.permit(user, :run_suite)
+  job = current_job(db, ticket)
+  if not access.may_add_time(user, job.story) {
+    fail calls.forbidden("Only its reporter or the video editor can add time to a job.")
+  }
+
   now = clock.round_up(tx.now)
-  db.suite.job = progress.extended(current_job(db, ticket), more, db.suite.breaks, now)
-    else fail calls.invalid("That job is a day over its booking. Please mark it finished.")
+  runs_suite = access.has_duty(user, :run_suite)
+  longer = progress.extended(job, more, db.suite.breaks, now) else {
+    advice = if runs_suite { "Please mark it finished." } else { "Ask the editor to finish it." }
+    fail calls.invalid("That job is a day over its booking. {advice}")
+  }
+
+  if not runs_suite {
+    room = db.suite.room_to_extend(job, now)
+    if more > room {
+      fail calls.invalid("{harm(db.suite, longer, now)} {offer(room)}")
+    }
+  }
+
+  db.suite.job = longer
 }
 
 export mutation finish(user: User, edit db: State, edit tx: Tx, ticket: Int) {
@@ -49,4 +71,16 @@ fn explain(obstacle: progress.Obstacle) -> Text {
     :missed(story) => "“{story.slug}” has missed its newscast. It has to be moved or dropped."
     :out_of_turn(next) => "“{next.slug}” is next in line now."
   }
+}
+
+fn offer(room: Int) -> Text {
+  if room == 0 { return "No more minutes would fit." }
+  "Only {room} more {if room == 1 { "minute" } else { "minutes" }} would fit."
+}
+
+fn harm(suite: Suite, longer: Job, now: Minute) -> Text {
+  proposed = Suite { ..copy suite, job: longer }
+  story = promises.first_made_late(suite, proposed, now) else panic("one was made late")
+  how = replanning.how_late(suite, story, now)
+  "That would make “{story.slug}” {how}, so ask the editor."
 }

@@ -1,0 +1,100 @@
+// A reporter adds time to their own job.
+import zone
+import server/scenarios { TestClient }
+import ./main { play }
+import ./newsroom {
+  Newsroom, add_break, ask_for, at, finish_job, line, open_newsroom, set_hours, start_next,
+  wait_for_dot,
+}
+import ./people { invited }
+import ./requests
+import ./board
+import ./work
+
+with scenarios
+
+// Ann's Fire has ticket 1, and is in the suite until 09:31. Bo's Vote is next, and both are for
+// Noon.
+fn fire_then_vote(vote_minutes: requests.Minutes) -> Newsroom {
+  room = open_newsroom()
+  _ = room.ann.send(ask_for("Fire", room.noon, 30))
+  _ = room.bo.send(ask_for("Vote", room.noon, vote_minutes))
+  start_next(room.ed)
+  room
+}
+
+fn job_ready(person: TestClient) -> Text {
+  job = person.send(Server.board.current()).job else panic("the suite is idle")
+  zone.format("%H:%M", job.slot.ready_at)
+}
+
+// What Ann is told, when these minutes are refused and nothing changes.
+fn refusal(room: Newsroom, more: requests.Minutes) -> Text {
+  before = room.ann.send(Server.board.current())
+  room.ann.send(Server.work.add_time(1, more)) catch e {
+    expect e.kind is :invalid and room.ann.send(Server.board.current()) == before
+    return e.message
+  }
+
+  panic("it was accepted")
+}
+
+test "a reporter gets the minutes that another story can spare, and no more" {
+  play(() => {
+    room = fire_then_vote(143)
+    expect refusal(room, 7)
+      == "That would make “Vote” late, so ask the editor. Only 6 more minutes would fit."
+    room.ann.send(Server.work.add_time(1, 5))
+    expect refusal(room, 5).ends_with("Only 1 more minute would fit.")
+    room.ann.send(Server.work.add_time(1, 1))
+    expect job_ready(room.bo) == "09:37" and line(room.bo) == ["09:37 Vote"]
+    expect refusal(room, 1).ends_with("No more minutes would fit.")
+
+    room.ed.send(Server.work.add_time(1, 5))
+    expect refusal(room, 1).starts_with("That would make “Vote” even later")
+  })
+}
+
+test "a reporter can't make their own job late or later" {
+  play(() => {
+    room = open_newsroom()
+    (newscast, closes_at) = each((copy room.noon, "23:00"), (copy room.six, "12:00"))
+    set_hours(room.pat, at("09:00"), at(closes_at))
+    _ = room.ann.send(ask_for("Fire", newscast, 170))
+    start_next(room.ed)
+    expect refusal(room, 15)
+      == "That would make “Fire” late, so ask the editor. Only 9 more minutes would fit."
+    room.ed.send(Server.work.add_time(1, 15))
+    expect refusal(room, 5)
+      == "That would make “Fire” even later, so ask the editor. No more minutes would fit."
+  })
+}
+
+test "a job can't be given more than a day, whoever asks" {
+  play(() => {
+    room = fire_then_vote(20)
+    for _ in 0..3 { room.ed.send(Server.work.add_time(1, 480)) }
+    expect refusal(room, 1) == "That job is a day over its booking. Ask the editor to finish it."
+    expect room.ed.send(Server.work.add_time(1, 1)) fails e
+      and e.message == "That job is a day over its booking. Please mark it finished."
+  })
+}
+
+test "only its reporter, the editor or an admin adds time, and a reporter can't finish" {
+  play(() => {
+    room = fire_then_vote(20)
+    for person in [copy room.bo, copy room.pat] {
+      expect person.send(Server.work.add_time(1, 5)) fails e
+        and e.kind is :forbidden
+        and e.message == "Only its reporter or the video editor can add time to a job."
+    }
+
+    expect room.bo.send(Server.work.add_time(2, 5)) fails e
+      and e.message == "That story isn't being edited now."
+    expect finish_job(room.ann) fails e and e.kind is :forbidden
+    expect job_ready(room.ann) == "09:31"
+
+    invited("al", :admin).0.send(Server.work.add_time(1, 150))
+    expect room.bo.send(Server.board.current()).line[0].outlook == :misses_air(21)
+  })
+}
