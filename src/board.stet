@@ -35,7 +35,7 @@ pub data Listing {
 pub data Slot { story: Listing, starts_at: Moment, ready_at: Moment, outlook: Outlook }
 
 // The story in the suite. `minutes_over` is how far it has run past its expected finish.
-pub data Job { slot: Slot, minutes_over: Int }
+pub data Job { slot: Slot, minutes_over: Int, may_add_time: Bool }
 
 // `room` is the most minutes that a new request could have, and `next_start` is when it would
 // start.
@@ -96,6 +96,7 @@ fn job(db: State, user: User, saved: story.Job, now: Minute) -> Job {
   Job {
     slot: slot(db, user, saved.story, saved.started_at, saved.ready_at(db.suite.breaks, now)),
     minutes_over: saved.minutes_over(db.suite.breaks, now),
+    may_add_time: access.may_add_time(user, saved.story),
   }
 }
 

@@ -51,7 +51,11 @@ view LineupScreen() at "/" in Shell {
   }
   <div class.with-aside={@may_request}>
     <div class="stack">
-      <SuitePanel board={@board} may_run={@me.duties.has(:run_suite)}/>
+      <SuitePanel
+        board={@board}
+        may_run={@me.duties.has(:run_suite)}
+        may_add_time={@board.job?.may_add_time == true}
+      />
       <Timeline board={@board}/>
       <BreakList board={@board} may_change={@me.duties.has(:plan_breaks)}/>
       <Line board={@board} may_plan={@may_plan}/>

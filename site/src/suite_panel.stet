@@ -1,4 +1,5 @@
-// What's in the suite now, and what's next. The editor works from here.
+// What's in the suite now, and what's next. The editor works from here, and a reporter can add time
+// to their own job.
 import calls
 import icons { Icon }
 import widgets/dialog
@@ -11,7 +12,7 @@ import ./times
 
 const extensions: List<Minutes> = [5, 15]
 
-pub view SuitePanel(board: Board, may_run: Bool) {
+pub view SuitePanel(board: Board, may_run: Bool, may_add_time: Bool) {
   live current_break = board.breaks.first_where(pause => pause.stage is :under_way)
 
   <div class="panel dark">
@@ -24,8 +25,8 @@ pub view SuitePanel(board: Board, may_run: Bool) {
     <div class="current">
       if board.job is some(job) {
         <CurrentJob job={job} breaks={board.breaks} now={board.now}/>
-        if may_run {
-          <JobButtons job={job.slot} line={board.line} breaks={board.breaks}/>
+        if may_add_time {
+          <JobButtons job={job.slot} line={board.line} breaks={board.breaks} may_run={may_run}/>
         }
       } else {
         <p class="tally">"In the suite"</p>
@@ -104,13 +105,15 @@ view StartButton(booking: Booking) {
   </div>
 }
 
-view JobButtons(job: Slot, line: List<Slot>, breaks: List<Pause>) {
+view JobButtons(job: Slot, line: List<Slot>, breaks: List<Pause>, may_run: Bool) {
   live booking = job.story.booking
 
   fn add_time(more: Minutes) {
     ticket = @booking.ticket
     warnings = warnings_for(job, line, breaks, more)
-    if not warnings.is_empty() {
+
+    // Only the editor can go ahead anyway. The server tells a reporter what would fit.
+    if may_run and not warnings.is_empty() {
       (question, detail) = ("Add {more} minutes?", warnings.join(" "))
       if not await dialog.confirm(question, detail: detail, accept: "Add them anyway") { return }
     }
@@ -119,13 +122,15 @@ view JobButtons(job: Slot, line: List<Slot>, breaks: List<Pause>) {
   }
 
   <div class="buttons">
-    <button
-      class="primary"
-      aria-label="Finish {@booking.slug}"
-      on.click={await Server.work.finish(@booking.ticket)}
-    >
-      <Icon name={icons.check}/>"Finish"
-    </button>
+    if may_run {
+      <button
+        class="primary"
+        aria-label="Finish {@booking.slug}"
+        on.click={await Server.work.finish(@booking.ticket)}
+      >
+        <Icon name={icons.check}/>"Finish"
+      </button>
+    }
     for more in extensions {
       <button on.click={await add_time(more)}>"Add {more} min"</button>
     }

@@ -20,7 +20,7 @@ view WallScreen() at "/wall" in Layout {
   <title>"Wall display"</title>
   <main class="wall dark">
     <Masthead title="Edit suite" board={@board}/>
-    <SuitePanel board={@board} may_run={false}/>
+    <SuitePanel board={@board} may_run={false} may_add_time={false}/>
     <ol>
       for slot in @slots key slot.story.booking.ticket {
         <li>
