@@ -1,10 +1,11 @@
 // A reporter adds time to their own job.
+import tasks
 import zone
 import server/scenarios { TestClient }
+import ./account { signed_in }
 import ./main { play }
 import ./newsroom {
-  Newsroom, add_break, ask_for, at, finish_job, line, open_newsroom, set_hours, start_next,
-  wait_for_dot,
+  Newsroom, ask_for, at, finish_job, line, open_newsroom, set_hours, start_next, wait_for_dot,
 }
 import ./people { invited }
 import ./requests
@@ -96,5 +97,51 @@ test "only its reporter, the editor or an admin adds time, and a reporter can't 
 
     invited("al", :admin).0.send(Server.work.add_time(1, 150))
     expect room.bo.send(Server.board.current()).line[0].outlook == :misses_air(21)
+  })
+}
+
+test "a reporter who's made a producer can still add time to their own job, if it fits" {
+  play(() => {
+    room = open_newsroom()
+    (cy, cy_id) = invited("cy")
+    _ = cy.send(ask_for("Fire", room.noon, 170))
+    start_next(room.ed)
+    signed_in("admin").send(Server.people.set_role(cy_id, :producer))
+    producer = signed_in("cy")
+    producer.send(Server.work.add_time(1, 5))
+    expect producer.send(Server.work.add_time(1, 5)) fails e and e.message.contains("Only 4 more")
+  })
+}
+
+test "a reporter and the editor who add time at once both get it" {
+  set_time_limit(5m)
+  play(() => {
+    room = fire_then_vote(20)
+    wait_for_dot("09:20")
+    simulate(only: [], () => {
+      people = [copy room.ann, copy room.ed]
+      statuses = tasks.map_index(2, i => people[i].post_call(Server.work.add_time(1, 5)).status())
+      expect statuses == [200, 200]
+      expect job_ready(room.bo) == "09:41" and line(room.bo) == ["09:41 Vote"]
+    })
+  })
+}
+
+test "of extra time and a request that arrive at once and can't both fit, just one is accepted" {
+  set_time_limit(5m)
+  play(() => {
+    room = fire_then_vote(129)
+    simulate(only: [], () => {
+      [extra, request] = tasks.map_index(2, i => {
+        if i == 0 { return room.ann.post_call(Server.work.add_time(1, 15)) }
+        room.bo.post_call(ask_for("Storm", room.noon, 10))
+      }) else never
+
+      if extra.status() == 200 {
+        expect request.contains("Only 5 minutes") and line(room.bo) == ["09:46 Vote"]
+      } else {
+        expect extra.contains("Only 10 more") and line(room.bo) == ["09:31 Vote", "11:40 Storm"]
+      }
+    })
   })
 }

@@ -187,6 +187,27 @@ pub fn Day.move(edit self, item: Item, newscast: Int) {
   @log.push(Logged { item, minutes_taken: none, ending: "moved to {newscast_names[newscast]}" })
 }
 
+fn Day.with_more_time(self, job: Planned, minutes: Int) -> Day {
+  Day { ..self, job_minutes: @working_minutes(job.starts_at + 1, job.ready_at) + minutes }
+}
+
+pub fn Day.room_for_more(self, job: Planned) -> Int {
+  every_length.partition_point(minutes => @first_made_late(@with_more_time(job, minutes)) is none)
+}
+
+pub fn Day.add_own_time(edit self, job: Planned, minutes: Int) {
+  var next = copy self
+  next.add_time(job, minutes)
+  if @first_made_late(next) is some(was) {
+    how = if @past_either(was) > 0 { "even later" } else { "late" }
+    room = @room_for_more(job)
+    offer = if room == 0 { "No more" } else { "Only {room} more" }
+    fail Refused { words: "“{was.item.slug}” {how}, so ask the editor. {offer} minute" }
+  }
+
+  self = next
+}
+
 pub fn Day.drop(edit self, item: Item) {
   self = @without(item)
   @log.push(Logged { item, minutes_taken: none, ending: "dropped by ed" })
@@ -206,7 +227,7 @@ pub fn Day.start(edit self, item: Item) {
 }
 
 pub fn Day.add_time(edit self, job: Planned, minutes: Int) {
-  total = @working_minutes(job.starts_at + 1, job.ready_at) + minutes
+  total = @with_more_time(job, minutes).job_minutes
   if total - job.item.minutes > 24 * 60 { fail Refused { words: "a day over its booking" } }
   @job_minutes = total
 }

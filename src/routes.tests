@@ -32,6 +32,7 @@ type Step =
   | start_next
   | finish
   | add_time(minutes: Length)
+  | add_own_time(amount: Amount)
   | retime(newscast: Pick, airs_at: Quarter)
   | set_hours(opens_at: Quarter, closes_at: Quarter)
   | add_break(start: Start, amount: Amount)
@@ -109,6 +110,24 @@ test "every answer allows for breaks, whatever has become of them" {
   play(() => play_day(planned + started + [waited] + asked + [Step.pass_time(40), :finish]))
 }
 
+// The job has time left, is paused or is running over, and then it's late or has missed stories.
+test "a reporter's extra time is answered as in the model, whatever the line is like" {
+  set_time_limit(5m)
+  line: List<Step> = each(
+    [Step.ask(2, :all_that_fit), :start_next],
+    [Step.ask(0, :minutes(20)), :add_break(:minutes_away(10), :minutes(25)), :start_next],
+    [Step.move(1, 2), :start_next, :set_hours(12 * 4, 15 * 4)],
+    [Step.move(1, 2), :start_next, :set_hours(12 * 4 + 3, 15 * 4), :retime(1, 15 * 4)],
+    [Step.start_next, :retime(1, 15 * 4), :ask(0, :minutes(5))],
+  )
+
+  waited: List<Step> =
+    each([], [Step.pass_time(each(20, 55, 115))], [:pass_time(5), :pass_time(120)])
+  asked =
+    [Amount.one_too_many, :minutes(5), :all_that_fit, :minutes(1)].map(it => Step.add_own_time(it))
+  play(() => play_day(line + waited + asked))
+}
+
 test "a break's refusal names a story that has been moved" {
   play(() => play_day([:start_next, :move(0, 2), :add_break(:minutes_away(51), :one_too_many)]))
 }
@@ -127,7 +146,7 @@ fn play_day(steps: [Step]) {
     expect_orderly(after)
     if before.job is some(job) and step is not :finish {
       expect after.job?.slot.starts_at == job.slot.starts_at
-      if step is not :add_time(_) | :pass_time(_) {
+      if step is not :add_time(_) | :add_own_time(_) | :pass_time(_) {
         expect after.job is some(still) and still.slot.ready_at <= job.slot.ready_at
       }
     }
@@ -185,6 +204,12 @@ fn take_step(station: Station, edit day: Day, board: Board, step: Step) {
       job = day.current_job() else return
       reply = room.ed.post_call(Server.work.add_time(job.item.ticket, minutes))
       expect_same_answer(reply, () => day.add_time(job, minutes))
+    }
+    :add_own_time(amount) => {
+      job = day.current_job() else return
+      minutes = minutes_for(amount, day.room_for_more(job))
+      reply = room.ann.post_call(Server.work.add_time(job.item.ticket, minutes))
+      expect_same_answer(reply, () => day.add_own_time(job, minutes))
     }
     :retime(newscast, quarter) => {
       name = newscast_names[newscast]
