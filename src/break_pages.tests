@@ -257,3 +257,22 @@ test "the timeline shades the breaks that are on its scale, under its line for n
     expect tab.count(css(".bar ~ .shade ~ .now:last-child")) == 1
   })
 }
+
+test "on the timeline, a story's name is in front of a break that it pauses for" {
+  set_time_limit(2m)
+  play(() => {
+    room = open_newsroom()
+    room.ed.send(add_break("Meeting", at("09:02"), 90))
+    _ = room.ann.send(ask_for("Warehouse fire", room.noon, 30))
+    tab = room.ann.open_tab("/")
+    tab.resize(1280, 800)
+    expect tab.bounding_box(css(".slug")).overlaps(tab.bounding_box(css(".shade")))
+
+    // The pointer reaches whatever is in front.
+    tab.hover(css(".slug"))
+    expect becomes_true(
+      3s,
+      () => texts(tab, "[role=tooltip]") == ["Warehouse fire (ann), 9:01 AM to 11:01 AM"],
+    )
+  })
+}

@@ -5,11 +5,11 @@
 .hours { position: relative; height: 1.5em }
 .hours span { position: absolute; color: var(--muted-foreground); font-size: 0.75em; white-space: nowrap }
 
-.track { position: relative; height: 2em }
+.track { position: relative; height: 2em; isolation: isolate }
 .track > span { position: absolute }
 .before-air { inset-block: 0.2em; left: 0; background: var(--muted) }
 .tick { inset-block: 0; border-left: 1px solid var(--border) }
-.now { inset-block: 0; border-left: 2px solid #ff3b30 }
+.now { z-index: 1; inset-block: 0; border-left: 2px solid #ff3b30 }
 
 /* A bar shows faintly through this, where its story is paused. */
 .shade {
@@ -19,16 +19,21 @@
     color-mix(in oklab, var(--card) 65%, transparent);
 }
 
-.flag { inset-block: 0.2em; width: 0.7em; border-left: 2px solid var(--foreground) }
+.flag { z-index: 1; inset-block: 0.2em; width: 0.7em; border-left: 2px solid var(--foreground) }
 .flag::after {
   content: ""; display: block; width: 0.6em; height: 0.7em;
   background: var(--foreground); clip-path: polygon(0 0, 100% 50%, 0 100%);
 }
 
 .bar {
-  inset-block: 0.27em; min-width: 3px; overflow: hidden; border-radius: 0.35em; outline: 1px solid var(--card);
+  display: flex; align-items: center; inset-block: 0.27em; min-width: 3px; overflow: hidden; border-radius: 0.35em; outline: 1px solid var(--card);
   background: color-mix(in oklab, var(--primary-text) 32%, var(--card)); color: var(--foreground);
-  font-size: 0.75em; font-weight: 550; line-height: 2.1em; text-indent: 0.5em; text-overflow: ellipsis; white-space: nowrap;
+  font-size: 0.75em; font-weight: 550;
+}
+/* The name stands on a strip of its bar's color, above any break's shading. */
+.slug {
+  z-index: 1; overflow: hidden; margin-inline-start: 0.2em; padding-inline: 0.3em; border-radius: 0.25em;
+  background: inherit; line-height: 1.35; text-overflow: ellipsis; white-space: nowrap;
 }
 .bar.mine { background: var(--primary); color: var(--primary-foreground) }
 .bar.started { background: var(--foreground); color: var(--card) }
@@ -38,5 +43,5 @@
   .lane { grid-template-columns: 5.5em minmax(0, 1fr); gap: 0.25em }
   .name { font-size: 0.75em }
   .hours span:not(:nth-child(3n + 1)) { display: none }
-  .bar { text-indent: 100%; text-overflow: clip }
+  .slug { display: none }
 }

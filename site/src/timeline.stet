@@ -77,7 +77,7 @@ view Bar(slot: Slot, scale: Scale, is_started: Bool) {
     style.width="{scale.percent(slot.ready_at) - @left}%"
     data-tip="{slot.story.booking.slug} ({slot.story.reporter}), {@span}"
   >
-    {slot.story.booking.slug}
+    <span class="slug">{slot.story.booking.slug}</span>
   </span>
 }
 
