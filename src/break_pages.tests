@@ -276,3 +276,21 @@ test "on the timeline, a story's name is in front of a break that it pauses for"
     )
   })
 }
+
+test "a break takes one line where there's room, and wraps on a phone" {
+  set_time_limit(2m)
+  play(() => {
+    room = open_newsroom()
+    room.ed.send(add_break("Meeting about the new graphics package", at("09:00"), 45))
+    room.ed.send(add_break("Repair", at("08:00") + 24h, 60))
+    tab = room.ed.open_tab("/")
+    tab.resize(1000, 800)
+    line_height = tab.bounding_box(css(".pause strong", text: "Repair")).height
+    expect tab.bounding_boxes(css(".pause > time, .pause .about"))
+      .all(box => box.height < 1.5 * line_height)
+    expect tab.bounding_boxes(css(".pause")).all(box => box.height < 2.0 * line_height)
+
+    tab.resize(360, 800)
+    expect not tab.overflows_horizontally(css(".breaks"))
+  })
+}
