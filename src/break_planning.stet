@@ -1,6 +1,9 @@
 // Adding, changing and ending breaks. Like a producer's change, a break is tried on a copy of the
 // suite.
-import ./break_time { Break, BreakMinutes, max_break_minutes, work_clock }
+import ./break_time
+import ./break_time {
+  Break, BreakMinutes, are_in_order, filter_keeps_order, max_break_minutes, work_clock,
+}
 import ./clock
 import ./promises
 import ./story { Story }
@@ -49,15 +52,22 @@ pub fn longest(suite: Suite, wanted: Break, now: Moment) -> Int {
 }
 
 fn is_accepted(suite: Suite, wanted: Break, now: Moment) -> Bool {
+  claim never panics
+
   _ = with_break(suite, wanted, now) catch _ { return false }
   true
 }
 
 fn with_break(suite: Suite, wanted: Break, now: Moment) -> Suite {
   check_times(suite, wanted, now)
-  others = suite.current_breaks(now)
-    .filter(other => other.id != wanted.id)
-    .filter_map(other => making_way(other, wanted, now))
+  kept = suite.current_breaks(now).filter(other => other.id != wanted.id)
+  others = kept.filter_map(other => making_way(other, wanted, now))
+  proof filter_keeps_order(
+    suite.breaks,
+    pause => not pause.is_over(min(now, suite.job?.started_at else now)),
+  )
+  proof filter_keeps_order(suite.current_breaks(now), other => other.id != wanted.id)
+  proof making_way_keeps_order(kept, wanted, now)
   if others.first_where(other => other.overlaps(wanted)) is some(other) {
     fail Refusal.overlaps(other)
   }
@@ -66,6 +76,9 @@ fn with_break(suite: Suite, wanted: Break, now: Moment) -> Suite {
 
   earlier = others.filter(other => other.starts_at < wanted.starts_at)
   later = others.filter(other => other.starts_at > wanted.starts_at)
+  proof filter_keeps_order(others, other => other.starts_at < wanted.starts_at)
+  proof filter_keeps_order(others, other => other.starts_at > wanted.starts_at)
+  proof break_time.fits_between(earlier, wanted, later)
   proposed = Suite { ..copy suite, breaks: earlier + [wanted] + later }
   minute = clock.round_up(now)
   if suite.job is some(job) and not promises.breaks_leave_job_on_time(suite, proposed, minute) {
@@ -85,6 +98,18 @@ fn making_way(other: Break, wanted: Break, now: Moment) -> Break? {
   if not other.is_over(now) or not other.overlaps(wanted) { return other }
   minutes = try BreakMinutes.of(wanted.starts_at - other.starts_at)
   Break { ..other, minutes, ended_at: none }
+}
+
+proof fn making_way_keeps_order(breaks: [Break], wanted: Break, now: Moment) {
+  require are_in_order(breaks)
+
+  spec left = breaks.filter_map(other => making_way(other, wanted, now))
+  claim are_in_order(left)
+  claim every pause in left { pause.ends_at() <= breaks[breaks.size - 1].ends_at() }
+
+  if breaks.size > 0 {
+    making_way_keeps_order(breaks[..breaks.size - 1], wanted, now)
+  }
 }
 
 fn check_times(suite: Suite, wanted: Break, now: Moment) {

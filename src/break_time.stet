@@ -58,27 +58,39 @@ pub fn time_spent(breaks: Breaks, from: Moment, to: Moment) -> Duration {
   })
 }
 
+// Every break is over by then.
+const end_of_time = 10_000_000_240
+
+// A time or a length in minutes. The range is far wider than any plan needs, and yet too narrow for
+// a sum to overflow.
+pub type Count = Int where -100 * end_of_time <= it <= 100 * end_of_time
+
 // How many working minutes there are from one time to another. It's negative if they're backward.
-pub fn working_minutes(breaks: Breaks, from: Int, to: Int) -> Int {
+pub fn working_minutes(breaks: Breaks, from: Count, to: Count) -> Int {
   claim result == work_clock(breaks, to) - work_clock(breaks, from)
   claim result.abs() <= (to - from).abs()
+  claim never panics
 
   to - from - (minutes_before(breaks, to) - minutes_before(breaks, from))
 }
 
-fn minutes_before(breaks: Breaks, time: Int) -> Int {
+fn minutes_before(breaks: Breaks, time: Count) -> Int {
   claim result == time - work_clock(breaks, time)
   claim 0 <= result <= 240 * breaks.size
+  claim never panics
 
   breaks.sum(pause => min(max(time, pause.starts_at), pause.ends_at()) - pause.starts_at)
 }
 
 // When this many minutes of work are done, if they begin as soon as they can from this time.
-pub fn done_at(breaks: Breaks, from: Int, minutes: Int) -> Int {
+pub fn done_at(breaks: Breaks, from: Count, minutes: Count) -> Int {
   require minutes >= 1
   claim result == real_time(breaks, work_clock(breaks, from) + minutes)
   claim from + minutes <= result <= from + minutes + 240 * breaks.size
+  claim result <= max(from, end_of_time) + minutes
+  claim never panics
 
+  proof runs_on_after_the_last(breaks, from, max(from, end_of_time) + minutes)
   var time = from + minutes - minutes_before(breaks, from)
   for at, pause in breaks {
     invariant time == real_time(breaks[..at], work_clock(breaks, from) + minutes)
@@ -183,4 +195,22 @@ pub proof fn is_done_by(breaks: Breaks, shown: Int, time: Int) {
   claim (real_time(breaks, shown) <= time) == (shown <= work_clock(breaks, time))
 
   shows_it_first(breaks, shown)
+}
+
+pub proof fn filter_keeps_order(breaks: [Break], keeps: fn(Break) -> Bool) {
+  require are_in_order(breaks)
+  claim are_in_order(breaks.filter(keeps))
+
+  if breaks.size > 0 { filter_keeps_order(breaks[..breaks.size - 1], keeps) }
+}
+
+pub proof fn fits_between(earlier: [Break], pause: Break, later: [Break]) {
+  require are_in_order(earlier) and are_in_order(later)
+  require every other in earlier { other.ends_at() <= pause.starts_at }
+  require every other in later { pause.ends_at() <= other.starts_at }
+
+  spec all = earlier + [pause] + later
+  claim every j in 0..all.size {
+    every i in 0..j { all[i].ends_at() <= all[j].starts_at }
+  }
 }

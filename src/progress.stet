@@ -79,6 +79,8 @@ pub fn extended(job: Job, more: Minutes, breaks: Breaks, now: Minute) -> Job? {
       == real_time(breaks, work_clock(breaks, job.ready_at(breaks, now)) + more)
   }
 
+  claim never panics
+
   extra_minutes = try ExtraMinutes.of(job.extra_minutes + job.minutes_over(breaks, now) + more)
   Job { ..job, extra_minutes }
 }

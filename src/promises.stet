@@ -8,6 +8,8 @@ import ./suite { Suite }
 // Whether this change leaves every story in time, apart from those that were at least as late
 // before it, or had missed their newscast.
 pub fn makes_nothing_late(before: Suite, after: Suite, now: Minute) -> Bool {
+  claim never panics
+
   after.waiting.all(story => is_no_worse_off(story, before, after, now))
     and job_is_no_worse_off(before, after, now)
 }
@@ -106,6 +108,8 @@ pub fn waits_for_breaks(before: Suite, after: Suite) -> Bool {
 
 // Whether the new breaks leave a job that had started ready no later than the old ones did.
 pub fn breaks_leave_job_on_time(before: Suite, after: Suite, now: Minute) -> Bool {
+  claim never panics
+
   job = before.job else return true
   job.ready_at(after.breaks, now) <= job.ready_at(before.breaks, now)
 }

@@ -34,14 +34,14 @@ export mutation ask(user: User, edit db: State, edit tx: Tx, wanted: Wanted) -> 
   claim if succeeds and listed is some(newscast) {
     story = request_for(wanted, old tx.user_id, newscast).with_ticket(line.next_ticket)
     db.suite.waiting == line.waiting + [story]
-      and result == clock.moment(db.suite.starts_at(story, minute))
+      and result == clock.moment(db.suite.spec_starts_at(story, minute))
   }
 
   claim if fails and may_ask and listed is some(newscast) and is_open_for(line, newscast, minute) {
-    most = line.room(newscast.airs_at, minute)
-    booking.is_most_that_fits(most, line, request_for(wanted, old tx.user_id, newscast), minute)
-      and fails calls.CallError(refusal)
-      and names_minutes(refusal.message, most)
+    fails calls.CallError(refusal) and any most: Int {
+      booking.is_most_that_fits(most, line, request_for(wanted, old tx.user_id, newscast), minute)
+        and names_minutes(refusal.message, most)
+    }
   }
 
   access.permit(user, :request_time)
@@ -145,14 +145,14 @@ export mutation move(
         and is_open_for(rest, newscast, minute) {
       Story { slug, reporter_id, minutes, .. } = story
       request = Request { slug, reporter_id, newscast_id, airs_at: newscast.airs_at, minutes }
-      most = line.room_to_move(position, newscast.airs_at, minute)
       succeeds == booking.fits_instead(line, position, request, minute)
         and if succeeds {
           db.suite.waiting == rest.waiting + [request.with_ticket(line.next_ticket)]
         } else {
-          booking.is_most_instead(most, line, position, request, minute)
-            and fails calls.CallError(refusal)
-            and names_minutes(refusal.message, most)
+          fails calls.CallError(refusal) and any most: Int {
+            booking.is_most_instead(most, line, position, request, minute)
+              and names_minutes(refusal.message, most)
+          }
         }
     }
   }

@@ -54,6 +54,8 @@ pub fn Job.planned_end(self, breaks: Breaks) -> Int {
 }
 
 pub fn Job.minutes_over(self, breaks: Breaks, now: Minute) -> Int {
+  claim never panics
+
   max(0, working_minutes(breaks, @planned_end(breaks), now))
 }
 
@@ -66,6 +68,7 @@ pub fn Job.ready_at(self, breaks: Breaks, now: Minute) -> Int {
   claim result == now or work_clock(breaks, result - 1) < due
   claim result >= now
   claim result == @spec_ready_at(breaks, now)
+  claim never panics
 
   max(now, @planned_end(breaks))
 }

@@ -67,6 +67,7 @@ pub fn Suite.free_at(self, now: Minute) -> Int {
   claim if @job is some(job) { result >= job.ready_at(@breaks, now) }
   claim result == now or result == @hours.opens_at or @job?.ready_at(@breaks, now) == result
   claim result == @spec_free_at(now)
+  claim never panics
 
   max(@hours.opens_at, if @job is some(job) { job.ready_at(@breaks, now) } else { now })
 }
@@ -91,18 +92,22 @@ pub fn Suite.minutes_ahead(self, story: Story, now: Minute) -> Int {
 
 pub fn Suite.starts_at(self, story: Story, now: Minute) -> Int {
   claim result == @spec_starts_at(story, now)
+  claim never panics
 
   @start_after(@minutes_ahead(story, now), now)
 }
 
 pub fn Suite.ready_at(self, story: Story, now: Minute) -> Int {
   claim result == @spec_ready_at(story, now)
+  claim never panics
 
   done_at(@breaks, @free_at(now), @minutes_ahead(story, now) + story.minutes)
 }
 
 // How many working minutes a story can slip and still be in time. It's negative if it's late.
 pub fn Suite.spare(self, story: Story, now: Minute) -> Int {
+  claim never panics
+
   @minutes_until(story.airs_at, now) - @minutes_ahead(story, now) - story.minutes
 }
 
@@ -130,12 +135,16 @@ pub fn Suite.minutes_booked(self, airs_at: Minute, now: Minute) -> Int {
 
 // When a story for this airtime would start, if it were requested now.
 pub fn Suite.next_start(self, airs_at: Minute, now: Minute) -> Int {
+  claim never panics
+
   @start_after(@minutes_booked(airs_at, now), now)
 }
 
 // The most minutes that a new story for this airtime could have. It has to meet its own deadline,
 // and it can take no more than any story that it would push back has to spare.
 pub fn Suite.room(self, airs_at: Minute, now: Minute) -> Int {
+  claim never panics
+
   if @is_full() { return 0 }
   own_room = min(max_minutes, @minutes_until(airs_at, now) - @minutes_booked(airs_at, now))
   pushed_back = @waiting.filter(story => story.airs_at > airs_at)
@@ -147,6 +156,7 @@ pub fn Suite.room(self, airs_at: Minute, now: Minute) -> Int {
 // A story that it would go ahead of may be ready as late as it is now, even if that isn't in time.
 pub fn Suite.room_to_move(self, position: Size, airs_at: Minute, now: Minute) -> Int {
   require position < @waiting.size
+  claim never panics
 
   rest = @without(position)
   own_room = min(max_minutes, @minutes_until(airs_at, now) - rest.minutes_booked(airs_at, now))
@@ -158,6 +168,8 @@ pub fn Suite.room_to_move(self, position: Size, airs_at: Minute, now: Minute) ->
 // The most minutes with which a waiting story would be in time, without giving up its place. If
 // it's late, that's fewer than it has, and if it's missed, that's none.
 pub fn Suite.room_in_place(self, story: Story, now: Minute) -> Int {
+  claim never panics
+
   affected = @waiting.filter(other => not other.is_ahead_of(story))
   least_spare = affected.map(other => @spare(other, now)).min() else 0
   change = min(@spare(story, now), max(0, least_spare))
@@ -167,6 +179,8 @@ pub fn Suite.room_in_place(self, story: Story, now: Minute) -> Int {
 // The most minutes that the job could be given, with neither it nor a story in line made late or
 // later. A line that's waiting for opening time isn't put back until the job reaches that.
 pub fn Suite.room_to_extend(self, job: Job, now: Minute) -> Int {
+  claim never panics
+
   ready_at = job.ready_at(@breaks, now)
   own_room = working_minutes(@breaks, ready_at, @deadline(job.story.airs_at))
   idle = working_minutes(@breaks, ready_at, @free_at(now))
