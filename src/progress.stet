@@ -84,3 +84,33 @@ pub fn extended(job: Job, more: Minutes, breaks: Breaks, now: Minute) -> Job? {
   extra_minutes = try ExtraMinutes.of(job.extra_minutes + job.minutes_over(breaks, now) + more)
   Job { ..job, extra_minutes }
 }
+
+// ## Only for claims and their proofs
+
+// When the job would be ready, with this many more working minutes.
+pub spec fn ready_with(suite: Suite, job: Job, more: Minutes, now: Minute) -> Int {
+  real_time(suite.breaks, work_clock(suite.breaks, job.spec_ready_at(suite.breaks, now)) + more)
+}
+
+// With these extra minutes the job finishes in time, and every story in line either does too or
+// finishes no later than it would have.
+pub spec fn fits_longer(suite: Suite, job: Job, more: Minutes, now: Minute) -> Bool {
+  job_ends = ready_with(suite, job, more, now)
+  line_starts = work_clock(suite.breaks, max(suite.hours.opens_at, job_ends))
+  job_ends <= min(job.story.airs_at, suite.hours.closes_at) and every story in suite.waiting {
+    ends = real_time(suite.breaks, line_starts + suite.minutes_ahead(story, now) + story.minutes)
+    story.airs_at < now
+      or ends <= min(story.airs_at, suite.hours.closes_at)
+      or ends <= suite.spec_ready_at(story, now)
+  }
+}
+
+// Any extra minutes up to `most` would fit, and no more would. It's 0 if none would.
+pub spec fn is_most_extra(most: Int, suite: Suite, job: Job, now: Minute) -> Bool {
+  most >= 0 and every more: Minutes { fits_longer(suite, job, more, now) == (more <= most) }
+}
+
+pub proof fn room_to_extend_is_exact(suite: Suite, job: Job, now: Minute) {
+  require suite.job == job
+  claim is_most_extra(suite.room_to_extend(job, now), suite, job, now)
+}

@@ -27,6 +27,32 @@ export mutation start(user: User, edit db: State, edit tx: Tx, seen: Seen<Bookin
 // From the editor, this is the one change that may make stories late, since it only reports what's
 // happening. From a reporter it's a request, and has to fit like any other.
 export mutation add_time(user: User, edit db: State, edit tx: Tx, ticket: Int, more: Minutes) {
+  spec line = old db.suite
+  spec minute = clock.round_up(old tx.now)
+  spec is_editor = access.has_duty(user, :run_suite)
+
+  claim succeeds
+    == (line.job is some(was)
+      and may_ask_for(user, was, ticket, more, line, minute)
+      and (is_editor or progress.fits_longer(line, was, more, minute)))
+
+  // Nothing changes but when the job will be ready, which is just that many working minutes later.
+  claim if succeeds {
+    line.job is some(was)
+      and db.suite.job is some(is_now)
+      and identical(db.suite, Suite {
+        ..line,
+        job: Job { ..was, extra_minutes: is_now.extra_minutes },
+      })
+      and is_now.spec_ready_at(line.breaks, minute) == progress.ready_with(line, was, more, minute)
+  }
+
+  claim if fails and line.job is some(was) and may_ask_for(user, was, ticket, more, line, minute) {
+    fails calls.CallError(refusal) and any most: Int {
+      progress.is_most_extra(most, line, was, minute) and refusal.message.ends_with(offer(most))
+    }
+  }
+
   job = current_job(db, ticket)
   if not access.may_add_time(user, job.story) {
     fail calls.forbidden("Only its reporter or the video editor can add time to a job.")
@@ -41,6 +67,7 @@ export mutation add_time(user: User, edit db: State, edit tx: Tx, ticket: Int, m
 
   if not runs_suite {
     room = db.suite.room_to_extend(job, now)
+    proof progress.room_to_extend_is_exact(db.suite, job, now)
     if more > room {
       fail calls.invalid("{harm(db.suite, longer, now)} {offer(room)}")
     }
@@ -74,6 +101,8 @@ fn explain(obstacle: progress.Obstacle) -> Text {
 }
 
 fn offer(room: Int) -> Text {
+  claim result.starts_with(if room == 0 { "No more minutes" } else { "Only {room} more minute" })
+
   if room == 0 { return "No more minutes would fit." }
   "Only {room} more {if room == 1 { "minute" } else { "minutes" }} would fit."
 }
@@ -83,4 +112,18 @@ fn harm(suite: Suite, longer: Job, now: Minute) -> Text {
   story = promises.first_made_late(suite, proposed, now) else panic("one was made late")
   how = replanning.how_late(suite, story, now)
   "That would make “{story.slug}” {how}, so ask the editor."
+}
+
+// It's the job that they meant, they may add time to it, and it would be at most a day over.
+spec fn may_ask_for(
+  user: User,
+  job: Job,
+  ticket: Int,
+  more: Minutes,
+  suite: Suite,
+  now: Minute,
+) -> Bool {
+  job.story.ticket == ticket
+    and (job.story.reporter_id == user.id or access.has_duty(user, :run_suite))
+    and job.extra_minutes + job.minutes_over(suite.breaks, now) + more <= 24 * 60
 }
