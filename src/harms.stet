@@ -1,22 +1,41 @@
 // What must never happen to a reporter, in the brief's own terms. These go by the airtime that's
-// listed for a newscast, and not by a story's copy of it, and they share nothing with
+// listed for a newscast, and not by a story's copy of it, and none is stated by way of
 // promises.stet. `State.rules` proves each of them for every change, apart from the lemmas, which
 // hold of any state.
 import ./break_time { count_free, counts_free_minutes, is_free, ticks_when_free, work_clock }
 import ./clock
 import ./clock { Minute }
+import ./promises
 import ./state { State }
 import ./story { Job, Story }
 import ./suite { Suite }
 
 // Every story will be ready for its newscast, unless it was going to miss it before this change.
 pub spec fn costs_no_story_its_newscast(before: State, after: State, now: Minute) -> Bool {
-  every story in after.suite.waiting {
-    makes_air(after, story, now) or was_missing_air(before, story, now)
-  }
+  costs_no_waiting_story(before, after, now)
     and if after.suite.job is some(job) {
       job_makes_air(after, job, now) or was_missing_air(before, job.story, now)
     }
+}
+
+spec fn costs_no_waiting_story(before: State, after: State, now: Minute) -> Bool {
+  opaque
+
+  every story in after.suite.waiting {
+    makes_air(after, story, now) or was_missing_air(before, story, now)
+  }
+}
+
+// Proving this once is much steadier than proving it for each mutation.
+pub proof fn nothing_late_costs_no_waiting_story(before: State, after: State, now: Minute) {
+  about costs_no_waiting_story(before, after, now)
+  claim if before.is_valid()
+      and after.is_valid()
+      and promises.makes_nothing_late(before.suite, after.suite, now) returns true {
+    costs_no_waiting_story(before, after, now)
+  }
+
+  unfold costs_no_waiting_story(before, after, now)
 }
 
 spec fn was_missing_air(before: State, story: Story, now: Minute) -> Bool {
