@@ -1,8 +1,8 @@
 # Edit Time Before Air
 
-A queue for a television newsroom's one edit suite. A producer lists the newscasts and opens the suite. Reporters ask for minutes, and are either booked or told how many would fit. The editor starts and finishes jobs, and everyone's start times follow. The editor or a producer can plan breaks, and every time and answer allows for them. A story that's still waiting after its airtime is marked as missed, and is out of line until someone deals with it. There's also a log of each day, and a display for the newsroom's wall. NOTES.md has the rules, and who may do what.
+A queue for a television newsroom's one edit suite. A producer lists the newscasts and opens the suite. Reporters ask for minutes, and are either booked or told how many would fit. The editor starts and finishes jobs, and everyone's start times follow. A reporter can add time to their own job if that makes no story late, and the editor can add it regardless. The editor or a producer can plan breaks, and every time and answer allows for them. A story that's still waiting after its airtime is marked as missed, and is out of line until someone deals with it. There's also a log of each day, and a display for the newsroom's wall. NOTES.md has the rules, and who may do what.
 
-Nobody can know when a job that's running over will end, so the plan takes it to be about to finish. A request that's booked then can be late a minute later. The request form warns of this until the editor adds time or finishes.
+Nobody can know when a job that's running over will end, so the plan takes it to be about to finish. A request that's booked then can be late a minute later. The request form warns of this until the job is given more time or finished.
 
 ## Trying it
 You need Stet, and Node 22.15 or later.
@@ -18,7 +18,7 @@ Sign in at http://127.0.0.1:8081. An admin can do everyone's job, so start at Da
 
 ## How sure it is
 **Proved for every mutation,** including any that's added later, and checked again as each is saved (`State.rules` in src/state.stet):
-- No change makes a story in line late, or a late one later. That goes for a break, a new airtime or new hours, as it does for booking, lengthening or moving a story. The one exception is the editor's adding time to a job, and the clock can do it too.
+- No change makes a story in line late, or a late one later. That goes for a break, a new airtime or new hours, as it does for booking, lengthening or moving a story, and for a reporter's extra time. Nor is the job in the suite made late or later. The one exception is the editor's or an admin's adding time to a job, and the clock can do it too.
 - No change makes a story missed, or a missed one longer. A new airtime can put a missed story back in line, where it may be late.
 - A story is always planned by the airtime that's listed for its newscast.
 - A waiting story keeps its newscast and its turn, and a new or moved one goes behind the others there. So a newscast's stories are planned, and started, in the order they were requested.
@@ -27,15 +27,17 @@ Sign in at http://127.0.0.1:8081. An admin can do everyone's job, so start at Da
 - While a job is in the suite, its story, start time and booked minutes never change, apart from following its newscast's airtime. It leaves only by being logged as finished, and no story can join the line in that change.
 - A story, missed or not, stops waiting only by starting, or by being logged as dropped or moved. Each log entry has the story as it was, what really became of it, when, and who did it. The log is never rewritten.
 - One story moved is one story booked, with the same name, reporter and minutes. Any other new story is a reporter's own request.
-- Only those whom NOTES.md allows can ask for time, change, move or drop a story, run the suite, plan breaks or plan the day.
+- Only those whom NOTES.md allows can ask for time, change, move or drop a story, run the suite, plan breaks or plan the day. Only a story's own reporter, the editor or an admin can add time to its job.
 
 That only an admin sets someone's role isn't proved, but is checked as each change is saved.
 
-A server that refused everything would keep those rules, so these are **proved of the answers** (src/requests.stet, src/booking.stet, src/board.stet, src/progress.stet, src/break_planning.stet and src/harms.stet), whatever breaks there are:
+A server that refused everything would keep those rules, so these are **proved of the answers** (src/requests.stet, src/booking.stet, src/board.stet, src/progress.stet, src/work.stet, src/break_planning.stet and src/harms.stet), whatever breaks there are:
 - Unless 100 stories are waiting, a reporter with footage is booked exactly when their story, and every one that it pushes back, would finish in time.
 - A booking is made longer exactly when it and every story behind it would still finish in time. It can always be made shorter.
 - A story is moved exactly when it would finish in time, and no other would become late or later than it is now.
 - When a request, a longer booking or a move is refused for lack of time, the number in the message is exactly the most minutes that would fit, even for a story that's late already.
+- Up to a day over its booking, the editor or an admin can always add time to the job in the suite. Its reporter can exactly when it would still finish in time, and no story in line would become late or later. Otherwise the refusal gives exactly the most minutes that would fit. Time for any other story is refused.
+- Adding time puts the job's ready time back by just that many working minutes, from now if it's running over, and changes nothing else about the job, the line, the hours or the breaks.
 - The room that the lineup is sent for a newscast is exactly the most minutes that a request would be booked for at that moment.
 - The suite takes a story exactly when it's free, opening time has come, no break is under way, and that story is next. The line is in order of airtime and then of request, and no two stories' planned times overlap.
 - No minute of a break is promised to a story. From its planned start to its ready time, a waiting story has exactly its minutes outside the breaks, and its first and last minute are in none. The job in the suite has all of its minutes outside them too.
@@ -43,11 +45,23 @@ A server that refused everything would keep those rules, so these are **proved o
 - A missed story delays nobody. Every start time, and the room for a request, is what it would be without that story, except that it counts among the 100.
 - The lineup is sent every waiting story and its newscast. A story is sent in line up to the dot of its airtime, and after that only as missed.
 
-**Where the proofs stop.** They take it on trust that Stet's store runs changes one at a time, and keeps rows as it says, and that working out the plan doesn't overflow or run out of memory. They cover this build's changes, so of data that another release saved, only the airtimes are checked, when the server starts. `stet prove` calls a few lines in src/state.stet "empty", because each follows from the lines above it. They're there to fail if one of those is weakened.
+**Proved never to overflow or panic,** for any stories, breaks and time: working out start and ready times, time over, the minutes that a story can slip, room of every kind and a job's extra minutes, and judging whether a change makes a story late or a break is accepted. So no proof takes that on trust.
+
+**Still on trust** (`stet prove -v` lists it for each claim):
+- That Stet's compiler and prover are right, and that its libraries do as they claim. Some of that is proved separately, and some isn't proved at all, such as that the store keeps rows as it says.
+- That Stet runs each task, and gives it sole use of what it changes, so that changes happen one at a time.
+- That memory and time don't run out, and that a call isn't canceled.
+- That what a mutation is handed, by the page or from the disk, fits its type. Stet checks that as it's read.
+
+**Where the proofs stop.**
+- The rest of a call isn't proved never to panic, and the claims about its answer hold when it doesn't. That includes numbering a new ticket, editing the line or the breaks, wording a refusal, and turning the plan into the lineup and the log. A call that panics saves nothing.
+- They cover this build's changes, so of data that another release saved, only the types and the airtimes are checked, when the server starts.
+- `stet prove` calls a few lines in src/state.stet "empty", because each follows from the lines above it. They're there to fail if one of those is weakened.
 
 **Only tested:**
 - That the server accepts every fair drop, start, finish, new airtime, change of hours and change to the breaks, and the times and figures that the lineup and the log are sent. Generated days compare all of these, and each refusal, with a plain model (src/routes.tests and src/model.tests).
 - A break's limits on when it starts and ends and how many there are, what its refusal says, and leaving breaks out of the time to spare, time over and time taken.
+- Which story the refusal of a reporter's extra time names, and who is shown the buttons.
 - That missed stories don't stand in the way of a break, new hours, another newscast's airtime or "Close now".
 - Who may read what, inviting and disabling people, giving roles, and all that the page shows, including its warnings about extra time and a job that's running over. The page counts around breaks by itself for those, for the forecast and for a job's time left (site/src/break_times.stet).
 - People acting at once, stale screens, lost replies and crashes, which scenes cover.
