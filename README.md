@@ -17,8 +17,8 @@ Sign in at http://127.0.0.1:8081. An admin can do everyone's job, so start at Da
     stet release          # writes a release of the server, with the page in it, to out/
 
 ## How sure it is
-**Proved for every mutation,** including any that's added later, and checked again as each is saved (`State.rules` in src/state.stet):
-- No change makes a story in line late, or a late one later. That goes for a break, a new airtime or new hours, as it does for booking, lengthening or moving a story, and for a reporter's extra time. Nor is the job in the suite made late or later. The one exception is the editor's or an admin's adding time to a job, and the clock can do it too.
+**Proved of every change,** including any that's added later, and checked again as each is saved (`State.rules` in src/state.stet):
+- No change makes a story late, or a late one later, whether it's in line or in the suite. Only the clock can, or the editor or an admin by adding time to a job.
 - No change makes a story missed, or a missed one longer. A new airtime can put a missed story back in line, where it may be late.
 - A story is always planned by the airtime that's listed for its newscast.
 - A waiting story keeps its newscast and its turn, and a new or moved one goes behind the others there. So a newscast's stories are planned, and started, in the order they were requested.
@@ -29,7 +29,9 @@ Sign in at http://127.0.0.1:8081. An admin can do everyone's job, so start at Da
 - One story moved is one story booked, with the same name, reporter and minutes. Any other new story is a reporter's own request.
 - Only those whom NOTES.md allows can ask for time, change, move or drop a story, run the suite, plan breaks or plan the day. Only a story's own reporter, the editor or an admin can add time to its job.
 
-That only an admin sets someone's role isn't proved, but is checked as each change is saved.
+**Breaks, new airtimes and new hours are checked on every call,** and less is proved of them. Each is tried out, and refused if it would make a story late, later or missed, or if it's a break that would put back the job. It's proved that this check is always made, and that no story that was going to make air will now miss it. That the check is right about closing time, stories that are late already and the job's ready time is only tested.
+
+That only an admin sets someone's role is checked on every call too, and isn't proved.
 
 A server that refused everything would keep those rules, so these are **proved of the answers** (src/requests.stet, src/booking.stet, src/board.stet, src/progress.stet, src/work.stet, src/break_planning.stet and src/harms.stet), whatever breaks there are:
 - Unless 100 stories are waiting, a reporter with footage is booked exactly when their story, and every one that it pushes back, would finish in time.
@@ -39,11 +41,13 @@ A server that refused everything would keep those rules, so these are **proved o
 - Up to a day over its booking, the editor or an admin can always add time to the job in the suite. Its reporter can exactly when it would still finish in time, and no story in line would become late or later. Otherwise the refusal gives exactly the most minutes that would fit. Time for any other story is refused.
 - Adding time puts the job's ready time back by just that many working minutes, from now if it's running over, and changes nothing else about the job, the line, the hours or the breaks.
 - The room that the lineup is sent for a newscast is exactly the most minutes that a request would be booked for at that moment.
-- The suite takes a story exactly when it's free, opening time has come, no break is under way, and that story is next. The line is in order of airtime and then of request, and no two stories' planned times overlap.
+- The plan lets a story start exactly when the suite is free, opening time has come, no break is under way, and that story is next.
+- The plan goes by airtime and then by order of request, and never gives two stories the same minute.
 - No minute of a break is promised to a story. From its planned start to its ready time, a waiting story has exactly its minutes outside the breaks, and its first and last minute are in none. The job in the suite has all of its minutes outside them too.
-- The longest break that's worked out for a refusal would be accepted from that start, and no longer one would. Once a break that's under way has been ended, none is under way.
+- When a break is refused for lack of time, the server works out exactly the longest one that it would accept from that start.
+- Once a break has been ended early, no break is under way.
 - A missed story delays nobody. Every start time, and the room for a request, is what it would be without that story, except that it counts among the 100.
-- The lineup is sent every waiting story and its newscast. A story is sent in line up to the dot of its airtime, and after that only as missed.
+- The lineup is sent every waiting story and its newscast. A story is in line up to the dot of its airtime, and is missed after that.
 
 **Proved never to overflow or panic,** for any stories, breaks and time: working out start and ready times, time over, the minutes that a story can slip, room of every kind and a job's extra minutes, and judging whether a change makes a story late or a break is accepted. So no proof takes that on trust.
 
@@ -51,7 +55,7 @@ A server that refused everything would keep those rules, so these are **proved o
 - That Stet's compiler and prover are right, and that its libraries do as they claim. Some of that is proved separately, and some isn't proved at all, such as that the store keeps rows as it says.
 - That Stet runs each task, and gives it sole use of what it changes, so that changes happen one at a time.
 - That memory and time don't run out, and that a call isn't canceled.
-- That what a mutation is handed, by the page or from the disk, fits its type. Stet checks that as it's read.
+- That what a change is handed, by the page or from the disk, fits its type. Stet checks that as it's read.
 
 **Where the proofs stop.**
 - The rest of a call isn't proved never to panic, and the claims about its answer hold when it doesn't. That includes numbering a new ticket, editing the line or the breaks, wording a refusal, and turning the plan into the lineup and the log. A call that panics saves nothing.
@@ -59,7 +63,9 @@ A server that refused everything would keep those rules, so these are **proved o
 - `stet prove` calls a few lines in src/state.stet "empty", because each follows from the lines above it. They're there to fail if one of those is weakened.
 
 **Only tested:**
-- That the server accepts every fair drop, start, finish, new airtime, change of hours and change to the breaks, and the times and figures that the lineup and the log are sent. Generated days compare all of these, and each refusal, with a plain model (src/routes.tests and src/model.tests).
+- That the server accepts every fair drop, start, finish, new airtime, change of hours and change to the breaks.
+- The order, times and figures that the lineup and the log are sent. Generated days compare these, and what's accepted or refused, with a plain model (src/routes.tests and src/model.tests).
+- That a story's reporter or a producer is never wrongly told that they may not change or move it.
 - A break's limits on when it starts and ends and how many there are, what its refusal says, and leaving breaks out of the time to spare, time over and time taken.
 - Which story the refusal of a reporter's extra time names, and who is shown the buttons.
 - That missed stories don't stand in the way of a break, new hours, another newscast's airtime or "Close now".
