@@ -1,8 +1,5 @@
 # Notes
 
-## Open questions
-- **May a reporter's extra minutes make a story late?** The ticket counts them as the editor's are counted, and the editor's may. But it doesn't name rule 1, which leaves that to the editor alone, so the rule stands. A reporter's press is refused if it would make any story late or later, their own included, and they have to ask the editor. To allow it, rule 1 has to change.
-
 ## Rules that must always hold
 1. A new request never makes a story in line late, or a late one later, even when two reporters ask at once. Nor does a longer booking, a reporter's extra time, a move to another newscast, a new airtime, new hours or a break. Only the clock can, or the editor's word that a job needs longer. A missed story isn't in line, and may be late when it rejoins.
 2. A request is accepted only if it finishes in time, and so does every story that it pushes back. Otherwise, the reporter is told the most minutes that would fit.
