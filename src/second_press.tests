@@ -1,11 +1,16 @@
 // Start and Finish change the screen, so a second press lands on whatever has taken their place.
+import test_server { NetworkMode }
 import test_tabs { BrowserTab, css }
 import server/scenarios { TestClient, becomes_true, wait }
 import ./account { sign_in_by_form }
-import ./board
+import ./board { Board }
 import ./history
 import ./main { play }
-import ./newsroom { Newsroom, ask_for, at, line, open_newsroom, start_next, texts }
+import ./newsroom {
+  Newsroom, add_break, ask_for, at, line, new_newscast, next_booking, open_newsroom, start_next,
+  texts,
+}
+import ./requests { resize }
 
 with scenarios, test_tabs
 
@@ -87,5 +92,80 @@ test "tapping Finish twice doesn't start the next story, but Start soon does" {
     wait(2400ms)
     tap(tab, spot_on(tab, "Start Vote", 0.5))
     expect job(room.ed) == "Vote 20"
+  })
+}
+
+// What the first press meets. The last three happen while it's on its way, so it's refused.
+type Situation = idle | job | job_in_break | urgent_story | new_minutes | new_break
+
+// Returns the button to press.
+fn set_up(room: Newsroom, situation: Situation) -> Text {
+  if situation is not :job | :job_in_break { return "Start Fire" }
+  start_next(room.ed)
+  if situation is :job_in_break {
+    wait(25m)
+    room.ed.send(add_break("Tea", Clock.now(), 10))
+  }
+
+  "Finish Fire"
+}
+
+fn overtake(room: Newsroom, situation: Situation) {
+  match situation {
+    :idle | :job | :job_in_break => {}
+    :urgent_story => _ = room.bo.send(ask_for("Storm", new_newscast(room, "Ten", at("10:00")), 5))
+    :new_minutes => _ = room.ann.send(resize(next_booking(room.ann), 25))
+    :new_break => room.pat.send(add_break("Tea", Clock.now(), 10))
+  }
+}
+
+// All that a press on the lineup could change or open.
+fn outcome(room: Newsroom, tab: BrowserTab) -> (Board, List<Text>, Int) {
+  opened = tab.count(css("dialog[open], [role=menu]"))
+  (room.ed.send(Server.board.current()), logged(room.ed), opened)
+}
+
+// This waits for the first press to be answered, and taps again for two seconds. The taps are too
+// far apart for the page to take them for one double tap.
+fn expect_taps_change_nothing(room: Newsroom, tab: BrowserTab, spot: Spot) {
+  waiting = css("[aria-busy=true]")
+  expect tab.count(waiting) == 1
+  expect becomes_true(1m, () => tab.count(waiting) == 0)
+  after_one = outcome(room, tab)
+  for gap in [600ms, 700ms, 700ms] {
+    wait(gap)
+    tap(tab, spot)
+    expect outcome(room, tab) == after_one
+  }
+}
+
+test "whatever a press brings under the finger, pressing again does no more than once did" {
+  set_time_limit(10m)
+  (situation, width) = (each(Situation.all), each(320, 390, 600, 1280))
+  part = each(0.1, 0.9)
+  play(() => {
+    room = fire_and_vote()
+    button = set_up(room, situation)
+    tab = touch_screen(width)
+    spot = spot_on(tab, button, part)
+    tab.set_network(:late_request(1s))
+    tap(tab, spot)
+    overtake(room, situation)
+    expect_taps_change_nothing(room, tab, spot)
+  })
+}
+
+test "however slow the reply, a second press does no more than one did" {
+  set_time_limit(5m)
+  situation = each(Situation.idle, :job)
+  network = each(NetworkMode.late_request(5s), :late_reply(5s), :lost_reply(3))
+  play(() => {
+    room = fire_and_vote()
+    button = set_up(room, situation)
+    tab = touch_screen(390)
+    spot = spot_on(tab, button, 0.3)
+    tab.set_network(network)
+    tap(tab, spot)
+    expect_taps_change_nothing(room, tab, spot)
   })
 }
