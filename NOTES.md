@@ -10,7 +10,8 @@
 7. A story that has missed its newscast never delays another, and stays in view until someone deals with it.
 8. One story moved is one story booked.
 9. No minute of a break is ever promised to a story, and no job starts during one.
-10. People do only what their role allows:
+10. Pressing Start or Finish twice does just what pressing it once does.
+11. People do only what their role allows:
 
 | | Reporter | Editor | Producer | Admin |
 |-|-|-|-|-|
@@ -49,6 +50,7 @@ Someone who isn't signed in sees nothing, and nobody joins without an invitation
 - Extra minutes, whoever adds them, go on from the job's ready time, or from now if it's running over. A job can have up to a day of them, and the log still gives the minutes that were booked.
 - A reporter isn't asked, as the editor is. Their extra time is refused if it would make their job or a story in line late or later, and missed stories never stand in the way. The refusal names the first such story in the order of work, and gives the most minutes that would fit.
 - Start, Finish and extra time can't be undone.
+- From a press of Start or Finish until a little over two seconds after its answer, even a refusal, all the controls on that lineup are dimmed and do nothing. Other people's screens aren't held.
 - There's one line, which carries on past midnight, so tonight's suite can edit for tomorrow morning's newscast.
 - "Close now" is refused while a job is in the suite or a story is in line. Missed stories don't count.
 - A newscast or a closing time can be up to a week ahead. No two newscasts air in the same minute, and one can't be removed while a story is waiting or being edited for it, even a missed one.

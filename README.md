@@ -70,6 +70,7 @@ A server that refused everything would keep those rules, so these are **proved o
 - Which story the refusal of a reporter's extra time names, and who is shown the buttons.
 - That missed stories don't stand in the way of a break, new hours, another newscast's airtime or "Close now".
 - Who may read what, inviting and disabling people, giving roles, and all that the page shows, including its warnings about extra time and a job that's running over. The page counts around breaks by itself for those, for the forecast and for a job's time left (site/src/break_times.stet).
+- That a second press on the spot of Start or Finish changes nothing. Scenes tap it in Chromium, at four widths and with slow replies.
 - People acting at once, stale screens, lost replies and crashes, which scenes cover.
 
 No table is private, since the whole newsroom may read all of its work. Email addresses are kept by Stet's accounts, and a test shows that reporters and editors can't tell what they are, from the lineup, the log or a refusal.

@@ -33,3 +33,6 @@ fieldset[name=code] { display: contents }
 @media (min-width: 56rem) {
   .with-aside { grid-template-columns: minmax(0, 1fr) 21rem }
 }
+
+/* The lineup is a fieldset only so that its controls can be disabled together. */
+fieldset.lineup { max-width: none; grid-auto-columns: minmax(0, 1fr) }

@@ -130,7 +130,7 @@ fn outcome(room: Newsroom, tab: BrowserTab) -> (Board, List<Text>, Int) {
 fn expect_taps_change_nothing(room: Newsroom, tab: BrowserTab, spot: Spot) {
   waiting = css("[aria-busy=true]")
   expect tab.count(waiting) == 1
-  expect becomes_true(1m, () => tab.count(waiting) == 0)
+  while tab.count(waiting) > 0 { wait(50ms) }
   after_one = outcome(room, tab)
   for gap in [600ms, 700ms, 700ms] {
     wait(gap)
@@ -167,5 +167,10 @@ test "however slow the reply, a second press does no more than one did" {
     tab.set_network(network)
     tap(tab, spot)
     expect_taps_change_nothing(room, tab, spot)
+
+    // By then the try that was held up has arrived too.
+    wait(5s)
+    expect (job(room.ed), logged(room.ed).size)
+      == if situation is :idle { (some("Fire 20"), 0) } else { (none, 1) }
   })
 }

@@ -5,6 +5,7 @@ import ../../src/account
 import ../../src/board { Board }
 import ../../src/history
 import ./break_list { BreakList }
+import ./hold
 import ./layout { Shell }
 import ./line { Line }
 import ./masthead { Masthead }
@@ -49,7 +50,7 @@ view LineupScreen() at "/" in Shell {
       </p>
     }
   }
-  <div class.with-aside={@may_request}>
+  <fieldset class="lineup" class.with-aside={@may_request} role="none" disabled={hold.is_on}>
     <div class="stack">
       <SuitePanel
         board={@board}
@@ -61,7 +62,7 @@ view LineupScreen() at "/" in Shell {
       <Line board={@board} may_plan={@may_plan}/>
     </div>
     if @may_request { <aside><RequestForm board={@board}/></aside> }
-  </div>
+  </fieldset>
 }
 
 // A reporter who is writing in another tab can still see when their turn comes.

@@ -7,6 +7,7 @@ import ../../src/board { Board, Booking, Job, Pause, Slot }
 import ../../src/requests { Minutes }
 import ../../src/work
 import ./break_times { back_at, working_time }
+import ./hold
 import ./line { OutlookBadge, pause_text }
 import ./times
 
@@ -98,7 +99,7 @@ view StartButton(booking: Booking) {
     <button
       class="primary"
       aria-label="Start {booking.slug}"
-      on.click={await Server.work.start(@decision.seen)}
+      on.click={await hold.around(() => await Server.work.start(@decision.seen))}
     >
       <Icon name={icons.play}/>"Start"
     </button>
@@ -126,7 +127,7 @@ view JobButtons(job: Slot, line: List<Slot>, breaks: List<Pause>, may_run: Bool)
       <button
         class="primary"
         aria-label="Finish {@booking.slug}"
-        on.click={await Server.work.finish(@booking.ticket)}
+        on.click={await hold.around(() => await Server.work.finish(@booking.ticket))}
       >
         <Icon name={icons.check}/>"Finish"
       </button>
