@@ -1,8 +1,8 @@
-import test_tabs
+import test_tabs { BrowserTab }
 import server/scenarios { wait }
 import ./account { sign_in_by_form }
 import ./main { play }
-import ./newsroom { at, set_hours, texts, wait_until }
+import ./newsroom { ask_for, at, open_newsroom, set_hours, texts, wait_until }
 import ./people { invited }
 
 with scenarios
@@ -65,5 +65,65 @@ test "a producer whose screen is out of date can't undo another's hours" {
     shorter = Edit.of(some(seen), some(Hours { ..seen, closes_at: at("16:00") }))
     expect pat.send(Server.hours.set(shorter)) fails e and e.code == "changed_elsewhere"
     expect pat.send(Server.hours.close_now(Seen.of(seen))) fails e and e.code == "changed_elsewhere"
+  })
+}
+
+// ## Hours that leave a newscast with no time
+
+fn save_hours(tab: BrowserTab, opens_at: Moment, closes_at: Moment) {
+  tab.type("Opens", "{opens_at}".first_bytes(16))
+  tab.type("Closes", "{closes_at}".first_bytes(16))
+  tab.click("Save hours")
+}
+
+// This is empty if nothing is being asked.
+fn question(tab: BrowserTab) -> Text { texts(tab, "dialog[open] :is(h2, p)").join(" ") }
+
+test "a producer is asked before tomorrow's hours shut the suite today" with test_tabs {
+  goes_ahead = each(false, true)
+  play(() => {
+    room = open_newsroom()
+    wait_until("14:00")
+    tab = room.pat.open_tab("/plan")
+    save_hours(tab, at("09:00") + 24h, at("23:00") + 24h)
+    expect question(tab)
+      == "Keep the suite shut until 9:00 AM tomorrow? Nothing could be edited for Six (6:00 PM)."
+    tab.click(if goes_ahead { "Save them anyway" } else { "Cancel" })
+
+    later = if goes_ahead { 24h } else { 0s }
+    expect room.pat.send(Server.hours.current())
+      == Hours { opens_at: at("09:00") + later, closes_at: at("23:00") + later }
+    if goes_ahead {
+      expect texts(room.ann.open_tab("/"), ".newscast :is(h2, .room)") == ["Six", "Full"]
+    } else {
+      expect room.ann.send(ask_for("Fire", room.six, 5)) == at("14:01")
+    }
+  })
+}
+
+test "nothing is asked about hours that leave every newscast some time" with test_tabs {
+  (now, opens_at, closes_at) = each(
+    ("14:00", at("09:00"), at("23:00") + 24h),
+    ("14:00", at("15:00"), at("23:00")),
+    ("19:00", at("09:00") + 24h, at("23:00") + 24h),
+  )
+
+  play(() => {
+    room = open_newsroom()
+    wait_until(now)
+    save_hours(room.pat.open_tab("/plan"), opens_at, closes_at)
+    expect room.pat.send(Server.hours.current()) == Hours { opens_at, closes_at }
+  })
+}
+
+test "nothing is asked when a suite that's closed is opened" with test_tabs {
+  play(() => {
+    room = open_newsroom()
+    tab = room.pat.open_tab("/plan")
+    tab.click("Close now")
+    tab.type("Opens", "2027-03-02T09:00")
+    tab.type("Closes", "2027-03-02T23:00")
+    tab.click("Open the suite")
+    expect texts(tab, ".suite-status") == ["The suite opens at 9:00 AM tomorrow"]
   })
 }
