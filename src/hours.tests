@@ -1,8 +1,9 @@
 import test_tabs { BrowserTab }
-import server/scenarios { wait }
+import server/scenarios { TestClient, wait }
 import ./account { sign_in_by_form }
+import ./board
 import ./main { play }
-import ./newsroom { ask_for, at, open_newsroom, set_hours, texts, wait_until }
+import ./newsroom { ask_for, at, list_newscast, open_newsroom, set_hours, texts, wait_until }
 import ./people { invited }
 
 with scenarios
@@ -125,5 +126,76 @@ test "nothing is asked when a suite that's closed is opened" with test_tabs {
     tab.type("Closes", "2027-03-02T23:00")
     tab.click("Open the suite")
     expect texts(tab, ".suite-status") == ["The suite opens at 9:00 AM tomorrow"]
+  })
+}
+
+fn with_room(person: TestClient) -> List<Text> {
+  person.send(Server.board.current()).newscasts.filter(it => it.room > 0).map(it => it.name)
+}
+
+// This goes by the room that reporters are offered, before and after.
+test "a producer is told of just the newscasts that a new opening time makes full" with test_tabs {
+  set_time_limit(5m)
+  now = each("09:30", "12:00", "19:00")
+  was = each(at("09:00"), at("18:00"), at("08:00") + 24h)
+  opens_at = each(at("09:00"), at("17:59"), at("18:00"), at("06:00") + 24h, at("09:00") + 24h)
+  names: List<Text> = ["Noon", "Six", "Sunrise"]
+  play(() => {
+    room = open_newsroom()
+    list_newscast(room.pat, "Sunrise", at("06:00") + 24h)
+    set_hours(room.pat, was, at("22:00") + 24h)
+    wait_until(now)
+    before = with_room(room.ann)
+    tab = room.pat.open_tab("/plan")
+    save_hours(tab, opens_at, at("23:00") + 24h)
+    asked = question(tab)
+    if not asked.is_empty() { tab.click("Save them anyway") }
+    expect room.pat.send(Server.hours.current()) == Hours { opens_at, closes_at: at("23:00") + 24h }
+
+    after = with_room(room.ann)
+    made_full = before.filter(name => not after.has(name))
+    expect names.filter(name => asked.contains(name)) == made_full
+    expect asked.is_empty() == made_full.is_empty()
+  })
+}
+
+test "a newscast that's listed while the question is open is asked about too" with test_tabs {
+  play(() => {
+    room = open_newsroom()
+    tab = room.pat.open_tab("/plan")
+    save_hours(tab, at("13:00"), at("23:00"))
+    list_newscast(room.pat, "Eleven", at("11:00"))
+    wait(10s)
+    tab.click("Save them anyway")
+    expect question(tab).ends_with("for Eleven (11:00 AM) or Noon (12:00 PM).")
+    expect room.pat.send(Server.hours.current())?.opens_at == at("09:00")
+    wait(1s)
+    tab.click("Save them anyway")
+    expect room.pat.send(Server.hours.current())?.opens_at == at("13:00")
+  })
+}
+
+test "going ahead is still refused if it would make a story late" with test_tabs {
+  play(() => {
+    room = open_newsroom()
+    _ = room.ann.send(ask_for("Fire", room.six, 20))
+    tab = room.pat.open_tab("/plan")
+    save_hours(tab, at("09:00") + 24h, at("23:00") + 24h)
+    tab.click("Save them anyway")
+    expect tab.is_visible("That would make “Fire” late. Shorten, move or drop it first.")
+    expect room.pat.send(Server.hours.current())?.opens_at == at("09:00")
+  })
+}
+
+test "going ahead doesn't undo the hours that another producer has just saved" with test_tabs {
+  play(() => {
+    room = open_newsroom()
+    tab = room.pat.open_tab("/plan")
+    save_hours(tab, at("09:00") + 24h, at("23:00") + 24h)
+    set_hours(invited("sam", :producer).0, at("10:00"), at("22:00"))
+    wait(10s)
+    tab.click("Save them anyway")
+    expect room.pat.send(Server.hours.current())
+      == Hours { opens_at: at("10:00"), closes_at: at("22:00") }
   })
 }
