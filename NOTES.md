@@ -44,6 +44,7 @@ Someone who isn't signed in sees nothing, and nobody joins without an invitation
 - A late story can be shortened by any amount, even if it's still late. If it asks for more, it's told the most that would be in time, which is less than it has.
 - A request is for 1 to 480 minutes, and the reporter has to say that their footage is in hand. At most 100 stories can wait at once, counting missed ones, and then every newscast is shown as full. No reporter has a quota.
 - The suite has a closing time as well as an opening one. Requests are taken from when the hours are set until closing time. The editor can't start before opening time, but can work on after closing.
+- While the suite has hours, the producer is asked before saving an opening time that leaves no time for a newscast: one that's still to air, after the present opening time but not after the new one. The question names each, going by the newscasts on their screen, and is asked again if another joins them while it's open.
 - New hours have to respect a story that's left over after closing, if its newscast is yet to air.
 - The editor is asked before extra time makes a story late, the job itself included, or makes one that only ran past closing miss air. The question names each such story, going by the lineup on the editor's screen.
 - While a story is in the suite, its reporter's lineup has "Add 5 min" and "Add 15 min", even during a break or when the job is running over. The wall display never has them. A press that arrives after the job has finished is refused.

@@ -69,7 +69,7 @@ A server that refused everything would keep those rules, so these are **proved o
 - A break's limits on when it starts and ends and how many there are, what its refusal says, and leaving breaks out of the time to spare, time over and time taken.
 - Which story the refusal of a reporter's extra time names, and who is shown the buttons.
 - That missed stories don't stand in the way of a break, new hours, another newscast's airtime or "Close now".
-- Who may read what, inviting and disabling people, giving roles, and all that the page shows, including its warnings about extra time and a job that's running over. The page counts around breaks by itself for those, for the forecast and for a job's time left (site/src/break_times.stet).
+- Who may read what, inviting and disabling people, giving roles, and all that the page shows, including its warnings about extra time, new hours and a job that's running over. The page counts around breaks by itself for those, for the forecast and for a job's time left (site/src/break_times.stet).
 - That a second press on the spot of Start or Finish changes nothing. Scenes tap it in Chromium, at four widths and with slow replies.
 - People acting at once, stale screens, lost replies and crashes, which scenes cover.
 

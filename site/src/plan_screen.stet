@@ -28,7 +28,7 @@ view PlanScreen() at "/plan" in Shell {
     </div>
     <aside class="stack">
       <h2>"Suite hours"</h2>
-      <HoursForm saved={@hours} now={@schedule.now}/>
+      <HoursForm saved={@hours} schedule={@schedule}/>
     </aside>
   </div>
 }
