@@ -11,7 +11,8 @@
 8. One story moved is one story booked.
 9. No minute of a break is ever promised to a story, and no job starts during one.
 10. Pressing Start or Finish twice does just what pressing it once does.
-11. People do only what their role allows:
+11. However often "Repeat" is pressed, it never loses a newscast from the following days, or shifts its time on them.
+12. People do only what their role allows:
 
 | | Reporter | Editor | Producer | Admin |
 |-|-|-|-|-|
@@ -55,6 +56,8 @@ Someone who isn't signed in sees nothing, and nobody joins without an invitation
 - There's one line, which carries on past midnight, so tonight's suite can edit for tomorrow morning's newscast.
 - "Close now" is refused while a job is in the suite or a story is in line. Missed stories don't count.
 - A newscast or a closing time can be up to a week ahead. No two newscasts air in the same minute, and one can't be removed while a story is waiting or being edited for it, even a missed one.
+- "Repeat" copies the last day that's listed to the first day after it that has any of them still to air, up to six days ahead. It isn't offered once the last newscast is over a week old.
+- When a day can't get every newscast at its usual time on the clock, the same press also lists the day after it, in full. The button names the days, and counts all the newscasts that it will list. If one would be over a week ahead, it isn't offered yet.
 - The lineup offers the newscasts of the next 24 hours.
 - Day plan doesn't list an earlier day's newscasts, even one that has missed stories. Those can still be moved or dropped on the lineup.
 - The log is kept for ever, in memory.

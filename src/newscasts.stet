@@ -15,11 +15,15 @@ pub data Newscast { key id: Text, details: Details }
 // `newscasts` is in the order that they air.
 pub data Schedule { now: Moment, newscasts: List<Newscast> }
 
-// The last week's are here too, so that a producer can repeat a day.
+// The last week's are here too, so that a producer can repeat a day. If there are any, two more
+// days come with them, so that such a day is whole in any time zone.
 export query schedule(user: User, db: State, now: Now) -> Schedule {
   access.permit(user, :plan_day)
   this_minute = clock.round_down(now)
-  recent = db.newscasts.all_by(it => it.airtime).from(this_minute - clock.week)
+  week_ago = this_minute - clock.week
+  has_recent = db.newscasts.all_by(it => it.airtime).from(week_ago).limit(1).count() > 0
+  since = if has_recent { week_ago - 2 * clock.day } else { week_ago }
+  recent = db.newscasts.all_by(it => it.airtime).from(since)
   Schedule {
     now: clock.moment(this_minute),
     newscasts: recent.map(row => shown(row.key(), row.value())),

@@ -133,8 +133,9 @@ test "a copy keeps the clock's time when the clocks change, and skips what's pas
     tab.set_time_zone("America/New_York")
     tab.visit("/plan")
     sign_in_by_form(tab, "pat", "a-password")
-    tab.click("Repeat 1 newscast today")
-    expect texts(tab, ".day time, .day strong") == ["6:00 PM", "Six"]
+    tab.click("Repeat 3 newscasts today and tomorrow")
+    expect texts(tab, ".day time, .day strong")
+      == ["6:00 PM", "Six", "6:00 AM", "Sunrise", "6:00 PM", "Six"]
   })
 }
 
