@@ -2,6 +2,7 @@
 import test_tabs { BrowserTab, css }
 import time
 import server/scenarios { TestClient, wait }
+import ./account { sign_in_by_form }
 import ./main { play }
 import ./newscasts { Details }
 import ./newsroom { at, list_newscast, open_newsroom, texts }
@@ -115,4 +116,66 @@ fn on_days(airtimes: [Text], dates: [time.Date]) -> List<Details> {
 fn to_air(producer: TestClient) -> List<Details> {
   listed = producer.send(Server.newscasts.schedule()).newscasts.map(it => it.details)
   listed.filter(it => it.airs_at > Clock.now())
+}
+
+// ## When the clocks change
+
+// `eve` is when the day before the change begins there.
+data Place { zone: Text, eve: Moment }
+
+// On Sunday, March 14, the clocks skip from 2:00 to 3:00.
+fn new_york() -> Place {
+  Place { zone: "America/New_York", eve: at("05:00") + 24h * 12 }
+}
+
+fn since_midnight(of_day: Str) -> Duration { at(of_day) - at("00:00") }
+
+// Lists these newscasts on the day that begins at `midnight`, and opens Day plan at `now`.
+fn open_plan(zone: Str, listed: [(Text, Text)], midnight: Moment, now: Moment) -> BrowserTab {
+  wait(midnight - 24h * 6 - Clock.now(), jumps: 1)
+  (pat, _) = invited("pat", :producer)
+  for (name, of_day) in listed { list_newscast(pat, name, midnight + since_midnight(of_day)) }
+  wait(now - Clock.now(), jumps: 1)
+  tab = test_tabs.open_blank_tab()
+  tab.set_time_zone(zone)
+  tab.visit("/plan")
+  sign_in_by_form(tab, "pat", "a-password")
+  tab
+}
+
+fn on_saturday_in_new_york(listed: [(Text, Text)]) -> BrowserTab {
+  Place { zone, eve } = new_york()
+  open_plan(zone, listed, eve, eve + 13h)
+}
+
+test "a newscast in the skipped hour is left out that day, if another has its later minute" {
+  play(() => {
+    tab = on_saturday_in_new_york([("Two", "02:00"), ("Three", "03:00"), ("Noon", "12:00")])
+    offered = offer(tab)
+    repeat(tab)
+    expect days(tab)[1..] == [
+      "Tomorrow: 3:00 AM Three, 12:00 PM Noon",
+      "Monday, Mar 15: 2:00 AM Two, 3:00 AM Three, 12:00 PM Noon",
+    ]
+    expect offered == "Repeat 5 newscasts tomorrow and on Monday, Mar 15"
+
+    wait(1m)
+    expect tab.is_visible(
+      "Two was left out on Sunday, Mar 14, since the clocks skip its time and Three airs at 3:00 AM."
+    )
+  })
+}
+
+test "a newscast in the skipped hour airs an hour later on that day alone" {
+  play(() => {
+    tab = on_saturday_in_new_york([("Overnight", "02:30"), ("Noon", "12:00")])
+    repeat(tab)
+    expect days(tab)[1..] == [
+      "Tomorrow: 3:30 AM Overnight, 12:00 PM Noon",
+      "Monday, Mar 15: 2:30 AM Overnight, 12:00 PM Noon",
+    ]
+    repeat(tab)
+    expect days(tab)[3..] == ["Tuesday, Mar 16: 2:30 AM Overnight, 12:00 PM Noon"]
+    expect not tab.screen().contains("left out")
+  })
 }
