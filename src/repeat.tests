@@ -179,3 +179,57 @@ test "a newscast in the skipped hour airs an hour later on that day alone" {
     expect not tab.screen().contains("left out")
   })
 }
+
+// Havana skips its first hour, and Nuuk its last, so a newscast there slips into the next day.
+// Sydney's clocks go back.
+test "wherever the clocks change, the days that follow have their usual times" {
+  set_time_limit(5m)
+  Place { zone, eve } = each(
+    new_york(),
+    Place { zone: "America/Havana", eve: at("05:00") + 24h * 12 },
+    Place { zone: "America/Nuuk", eve: at("02:00") + 24h * 25 },
+    Place { zone: "Australia/Sydney", eve: at("13:00") + 24h * 32 },
+  )
+
+  airtimes: List<Text> = each(
+    ["00:00", "02:30", "23:00"],
+    ["00:30", "01:30", "02:00", "03:00", "23:30"],
+    ["02:59", "23:59"],
+  )
+
+  // The day before the eve is repeated early, or halfway through the eve or the change's day.
+  now = eve + each(-12h, 12h, 36h)
+  play(() => {
+    tab = open_plan(zone, airtimes.map(it => (Text("News {it}"), copy it)), eve - 24h, now)
+    usual = airtimes.map(it => "{on_the_clock(it)} News {it}").join(", ")
+    while offer(tab) != "" {
+      repeat(tab)
+      expect days(tab).last() is some(day) and day.ends_with(": {usual}")
+    }
+
+    // At least three days are listed that begin a day or more after the change.
+    shown = days(tab)
+    expect shown.size == 7 and shown[4..].all(day => day.ends_with(": {usual}"))
+  })
+}
+
+// "23:30" is "11:30 PM".
+fn on_the_clock(of_day: Str) -> Text {
+  time.TimeOfDay { hour, minute, .. } = time.time_of_day(at(of_day))
+  "{(hour + 11) % 12 + 1}:{minute.zero_pad(2)} {if hour < 12 { "AM" } else { "PM" }}"
+}
+
+test "a day that needs the next one isn't offered until that's within a week" {
+  play(() => {
+    Place { zone, eve } = new_york()
+
+    // The second Monday's noon comes a week after the first one's 11:00, since an hour is skipped.
+    monday = eve - 24h * 5
+    tab = open_plan(zone, [("Overnight", "02:30"), ("Noon", "12:00")], eve, monday + 10h + 59m)
+    expect offer(tab) == ""
+    wait(70s)
+    expect offer(tab) == "Repeat 4 newscasts on Sunday, Mar 14 and on Monday, Mar 15"
+    repeat(tab)
+    expect days(tab).last() == "Monday, Mar 15: 2:30 AM Overnight, 12:00 PM Noon"
+  })
+}
