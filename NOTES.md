@@ -58,6 +58,7 @@ Someone who isn't signed in sees nothing, and nobody joins without an invitation
 - A newscast or a closing time can be up to a week ahead. No two newscasts air in the same minute, and one can't be removed while a story is waiting or being edited for it, even a missed one.
 - "Repeat" copies the last day that's listed to the first day after it that has any of them still to air, up to six days ahead. It isn't offered once the last newscast is over a week old.
 - When a day can't get every newscast at its usual time on the clock, the same press also lists the day after it, in full. The button names the days, and counts all the newscasts that it will list. If one would be over a week ahead, it isn't offered yet.
+- When the clocks go forward, "Repeat" lists a newscast in the skipped hour an hour later, on that day alone. If another has that minute, it's left out that day, and the producer gets a notice that names it and stays until it's dismissed.
 - The lineup offers the newscasts of the next 24 hours.
 - Day plan doesn't list an earlier day's newscasts, even one that has missed stories. Those can still be moved or dropped on the lineup.
 - The log is kept for ever, in memory.

@@ -73,7 +73,7 @@ A server that refused everything would keep those rules, so these are **proved o
 - That missed stories don't stand in the way of a break, new hours, another newscast's airtime or "Close now".
 - Who may read what, inviting and disabling people, giving roles, and all that the page shows, including its warnings about extra time, new hours and a job that's running over. The page counts around breaks by itself for those, for the forecast and for a job's time left (site/src/break_times.stet).
 - That a second press on the spot of Start or Finish changes nothing. Scenes tap it in Chromium, at four widths and with slow replies.
-- That "Repeat" loses no newscast, whenever it's pressed.
+- That "Repeat" loses no newscast and shifts none, whenever it's pressed, and across a change of the clocks in four time zones.
 - People acting at once, stale screens, lost replies and crashes, which scenes cover.
 
 No table is private, since the whole newsroom may read all of its work. Email addresses are kept by Stet's accounts, and a test shows that reporters and editors can't tell what they are, from the lineup, the log or a refusal.

@@ -180,6 +180,17 @@ test "a newscast in the skipped hour airs an hour later on that day alone" {
   })
 }
 
+test "a day that's short and then a skipped hour make three days, whose names fit a phone" {
+  set_time_limit(2m)
+  play(() => {
+    Place { zone, eve } = new_york()
+    tab = open_plan(zone, [("Overnight", "02:30"), ("Noon", "12:00")], eve - 24h, eve + 11h)
+    tab.resize(360, 800)
+    expect offer(tab) == "Repeat 5 newscasts today, tomorrow, and on Monday, Mar 15"
+    expect not tab.overflows_horizontally(css("html"))
+  })
+}
+
 // Havana skips its first hour, and Nuuk its last, so a newscast there slips into the next day.
 // Sydney's clocks go back.
 test "wherever the clocks change, the days that follow have their usual times" {
@@ -207,9 +218,9 @@ test "wherever the clocks change, the days that follow have their usual times" {
       expect days(tab).last() is some(day) and day.ends_with(": {usual}")
     }
 
-    // At least three days are listed that begin a day or more after the change.
-    shown = days(tab)
-    expect shown.size == 7 and shown[4..].all(day => day.ends_with(": {usual}"))
+    // The last three of these begin a day or more after the change.
+    shown = days(tab).filter(day => not day.starts_with("Today"))
+    expect shown.size == 6 and shown[3..].all(day => day.ends_with(": {usual}"))
   })
 }
 

@@ -9,8 +9,12 @@ pub fn day_name(day: time.Date, today: time.Date) -> Text {
     -1 => "Yesterday"
     0 => "Today"
     1 => "Tomorrow"
-    else => "{locale.date(day, :weekday)}, {locale.date(day, :month_and_day)}"
+    else => full_day_name(day)
   }
+}
+
+pub fn full_day_name(day: time.Date) -> Text {
+  "{locale.date(day, :weekday)}, {locale.date(day, :month_and_day)}"
 }
 
 // A time of day, as in "6:00 PM". If that isn't today, it's followed by the day.
