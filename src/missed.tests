@@ -1,14 +1,15 @@
 // Stories that are still waiting once their newscast has aired.
 import calls { Edit, Seen }
 import tasks
-import test_tabs
-import server/scenarios { TestClient, kill, start }
+import test_tabs { BrowserTab }
+import server/scenarios { TestClient, kill, start, wait }
 import ./main { play }
 import ./newsroom {
   Newsroom, ask_for, at, line, new_newscast, next_booking, open_newsroom, set_hours, start_next,
   texts, wait_for_dot, wait_until,
 }
 import ./board
+import ./history
 import ./hours
 import ./newscasts { retime }
 import ./requests { resize }
@@ -206,5 +207,80 @@ test "a reporter who's changing a story as it's missed can carry on, and then dr
     expect tab.is_visible("It has missed its newscast.")
     tab.click("Drop it")
     expect texts(tab, ".newscast h2") == ["One", "Six"]
+  })
+}
+
+// ## A story that rejoins the line while someone is deciding about it
+
+type Decision = drop | move
+
+// The editor drops Fire, and Ann moves it. This gets as far as the question.
+fn begin(tab: BrowserTab, decision: Decision) {
+  tab.click("Options for Fire")
+  if decision is :drop { return tab.click("Drop from the lineup") }
+  tab.click("Move to")
+  tab.click("Six, 6:00 PM")
+}
+
+fn go_ahead(tab: BrowserTab, decision: Decision) {
+  tab.click(if decision is :drop { "Drop it" } else { "Move it" })
+}
+
+fn open_for(room: Newsroom, decision: Decision) -> BrowserTab {
+  if decision is :drop { room.ed.open_tab("/") } else { room.ann.open_tab("/") }
+}
+
+fn log_size(person: TestClient) -> Int {
+  person.send(Server.history.day(at("00:00"), at("00:00") + 24h)).size
+}
+
+test "a story that's back in line isn't dropped or moved as missed" with test_tabs {
+  (decision, is_press_first) = (each(Decision.all), each(false, true))
+  play(() => {
+    room = open_newsroom()
+    _ = room.ann.send(ask_for("Fire", room.noon, 20))
+    wait_until("12:01")
+    tab = open_for(room, decision)
+    begin(tab, decision)
+    if is_press_first {
+      tab.set_network(:late_request(5s))
+      go_ahead(tab, decision)
+    }
+
+    retime(room, room.noon, at("12:45"))
+    wait(10s)
+    if not is_press_first { go_ahead(tab, decision) }
+    expect log_size(room.ed) == 0
+      and texts(tab, ".next :is(h2, .byline)") == ["Fire", "ann, for Noon"]
+    expect tab.is_visible("“Fire” has changed: it's back in line, so it's been left there.")
+
+    wait(1s)
+    begin(tab, decision)
+    expect tab.is_visible(
+      if decision is :drop {
+        "Its 20 min will be free for others."
+      } else {
+        "It gives up its place, and goes behind the stories already booked for that newscast."
+      }
+    )
+    go_ahead(tab, decision)
+    expect log_size(room.ed) == 1
+  })
+}
+
+test "a story that's missed, or rejoins, on an open screen takes one press to deal with"
+    with test_tabs {
+  (decision, rejoins) = (each(Decision.all), each(false, true))
+  play(() => {
+    room = open_newsroom()
+    _ = room.ann.send(ask_for("Fire", room.noon, 20))
+    wait_until("11:59")
+    tab = open_for(room, decision)
+    wait_until("12:01")
+    if rejoins { retime(room, room.noon, at("12:45")) }
+    wait(10s)
+    begin(tab, decision)
+    go_ahead(tab, decision)
+    expect log_size(room.ed) == 1
   })
 }
