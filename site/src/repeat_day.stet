@@ -6,7 +6,8 @@ import widgets/toasts
 import ../../src/newscasts { Details, Schedule }
 import ./times
 
-// A newscast as it's copied to `day`. If the clocks skip its time that day, it airs that much later.
+// A newscast as it's copied to `day`. If the clocks skip its time that day, it airs that much
+// later.
 data Airing { details: Details, day: time.Date, is_skipped: Bool }
 
 // `notices` say which newscasts are left out.
@@ -44,9 +45,8 @@ fn next_repeat(schedule: Schedule) -> Repeat? {
   today = times.day_of(schedule.now)
 
   // The server takes newscasts up to a week ahead, which leaves six whole days to start on.
-  first_day = try today.through(try today.plus_days(6)).first_where(
-    it => it > last_day and not copies(originals, it, schedule.now).is_empty()
-  )
+  first_day = try today.through(try today.plus_days(6))
+    .first_where(it => it > last_day and not copies(originals, it, schedule.now).is_empty())
 
   var airings = List<Airing>()
   for day in first_day.through(try today.plus_days(7)) {
@@ -80,7 +80,11 @@ fn copies(originals: [Details], day: time.Date, now: Moment) -> List<Airing> {
 fn on_day(newscast: Details, day: time.Date) -> Airing? {
   usual = try on_the_clock(newscast.airs_at)
   airs_at = try locale.moment_at(day, usual)
-  Airing { details: Details { ..newscast, airs_at }, day, is_skipped: on_the_clock(airs_at) != usual }
+  Airing {
+    details: Details { ..newscast, airs_at },
+    day,
+    is_skipped: on_the_clock(airs_at) != usual,
+  }
 }
 
 fn on_the_clock(moment: Moment) -> time.TimeOfDay? {
@@ -90,7 +94,9 @@ fn on_the_clock(moment: Moment) -> time.TimeOfDay? {
 // The newscast whose usual minute a skipped one has landed on, and which keeps it.
 fn rival(airing: Airing, airings: [Airing]) -> Details? {
   if not airing.is_skipped { return none }
-  airings.first_where(it => not it.is_skipped and it.details.airs_at == airing.details.airs_at)?.details
+  airings.first_where(
+    it => not it.is_skipped and it.details.airs_at == airing.details.airs_at
+  )?.details
 }
 
 fn notice(left_out: Airing, kept: Details) -> Text {
