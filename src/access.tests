@@ -34,7 +34,7 @@ test "someone who tries another's job is told whose it is" with scenarios {
       and e.message == "Only the video editor can start or finish a job."
     expect list_newscast(room.ann, "Late", at("23:00")) fails e
       and e.message == "Only a producer can set the newscasts and the suite's hours."
-    expect room.bo.send(Server.requests.drop(Seen.of(next_booking(room.bo)))) fails e
+    expect room.bo.send(Server.requests.drop(Seen.of(next_booking(room.bo)), :in_line)) fails e
       and e.message == "Only its reporter, a producer or the editor can drop a story."
     expect anonymous().send(Server.board.current()) fails e and e.kind is :signed_out
   })
@@ -76,7 +76,7 @@ fn join_and_book(admin: TestClient, address: Str, newscast_id: Str) -> Reply {
 fn work_on_stories(room: Newsroom) {
   start_next(room.ed)
   finish_job(room.ed)
-  room.ed.send(Server.requests.drop(Seen.of(next_booking(room.ed))))
+  room.ed.send(Server.requests.drop(Seen.of(next_booking(room.ed)), :in_line))
   room.pat.send(add_break("Repair", at("11:00"), 5))
   repair = copy room.bo.send(Server.board.current()).breaks[0].listed
   too_long = breaks.Details { ..repair.details, starts_at: at("09:05"), minutes: 240 }
@@ -93,11 +93,11 @@ fn work_on_stories(room: Newsroom) {
     _ = person.post_call(ask_for("Storm", room.noon, 170))
     _ = person.post_call(Server.newscasts.update(room.noon, Edit.of(noon, noon)))
     _ = person.post_call(Server.requests.change(next.ticket, Edit.of(details, details)))
-    _ = person.post_call(Server.requests.move(Seen.of(next), room.six))
+    _ = person.post_call(Server.requests.move(Seen.of(next), room.six, :in_line))
     _ = person.post_call(Server.work.finish(next.ticket))
     _ = person.post_call(Server.work.start(Seen.of(next)))
     _ = person.post_call(Server.work.add_time(next.ticket, 5))
-    _ = person.post_call(Server.requests.drop(Seen.of(next)))
+    _ = person.post_call(Server.requests.drop(Seen.of(next), :in_line))
   }
 }
 
@@ -153,8 +153,8 @@ fn use_every_route(name: Str, reporter: TestClient, editor: TestClient, producer
   start_next(editor)
   editor.send(Server.work.add_time(current_ticket(editor), 1))
   finish_job(editor)
-  producer.send(Server.requests.move(Seen.of(next_booking(producer)), late.id))
-  editor.send(Server.requests.drop(Seen.of(next_booking(editor))))
+  producer.send(Server.requests.move(Seen.of(next_booking(producer)), late.id, :in_line))
+  editor.send(Server.requests.drop(Seen.of(next_booking(editor)), :in_line))
 
   // These have no stories, so they can be removed.
   spares =

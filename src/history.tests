@@ -18,8 +18,8 @@ test "the log says what became of each story, and adds up those that were edited
     wait_until("11:20")
     finish_job(room.ed)
     start_next(room.ed)
-    room.pat.send(Server.requests.drop(Seen.of(next_booking(room.pat))))
-    room.bo.send(Server.requests.move(Seen.of(next_booking(room.bo)), room.six))
+    room.pat.send(Server.requests.drop(Seen.of(next_booking(room.pat)), :in_line))
+    room.bo.send(Server.requests.move(Seen.of(next_booking(room.bo)), room.six, :in_line))
     wait_until("12:04")
     finish_job(room.ed)
 
@@ -56,7 +56,7 @@ test "for an hour, a reporter is told that someone else has dropped their story"
     room = open_newsroom()
     for slug in ["Fire", "Storm"] { _ = room.ann.send(ask_for(slug, room.noon, 30)) }
     for person in [copy room.ed, copy room.ann] {
-      person.send(Server.requests.drop(Seen.of(next_booking(person))))
+      person.send(Server.requests.drop(Seen.of(next_booking(person)), :in_line))
     }
 
     tab = room.ann.open_tab("/")

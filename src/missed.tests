@@ -56,12 +56,14 @@ test "a missed story can't grow, but can be cut to fit another newscast" {
     wait_for_dot("12:05")
     expect room.ann.send(resize(fire, 61)) fails e
       and e.message == "No minutes would fit before Noon."
-    expect room.ann.send(Server.requests.move(Seen.of(fire), one)) fails e
+    expect room.ann.send(Server.requests.move(Seen.of(fire), one, :missed)) fails e
       and e.message == "Only 25 minutes would fit before One."
 
     _ = room.ann.send(resize(fire, 25))
     expect missed(room.ann) == ["Fire"]
-    room.ann.send(Server.requests.move(Seen.of(board.Booking { ..fire, minutes: 25 }), one))
+    room.ann.send(
+      Server.requests.move(Seen.of(board.Booking { ..fire, minutes: 25 }), one, :missed)
+    )
     expect line(room.ann) == ["12:05 Vote", "12:35 Fire"] and missed(room.ann).is_empty()
     expect room.ann.send(Server.board.current()).line[1].ready_at == at("13:00")
   })

@@ -120,6 +120,9 @@ export mutation change(
   wanted
 }
 
+// What someone was told of a story when they were asked whether to move or drop it.
+pub type Standing = in_line | missed
+
 // The story gets a new ticket, and so goes behind the others for its new newscast.
 export mutation move(
   user: User,
@@ -127,9 +130,12 @@ export mutation move(
   edit tx: Tx,
   seen: Seen<Booking>,
   newscast_id: Text,
+  told: Standing,
 ) {
   spec line = old db.suite
   spec minute = clock.round_up(old tx.now)
+
+  claim if told is :missed { keeps_line(line, db.suite, minute) }
 
   // Someone who may move a story, and has seen it as it is, gets the move if it fits, or is told
   // the most minutes that would.
@@ -179,8 +185,11 @@ export mutation move(
   )
 }
 
-export mutation drop(user: User, edit db: State, edit tx: Tx, seen: Seen<Booking>) {
+export mutation drop(user: User, edit db: State, edit tx: Tx, seen: Seen<Booking>, told: Standing) {
   claim every now: Minute { promises.makes_nothing_late(old db.suite, db.suite, now) }
+  claim if told is :missed {
+    keeps_line(old db.suite, db.suite, clock.round_up(old tx.now))
+  }
 
   position = position_of_seen(db, user, seen, :drop)
   saved = db.suite.waiting.remove(position)
@@ -241,6 +250,11 @@ spec fn request_for(wanted: Wanted, reporter_id: Text, newscast: Newscast) -> Re
 // The newscast is still to air, the suite hasn't closed, and the line isn't full.
 spec fn is_open_for(suite: Suite, newscast: Newscast, now: Minute) -> Bool {
   now <= newscast.airs_at and now <= suite.hours.closes_at and suite.waiting.size < 100
+}
+
+// Every story that was in line is still there, just as it was.
+spec fn keeps_line(before: Suite, after: Suite, now: Minute) -> Bool {
+  every story in before.waiting { story.airs_at < now or after.waiting.has(story) }
 }
 
 spec fn names_minutes(message: Text, most: Int) -> Bool {

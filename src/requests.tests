@@ -167,7 +167,7 @@ test "a story that's missed and left overnight can be moved once the suite opens
     listed = room.bo.send(Server.board.current()).newscasts
     expect listed.map(newscast => (newscast.name, newscast.room))
       == [("Noon", 0), ("Tuesday noon", 120)]
-    room.ann.send(Server.requests.move(Seen.of(fire), listed[1].id))
+    room.ann.send(Server.requests.move(Seen.of(fire), listed[1].id, :in_line))
     expect room.ann.send(Server.board.current()).line[0].outlook == :spare(60)
   })
 }
@@ -206,7 +206,7 @@ test "a longer booking keeps its place, if those behind it can spare the time" {
 
     // The others still see it as an hour.
     expect room.pat.send(resize(fire, 30)) fails e and e.code == "changed_elsewhere"
-    expect room.pat.send(Server.requests.drop(Seen.of(fire))) fails e
+    expect room.pat.send(Server.requests.drop(Seen.of(fire), :in_line)) fails e
       and e.code == "changed_elsewhere"
     expect room.ed.send(Server.work.start(Seen.of(fire))) fails e and e.code == "changed_elsewhere"
     expect line(room.bo) == ["09:01 Fire", "10:20 Storm"]
@@ -236,11 +236,11 @@ test "a story that's moved goes behind the others, and one that won't fit stays 
     _ = room.ann.send(ask_for("Fire", room.noon, 60))
     _ = room.bo.send(ask_for("Budget", room.six, 200))
     budget = copy room.bo.send(Server.board.current()).line[1].story.booking
-    expect room.bo.send(Server.requests.move(Seen.of(budget), room.noon)) fails e
+    expect room.bo.send(Server.requests.move(Seen.of(budget), room.noon, :in_line)) fails e
       and e.message == "Only 119 minutes would fit before Noon."
     expect line(room.bo) == ["09:01 Fire", "10:01 Budget"]
 
-    room.pat.send(Server.requests.move(Seen.of(next_booking(room.pat)), room.six))
+    room.pat.send(Server.requests.move(Seen.of(next_booking(room.pat)), room.six, :in_line))
     expect line(room.bo) == ["09:01 Budget", "12:21 Fire"]
     expect room.ann.send(Server.board.current()).line.map(slot => slot.story.is_mine)
       == [false, true]
@@ -256,10 +256,10 @@ test "a late story can be moved to where it makes air, if that delays nobody" {
     _ = room.bo.send(ask_for("Vote", new_newscast(room, "One", at("13:00")), 60))
     wait_for_dot("11:20")
     fire = Seen.of(next_booking(room.ann))
-    expect room.ann.send(Server.requests.move(fire, quarter_past)) fails e
+    expect room.ann.send(Server.requests.move(fire, quarter_past, :in_line)) fails e
       and e.message == "Only 55 minutes would fit before Quarter past."
 
-    room.ann.send(Server.requests.move(fire, half_past))
+    room.ann.send(Server.requests.move(fire, half_past, :in_line))
     expect line(room.bo) == ["11:20 Fire", "12:20 Vote"]
     expect room.bo.send(Server.board.current()).line.map(slot => slot.outlook)
       == [board.Outlook.spare(10), :misses_air(20)]
@@ -274,9 +274,10 @@ test "a story that has started can't be changed, moved or dropped" {
     start_next(room.ed)
     refusal = "“Fire” is already being edited, so it stays as it is."
     expect room.ann.send(resize(fire, 30)) fails e and e.message == refusal
-    expect room.pat.send(Server.requests.move(Seen.of(fire), room.six)) fails e
+    expect room.pat.send(Server.requests.move(Seen.of(fire), room.six, :in_line)) fails e
       and e.message == refusal
-    expect room.pat.send(Server.requests.drop(Seen.of(fire))) fails e and e.message == refusal
+    expect room.pat.send(Server.requests.drop(Seen.of(fire), :in_line)) fails e
+      and e.message == refusal
   })
 }
 
@@ -294,9 +295,9 @@ test "each person is offered just what the server lets them do to Ann's story" {
       expect slot.story.may_change == may_change and slot.story.may_drop == may_drop
       status = if may_change { 200 } else { 403 }
       expect person.post_call(resize(slot.story.booking, 20)).status() == status
-      moving = Server.requests.move(Seen.of(next_booking(person)), room.six)
+      moving = Server.requests.move(Seen.of(next_booking(person)), room.six, :in_line)
       expect person.post_call(moving).status() == status
-      dropping = Server.requests.drop(Seen.of(next_booking(person)))
+      dropping = Server.requests.drop(Seen.of(next_booking(person)), :in_line)
       expect person.post_call(dropping).status() == if may_drop { 200 } else { 403 }
     }
   })

@@ -184,12 +184,12 @@ fn take_step(station: Station, edit day: Day, board: Board, step: Step) {
     }
     :move(story, newscast) => {
       item = items.get(story) else return
-      moving = Server.requests.move(Seen.of(bookings[story]), ids[newscast])
+      moving = Server.requests.move(Seen.of(bookings[story]), ids[newscast], told(board, story))
       expect_same_answer(room.pat.post_call(moving), () => day.move(item, newscast))
     }
     :drop(story) => {
       item = items.get(story) else return
-      reply = room.ed.post_call(Server.requests.drop(Seen.of(bookings[story])))
+      reply = room.ed.post_call(Server.requests.drop(Seen.of(bookings[story]), told(board, story)))
       expect_same_answer(reply, () => day.drop(item))
     }
     :start(story) => start(room, edit day, items.get(story) else return, bookings[story])
@@ -249,6 +249,11 @@ fn take_step(station: Station, edit day: Day, board: Board, step: Step) {
       wait(moment(day.clock) + 1s - Clock.now(), jumps: 1)
     }
   }
+}
+
+// The stories are picked from the missed ones and then the line.
+fn told(board: Board, story: Pick) -> requests.Standing {
+  if story < board.missed.size { :missed } else { :in_line }
 }
 
 fn moment(minute: Int) -> Moment { at("00:00") + 1m * minute }

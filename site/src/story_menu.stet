@@ -6,7 +6,7 @@ import widgets/dialog
 import widgets/menus
 import widgets/toasts
 import ../../src/board { Board, Booking, Listing, Newscast }
-import ../../src/requests { Details }
+import ../../src/requests { Details, Standing }
 import ./layout { Field }
 import ./times
 
@@ -14,6 +14,9 @@ pub view StoryMenu(story: Listing, board: Board) {
   live decision = calls.deciding_on(story.booking)
   live others = board.newscasts.filter(it => it.airs_at > board.now and it.airs_at != story.airs_at)
   live is_missed = board.missed.has(story)
+
+  // A handler keeps the story as it was when its question was asked, and the server checks that.
+  live told: Standing = if @is_missed { :missed } else { :in_line }
   var is_changing = false
 
   fn move_to(newscast: Newscast) {
@@ -25,7 +28,7 @@ pub view StoryMenu(story: Listing, board: Board) {
     }
 
     if await dialog.confirm(question, detail: detail, accept: "Move it") {
-      await Server.requests.move(@decision.seen, newscast.id)
+      await Server.requests.move(@decision.seen, newscast.id, @told)
       toasts.show("Moved to {newscast.name}.", kind: :success)
     }
   }
@@ -39,7 +42,7 @@ pub view StoryMenu(story: Listing, board: Board) {
     }
 
     if await dialog.confirm(question, detail: detail, accept: "Drop it", is_destructive: true) {
-      await Server.requests.drop(@decision.seen)
+      await Server.requests.drop(@decision.seen, @told)
     }
   }
 
