@@ -12,7 +12,8 @@
 9. No minute of a break is ever promised to a story, and no job starts during one.
 10. Pressing Start or Finish twice does just what pressing it once does.
 11. However often "Repeat" is pressed, it never loses a newscast from the following days, or shifts its time on them.
-12. People do only what their role allows:
+12. A story that's in line is never dropped or moved on the word of someone who was told that it had missed its newscast.
+13. People do only what their role allows:
 
 | | Reporter | Editor | Producer | Admin |
 |-|-|-|-|-|
@@ -40,6 +41,7 @@ Someone who isn't signed in sees nothing, and nobody joins without an invitation
 - The wall display lists missed stories after those in line, and counts the ones that it has no room for. It has one row fewer during a break. The timeline leaves them out.
 - A missed story is never why new hours or another newscast's airtime are refused.
 - If a newscast is given an airtime that's still to come, its missed stories rejoin the line in their old order, in time or not. That's refused if it would make a story that wasn't missed late or later.
+- If a story rejoins the line after someone was asked about dropping or moving it as missed, their answer is refused, and they're told that it has changed. They can then choose again. If it's missed after they were asked about it as in line, their answer stands.
 - A move is accepted exactly when the moved story would be in time, and no other would become late or later than it is now. A refusal gives the most minutes for which that's true.
 - A story that's moved goes behind the others for its new newscast. One whose minutes change keeps its place.
 - A late story can be shortened by any amount, even if it's still late. If it asks for more, it's told the most that would be in time, which is less than it has.

@@ -38,7 +38,8 @@ That only an admin sets someone's role is checked on every call too, and isn't p
 A server that refused everything would keep those rules, so these are **proved of the answers** (src/requests.stet, src/booking.stet, src/board.stet, src/progress.stet, src/work.stet, src/break_planning.stet and src/harms.stet), whatever breaks there are:
 - Unless 100 stories are waiting, a reporter with footage is booked exactly when their story, and every one that it pushes back, would finish in time.
 - A booking is made longer exactly when it and every story behind it would still finish in time. It can always be made shorter.
-- A story is moved exactly when it would finish in time, and no other would become late or later than it is now.
+- A story that's as the person saw it is moved exactly when it would finish in time, and no other would become late or later than it is now.
+- A drop or a move that comes with word that its story was shown as missed takes no story out of line. That the page sends what its question said is only tested.
 - When a request, a longer booking or a move is refused for lack of time, the number in the message is exactly the most minutes that would fit, even for a story that's late already.
 - Up to a day over its booking, the editor or an admin can always add time to the job in the suite. Its reporter can exactly when it would still finish in time, and no story in line would become late or later. Otherwise the refusal gives exactly the most minutes that would fit. Time for any other story is refused.
 - Adding time puts the job's ready time back by just that many working minutes, from now if it's running over, and changes nothing else about the job, the line, the hours or the breaks.

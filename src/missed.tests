@@ -151,6 +151,30 @@ test "a missed story is kept through a restart, and holds on to its newscast but
   })
 }
 
+test "when a drop as missed races a new airtime, the editor is told truly what became of it" {
+  play(() => {
+    room = open_newsroom()
+    _ = room.ann.send(ask_for("Fire", room.noon, 20))
+    dropping = Server.requests.drop(Seen.of(next_booking(room.ed)), :missed)
+    wait_for_dot("12:05")
+    noon = newscasts.Details { name: "Noon", airs_at: at("12:00") }
+    later = Edit.of(noon, newscasts.Details { ..noon, airs_at: at("12:45") })
+    simulate(only: [], () => {
+      replies = tasks.map_index(2, i => {
+        if i == 0 { return room.ed.post_call(dropping) }
+        room.pat.post_call(Server.newscasts.update(room.noon, later))
+      })
+
+      expect replies[1].status() == 200
+      if replies[0].status() == 200 {
+        expect line(room.ed).is_empty() and log_size(room.ed) == 1
+      } else {
+        expect replies[0].contains("back in line") and line(room.ed) == ["12:05 Fire"]
+      }
+    })
+  })
+}
+
 // ## Through the page
 
 test "a missed story is shown with no times, and is never up next" with test_tabs {

@@ -144,6 +144,7 @@ export mutation move(
     rest = line.without(position)
     if seen.value.ticket == story.ticket
         and seen.check_unchanged(board.booking(story)) returns _
+        and (told is :in_line or story.airs_at < minute)
         and line.job?.story.ticket != story.ticket
         and access.story_refusal(user, story, :change) is none
         and story.newscast_id != newscast_id
@@ -163,7 +164,7 @@ export mutation move(
     }
   }
 
-  position = position_of_seen(db, user, seen, :change)
+  position = position_of_seen(db, user, seen, told, :change, tx.now)
   saved = copy db.suite.waiting[position]
   if saved.newscast_id == newscast_id { fail calls.invalid("It's already for that newscast.") }
 
@@ -191,19 +192,27 @@ export mutation drop(user: User, edit db: State, edit tx: Tx, seen: Seen<Booking
     keeps_line(old db.suite, db.suite, clock.round_up(old tx.now))
   }
 
-  position = position_of_seen(db, user, seen, :drop)
+  position = position_of_seen(db, user, seen, told, :drop, tx.now)
   saved = db.suite.waiting.remove(position)
   db.record(tx, saved, :dropped)
 }
 
+// A story that they were told was in line may have been missed since, and then has less to lose.
 fn position_of_seen(
   db: State,
   user: User,
   seen: Seen<Booking>,
+  told: Standing,
   action: access.StoryAction,
+  now: Moment,
 ) -> Size {
   position = access.waiting_story(db, user, seen.value.ticket, action)
-  seen.check_unchanged(board.booking(db.suite.waiting[position]))
+  story = db.suite.waiting[position]
+  seen.check_unchanged(board.booking(story))
+  if told is :missed and not story.is_missed(clock.round_up(now)) {
+    fail calls.invalid("“{story.slug}” has changed: it's back in line, so it's been left there.")
+  }
+
   position
 }
 
