@@ -5,7 +5,7 @@ import server/two_worlds
 import ./account { mailed_code, signed_in }
 import ./main { play }
 import ./newsroom {
-  Newsroom, add_break, ask_for, at, finish_job, list_newscast, next_booking, open_newsroom,
+  Newsroom, add_break, ask_for, at, finish_job, job, list_newscast, next_booking, open_newsroom,
   set_hours, start_next,
 }
 import ./people { invited }
@@ -151,7 +151,8 @@ fn use_every_route(name: Str, reporter: TestClient, editor: TestClient, producer
   for _ in 0..5 { _ = reporter.send(ask_for("About {name}", early.id, 11)) }
 
   start_next(editor)
-  editor.send(Server.work.add_time(current_ticket(editor), 1))
+  started = job(editor) else panic("the suite is idle")
+  editor.send(Server.work.add_time(started.story.booking.ticket, 1))
   finish_job(editor)
   producer.send(Server.requests.move(Seen.of(next_booking(producer)), late.id, :in_line))
   editor.send(Server.requests.drop(Seen.of(next_booking(editor)), :in_line))
@@ -163,8 +164,4 @@ fn use_every_route(name: Str, reporter: TestClient, editor: TestClient, producer
   for gap in [8h, 9h] {
     editor.send(add_break("Break {name}", first_airtime + gap, 10))
   }
-}
-
-fn current_ticket(editor: TestClient) -> Int {
-  editor.send(Server.board.current()).job?.slot.story.booking.ticket else panic("the suite is idle")
 }

@@ -5,10 +5,9 @@ import ./account { signed_in }
 import ./board { Board, Outlook }
 import ./main { play }
 import ./newsroom {
-  Newsroom, add_break, ask_for, at, change_break, end_break, finish_job, list_newscast,
+  Newsroom, add_break, ask_for, at, change_break, end_break, finish_job, job, list_newscast, logged,
   new_newscast, open_newsroom, set_hours, start_next, wait_for_dot, wait_until,
 }
-import ./history
 import ./hours
 import ./newscasts
 import ./work
@@ -21,8 +20,6 @@ fn lineup(person: TestClient) -> Board { person.send(Server.board.current()) }
 fn plan(room: Newsroom) -> List<(Moment, Moment, Outlook)> {
   lineup(room.bo).line.map(slot => (slot.starts_at, slot.ready_at, slot.outlook))
 }
-
-fn job_ready_at(room: Newsroom) -> Moment? { lineup(room.bo).job?.slot.ready_at }
 
 fn add_lunch(room: Newsroom) { room.ed.send(add_break("Lunch", at("13:00"), 45)) }
 
@@ -67,7 +64,7 @@ test "no job starts during a break, and one can as soon as it's ended" {
     wait_for_dot("13:20")
     end_break(room.ed, "Lunch")
     start_next(room.ed)
-    expect job_ready_at(room) == at("13:40")
+    expect job(room.bo)?.ready_at == at("13:40")
   })
 }
 
@@ -101,7 +98,7 @@ test "a break can't put back the job in the suite, but extra time skips one" {
     room.ed.send(add_break("Lunch", at("13:30"), 45))
     wait_for_dot("13:25")
     room.ed.send(Server.work.add_time(1, 5))
-    expect job_ready_at(room) == at("14:20")
+    expect job(room.bo)?.ready_at == at("14:20")
   })
 }
 
@@ -112,13 +109,9 @@ fn pause_fire() -> Newsroom {
   _ = room.ann.send(ask_for("Fire", room.six, 60))
   wait_for_dot("12:30")
   start_next(room.ed)
-  expect job_ready_at(room) == at("14:15")
+  expect job(room.bo)?.ready_at == at("14:15")
   wait_for_dot("13:30")
   room
-}
-
-fn minutes_taken(room: Newsroom) -> List<Int?> {
-  room.bo.send(Server.history.day(at("00:00"), at("23:00"))).map(entry => entry.minutes_taken)
 }
 
 test "a break that has paused a job can't grow, and isn't logged as its time" {
@@ -128,11 +121,11 @@ test "a break that has paused a job can't grow, and isn't logged as its time" {
       and e.message == "{puts_back_fire} The longest break from that start is 45 minutes."
     wait_for_dot("14:00")
     room.ed.send(add_break("Tea", at("16:00"), 5))
-    expect job_ready_at(room) == at("14:15")
+    expect job(room.bo)?.ready_at == at("14:15")
     wait_for_dot("14:15")
     finish_job(room.ed)
     room.ed.send(add_break("Supper", at("19:00"), 5))  // This forgets Lunch.
-    expect minutes_taken(room) == [some(60)]
+    expect logged(room.bo).map(entry => entry.minutes_taken) == [some(60)]
   })
 }
 
@@ -140,13 +133,15 @@ test "a paused job resumes when its break is ended, also after a restart" {
   play(() => {
     room = pause_fire()
     end_break(room.ed, "Lunch")
-    expect job_ready_at(room) == at("14:00")
+    expect job(room.bo)?.ready_at == at("14:00")
     scenarios.kill()
     scenarios.start([])
-    expect job_ready_at(room) == at("14:00")
+    expect job(room.bo)?.ready_at == at("14:00")
     wait_for_dot("14:00")
     finish_job(room.ed)
-    expect minutes_taken(room) == [some(61)]  // It really had 30:40 before Lunch, and 30:00 after.
+
+    // It really had 30:40 before Lunch, and 30:00 after.
+    expect logged(room.bo).map(entry => entry.minutes_taken) == [some(61)]
   })
 }
 
@@ -154,9 +149,11 @@ test "during a break, the editor can add time to a job or finish it" {
   play(() => {
     room = pause_fire()
     room.ed.send(Server.work.add_time(1, 5))
-    expect job_ready_at(room) == at("14:20")
+    expect job(room.bo)?.ready_at == at("14:20")
     finish_job(room.ed)
-    expect minutes_taken(room) == [some(31)]  // It really started at 12:29:20.
+
+    // It really started at 12:29:20.
+    expect logged(room.bo).map(entry => entry.minutes_taken) == [some(31)]
   })
 }
 

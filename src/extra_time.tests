@@ -1,11 +1,11 @@
-// A reporter adds time to their own job.
+// A reporter adds time to their own job. That's a scene's first story, so its ticket is 1.
 import tasks
-import zone
-import server/scenarios { TestClient }
+import server/scenarios
 import ./account { signed_in }
 import ./main { play }
 import ./newsroom {
-  Newsroom, ask_for, at, finish_job, line, open_newsroom, set_hours, start_next, wait_for_dot,
+  Newsroom, ask_for, at, book_fire_and_vote, finish_job, job, line, open_newsroom, set_hours,
+  start_next, wait_for_dot,
 }
 import ./people { invited }
 import ./requests
@@ -13,21 +13,6 @@ import ./board
 import ./work
 
 with scenarios
-
-// Ann's Fire has ticket 1, and is in the suite until 09:31. Bo's Vote is next, and both are for
-// Noon.
-fn fire_then_vote(vote_minutes: requests.Minutes) -> Newsroom {
-  room = open_newsroom()
-  _ = room.ann.send(ask_for("Fire", room.noon, 30))
-  _ = room.bo.send(ask_for("Vote", room.noon, vote_minutes))
-  start_next(room.ed)
-  room
-}
-
-fn job_ready(person: TestClient) -> Text {
-  job = person.send(Server.board.current()).job else panic("the suite is idle")
-  zone.format("%H:%M", job.slot.ready_at)
-}
 
 // What Ann is told, when these minutes are refused and nothing changes.
 fn refusal(room: Newsroom, more: requests.Minutes) -> Text {
@@ -42,13 +27,15 @@ fn refusal(room: Newsroom, more: requests.Minutes) -> Text {
 
 test "a reporter gets the minutes that another story can spare, and no more" {
   play(() => {
-    room = fire_then_vote(143)
+    room = open_newsroom()
+    book_fire_and_vote(room, fire: 30, vote: 143)
+    start_next(room.ed)
     expect refusal(room, 7)
       == "That would make “Vote” late, so ask the editor. Only 6 more minutes would fit."
     room.ann.send(Server.work.add_time(1, 5))
     expect refusal(room, 5).ends_with("Only 1 more minute would fit.")
     room.ann.send(Server.work.add_time(1, 1))
-    expect job_ready(room.bo) == "09:37" and line(room.bo) == ["09:37 Vote"]
+    expect job(room.bo)?.ready_at == at("09:37") and line(room.bo) == ["09:37 Vote"]
     expect refusal(room, 1).ends_with("No more minutes would fit.")
 
     room.ed.send(Server.work.add_time(1, 5))
@@ -73,7 +60,9 @@ test "a reporter can't make their own job late or later" {
 
 test "a job can't be given more than a day, whoever asks" {
   play(() => {
-    room = fire_then_vote(20)
+    room = open_newsroom()
+    book_fire_and_vote(room, fire: 30, vote: 20)
+    start_next(room.ed)
     for _ in 0..3 { room.ed.send(Server.work.add_time(1, 480)) }
     expect refusal(room, 1) == "That job is a day over its booking. Ask the editor to finish it."
     expect room.ed.send(Server.work.add_time(1, 1)) fails e
@@ -83,7 +72,9 @@ test "a job can't be given more than a day, whoever asks" {
 
 test "only its reporter, the editor or an admin adds time, and a reporter can't finish" {
   play(() => {
-    room = fire_then_vote(20)
+    room = open_newsroom()
+    book_fire_and_vote(room, fire: 30, vote: 20)
+    start_next(room.ed)
     for person in [copy room.bo, copy room.pat] {
       expect person.send(Server.work.add_time(1, 5)) fails e
         and e.kind is :forbidden
@@ -93,7 +84,7 @@ test "only its reporter, the editor or an admin adds time, and a reporter can't 
     expect room.bo.send(Server.work.add_time(2, 5)) fails e
       and e.message == "That story isn't being edited now."
     expect finish_job(room.ann) fails e and e.kind is :forbidden
-    expect job_ready(room.ann) == "09:31"
+    expect job(room.ann)?.ready_at == at("09:31")
 
     invited("al", :admin).0.send(Server.work.add_time(1, 150))
     expect room.bo.send(Server.board.current()).line[0].outlook == :misses_air(21)
@@ -116,13 +107,15 @@ test "a reporter who's made a producer can still add time to their own job, if i
 test "a reporter and the editor who add time at once both get it" {
   set_time_limit(5m)
   play(() => {
-    room = fire_then_vote(20)
+    room = open_newsroom()
+    book_fire_and_vote(room, fire: 30, vote: 20)
+    start_next(room.ed)
     wait_for_dot("09:20")
     simulate(only: [], () => {
       people = [copy room.ann, copy room.ed]
       statuses = tasks.map_index(2, i => people[i].post_call(Server.work.add_time(1, 5)).status())
       expect statuses == [200, 200]
-      expect job_ready(room.bo) == "09:41" and line(room.bo) == ["09:41 Vote"]
+      expect job(room.bo)?.ready_at == at("09:41") and line(room.bo) == ["09:41 Vote"]
     })
   })
 }
@@ -130,7 +123,9 @@ test "a reporter and the editor who add time at once both get it" {
 test "of extra time and a request that arrive at once and can't both fit, just one is accepted" {
   set_time_limit(5m)
   play(() => {
-    room = fire_then_vote(129)
+    room = open_newsroom()
+    book_fire_and_vote(room, fire: 30, vote: 129)
+    start_next(room.ed)
     simulate(only: [], () => {
       [extra, request] = tasks.map_index(2, i => {
         if i == 0 { return room.ann.post_call(Server.work.add_time(1, 15)) }

@@ -4,8 +4,8 @@ import test_tabs { BrowserTab, css }
 import server/scenarios { becomes_true, wait }
 import ./main { play }
 import ./newsroom {
-  Newsroom, add_break, ask_for, at, finish_job, new_newscast, open_newsroom, set_hours, start_next,
-  texts, wait_for_dot,
+  Newsroom, add_break, ask_for, at, book_fire_and_vote, finish_job, new_newscast, open_newsroom,
+  set_hours, start_next, texts, wait_for_dot,
 }
 import ./people { invited }
 
@@ -15,13 +15,12 @@ with scenarios, test_tabs
 fn wait_for_tuesday(of_day: Str) { wait(at(of_day) + 24h - 40s - Clock.now()) }
 
 // Ann's Fire is in the suite from 9:00 to 9:30, and Bo's Vote is next.
-fn fire_then_vote() -> Newsroom {
+fn start_fire_on_tuesday() -> Newsroom {
   var room = open_newsroom()
   room.noon = new_newscast(room, "Noon", at("12:00") + 24h)
   set_hours(room.pat, at("08:59") + 24h, at("23:00") + 24h)
   wait_for_tuesday("09:00")
-  _ = room.ann.send(ask_for("Fire", room.noon, 30))
-  _ = room.bo.send(ask_for("Vote", room.noon, 20))
+  book_fire_and_vote(room, fire: 30, vote: 20)
   start_next(room.ed)
   room
 }
@@ -34,7 +33,7 @@ const add_buttons: List<Text> = ["Add 5 min", "Add 15 min"]
 
 test "everyone's times follow a reporter's extra time, and the log gives what was booked" {
   play(() => {
-    room = fire_then_vote()
+    room = start_fire_on_tuesday()
     wait_for_tuesday("09:20")
     (bo, ed, wall) = (room.bo.open_tab("/"), room.ed.open_tab("/"), room.pat.open_tab("/wall"))
     room.ann.open_tab("/").click("Add 15 min")
@@ -63,7 +62,7 @@ test "everyone's times follow a reporter's extra time, and the log gives what wa
 
 test "only its reporter, the editor and an admin have a job's buttons, and never on the wall" {
   play(() => {
-    room = fire_then_vote()
+    room = start_fire_on_tuesday()
     wait_for_tuesday("09:20")
     admin = invited("al", :admin).0
     expect buttons(room.ann.open_tab("/")) == add_buttons
@@ -80,7 +79,7 @@ test "only its reporter, the editor and an admin have a job's buttons, and never
 
 test "a reporter's extra time goes on from now, if their job is running over" {
   play(() => {
-    room = fire_then_vote()
+    room = start_fire_on_tuesday()
     wait_for_tuesday("09:40")
     tab = room.ann.open_tab("/")
     expect timing(tab) == "Started 8:59 AM · 10 min over"
@@ -91,7 +90,7 @@ test "a reporter's extra time goes on from now, if their job is running over" {
 
 test "a press that arrives after the job has finished doesn't reach the next one" {
   play(() => {
-    room = fire_then_vote()
+    room = start_fire_on_tuesday()
     wait_for_tuesday("09:25")
     (ann, bo) = (room.ann.open_tab("/"), room.bo.open_tab("/"))
     ann.set_network(:late_request(5s))
@@ -124,7 +123,7 @@ test "a reporter's extra time skips a break, and can be added during it" {
 
 test "a reporter is told what would fit, and isn't offered to make a story late anyway" {
   play(() => {
-    room = fire_then_vote()
+    room = start_fire_on_tuesday()
     _ = room.bo.send(ask_for("Storm", room.noon, 123))
     tab = room.ann.open_tab("/")
     tab.click("Add 15 min")
@@ -139,7 +138,7 @@ test "a reporter is told what would fit, and isn't offered to make a story late 
 
 test "a press whose reply is lost counts once" {
   play(() => {
-    room = fire_then_vote()
+    room = start_fire_on_tuesday()
     tab = room.ann.open_tab("/")
     tab.set_network(:lost_reply(1))
     tab.click("Add 5 min")

@@ -3,7 +3,7 @@ import test_tabs
 import server/scenarios { wait }
 import ./main { play }
 import ./newsroom {
-  ask_for, at, finish_job, next_booking, open_newsroom, start_next, texts, wait_until,
+  ask_for, at, finish_job, logged, next_booking, open_newsroom, start_next, texts, wait_until,
 }
 import ./requests
 
@@ -77,7 +77,6 @@ test "a story made air with seconds to spare, and didn't if it was seconds over"
       finish_job(room.ed)
     }
 
-    entries = room.ann.send(Server.history.day(at("00:00"), at("23:00")))
-    expect entries.map(entry => entry.ending) == [Ending.made_air, Ending.missed_air(1)]
+    expect logged(room.ann).map(entry => entry.ending) == [Ending.made_air, Ending.missed_air(1)]
   })
 }

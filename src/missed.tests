@@ -5,11 +5,10 @@ import test_tabs { BrowserTab }
 import server/scenarios { TestClient, kill, start, wait }
 import ./main { play }
 import ./newsroom {
-  Newsroom, ask_for, at, line, new_newscast, next_booking, open_newsroom, set_hours, start_next,
-  texts, wait_for_dot, wait_until,
+  Newsroom, ask_for, at, book_fire_and_vote, job, line, logged, new_newscast, next_booking,
+  open_newsroom, set_hours, start_next, texts, wait_for_dot, wait_until,
 }
 import ./board
-import ./history
 import ./hours
 import ./newscasts { retime }
 import ./requests { resize }
@@ -17,22 +16,14 @@ import ./work
 
 with scenarios
 
-// Ann has an hour for Noon, and Bo has half an hour for One, whose id is returned too.
-fn with_fire_and_vote() -> (Newsroom, Text) {
-  room = open_newsroom()
-  one = new_newscast(room, "One", at("13:00"))
-  _ = room.ann.send(ask_for("Fire", room.noon, 60))
-  _ = room.bo.send(ask_for("Vote", one, 30))
-  (room, one)
-}
-
 fn missed(person: TestClient) -> List<Text> {
   person.send(Server.board.current()).missed.map(story => story.booking.slug)
 }
 
 test "a late story keeps its place up to its airtime, and then gives way" {
   play(() => {
-    (room, _) = with_fire_and_vote()
+    room = open_newsroom()
+    book_fire_and_vote(room, fire: 60, vote: 30, vote_for: new_newscast(room, "One", at("13:00")))
     wait_for_dot("12:00")
     expect line(room.bo) == ["12:00 Fire", "13:00 Vote"]
     expect room.bo.send(Server.board.current()).line[0].outlook == :misses_air(60)
@@ -45,13 +36,15 @@ test "a late story keeps its place up to its airtime, and then gives way" {
     expect room.ed.send(Server.work.start(Seen.of(shown.missed[0].booking))) fails e
       and e.message == "“Fire” has missed its newscast. It has to be moved or dropped."
     start_next(room.ed)
-    expect room.bo.send(Server.board.current()).job?.slot.story.booking.slug == "Vote"
+    expect job(room.bo)?.story.booking.slug == "Vote"
   })
 }
 
 test "a missed story can't grow, but can be cut to fit another newscast" {
   play(() => {
-    (room, one) = with_fire_and_vote()
+    room = open_newsroom()
+    one = new_newscast(room, "One", at("13:00"))
+    book_fire_and_vote(room, fire: 60, vote: 30, vote_for: one)
     fire = next_booking(room.ann)
     wait_for_dot("12:05")
     expect room.ann.send(resize(fire, 61)) fails e
@@ -71,7 +64,8 @@ test "a missed story can't grow, but can be cut to fit another newscast" {
 
 test "a missed story rejoins the line at a new airtime, unless another would be late" {
   play(() => {
-    (room, _) = with_fire_and_vote()
+    room = open_newsroom()
+    book_fire_and_vote(room, fire: 60, vote: 30, vote_for: new_newscast(room, "One", at("13:00")))
     wait_for_dot("12:05")
     expect retime(room, room.noon, at("12:30")) fails e
       and e.message == "That would make “Vote” late. Shorten, move or drop it first."
@@ -96,7 +90,9 @@ test "missed stories rejoin the line in their old order, even if they're late th
 
 test "of a request and a rejoining story that can't both fit, just one gets the time" {
   play(() => {
-    (room, one) = with_fire_and_vote()
+    room = open_newsroom()
+    one = new_newscast(room, "One", at("13:00"))
+    book_fire_and_vote(room, fire: 60, vote: 30, vote_for: one)
     _ = room.ann.send(resize(next_booking(room.ann), 20))
     wait_for_dot("12:05")
     noon = newscasts.Details { name: "Noon", airs_at: at("12:00") }
@@ -167,7 +163,7 @@ test "when a drop as missed races a new airtime, the editor is told truly what b
 
       expect replies[1].status() == 200
       if replies[0].status() == 200 {
-        expect line(room.ed).is_empty() and log_size(room.ed) == 1
+        expect line(room.ed).is_empty() and logged(room.ed).size == 1
       } else {
         expect replies[0].contains("back in line") and line(room.ed) == ["12:05 Fire"]
       }
@@ -179,7 +175,8 @@ test "when a drop as missed races a new airtime, the editor is told truly what b
 
 test "a missed story is shown with no times, and is never up next" with test_tabs {
   play(() => {
-    (room, _) = with_fire_and_vote()
+    room = open_newsroom()
+    book_fire_and_vote(room, fire: 60, vote: 30, vote_for: new_newscast(room, "One", at("13:00")))
     (ann, editor, wall) = (room.ann.open_tab("/"), room.ed.open_tab("/"), room.bo.open_tab("/wall"))
     wait_until("11:59")
     for tab in [ann, editor, wall] { expect texts(tab, ".next h2") == ["Fire"] }
@@ -217,7 +214,8 @@ test "the wall counts the missed stories that it has no room for" with test_tabs
 test "a reporter who's changing a story as it's missed can carry on, and then drop it"
     with test_tabs {
   play(() => {
-    (room, _) = with_fire_and_vote()
+    room = open_newsroom()
+    book_fire_and_vote(room, fire: 60, vote: 30, vote_for: new_newscast(room, "One", at("13:00")))
     wait_until("11:59")
     tab = room.ann.open_tab("/")
     tab.click("Options for Fire")
@@ -256,10 +254,6 @@ fn open_for(room: Newsroom, decision: Decision) -> BrowserTab {
   if decision is :drop { room.ed.open_tab("/") } else { room.ann.open_tab("/") }
 }
 
-fn log_size(person: TestClient) -> Int {
-  person.send(Server.history.day(at("00:00"), at("00:00") + 24h)).size
-}
-
 test "a story that's back in line isn't dropped or moved as missed" with test_tabs {
   (decision, is_press_first) = (each(Decision.all), each(false, true))
   play(() => {
@@ -276,7 +270,7 @@ test "a story that's back in line isn't dropped or moved as missed" with test_ta
     retime(room, room.noon, at("12:45"))
     wait(10s)
     if not is_press_first { go_ahead(tab, decision) }
-    expect log_size(room.ed) == 0
+    expect logged(room.ed).is_empty()
       and texts(tab, ".next :is(h2, .byline)") == ["Fire", "ann, for Noon"]
     expect tab.is_visible("“Fire” has changed: it's back in line, so it's been left there.")
 
@@ -290,7 +284,7 @@ test "a story that's back in line isn't dropped or moved as missed" with test_ta
       }
     )
     go_ahead(tab, decision)
-    expect log_size(room.ed) == 1
+    expect logged(room.ed).size == 1
   })
 }
 
@@ -307,6 +301,6 @@ test "a story that's missed, or rejoins, on an open screen takes one press to de
     wait(10s)
     begin(tab, decision)
     go_ahead(tab, decision)
-    expect log_size(room.ed) == 1
+    expect logged(room.ed).size == 1
   })
 }

@@ -3,11 +3,10 @@ import server/scenarios { wait }
 import ./account { sign_in_by_form }
 import ./main { play }
 import ./newsroom {
-  Newsroom, ask_for, at, line, list_newscast, open_newsroom, set_hours, start_next, texts,
+  Newsroom, ask_for, at, job, line, list_newscast, open_newsroom, set_hours, start_next, texts,
   wait_until,
 }
 import ./people { invited }
-import ./board
 
 with scenarios
 
@@ -70,7 +69,7 @@ test "a new airtime can't make the job in the suite late" {
     expect retime(room, room.noon, at("10:40")) fails e
       and e.message == "That would make “Fire” late, and it's being edited now."
     retime(room, room.noon, at("10:41"))
-    expect room.ann.send(Server.board.current()).job?.slot.outlook == :spare(0)
+    expect job(room.ann)?.outlook == :spare(0)
   })
 }
 

@@ -6,6 +6,7 @@ import zone
 import server/scenarios { TestClient, wait }
 import ./breaks
 import ./breaks { BreakMinutes }
+import ./history
 import ./hours
 import ./newscasts
 import ./people { invited }
@@ -45,6 +46,13 @@ pub fn ask_for(slug: Slug, newscast_id: Str, minutes: Minutes) -> ExportCall<Mom
   Server.requests.ask(requests.Wanted { slug, newscast_id, minutes, has_footage: true })
 }
 
+// Ann books Fire for Noon, and Bo then books Vote, for Noon too unless `vote_for` is another
+// newscast's id. The numbers are their minutes.
+pub fn book_fire_and_vote(room: Newsroom, fire: Minutes, vote: Minutes, vote_for: Str? = none) {
+  _ = room.ann.send(ask_for("Fire", room.noon, fire))
+  _ = room.bo.send(ask_for("Vote", vote_for else room.noon, vote))
+}
+
 pub fn next_booking(person: TestClient) -> board.Booking {
   copy person.send(Server.board.current()).line[0].story.booking
 }
@@ -54,8 +62,16 @@ pub fn start_next(editor: TestClient) {
 }
 
 pub fn finish_job(editor: TestClient) {
-  job = editor.send(Server.board.current()).job else panic("the suite is idle")
-  editor.send(Server.work.finish(job.slot.story.booking.ticket))
+  ticket = job(editor)?.story.booking.ticket else panic("the suite is idle")
+  editor.send(Server.work.finish(ticket))
+}
+
+// The story in the suite as this person is sent it, or none if the suite is idle.
+pub fn job(person: TestClient) -> board.Slot? { person.send(Server.board.current()).job?.slot }
+
+// The log of the scene's first day, oldest first.
+pub fn logged(person: TestClient) -> List<history.Entry> {
+  person.send(Server.history.day(at("00:00"), at("00:00") + 24h))
 }
 
 // The waiting stories as this person is sent them, each as in "09:31 Storm".

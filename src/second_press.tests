@@ -1,25 +1,18 @@
 // Start and Finish change the screen, so a second press lands on whatever has taken their place.
 import test_server { NetworkMode }
 import test_tabs { BrowserTab, css }
-import server/scenarios { TestClient, becomes_true, wait }
+import server/scenarios { becomes_true, wait }
 import ./account { sign_in_by_form }
 import ./board { Board }
 import ./history
 import ./main { play }
 import ./newsroom {
-  Newsroom, add_break, ask_for, at, line, new_newscast, next_booking, open_newsroom, start_next,
-  texts,
+  Newsroom, add_break, ask_for, at, book_fire_and_vote, job, line, logged, new_newscast,
+  next_booking, open_newsroom, start_next, texts,
 }
 import ./requests { resize }
 
 with scenarios, test_tabs
-
-fn fire_and_vote() -> Newsroom {
-  room = open_newsroom()
-  _ = room.ann.send(ask_for("Fire", room.noon, 20))
-  _ = room.bo.send(ask_for("Vote", room.noon, 20))
-  room
-}
 
 fn touch_screen(width: Int) -> BrowserTab {
   tab = test_tabs.open_blank_tab()
@@ -46,14 +39,10 @@ fn tap(tab: BrowserTab, spot: Spot) {
   tab.finger_up()
 }
 
-// The job with the minutes that it has in all, as in "Fire 20".
-fn job(person: TestClient) -> Text? {
-  slot = try person.send(Server.board.current()).job?.slot
-  "{slot.story.booking.slug} {(slot.ready_at - slot.starts_at) / 1m}"
-}
-
-fn logged(person: TestClient) -> List<Text> {
-  person.send(Server.history.day(at("00:00"), at("00:00") + 24h)).map(entry => entry.slug)
+// Whether this story is in the suite, and no press has added to its 20 minutes.
+fn is_editing(room: Newsroom, slug: Str) -> Bool {
+  slot = job(room.ed) else return false
+  slot.story.booking.slug == slug and (slot.ready_at - slot.starts_at) / 1m == 20
 }
 
 test "tapping Start twice leaves the story in the suite" {
@@ -61,7 +50,8 @@ test "tapping Start twice leaves the story in the suite" {
   (width, part) = each((390, 0.15), (390, 0.5), (390, 0.85), (600, 0.5), (1280, 0.5))
   (is_slow, gap) = each((false, 500ms), (false, 1s), (false, 1.5s), (true, 50ms))
   play(() => {
-    room = fire_and_vote()
+    room = open_newsroom()
+    book_fire_and_vote(room, fire: 20, vote: 20)
     tab = touch_screen(width)
     spot = spot_on(tab, "Start Fire", part)
     if is_slow { tab.set_network(:late_reply(1s)) }
@@ -70,7 +60,7 @@ test "tapping Start twice leaves the story in the suite" {
     wait(gap)
     tap(tab, spot)
     wait(3s)
-    expect job(room.ed) == "Fire 20" and logged(room.ed).is_empty()
+    expect is_editing(room, "Fire") and logged(room.ed).is_empty()
     expect line(room.ed) == ["09:21 Vote"]
   })
 }
@@ -79,19 +69,20 @@ test "tapping Finish twice doesn't start the next story, but Start soon does" {
   set_time_limit(2m)
   part = each(0.15, 0.5, 0.85)
   play(() => {
-    room = fire_and_vote()
+    room = open_newsroom()
+    book_fire_and_vote(room, fire: 20, vote: 20)
     start_next(room.ed)
     tab = touch_screen(390)
     spot = spot_on(tab, "Finish Fire", part)
     tap(tab, spot)
     wait(600ms)
     tap(tab, spot)
-    expect job(room.ed) is none and logged(room.ed) == ["Fire"]
+    expect job(room.ed) is none and logged(room.ed).map(entry => entry.slug) == ["Fire"]
     expect line(room.ed) == ["09:01 Vote"]
 
     wait(2400ms)
     tap(tab, spot_on(tab, "Start Vote", 0.5))
-    expect job(room.ed) == "Vote 20"
+    expect is_editing(room, "Vote")
   })
 }
 
@@ -120,7 +111,7 @@ fn overtake(room: Newsroom, situation: Situation) {
 }
 
 // All that a press on the lineup could change or open.
-fn outcome(room: Newsroom, tab: BrowserTab) -> (Board, List<Text>, Int) {
+fn outcome(room: Newsroom, tab: BrowserTab) -> (Board, List<history.Entry>, Int) {
   opened = tab.count(css("dialog[open], [role=menu]"))
   (room.ed.send(Server.board.current()), logged(room.ed), opened)
 }
@@ -144,7 +135,8 @@ test "whatever a press brings under the finger, pressing again does no more than
   (situation, width) = (each(Situation.all), each(320, 390, 600, 1280))
   part = each(0.1, 0.9)
   play(() => {
-    room = fire_and_vote()
+    room = open_newsroom()
+    book_fire_and_vote(room, fire: 20, vote: 20)
     button = set_up(room, situation)
     tab = touch_screen(width)
     spot = spot_on(tab, button, part)
@@ -160,7 +152,8 @@ test "however slow the reply, a second press does no more than one did" {
   situation = each(Situation.idle, :job)
   network = each(NetworkMode.late_request(5s), :late_reply(5s), :lost_reply(3))
   play(() => {
-    room = fire_and_vote()
+    room = open_newsroom()
+    book_fire_and_vote(room, fire: 20, vote: 20)
     button = set_up(room, situation)
     tab = touch_screen(390)
     spot = spot_on(tab, button, 0.3)
@@ -170,7 +163,10 @@ test "however slow the reply, a second press does no more than one did" {
 
     // By then the try that was held up has arrived too.
     wait(5s)
-    expect (job(room.ed), logged(room.ed).size)
-      == if situation is :idle { (some("Fire 20"), 0) } else { (none, 1) }
+    if situation is :idle {
+      expect is_editing(room, "Fire") and logged(room.ed).is_empty()
+    } else {
+      expect job(room.ed) is none and logged(room.ed).size == 1
+    }
   })
 }

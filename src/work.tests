@@ -2,7 +2,7 @@ import test_tabs { css }
 import server/scenarios { TestClient, becomes_true, wait }
 import ./main { play }
 import ./newsroom {
-  add_break, ask_for, at, finish_job, line, next_booking, open_newsroom, set_hours, start_next,
+  add_break, ask_for, at, finish_job, job, line, next_booking, open_newsroom, set_hours, start_next,
   texts, wait_for_dot, wait_until,
 }
 
@@ -18,7 +18,7 @@ test "a job that has started isn't moved by a more urgent story, or by a restart
     expect room.bo.send(ask_for("Fire", room.noon, 59)) == at("11:01")
     scenarios.kill()
     scenarios.start([])
-    expect room.bo.send(Server.board.current()).job?.slot.story.booking.slug == "Budget"
+    expect job(room.bo)?.story.booking.slug == "Budget"
     expect line(room.bo) == ["11:01 Fire"]
   })
 }
@@ -204,8 +204,8 @@ type Trouble = past_closing | misses_air
 // The stories that aren't in time, in the order of work.
 fn troubles(person: TestClient) -> List<(Text, Trouble)> {
   shown = person.send(Server.board.current())
-  job = shown.job else panic("the suite is idle")
-  late = ([job.slot] + shown.line).filter(slot => slot.outlook is not :spare(_))
+  started = shown.job else panic("the suite is idle")
+  late = ([started.slot] + shown.line).filter(slot => slot.outlook is not :spare(_))
   late.map(slot => {
     trouble: Trouble = if slot.outlook is :past_closing { :past_closing } else { :misses_air }
     (Text(slot.story.booking.slug), trouble)
