@@ -1,9 +1,10 @@
 import test_tabs { BrowserTab }
 import server/scenarios { TestClient, wait }
-import ./account { sign_in_by_form }
 import ./board
 import ./main { play }
-import ./newsroom { ask_for, at, list_newscast, open_newsroom, set_hours, texts, wait_until }
+import ./newsroom {
+  ask_for, at, list_newscast, open_newsroom, open_plan_in, set_hours, texts, wait_until,
+}
 import ./people { invited }
 
 with scenarios
@@ -33,10 +34,7 @@ test "the usual closing time is 11:30 at night, even when the clocks change firs
 
     // This is 11:45 PM in New York on Saturday, March 13, and its clocks go forward that night.
     wait(at("04:45") + 24h * 13 - Clock.now())
-    tab = test_tabs.open_blank_tab()
-    tab.set_time_zone("America/New_York")
-    tab.visit("/plan")
-    sign_in_by_form(tab, "pat", "a-password")
+    tab = open_plan_in("America/New_York")
     tab.click("Open the suite")
     expect texts(tab, ".suite-status") == ["Open until 11:30 PM tomorrow"]
   })

@@ -6,12 +6,12 @@ import server/scenarios { TestClient, kill, start, wait }
 import ./main { play }
 import ./newsroom {
   Newsroom, ask_for, at, book_fire_and_vote, job, line, logged, new_newscast, next_booking,
-  open_newsroom, set_hours, start_next, texts, wait_for_dot, wait_until,
+  open_newsroom, resize, retime, set_hours, start_next, texts, wait_for_dot, wait_until,
 }
 import ./board
 import ./hours
-import ./newscasts { retime }
-import ./requests { resize }
+import ./newscasts
+import ./requests
 import ./work
 
 with scenarios

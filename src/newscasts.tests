@@ -1,9 +1,8 @@
 import test_tabs
-import server/scenarios { wait }
-import ./account { sign_in_by_form }
+import server/scenarios
 import ./main { play }
 import ./newsroom {
-  Newsroom, ask_for, at, job, line, list_newscast, open_newsroom, set_hours, start_next, texts,
+  ask_for, at, job, line, list_newscast, open_newsroom, retime, set_hours, start_next, texts,
   wait_until,
 }
 import ./people { invited }
@@ -39,12 +38,6 @@ test "an airtime can't be past, far off or taken" {
     expect list_newscast(pat, "Midday", at("12:00") + 30s) fails e
       and e.message == "Noon already airs at that time."
   })
-}
-
-pub fn retime(room: Newsroom, id: Str, airs_at: Moment) {
-  listed = room.pat.send(Server.newscasts.schedule()).newscasts
-  was = listed.first_where(newscast => newscast.id == id)?.details else panic("not listed")
-  _ = room.pat.send(Server.newscasts.update(id, Edit.of(was, Details { ..was, airs_at })))
 }
 
 test "stories follow their newscast to a new airtime, unless one would be late" {
@@ -105,36 +98,6 @@ test "a producer edits a newscast, and can remove one that has no stories" with 
     }
 
     expect texts(tab, ".day time, .day strong") == ["12:30 PM", "Midday"]
-  })
-}
-
-test "a producer copies a day's newscasts to the next" with test_tabs {
-  play(() => {
-    tab = open_newsroom().pat.open_tab("/plan")
-    tab.click("Repeat 2 newscasts tomorrow")
-    expect texts(tab, ".day time") == ["12:00 PM", "6:00 PM", "12:00 PM", "6:00 PM"]
-    expect tab.is_visible("Repeat 2 newscasts on Wednesday, Mar 3")
-  })
-}
-
-test "a copy keeps the clock's time when the clocks change, and skips what's past" with test_tabs {
-  play(() => {
-    (pat, _) = invited("pat", :producer)
-
-    // New York's clocks go forward on Sunday, March 14. These are Saturday's 6 AM and 6 PM there.
-    saturday = 24h * 12
-    wait(saturday)
-    list_newscast(pat, "Sunrise", at("11:00") + saturday)
-    list_newscast(pat, "Six", at("23:00") + saturday)
-    wait(30h)
-
-    tab = test_tabs.open_blank_tab()
-    tab.set_time_zone("America/New_York")
-    tab.visit("/plan")
-    sign_in_by_form(tab, "pat", "a-password")
-    tab.click("Repeat 3 newscasts today and tomorrow")
-    expect texts(tab, ".day time, .day strong")
-      == ["6:00 PM", "Six", "6:00 AM", "Sunrise", "6:00 PM", "Six"]
   })
 }
 

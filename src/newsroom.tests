@@ -4,6 +4,7 @@ import test_tabs { BrowserTab, css }
 import time
 import zone
 import server/scenarios { TestClient, wait }
+import ./account { sign_in_by_form }
 import ./breaks
 import ./breaks { BreakMinutes }
 import ./history
@@ -51,6 +52,11 @@ pub fn ask_for(slug: Slug, newscast_id: Str, minutes: Minutes) -> ExportCall<Mom
 pub fn book_fire_and_vote(room: Newsroom, fire: Minutes, vote: Minutes, vote_for: Str? = none) {
   _ = room.ann.send(ask_for("Fire", room.noon, fire))
   _ = room.bo.send(ask_for("Vote", vote_for else room.noon, vote))
+}
+
+pub fn resize(seen: board.Booking, minutes: Minutes) -> ExportCall<requests.Details> {
+  was = requests.Details { slug: seen.slug, minutes: seen.minutes }
+  Server.requests.change(seen.ticket, Edit.of(was, requests.Details { ..was, minutes }))
 }
 
 pub fn next_booking(person: TestClient) -> board.Booking {
@@ -105,6 +111,13 @@ pub fn new_newscast(room: Newsroom, name: Str, airs_at: Moment) -> Text {
   listed.first_where(it => it.details.airs_at == airs_at)?.id else panic("not listed")
 }
 
+pub fn retime(room: Newsroom, id: Str, airs_at: Moment) {
+  listed = room.pat.send(Server.newscasts.schedule()).newscasts
+  was = listed.first_where(newscast => newscast.id == id)?.details else panic("not listed")
+  change = Edit.of(was, newscasts.Details { ..was, airs_at })
+  _ = room.pat.send(Server.newscasts.update(id, change))
+}
+
 pub fn set_hours(producer: TestClient, opens_at: Moment, closes_at: Moment) {
   change = Edit.of(producer.send(Server.hours.current()), some(hours.Hours { opens_at, closes_at }))
   _ = producer.send(Server.hours.set(change))
@@ -127,6 +140,15 @@ pub fn end_break(person: TestClient, name: Str) {
 fn break_named(person: TestClient, name: Str) -> breaks.Break {
   shown = person.send(Server.board.current()).breaks
   shown.first_where(it => it.listed.details.name == name)?.listed else panic("no such break")
+}
+
+// Signs Pat in at Day plan, on a device in this time zone. Pat has to have been invited.
+pub fn open_plan_in(time_zone: Str) -> BrowserTab {
+  tab = test_tabs.open_blank_tab()
+  tab.set_time_zone(time_zone)
+  tab.visit("/plan")
+  sign_in_by_form(tab, "pat", "a-password")
+  tab
 }
 
 // The text of each element that matches. A time has a narrow space in it, which is made plain.

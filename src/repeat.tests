@@ -2,10 +2,9 @@
 import test_tabs { BrowserTab, css }
 import time
 import server/scenarios { TestClient, wait }
-import ./account { sign_in_by_form }
 import ./main { play }
 import ./newscasts { Details }
-import ./newsroom { at, list_newscast, open_newsroom, texts }
+import ./newsroom { at, list_newscast, open_newsroom, open_plan_in, texts }
 import ./people { invited }
 
 with scenarios, test_tabs
@@ -37,6 +36,15 @@ fn days(tab: BrowserTab) -> List<Text> {
 }
 
 const noon_and_six = "12:00 PM Noon, 6:00 PM Six"
+
+test "a producer copies a day's newscasts to the next" {
+  play(() => {
+    tab = open_newsroom().pat.open_tab("/plan")
+    tab.click("Repeat 2 newscasts tomorrow")
+    expect texts(tab, ".day time") == ["12:00 PM", "6:00 PM", "12:00 PM", "6:00 PM"]
+    expect tab.is_visible("Repeat 2 newscasts on Wednesday, Mar 3")
+  })
+}
 
 test "a day that's repeated after its first newscast brings the next day with it" {
   play(() => {
@@ -131,21 +139,40 @@ fn new_york() -> Place {
 fn since_midnight(of_day: Str) -> Duration { at(of_day) - at("00:00") }
 
 // Lists these newscasts on the day that begins at `midnight`, and opens Day plan at `now`.
-fn open_plan(zone: Str, listed: [(Text, Text)], midnight: Moment, now: Moment) -> BrowserTab {
+fn list_and_open_plan(
+  zone: Str,
+  listed: [(Text, Text)],
+  midnight: Moment,
+  now: Moment,
+) -> BrowserTab {
   wait(midnight - 24h * 6 - Clock.now(), jumps: 1)
   (pat, _) = invited("pat", :producer)
   for (name, of_day) in listed { list_newscast(pat, name, midnight + since_midnight(of_day)) }
   wait(now - Clock.now(), jumps: 1)
-  tab = test_tabs.open_blank_tab()
-  tab.set_time_zone(zone)
-  tab.visit("/plan")
-  sign_in_by_form(tab, "pat", "a-password")
-  tab
+  open_plan_in(zone)
 }
 
 fn on_saturday_in_new_york(listed: [(Text, Text)]) -> BrowserTab {
   Place { zone, eve } = new_york()
-  open_plan(zone, listed, eve, eve + 13h)
+  list_and_open_plan(zone, listed, eve, eve + 13h)
+}
+
+test "a copy keeps the clock's time when the clocks change, and skips what's past" {
+  play(() => {
+    (pat, _) = invited("pat", :producer)
+
+    // New York's clocks go forward on Sunday, March 14. These are Saturday's 6 AM and 6 PM there.
+    saturday = 24h * 12
+    wait(saturday)
+    list_newscast(pat, "Sunrise", at("11:00") + saturday)
+    list_newscast(pat, "Six", at("23:00") + saturday)
+    wait(30h)
+
+    tab = open_plan_in("America/New_York")
+    tab.click("Repeat 3 newscasts today and tomorrow")
+    expect texts(tab, ".day time, .day strong")
+      == ["6:00 PM", "Six", "6:00 AM", "Sunrise", "6:00 PM", "Six"]
+  })
 }
 
 test "a newscast in the skipped hour is left out that day, if another has its later minute" {
@@ -184,7 +211,12 @@ test "a day that's short and then a skipped hour make three days, whose names fi
   set_time_limit(2m)
   play(() => {
     Place { zone, eve } = new_york()
-    tab = open_plan(zone, [("Overnight", "02:30"), ("Noon", "12:00")], eve - 24h, eve + 11h)
+    tab = list_and_open_plan(
+      zone,
+      [("Overnight", "02:30"), ("Noon", "12:00")],
+      eve - 24h,
+      eve + 11h,
+    )
     tab.resize(360, 800)
     expect offer(tab) == "Repeat 5 newscasts today, tomorrow, and on Monday, Mar 15"
     expect not tab.overflows_horizontally(css("html"))
@@ -211,7 +243,7 @@ test "wherever the clocks change, the days that follow have their usual times" {
   // The day before the eve is repeated early, or halfway through the eve or the change's day.
   now = eve + each(-12h, 12h, 36h)
   play(() => {
-    tab = open_plan(zone, airtimes.map(it => (Text("News {it}"), copy it)), eve - 24h, now)
+    tab = list_and_open_plan(zone, airtimes.map(it => (Text("News {it}"), copy it)), eve - 24h, now)
     usual = airtimes.map(it => "{on_the_clock(it)} News {it}").join(", ")
     while offer(tab) != "" {
       repeat(tab)
@@ -236,7 +268,12 @@ test "a day that needs the next one isn't offered until that's within a week" {
 
     // The second Monday's noon comes a week after the first one's 11:00, since an hour is skipped.
     monday = eve - 24h * 5
-    tab = open_plan(zone, [("Overnight", "02:30"), ("Noon", "12:00")], eve, monday + 10h + 59m)
+    tab = list_and_open_plan(
+      zone,
+      [("Overnight", "02:30"), ("Noon", "12:00")],
+      eve,
+      monday + 10h + 59m,
+    )
     expect offer(tab) == ""
     wait(70s)
     expect offer(tab) == "Repeat 4 newscasts on Sunday, Mar 14 and on Monday, Mar 15"

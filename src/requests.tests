@@ -3,7 +3,7 @@ import server/scenarios { kill, start, wait }
 import ./account { signed_in }
 import ./main { play }
 import ./newsroom {
-  ask_for, at, line, list_newscast, new_newscast, next_booking, open_newsroom, set_hours,
+  ask_for, at, line, list_newscast, new_newscast, next_booking, open_newsroom, resize, set_hours,
   start_next, wait_for_dot, wait_until,
 }
 import ./people { invited }
@@ -187,11 +187,6 @@ test "new hours can't cost a story its newscast, even once it has missed closing
 }
 
 // ## Changing a request
-
-pub fn resize(seen: Booking, minutes: Minutes) -> calls.ExportCall<Details> {
-  was = Details { slug: seen.slug, minutes: seen.minutes }
-  Server.requests.change(seen.ticket, Edit.of(was, Details { ..was, minutes }))
-}
 
 test "a longer booking keeps its place, if those behind it can spare the time" {
   play(() => {

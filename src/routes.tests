@@ -8,7 +8,7 @@ import ./breaks { BreakMinutes }
 import ./history { Ending }
 import ./main { play }
 import ./model { Day, Logged, Planned, Refused, Rest, newscast_names }
-import ./newsroom { Newsroom, add_break, ask_for, at, list_newscast, open_newsroom }
+import ./newsroom { Newsroom, add_break, ask_for, at, list_newscast, open_newsroom, resize }
 import ./story { Minutes }
 
 with scenarios
@@ -180,7 +180,8 @@ fn take_step(station: Station, edit day: Day, board: Board, step: Step) {
     :resize(story, amount) => {
       item = items.get(story) else return
       minutes = minutes_for(amount, max(item.minutes, day.room_for(item)))
-      expect_same_answer(resize(room, bookings[story], minutes), () => day.resize(item, minutes))
+      reply = room.pat.post_call(resize(bookings[story], minutes))
+      expect_same_answer(reply, () => day.resize(item, minutes))
     }
     :move(story, newscast) => {
       item = items.get(story) else return
@@ -287,12 +288,6 @@ fn open_breaks(board: Board) -> List<breaks.Break> {
 fn start(room: Newsroom, edit day: Day, item: model.Item, booking: Booking) {
   reply = room.ed.post_call(Server.work.start(Seen.of(booking)))
   expect_same_answer(reply, () => day.start(item))
-}
-
-fn resize(room: Newsroom, booking: Booking, minutes: Minutes) -> Reply {
-  was = requests.Details { slug: booking.slug, minutes: booking.minutes }
-  change = Edit.of(was, requests.Details { ..was, minutes })
-  room.pat.post_call(Server.requests.change(booking.ticket, change))
 }
 
 // ## Against the model

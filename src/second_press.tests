@@ -8,9 +8,8 @@ import ./history
 import ./main { play }
 import ./newsroom {
   Newsroom, add_break, ask_for, at, book_fire_and_vote, job, line, logged, new_newscast,
-  next_booking, open_newsroom, start_next, texts,
+  next_booking, open_newsroom, resize, start_next, texts,
 }
-import ./requests { resize }
 
 with scenarios, test_tabs
 
