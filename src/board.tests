@@ -161,6 +161,23 @@ test "before the day is planned, the lineup says what's missing" {
   })
 }
 
+test "a producer is prompted to open the suite, and to plan again after the last newscast" {
+  prompt = "Reporters can't ask for time until you open the suite."
+  play(() => {
+    ((pat, _), (ann, _)) = (invited("pat", :producer), invited("ann"))
+    list_newscast(pat, "Noon", at("12:00"))
+    (producer, reporter) = (pat.open_tab("/"), ann.open_tab("/"))
+    expect texts(producer, ".alert") == [prompt] and texts(reporter, ".alert").is_empty()
+
+    set_hours(pat, at("09:00"), at("23:00"))
+    expect becomes_true(3s, () => texts(producer, ".alert").is_empty())
+    expect not producer.is_visible("Plan the day")
+    wait_until("12:01")
+    expect producer.is_visible("Plan the day")
+    expect reporter.is_visible("You can ask once a producer has listed a newscast.")
+  })
+}
+
 test "a reporter changes, moves and drops their own story, and has no menu on another's" {
   play(() => {
     room = open_newsroom()

@@ -3,8 +3,8 @@ import test_tabs { BrowserTab, css }
 import server/scenarios { becomes_true }
 import ./main { play }
 import ./newsroom {
-  add_break, ask_for, finish_job, start_next, at, new_newscast, open_newsroom, texts, wait_for_dot,
-  wait_until,
+  add_break, ask_for, at, finish_job, new_newscast, open_newsroom, set_hours, start_next, texts,
+  wait_for_dot, wait_until,
 }
 
 with scenarios, test_tabs
@@ -124,6 +124,33 @@ fn forecast(tab: BrowserTab, newscast: Str, minutes: Str) -> Text {
   tab.click(newscast)
   tab.type("Minutes", minutes)
   texts(tab, ".forecast")[0].replace("That fits, ", "")
+}
+
+test "a story with a minute to spare can pause for a break of one minute" {
+  play(() => {
+    room = open_newsroom()
+    set_hours(room.pat, at("10:00"), at("23:00"))
+    _ = room.ann.send(ask_for("Fire", room.noon, 119))
+    expect room.ed.send(add_break("Tea", at("10:30"), 10)) fails e
+      and e.message == "That would make “Fire” late. The longest break from that start is 1 minute."
+    room.ed.send(add_break("Tea", at("10:30"), 1))
+    expect texts(room.ed.open_tab("/"), ".story :is(small, .badge)")
+      == ["ann · 119 min · ready 12:00 PM · pauses for Tea", "No time to spare"]
+  })
+}
+
+test "a story that pauses for three breaks names them all" {
+  play(() => {
+    room = open_newsroom()
+    set_hours(room.pat, at("10:00"), at("23:00"))
+    for (name, starts_at) in [("Tea", "10:10"), ("Repair", "10:30"), ("Meeting", "10:50")] {
+      room.ed.send(add_break(name, at(starts_at), 10))
+    }
+
+    _ = room.ann.send(ask_for("Fire", room.noon, 60))
+    expect texts(room.bo.open_tab("/"), ".story :is(small, .badge)")
+      == ["ann · 60 min · ready 11:30 AM · pauses for Tea, Repair and Meeting", "30 min to spare"]
+  })
 }
 
 test "during a break, the lineup and the wall say when the editor is back, and nothing can start" {

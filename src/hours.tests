@@ -100,6 +100,18 @@ test "a producer is asked before tomorrow's hours shut the suite today" with tes
   })
 }
 
+test "the question names each newscast that would be shut out, with its day" with test_tabs {
+  play(() => {
+    room = open_newsroom()
+    list_newscast(room.pat, "Sunrise", at("06:00") + 24h)
+    tab = room.pat.open_tab("/plan")
+    save_hours(tab, at("09:00") + 24h, at("23:00") + 24h)
+    names = "Noon (12:00 PM), Six (6:00 PM), or Sunrise (6:00 AM tomorrow)"
+    expect question(tab)
+      == "Keep the suite shut until 9:00 AM tomorrow? Nothing could be edited for {names}."
+  })
+}
+
 test "nothing is asked about hours that leave every newscast some time" with test_tabs {
   (now, opens_at, closes_at) = each(
     ("14:00", at("09:00"), at("23:00") + 24h),

@@ -234,7 +234,7 @@ test "a reporter who's changing a story as it's missed can carry on, and then dr
   })
 }
 
-// ## A story that rejoins the line while someone is deciding about it
+// ## A story that's missed, or rejoins the line, while someone is deciding about it
 
 type Decision = drop | move
 
@@ -244,6 +244,12 @@ fn begin(tab: BrowserTab, decision: Decision) {
   if decision is :drop { return tab.click("Drop from the lineup") }
   tab.click("Move to")
   tab.click("Six, 6:00 PM")
+}
+
+// What the question says of a story that's in line.
+table in_line_warning(decision: Decision) -> Str {
+  :drop => "Its 20 min will be free for others."
+  :move => "It gives up its place, and goes behind the stories already booked for that newscast."
 }
 
 fn go_ahead(tab: BrowserTab, decision: Decision) {
@@ -276,13 +282,7 @@ test "a story that's back in line isn't dropped or moved as missed" with test_ta
 
     wait(1s)
     begin(tab, decision)
-    expect tab.is_visible(
-      if decision is :drop {
-        "Its 20 min will be free for others."
-      } else {
-        "It gives up its place, and goes behind the stories already booked for that newscast."
-      }
-    )
+    expect tab.is_visible(in_line_warning(decision))
     go_ahead(tab, decision)
     expect logged(room.ed).size == 1
   })
@@ -302,5 +302,25 @@ test "a story that's missed, or rejoins, on an open screen takes one press to de
     begin(tab, decision)
     go_ahead(tab, decision)
     expect logged(room.ed).size == 1
+  })
+}
+
+test "an answer about a story that was in line stands, if it's missed in the meantime"
+    with test_tabs {
+  (decision, ending) = each((Decision.drop, "Dropped by ed"), (Decision.move, "Moved to Six"))
+  play(() => {
+    room = open_newsroom()
+    _ = room.ann.send(ask_for("Fire", room.noon, 20))
+    wait_until("11:59")
+    tab = open_for(room, decision)
+    begin(tab, decision)
+    expect tab.is_visible(in_line_warning(decision))
+    wait_until("12:01")
+    expect missed(room.ed) == ["Fire"]
+    go_ahead(tab, decision)
+    expect missed(room.ed).is_empty() and texts(tab, "dialog[open], [role=alert]").join("") == ""
+    expect texts(tab, ".toast").size == if decision is :drop { 0 } else { 1 }
+    expect texts(room.ed.open_tab("/log"), "tbody td").join("|")
+      == "Fire|ann|Noon|20||{ending}|12:01 PM"
   })
 }

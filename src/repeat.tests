@@ -73,6 +73,18 @@ test "a day that can have all of its newscasts, or none, brings no other" {
   })
 }
 
+test "only the last calendar day is copied, even if it has just a newscast after midnight" {
+  play(() => {
+    room = open_newsroom()
+    list_newscast(room.pat, "Late", at("00:30") + 24h)
+    tab = room.pat.open_tab("/plan")
+    expect offer(tab) == "Repeat 1 newscast on Wednesday, Mar 3"
+    repeat(tab)
+    expect days(tab)
+      == ["Today: {noon_and_six}", "Tomorrow: 12:30 AM Late", "Wednesday, Mar 3: 12:30 AM Late"]
+  })
+}
+
 // The producer comes back before, between and after the newscasts, and up to a week after them.
 test "whenever it's pressed, the days that follow keep every newscast" {
   set_time_limit(5m)

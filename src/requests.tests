@@ -167,7 +167,7 @@ test "a story that's missed and left overnight can be moved once the suite opens
     listed = room.bo.send(Server.board.current()).newscasts
     expect listed.map(newscast => (newscast.name, newscast.room))
       == [("Noon", 0), ("Tuesday noon", 120)]
-    room.ann.send(Server.requests.move(Seen.of(fire), listed[1].id, :in_line))
+    room.ann.send(Server.requests.move(Seen.of(fire), listed[1].id, :missed))
     expect room.ann.send(Server.board.current()).line[0].outlook == :spare(60)
   })
 }

@@ -2,7 +2,7 @@
 import test_server { NetworkMode }
 import test_tabs { BrowserTab, css }
 import server/scenarios { becomes_true, wait }
-import ./account { sign_in_by_form }
+import ./account { sign_in_by_form, signed_in }
 import ./board { Board }
 import ./history
 import ./main { play }
@@ -167,5 +167,22 @@ test "however slow the reply, a second press does no more than one did" {
     } else {
       expect job(room.ed) is none and logged(room.ed).size == 1
     }
+  })
+}
+
+test "only the lineup that was pressed is held, and it keeps what was typed" {
+  play(() => {
+    room = open_newsroom()
+    _ = room.ann.send(ask_for("Fire", room.noon, 20))
+    (admin, ann) = (signed_in("admin").open_tab("/"), room.ann.open_tab("/"))
+    admin.type("Story", "Storm")
+    admin.click("Start Fire")
+    wait(1s)
+    expect admin.is_disabled("Story") and admin.is_disabled("Add 5 min")
+    expect not ann.is_disabled("Add 5 min")
+    ann.click("Add 5 min")
+    wait(3s)
+    expect texts(admin, ".current .timing")[0].contains("ready 9:26 AM")
+    expect not admin.is_disabled("Story") and admin.value("Story") == "Storm"
   })
 }
