@@ -6,6 +6,7 @@ import ./break_time {
 }
 import ./clock
 import ./promises
+import ./setbacks
 import ./story { Story }
 import ./suite { Suite }
 
@@ -85,11 +86,7 @@ fn with_break(suite: Suite, wanted: Break, now: Moment) -> Suite {
     fail Refusal.harms(job.story)
   }
 
-  if not promises.makes_nothing_late(suite, proposed, minute) {
-    story = promises.first_made_late(suite, proposed, minute) else panic("one was made late")
-    fail Refusal.harms(story)
-  }
-
+  if setbacks.first_harmed(suite, proposed, minute) is some(story) { fail Refusal.harms(story) }
   proposed
 }
 

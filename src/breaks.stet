@@ -6,9 +6,8 @@ import ./break_planning
 import ./break_planning { Refusal }
 import ./break_time
 import ./clock
-import ./replanning
+import ./setbacks
 import ./state { State }
-import ./story { Story }
 import ./suite { Suite }
 
 pub type BreakName = break_time.BreakName
@@ -79,16 +78,11 @@ fn explain(refusal: Refusal, suite: Suite, wanted: break_time.Break, now: Moment
     :too_far_off => "A break has to end in the next 7 days."
     :too_many => "At most 20 breaks can be under way or to come."
     :overlaps(other) => "That would overlap {other.name}."
-    :harms(story) => "{harm(suite, story, now)} {offer(break_planning.longest(suite, wanted, now))}"
+    :harms(story) => {
+      harm = setbacks.explain(:new_break, suite, story, clock.round_up(now))
+      "{harm} {offer(break_planning.longest(suite, wanted, now))}"
+    }
   }
-}
-
-fn harm(suite: Suite, story: Story, now: Moment) -> Text {
-  if suite.job?.story.ticket == story.ticket {
-    return "That would put back “{story.slug}”, which is being edited now."
-  }
-
-  "That would make “{story.slug}” {replanning.how_late(suite, story, clock.round_up(now))}."
 }
 
 fn offer(longest: Int) -> Text {

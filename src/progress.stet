@@ -3,6 +3,7 @@ import ./break_time { Break, Breaks, done_at, real_time, work_clock }
 import ./clock
 import ./clock { Minute }
 import ./promises
+import ./setbacks
 import ./story { ExtraMinutes, Job, Minutes, Story, Ticket }
 import ./suite { Suite }
 
@@ -71,9 +72,34 @@ spec fn may_start(suite: Suite, ticket: Ticket, now: Moment) -> Bool {
     }
 }
 
+// The editor's word on how long a job needs is taken, and a reporter's has to fit.
+pub type Asker = editor | reporter
+
+pub type Refusal = a_day_over | harms(story: Story, minutes_that_fit: Int)
+
+// Gives the job in the suite `more` working minutes.
+pub fn add_time(edit suite: Suite, job: Job, more: Minutes, asker: Asker, now: Minute) {
+  require suite.job == job
+  claim if fails { identical(suite, old suite) }
+  claim if succeeds { asker is :editor or fits_longer(old suite, job, more, now) }
+  claim if fails Refusal.harms(_, most) {
+    asker is :reporter and more > most and is_most_extra(most, old suite, job, now)
+  }
+
+  longer = extended(job, more, suite.breaks, now) else fail Refusal.a_day_over
+  proposed = Suite { ..copy suite, job: longer }
+  proof fits_if_nobody_is_harmed(suite, proposed, job, more, now)
+  proof room_to_extend_is_exact(suite, job, now)
+  if asker is :reporter and setbacks.first_harmed(suite, proposed, now) is some(story) {
+    fail Refusal.harms(story, suite.room_to_extend(job, now))
+  }
+
+  suite = proposed
+}
+
 // The job as it is once it needs `more` working minutes than the plan now gives it. This is none if
 // that would take it over a day past its booking.
-pub fn extended(job: Job, more: Minutes, breaks: Breaks, now: Minute) -> Job? {
+fn extended(job: Job, more: Minutes, breaks: Breaks, now: Minute) -> Job? {
   claim if result is some(longer) {
     longer.ready_at(breaks, now)
       == real_time(breaks, work_clock(breaks, job.ready_at(breaks, now)) + more)
@@ -113,4 +139,28 @@ pub spec fn is_most_extra(most: Int, suite: Suite, job: Job, now: Minute) -> Boo
 pub proof fn room_to_extend_is_exact(suite: Suite, job: Job, now: Minute) {
   require suite.job == job
   claim is_most_extra(suite.room_to_extend(job, now), suite, job, now)
+}
+
+proof fn fits_if_nobody_is_harmed(
+  suite: Suite,
+  proposed: Suite,
+  job: Job,
+  more: Minutes,
+  now: Minute,
+) {
+  require suite.job == job and identical(proposed, Suite { ..suite, job: proposed.job })
+  require proposed.job is some(longer)
+    and longer.story == job.story
+    and longer.spec_ready_at(suite.breaks, now) == ready_with(suite, job, more, now)
+  claim fits_longer(suite, job, more, now) == (setbacks.first_harmed(suite, proposed, now) is none)
+
+  prove promises.job_is_no_worse_off(suite, proposed, now)
+    == (ready_with(suite, job, more, now) <= suite.deadline(job.story.airs_at))
+  prove every story in proposed.line(now) + proposed.missed(now) { suite.waiting.has(story) }
+  prove every story in suite.waiting {
+    promises.is_no_worse_off(story, suite, proposed, now)
+      == (story.airs_at < now
+        or proposed.spec_ready_at(story, now) <= suite.deadline(story.airs_at)
+        or proposed.spec_ready_at(story, now) <= suite.spec_ready_at(story, now))
+  }
 }

@@ -14,12 +14,6 @@ pub fn makes_nothing_late(before: Suite, after: Suite, now: Minute) -> Bool {
     and job_is_no_worse_off(before, after, now)
 }
 
-// The story to name when `makes_nothing_late` is false.
-pub fn first_made_late(before: Suite, after: Suite, now: Minute) -> Story? {
-  if not job_is_no_worse_off(before, after, now) { return after.job?.story }
-  after.line(now).first_where(story => not is_no_worse_off(story, before, after, now))
-}
-
 // How many minutes too late a story will be ready. Airtime is counted by itself as well, since the
 // editor can work on after closing, and so a story that misses closing time may still make air.
 data Lateness { past_deadline: Int, past_air: Int }
@@ -35,7 +29,7 @@ fn lateness(suite: Suite, story: Story, ready_at: Int) -> Lateness {
   }
 }
 
-fn is_no_worse_off(story: Story, before: Suite, after: Suite, now: Minute) -> Bool {
+pub fn is_no_worse_off(story: Story, before: Suite, after: Suite, now: Minute) -> Bool {
   late = lateness(after, story, after.ready_at(story, now))
   late.past_deadline == 0 or before.waiting.any(was => {
     was.ticket == story.ticket
@@ -50,7 +44,7 @@ fn is_no_worse_off(story: Story, before: Suite, after: Suite, now: Minute) -> Bo
 }
 
 // A job that has only just started is as it was promised, since it starts when the plan said.
-fn job_is_no_worse_off(before: Suite, after: Suite, now: Minute) -> Bool {
+pub fn job_is_no_worse_off(before: Suite, after: Suite, now: Minute) -> Bool {
   was = before.job else return true
   job = after.job else return true
   late = lateness(after, job.story, job.ready_at(after.breaks, now))

@@ -8,8 +8,8 @@ import ./board { Booking }
 import ./clock
 import ./clock { Minute }
 import ./progress
-import ./promises
-import ./replanning
+import ./progress { Asker }
+import ./setbacks
 import ./state { State }
 import ./story { Job, Minutes, Ticket }
 import ./suite { Suite }
@@ -18,7 +18,7 @@ export mutation start(user: User, edit db: State, edit tx: Tx, seen: Seen<Bookin
   access.permit(user, :run_suite)
   ticket = seen.value.ticket
   progress.start(edit db.suite, ticket, tx.now) catch obstacle {
-    fail calls.invalid(explain(obstacle))
+    fail calls.invalid(explain_obstacle(obstacle))
   }
 
   seen.check_unchanged(board.booking(current_job(db, ticket).story))
@@ -59,21 +59,10 @@ export mutation add_time(user: User, edit db: State, edit tx: Tx, ticket: Int, m
   }
 
   now = clock.round_up(tx.now)
-  runs_suite = access.has_duty(user, :run_suite)
-  longer = progress.extended(job, more, db.suite.breaks, now) else {
-    advice = if runs_suite { "Please mark it finished." } else { "Ask the editor to finish it." }
-    fail calls.invalid("That job is a day over its booking. {advice}")
+  asker: Asker = if access.has_duty(user, :run_suite) { :editor } else { :reporter }
+  progress.add_time(edit db.suite, job, more, asker, now) catch refusal {
+    fail calls.invalid(explain_refusal(refusal, asker, db.suite, now))
   }
-
-  if not runs_suite {
-    room = db.suite.room_to_extend(job, now)
-    proof progress.room_to_extend_is_exact(db.suite, job, now)
-    if more > room {
-      fail calls.invalid("{harm(db.suite, longer, now)} {offer(room)}")
-    }
-  }
-
-  db.suite.job = longer
 }
 
 export mutation finish(user: User, edit db: State, edit tx: Tx, ticket: Int) {
@@ -89,7 +78,7 @@ fn current_job(db: State, ticket: Ticket) -> Job {
   fail calls.invalid("That story isn't being edited now.")
 }
 
-fn explain(obstacle: progress.Obstacle) -> Text {
+fn explain_obstacle(obstacle: progress.Obstacle) -> Text {
   match obstacle {
     :busy(story) => "“{story.slug}” is in the suite. Finish it first."
     :not_open => "The suite hasn't opened yet."
@@ -100,18 +89,26 @@ fn explain(obstacle: progress.Obstacle) -> Text {
   }
 }
 
+fn explain_refusal(refusal: progress.Refusal, asker: Asker, suite: Suite, now: Minute) -> Text {
+  match refusal {
+    :a_day_over => {
+      advice = if asker is :editor {
+        "Please mark it finished."
+      } else {
+        "Ask the editor to finish it."
+      }
+
+      "That job is a day over its booking. {advice}"
+    }
+    :harms(story, most) => "{setbacks.explain(:extra_time, suite, story, now)} {offer(most)}"
+  }
+}
+
 fn offer(room: Int) -> Text {
   claim result.starts_with(if room == 0 { "No more minutes" } else { "Only {room} more minute" })
 
   if room == 0 { return "No more minutes would fit." }
   "Only {room} more {if room == 1 { "minute" } else { "minutes" }} would fit."
-}
-
-fn harm(suite: Suite, longer: Job, now: Minute) -> Text {
-  proposed = Suite { ..copy suite, job: longer }
-  story = promises.first_made_late(suite, proposed, now) else panic("one was made late")
-  how = replanning.how_late(suite, story, now)
-  "That would make “{story.slug}” {how}, so ask the editor."
 }
 
 // It's the job that they meant, they may add time to it, and it would be at most a day over.
