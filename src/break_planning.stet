@@ -1,10 +1,8 @@
 // Adding, changing and ending breaks. Like a producer's change, a break is tried on a copy of the
 // suite.
-import ./break_time
-import ./break_time {
-  Break, BreakMinutes, are_in_order, filter_keeps_order, max_break_minutes, work_clock,
-}
+import ./break_time { Break, BreakMinutes, Breaks, are_in_order, max_break_minutes, work_clock }
 import ./clock
+import ./clock { Minute }
 import ./promises
 import ./setbacks
 import ./story { Story }
@@ -59,54 +57,14 @@ fn is_accepted(suite: Suite, wanted: Break, now: Moment) -> Bool {
   true
 }
 
+// The suite as it would be with this break. This fails with the first reason to refuse it.
 fn with_break(suite: Suite, wanted: Break, now: Moment) -> Suite {
   check_times(suite, wanted, now)
-  kept = suite.current_breaks(now).filter(other => other.id != wanted.id)
-  others = kept.filter_map(other => making_way(other, wanted, now))
-  proof filter_keeps_order(
-    suite.breaks,
-    pause => not pause.is_over(min(now, suite.job?.started_at else now)),
-  )
-  proof filter_keeps_order(suite.current_breaks(now), other => other.id != wanted.id)
-  proof making_way_keeps_order(kept, wanted, now)
-  if others.first_where(other => other.overlaps(wanted)) is some(other) {
-    fail Refusal.overlaps(other)
-  }
-
-  if others.count(other => not other.is_over(now)) >= max_breaks { fail Refusal.too_many }
-
-  earlier = others.filter(other => other.starts_at < wanted.starts_at)
-  later = others.filter(other => other.starts_at > wanted.starts_at)
-  proof filter_keeps_order(others, other => other.starts_at < wanted.starts_at)
-  proof filter_keeps_order(others, other => other.starts_at > wanted.starts_at)
-  proof break_time.fits_between(earlier, wanted, later)
-  proposed = Suite { ..copy suite, breaks: earlier + [wanted] + later }
-  minute = clock.round_up(now)
-  if suite.job is some(job) and not promises.breaks_leave_job_on_time(suite, proposed, minute) {
-    fail Refusal.harms(job.story)
-  }
-
-  if setbacks.first_harmed(suite, proposed, minute) is some(story) { fail Refusal.harms(story) }
+  others = other_breaks(suite, wanted, now)
+  check_against(others, wanted, now)
+  proposed = Suite { ..copy suite, breaks: inserted(others, wanted) }
+  check_harmless(suite, proposed, clock.round_up(now))
   proposed
-}
-
-// A break that was ended a moment ago gives up the rest of its last minute to one that starts now.
-fn making_way(other: Break, wanted: Break, now: Moment) -> Break? {
-  if not other.is_over(now) or not other.overlaps(wanted) { return other }
-  minutes = try BreakMinutes.of(wanted.starts_at - other.starts_at)
-  Break { ..other, minutes, ended_at: none }
-}
-
-proof fn making_way_keeps_order(breaks: [Break], wanted: Break, now: Moment) {
-  require are_in_order(breaks)
-
-  spec left = breaks.filter_map(other => making_way(other, wanted, now))
-  claim are_in_order(left)
-  claim every pause in left { pause.ends_at() <= breaks[breaks.size - 1].ends_at() }
-
-  if breaks.size > 0 {
-    making_way_keeps_order(breaks[..breaks.size - 1], wanted, now)
-  }
 }
 
 fn check_times(suite: Suite, wanted: Break, now: Moment) {
@@ -123,6 +81,51 @@ fn check_times(suite: Suite, wanted: Break, now: Moment) {
   minute = clock.round_up(now)
   if wanted.ends_at() < minute { fail Refusal.ends_in_past }
   if wanted.ends_at() > minute + clock.week { fail Refusal.too_far_off }
+}
+
+// The breaks that would be kept beside `wanted`.
+fn other_breaks(suite: Suite, wanted: Break, now: Moment) -> List<Break> {
+  claim are_in_order(result)
+
+  proof other_breaks_stay_in_order(suite, wanted, now)
+  kept = suite.current_breaks(now).filter(other => other.id != wanted.id)
+  kept.filter_map(other => making_way(other, wanted, now))
+}
+
+// A break that was ended a moment ago gives up the rest of its last minute to one that starts now.
+fn making_way(other: Break, wanted: Break, now: Moment) -> Break? {
+  if not other.is_over(now) or not other.overlaps(wanted) { return other }
+  minutes = try BreakMinutes.of(wanted.starts_at - other.starts_at)
+  Break { ..other, minutes, ended_at: none }
+}
+
+fn check_against(others: [Break], wanted: Break, now: Moment) {
+  if others.first_where(other => other.overlaps(wanted)) is some(other) {
+    fail Refusal.overlaps(other)
+  }
+
+  if others.count(other => not other.is_over(now)) >= max_breaks { fail Refusal.too_many }
+}
+
+// Puts `wanted` among the others, in the order that they happen.
+fn inserted(others: [Break], wanted: Break) -> Breaks {
+  proved require are_in_order(others) and not others.any(other => other.overlaps(wanted))
+
+  earlier = others.filter(other => other.starts_at < wanted.starts_at)
+  later = others.filter(other => other.starts_at > wanted.starts_at)
+  proof filter_keeps_order(others, other => other.starts_at < wanted.starts_at)
+  proof filter_keeps_order(others, other => other.starts_at > wanted.starts_at)
+  proof fits_between(earlier, wanted, later)
+  earlier + [wanted] + later
+}
+
+// Unlike a story in line, the job may not be put back even if it has time to spare.
+fn check_harmless(suite: Suite, proposed: Suite, now: Minute) {
+  if suite.job is some(job) and not promises.breaks_leave_job_on_time(suite, proposed, now) {
+    fail Refusal.harms(job.story)
+  }
+
+  if setbacks.first_harmed(suite, proposed, now) is some(story) { fail Refusal.harms(story) }
 }
 
 // Ends the break at this position if it's under way, and removes it if it's to come.
@@ -157,4 +160,46 @@ pub fn end(edit suite: Suite, position: Size, now: Moment) {
   }
 
   proof promises.more_time_harms_nobody(old suite, suite, minute)
+}
+
+// ## Only for the proofs that the breaks stay in order
+
+proof fn other_breaks_stay_in_order(suite: Suite, wanted: Break, now: Moment) {
+  spec kept = suite.current_breaks(now).filter(other => other.id != wanted.id)
+  claim are_in_order(kept.filter_map(other => making_way(other, wanted, now)))
+
+  since = min(now, suite.job?.started_at else now)
+  filter_keeps_order(suite.breaks, pause => not pause.is_over(since))
+  filter_keeps_order(suite.current_breaks(now), other => other.id != wanted.id)
+  making_way_keeps_order(kept, wanted, now)
+}
+
+proof fn making_way_keeps_order(breaks: [Break], wanted: Break, now: Moment) {
+  require are_in_order(breaks)
+
+  spec left = breaks.filter_map(other => making_way(other, wanted, now))
+  claim are_in_order(left)
+  claim every pause in left { pause.ends_at() <= breaks[breaks.size - 1].ends_at() }
+
+  if breaks.size > 0 {
+    making_way_keeps_order(breaks[..breaks.size - 1], wanted, now)
+  }
+}
+
+proof fn filter_keeps_order(breaks: [Break], keeps: fn(Break) -> Bool) {
+  require are_in_order(breaks)
+  claim are_in_order(breaks.filter(keeps))
+
+  if breaks.size > 0 { filter_keeps_order(breaks[..breaks.size - 1], keeps) }
+}
+
+proof fn fits_between(earlier: [Break], pause: Break, later: [Break]) {
+  require are_in_order(earlier) and are_in_order(later)
+  require every other in earlier { other.ends_at() <= pause.starts_at }
+  require every other in later { pause.ends_at() <= other.starts_at }
+
+  spec all = earlier + [pause] + later
+  claim every j in 0..all.size {
+    every i in 0..j { all[i].ends_at() <= all[j].starts_at }
+  }
 }

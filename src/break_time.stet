@@ -196,21 +196,3 @@ pub proof fn is_done_by(breaks: Breaks, shown: Int, time: Int) {
 
   shows_it_first(breaks, shown)
 }
-
-pub proof fn filter_keeps_order(breaks: [Break], keeps: fn(Break) -> Bool) {
-  require are_in_order(breaks)
-  claim are_in_order(breaks.filter(keeps))
-
-  if breaks.size > 0 { filter_keeps_order(breaks[..breaks.size - 1], keeps) }
-}
-
-pub proof fn fits_between(earlier: [Break], pause: Break, later: [Break]) {
-  require are_in_order(earlier) and are_in_order(later)
-  require every other in earlier { other.ends_at() <= pause.starts_at }
-  require every other in later { pause.ends_at() <= other.starts_at }
-
-  spec all = earlier + [pause] + later
-  claim every j in 0..all.size {
-    every i in 0..j { all[i].ends_at() <= all[j].starts_at }
-  }
-}
