@@ -2,6 +2,7 @@ import calls { Edit, Seen }
 import server/access_test { Customer }
 import server/scenarios { Reply, TestClient, anonymous, checkpoint }
 import server/two_worlds
+import ../share/shown_break
 import ./account { mailed_code, signed_in }
 import ./main { play }
 import ./newsroom {
@@ -79,7 +80,7 @@ fn work_on_stories(room: Newsroom) {
   room.ed.send(Server.requests.drop(Seen.of(next_booking(room.ed)), :in_line))
   room.pat.send(add_break("Repair", at("11:00"), 5))
   repair = copy room.bo.send(Server.board.current()).breaks[0].listed
-  too_long = breaks.Details { ..repair.details, starts_at: at("09:05"), minutes: 240 }
+  too_long = shown_break.Details { ..repair.details, starts_at: at("09:05"), minutes: 240 }
   for person in [anonymous(), copy room.bo, copy room.ed] {
     next = next_booking(room.bo)
     details = requests.Details { slug: next.slug, minutes: next.minutes }

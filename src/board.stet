@@ -1,10 +1,10 @@
 // The plan as everyone sees it. It depends on the time, so an open page gets a new one each minute.
 import server/backend { Now, User }
+import ../share/shown_break { Pause, Stage }
 import ./access
 import ./account
 import ./booking { Request, is_accepted, room_is_exact }
-import ./break_time
-import ./break_time { working_minutes }
+import ./break_time { Break, working_minutes }
 import ./breaks
 import ./clock
 import ./clock { Minute }
@@ -40,12 +40,6 @@ pub data Job { slot: Slot, minutes_over: Int, may_add_time: Bool }
 // `room` is the most minutes that a new request could have, and `next_start` is when it would
 // start.
 pub data Newscast { key id: Text, name: Text, airs_at: Moment, room: Int, next_start: Moment }
-
-pub type Stage = to_come | under_way | over
-
-// A break with its place in the plan. One that's over is only sent while the job that it paused is
-// still in the suite.
-pub data Pause { listed: breaks.Break, ends_at: Moment, stage: Stage }
 
 // `now` is the minute that the clock shows. `line` is in the order of work, and `missed` has the
 // other waiting stories, which have no times. `breaks` is in the order that they happen.
@@ -133,7 +127,7 @@ fn outlook(db: State, story: Story, ready_at: Int) -> Outlook {
   :spare(working_minutes(db.suite.breaks, ready_at, deadline))
 }
 
-fn pause(saved: break_time.Break, now: Moment) -> Pause {
+fn pause(saved: Break, now: Moment) -> Pause {
   stage: Stage = if saved.is_over(now) {
     :over
   } else if saved.is_under_way(now) {

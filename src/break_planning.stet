@@ -1,6 +1,7 @@
 // Adding, changing and ending breaks. Like a producer's change, a break is tried on a copy of the
 // suite.
-import ./break_time { Break, BreakMinutes, Breaks, are_in_order, max_break_minutes, work_clock }
+import ../share/shown_break { BreakMinutes, max_break_minutes }
+import ./break_time { Break, Breaks, are_in_order, work_clock }
 import ./clock
 import ./clock { Minute }
 import ./promises

@@ -1,15 +1,8 @@
-// The editor's breaks, and counting minutes around them. A working minute is one that's in no
-// break.
+// The editor's breaks as they're saved, and counting minutes around them. A working minute is one
+// that's in no break.
+import ../share/shown_break { BreakMinutes, BreakName }
 import ./clock
 import ./clock { Minute }
-
-pub const max_break_minutes = 240
-
-// A form shows the message that follows each `where`.
-pub type BreakName = Text
-  where not it.is_blank() and it.char_count() <= 40, "Name the break, in up to 40 characters."
-
-pub type BreakMinutes = Int where 1 <= it <= 240, "A break lasts 1 to 240 minutes."
 
 // `ended_at` is when it was cut short, if it was. `minutes` then runs to the end of that minute,
 // since a minute that has begun is gone.
@@ -58,7 +51,7 @@ pub fn time_spent(breaks: Breaks, from: Moment, to: Moment) -> Duration {
   })
 }
 
-// Every break is over by then.
+// Every break is over by then, since it's the last Minute and the longest break.
 const end_of_time = 10_000_000_240
 
 // A time or a length in minutes. The range is far wider than any plan needs, and yet too narrow for

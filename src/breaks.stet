@@ -1,22 +1,15 @@
 // Planning the editor's breaks, for meals, meetings or repairs.
 import calls { Edit, Seen }
 import server/backend { Tx, User }
+import ../share/shown_break { Details, ListedBreak }
 import ./access
 import ./break_planning
 import ./break_planning { Refusal }
-import ./break_time
+import ./break_time { Break }
 import ./clock
 import ./setbacks
 import ./state { State }
 import ./suite { Suite }
-
-pub type BreakName = break_time.BreakName
-pub type BreakMinutes = break_time.BreakMinutes
-
-pub data Details { name: BreakName, starts_at: Moment, minutes: BreakMinutes }
-
-// A break as someone saw it when they decided to end or remove it.
-pub data Break { key id: Text, details: Details }
 
 export mutation add(user: User, edit db: State, edit tx: Tx, details: Details) {
   access.permit(user, :plan_breaks)
@@ -38,21 +31,21 @@ export mutation update(
 }
 
 // One call ends a break or removes it, so that it's accepted even if the break has just begun.
-export mutation end(user: User, edit db: State, edit tx: Tx, seen: Seen<Break>) {
+export mutation end(user: User, edit db: State, edit tx: Tx, seen: Seen<ListedBreak>) {
   access.permit(user, :plan_breaks)
   position = position_of(db.suite, seen.value.id, tx.now)
   seen.check_unchanged(shown(db.suite.breaks[position]))
   break_planning.end(edit db.suite, position, tx.now)
 }
 
-pub fn shown(saved: break_time.Break) -> Break {
-  break_time.Break { id, name, starts_at, minutes, .. } = saved
-  Break { id, details: Details { name, starts_at: clock.moment(starts_at), minutes } }
+pub fn shown(saved: Break) -> ListedBreak {
+  Break { id, name, starts_at, minutes, .. } = saved
+  ListedBreak { id, details: Details { name, starts_at: clock.moment(starts_at), minutes } }
 }
 
-fn to_save(id: Text, details: Details) -> break_time.Break {
+fn to_save(id: Text, details: Details) -> Break {
   Details { name, starts_at, minutes } = details
-  break_time.Break { id, name, starts_at: clock.round_down(starts_at), minutes }
+  Break { id, name, starts_at: clock.round_down(starts_at), minutes }
 }
 
 // Where a break that can still be changed is in `suite.breaks`.
@@ -63,13 +56,13 @@ fn position_of(suite: Suite, id: Str, now: Moment) -> Size {
 
 const is_gone = "That break is over, or has been removed."
 
-fn place(edit suite: Suite, wanted: break_time.Break, now: Moment) {
+fn place(edit suite: Suite, wanted: Break, now: Moment) {
   break_planning.place(edit suite, wanted, now) catch refusal {
     fail calls.invalid(explain(refusal, suite, wanted, now))
   }
 }
 
-fn explain(refusal: Refusal, suite: Suite, wanted: break_time.Break, now: Moment) -> Text {
+fn explain(refusal: Refusal, suite: Suite, wanted: Break, now: Moment) -> Text {
   match refusal {
     :is_over => is_gone
     :keeps_start => "That break is under way, so it keeps its start."

@@ -1,6 +1,7 @@
 // What the server answers about breaks. A step that's just before a dot is planned from that dot.
 import tasks
 import server/scenarios { TestClient, wait }
+import ../share/shown_break { BreakMinutes }
 import ./account { signed_in }
 import ./board { Board, Outlook }
 import ./main { play }

@@ -4,9 +4,9 @@ import test_tabs { BrowserTab, css }
 import time
 import zone
 import server/scenarios { TestClient, wait }
+import ../share/shown_break { BreakMinutes }
 import ./account { sign_in_by_form }
 import ./breaks
-import ./breaks { BreakMinutes }
 import ./history
 import ./hours
 import ./newscasts
@@ -124,12 +124,12 @@ pub fn set_hours(producer: TestClient, opens_at: Moment, closes_at: Moment) {
 }
 
 pub fn add_break(name: Str, starts_at: Moment, minutes: BreakMinutes) -> ExportCall<()> {
-  Server.breaks.add(breaks.Details { name, starts_at, minutes })
+  Server.breaks.add(shown_break.Details { name, starts_at, minutes })
 }
 
 pub fn change_break(person: TestClient, name: Str, starts_at: Moment, minutes: BreakMinutes) {
   seen = break_named(person, name)
-  change = Edit.of(seen.details, breaks.Details { name, starts_at, minutes })
+  change = Edit.of(seen.details, shown_break.Details { name, starts_at, minutes })
   _ = person.send(Server.breaks.update(seen.id, change))
 }
 
@@ -137,9 +137,9 @@ pub fn end_break(person: TestClient, name: Str) {
   person.send(Server.breaks.end(Seen.of(break_named(person, name))))
 }
 
-fn break_named(person: TestClient, name: Str) -> breaks.Break {
+fn break_named(person: TestClient, name: Str) -> shown_break.ListedBreak {
   shown = person.send(Server.board.current()).breaks
-  shown.first_where(it => it.listed.details.name == name)?.listed else panic("no such break")
+  shown.first_where(it => it.name() == name)?.listed else panic("no such break")
 }
 
 // Signs Pat in at Day plan, on a device in this time zone. Pat has to have been invited.

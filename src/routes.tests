@@ -2,9 +2,9 @@
 // also judged with no model, by what the lineup showed before the step.
 import calls { Edit, Seen }
 import server/scenarios { Reply, wait }
+import ../share/shown_break { BreakMinutes }
 import ./board { Board, Booking, Listing, Outlook, Slot }
 import ./breaks
-import ./breaks { BreakMinutes }
 import ./history { Ending }
 import ./main { play }
 import ./model { Day, Logged, Planned, Refused, Rest, newscast_names }
@@ -235,7 +235,7 @@ fn take_step(station: Station, edit day: Day, board: Board, step: Step) {
       from = if start is some(given) { minute_for(given, day) } else { rest.from }
       minutes = break_minutes_for(amount, day.longest_rest(rest, from))
       seen = open_breaks(board)[pause]
-      wanted = breaks.Details { name: "Break", starts_at: moment(from), minutes }
+      wanted = shown_break.Details { name: "Break", starts_at: moment(from), minutes }
       reply = room.pat.post_call(Server.breaks.update(seen.id, Edit.of(seen.details, wanted)))
       expect_same_answer(reply, () => day.plan_rest(rest, from, minutes))
     }
@@ -281,7 +281,7 @@ fn minute_for(start: Start, day: Day) -> Int {
   }
 }
 
-fn open_breaks(board: Board) -> List<breaks.Break> {
+fn open_breaks(board: Board) -> List<shown_break.ListedBreak> {
   board.breaks.filter(pause => pause.stage is not :over).map(pause => pause.listed)
 }
 
@@ -417,7 +417,7 @@ fn expect_orderly(board: Board) {
 // This leaves out breaks.
 fn time_between(board: Board, from: Moment, to: Moment) -> Duration {
   to - from - board.breaks.sum(pause => {
-    max(0s, min(to, pause.ends_at) - max(from, pause.listed.details.starts_at))
+    max(0s, min(to, pause.ends_at) - max(from, pause.starts_at()))
   })
 }
 

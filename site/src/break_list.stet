@@ -3,7 +3,8 @@ import calls
 import editing { Draft }
 import icons { Icon }
 import widgets/dialog
-import ../../src/board { Board, Pause }
+import ../../share/shown_break { Pause }
+import ../../src/board { Board }
 import ../../src/breaks
 import ./layout { Field }
 import ./times
@@ -12,7 +13,7 @@ pub view BreakList(board: Board, may_change: Bool) {
   var is_adding = false
   var shows_later = false
   live open = board.breaks.filter(pause => pause.stage is not :over)
-  live soon = @open.filter(pause => pause.listed.details.starts_at <= board.now + 24h)
+  live soon = @open.filter(pause => pause.starts_at() <= board.now + 24h)
   live later_count = @open.size - @soon.size
   live listed = if @shows_later { @open } else { @soon }
 
@@ -33,7 +34,7 @@ pub view BreakList(board: Board, may_change: Bool) {
         }
       </header>
       <ul>
-        for pause in @listed key pause.listed.id {
+        for pause in @listed key pause.id() {
           <BreakRow pause={pause} now={board.now} may_change={may_change}/>
         }
       </ul>
@@ -45,27 +46,26 @@ pub view BreakList(board: Board, may_change: Bool) {
 }
 
 view BreakRow(pause: Pause, now: Moment, may_change: Bool) {
-  live details = pause.listed.details
   live decision = calls.deciding_on(pause.listed)
   var is_changing = false
 
   fn remove() {
-    if await dialog.confirm("Remove {@details.name}?", accept: "Remove it", is_destructive: true) {
+    if await dialog.confirm("Remove {pause.name()}?", accept: "Remove it", is_destructive: true) {
       await Server.breaks.end(@decision.seen)
     }
   }
 
   <li class="pause">
-    <time>{times.on_day(@details.starts_at, now)}</time>
+    <time>{times.on_day(pause.starts_at(), now)}</time>
     <div class="about">
-      <strong>{@details.name}</strong>
-      <small>"{@details.minutes} min · until {times.on_day(pause.ends_at, now)}"</small>
+      <strong>{pause.name()}</strong>
+      <small>"{pause.minutes()} min · until {times.on_day(pause.ends_at, now)}"</small>
     </div>
     if may_change {
       if pause.stage is :under_way {
         <button
           class="small"
-          aria-label="End {@details.name} now"
+          aria-label="End {pause.name()} now"
           on.click={await Server.breaks.end(@decision.seen)}
         >
           "End now"
@@ -73,7 +73,7 @@ view BreakRow(pause: Pause, now: Moment, may_change: Bool) {
       }
       <button
         class="ghost icon small"
-        aria-label="Change {@details.name}"
+        aria-label="Change {pause.name()}"
         on.click={@is_changing = true}
       >
         <Icon name={icons.pencil}/>
@@ -81,7 +81,7 @@ view BreakRow(pause: Pause, now: Moment, may_change: Bool) {
       if pause.stage is :to_come {
         <button
           class="ghost icon small"
-          aria-label="Remove {@details.name}"
+          aria-label="Remove {pause.name()}"
           on.click={await remove()}
         >
           <Icon name={icons.trash}/>
@@ -128,15 +128,14 @@ view ChangeDialog(pause: Pause, on.close) {
   var draft = Draft.of(pause.listed.details)
 
   // A start that was typed before the break began is left open, so that it can be put back.
-  live is_start_fixed =
-    pause.stage is :under_way and @draft.starts_at.value() == pause.listed.details.starts_at
+  live is_start_fixed = pause.stage is :under_way and @draft.starts_at.value() == pause.starts_at()
 
   <dialog.Dialog aria-label="Change this break" on.close={on.close()}>
     <form
       edits={edit @draft}
-      key={pause.listed.id}
+      key={pause.id()}
       on.submit={
-        await Server.breaks.update(pause.listed.id, form)
+        await Server.breaks.update(pause.id(), form)
         on.close()
       }
     >

@@ -1,6 +1,7 @@
 // The waiting stories in the order of work, under the newscasts that they're for.
-import ../../src/board { Board, Listing, Newscast, Outlook, Pause, Slot }
-import ./break_times
+import ../../share/shown_break { Pause }
+import ../../src/board { Board, Listing, Newscast, Outlook, Slot }
+import ./pauses
 import ./story_menu { StoryMenu }
 import ./times
 
@@ -53,7 +54,7 @@ pub fn room_text(minutes: Int) -> Text {
 
 // This goes after a story's other times, and is empty if it has no break to wait through.
 pub fn pause_text(slot: Slot, breaks: [Pause]) -> Text {
-  names = break_times.pausing(breaks, slot.starts_at, slot.ready_at) else return ""
+  names = pauses.pausing(breaks, slot.starts_at, slot.ready_at) else return ""
   " · pauses for {names}"
 }
 

@@ -2,9 +2,10 @@
 // the request arrives. The server decides.
 import editing { Draft }
 import widgets/toasts
-import ../../src/board { Board, Newscast, Pause }
+import ../../share/shown_break { Pause }
+import ../../src/board { Board, Newscast }
 import ../../src/requests { Minutes, Wanted }
-import ./break_times
+import ./pauses
 import ./layout { Field }
 import ./line
 import ./times
@@ -97,10 +98,10 @@ view Forecast(
   on.trim: Minutes,
 ) {
   if minutes <= newscast.room {
-    ready_at = break_times.done_at(breaks, newscast.next_start, 1m * minutes)
+    ready_at = pauses.done_at(breaks, newscast.next_start, 1m * minutes)
     <p class="alert success">
       "That fits, from {times.on_day(newscast.next_start, now)} to {times.on_day(ready_at, now)}"
-      if break_times.pausing(breaks, newscast.next_start, ready_at) is some(names) {
+      if pauses.pausing(breaks, newscast.next_start, ready_at) is some(names) {
         ", pausing for {names}"
       }
       "."

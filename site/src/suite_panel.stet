@@ -3,10 +3,11 @@
 import calls
 import icons { Icon }
 import widgets/dialog
-import ../../src/board { Board, Booking, Job, Pause, Slot }
+import ../../share/shown_break { Pause }
+import ../../src/board { Board, Booking, Job, Slot }
 import ../../src/requests { Minutes }
 import ../../src/work
-import ./break_times { back_at, working_time }
+import ./pauses { back_at, working_time }
 import ./hold
 import ./line { OutlookBadge, pause_text }
 import ./times
@@ -20,7 +21,7 @@ pub view SuitePanel(board: Board, may_run: Bool, may_add_time: Bool) {
     if @current_break is some(pause) {
       back = times.on_day(back_at(board.breaks, pause), board.now)
       <p class="on-break" role="status">
-        <Icon name={icons.pause}/>"{pause.listed.details.name}, back at {back}"
+        <Icon name={icons.pause}/>"{pause.name()}, back at {back}"
       </p>
     }
     <div class="current">

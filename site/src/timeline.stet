@@ -1,7 +1,8 @@
 // The plan as a picture. Each newscast has a lane, with its stories as bars and a flag at its
 // airtime, so the gap between the two is the time to spare, apart from the breaks that are shaded.
 import locale
-import ../../src/board { Board, Newscast, Pause, Slot }
+import ../../share/shown_break { Pause }
+import ../../src/board { Board, Newscast, Slot }
 import ./scale { Scale, covering }
 
 pub view Timeline(board: Board) {
@@ -50,7 +51,7 @@ view Lane(newscast: Newscast, slots: List<Slot>, scale: Scale, board: Board) {
       for slot in slots if slot.story.airs_at == newscast.airs_at key slot.story.booking.ticket {
         <Bar slot={slot} scale={scale} is_started={slot.story.booking.ticket == @started_ticket}/>
       }
-      for pause in board.breaks key pause.listed.id { <Shade pause={pause} scale={scale}/> }
+      for pause in board.breaks key pause.id() { <Shade pause={pause} scale={scale}/> }
       if scale.start <= newscast.airs_at <= scale.end {
         <span
           class="flag"
@@ -82,17 +83,16 @@ view Bar(slot: Slot, scale: Scale, is_started: Bool) {
 }
 
 view Shade(pause: Pause, scale: Scale) {
-  live details = pause.listed.details
-  live left = scale.percent(@details.starts_at)
+  live left = scale.percent(pause.starts_at())
   live width = scale.percent(pause.ends_at) - @left
-  live span = "{locale.moment_time(@details.starts_at)} to {locale.moment_time(pause.ends_at)}"
+  live span = "{locale.moment_time(pause.starts_at())} to {locale.moment_time(pause.ends_at)}"
 
   if @width > 0.0 {
     <span
       class="shade"
       style.left="{@left}%"
       style.width="{@width}%"
-      data-tip="{@details.name}, {@span}"
+      data-tip="{pause.name()}, {@span}"
     ></span>
   }
 }

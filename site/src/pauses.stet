@@ -1,10 +1,10 @@
-// Counting time around the breaks that the lineup is sent, which are in the order that they happen.
-import ../../src/board { Pause }
+// Counting time around the lineup's Pauses, which are in the order that they happen.
+import ../../share/shown_break { Pause }
 
 // The time from one moment to a later one, leaving out breaks.
 pub fn working_time(breaks: [Pause], from: Moment, to: Moment) -> Duration {
   to - from - breaks.sum(pause => {
-    max(0s, min(to, pause.ends_at) - max(from, pause.listed.details.starts_at))
+    max(0s, min(to, pause.ends_at) - max(from, pause.starts_at()))
   })
 }
 
@@ -12,8 +12,7 @@ pub fn working_time(breaks: [Pause], from: Moment, to: Moment) -> Duration {
 pub fn done_at(breaks: [Pause], from: Moment, work: Duration) -> Moment {
   var done = from + work
   for pause in breaks {
-    details = pause.listed.details
-    if from <= details.starts_at < done { done += 1m * details.minutes }
+    if from <= pause.starts_at() < done { done += 1m * pause.minutes() }
   }
 
   done
@@ -23,7 +22,7 @@ pub fn done_at(breaks: [Pause], from: Moment, work: Duration) -> Moment {
 pub fn pausing(breaks: [Pause], starts_at: Moment, ready_at: Moment) -> Text? {
   names = breaks
     .filter(pause => pause.stage is not :over and starts_at < pause.ends_at < ready_at)
-    .map(pause => pause.listed.details.name)
+    .map(pause => pause.name())
   last = try names.last()
   if names.size == 1 { last } else { "{names[..names.size - 1].join(", ")} and {last}" }
 }
@@ -32,7 +31,7 @@ pub fn pausing(breaks: [Pause], starts_at: Moment, ready_at: Moment) -> Text? {
 pub fn back_at(breaks: [Pause], current: Pause) -> Moment {
   var back = current.ends_at
   for pause in breaks {
-    if pause.listed.details.starts_at == back { back = pause.ends_at }
+    if pause.starts_at() == back { back = pause.ends_at }
   }
 
   back
