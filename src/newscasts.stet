@@ -15,19 +15,24 @@ pub data Newscast { key id: Text, details: Details }
 // `newscasts` is in the order that they air.
 pub data Schedule { now: Moment, newscasts: List<Newscast> }
 
-// The last week's are here too, so that a producer can repeat a day. If there are any, two more
-// days come with them, so that such a day is whole in any time zone.
+// Those that have aired lately are here too, so that a producer can repeat a day.
 export query schedule(user: User, db: State, now: Now) -> Schedule {
   access.permit(user, :plan_day)
   this_minute = clock.round_down(now)
-  week_ago = this_minute - clock.week
-  has_recent = db.newscasts.all_by(it => it.airtime).from(week_ago).limit(1).count() > 0
-  since = if has_recent { week_ago - 2 * clock.day } else { week_ago }
-  recent = db.newscasts.all_by(it => it.airtime).from(since)
+  recent = db.newscasts.all_by(it => it.airtime).from(schedule_start(db, this_minute))
   Schedule {
     now: clock.moment(this_minute),
     newscasts: recent.map(row => shown(row.key(), row.value())),
   }
+}
+
+// "Repeat" copies the last day that it's sent, so it has to be sent all of that day or none of it.
+// A day whose last newscast is over a week old isn't repeated, so then nothing is sent. Otherwise
+// that day may have begun up to 25 hours before the week did, which two more days cover.
+fn schedule_start(db: State, now: Minute) -> Int {
+  week_ago = now - clock.week
+  can_repeat = db.newscasts.all_by(it => it.airtime).from(week_ago).limit(1).count() > 0
+  if can_repeat { week_ago - 2 * clock.day } else { week_ago }
 }
 
 export mutation add(user: User, edit db: State, edit tx: Tx, details: Details) {

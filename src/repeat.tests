@@ -85,6 +85,17 @@ test "only the last calendar day is copied, even if it has just a newscast after
   })
 }
 
+test "a day is offered whole until its last newscast is a week old, and then not at all" {
+  play(() => {
+    room = open_newsroom()
+    wait(at("17:59") + 24h * 7 - Clock.now(), jumps: 1)
+    tab = room.pat.open_tab("/plan")
+    expect offer(tab) == "Repeat 3 newscasts today and tomorrow"
+    wait(130s)
+    expect offer(tab) == ""
+  })
+}
+
 // The producer comes back before, between and after the newscasts, and up to a week after them.
 test "whenever it's pressed, the days that follow keep every newscast" {
   set_time_limit(5m)
