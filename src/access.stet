@@ -1,7 +1,11 @@
 // Who may do what. Queries and mutations ask these functions, and don't test the user themselves.
+// Stet makes two more tests: an export that takes `Staff` refuses anyone below a producer, and a
+// call that's made `as_staff` refuses an account that `may_change_account` wouldn't offer.
+// rules.stet then checks each change again, without this file.
+//
 // Everyone with an account was invited into the newsroom, and may read all of its work.
 import calls
-import server/backend { User }
+import server/backend { Staff, User }
 import ./roles
 import ./roles { Duty, Role }
 import ./state { State }
@@ -57,4 +61,15 @@ pub fn waiting_story(db: State, user: User, ticket: Ticket, action: StoryAction)
   }
 
   position
+}
+
+pub fn may_give_roles(staff: Staff) -> Bool { roles.with_rank(staff.role) is :admin }
+
+pub fn permit_giving_roles(staff: Staff) {
+  if not may_give_roles(staff) { fail calls.forbidden("You aren't allowed to do that.") }
+}
+
+// Whether People offers a menu for the account that has this id and rank.
+pub fn may_change_account(staff: Staff, id: Str, rank: Int) -> Bool {
+  rank < staff.role or (rank == staff.role and staff.role >= Role.admin.rank() and id != staff.id)
 }

@@ -7,6 +7,7 @@
 import server/backend { After, Staff, Tx }
 import server/members
 import server/password_reset
+import ./access
 import ./account
 import ./account { UserName }
 import ./account_mail
@@ -44,8 +45,7 @@ export query list(staff: Staff) -> List<Person> {
     role: roles.with_rank(member.role),
     is_invited: member.invited,
     is_disabled: member.disabled,
-    may_change: member.role < staff.role
-      or (member.role == staff.role and staff.role >= Role.admin.rank() and member.id != staff.id),
+    may_change: access.may_change_account(staff, member.id, member.role),
   })
 }
 
@@ -61,12 +61,12 @@ data Invitation { name: UserName, email: Text, role: Role }
 
 Invitation is backend.Change {
   fn save(self, staff: Staff, edit db: State, edit tx: Tx) {
-    if @role is not :reporter { roles.check_at_least(staff.role, :admin) }
+    if @role is not :reporter { access.permit_giving_roles(staff) }
     member = password_reset.invite(edit tx, @email, members.as_staff(staff), database)
     db.names.put(member.id, @name)
 
     // A new member is a reporter. One who's invited again may have been given a role already.
-    if roles.with_rank(staff.role) is :admin {
+    if access.may_give_roles(staff) {
       members.set_role(edit tx, member.id, @role.rank(), members.as_staff(staff), database)
     }
   }
@@ -79,7 +79,7 @@ export mutation withdraw(staff: Staff, edit db: State, edit tx: Tx, id: Text) {
 }
 
 export mutation set_role(staff: Staff, edit _db: State, edit tx: Tx, id: Text, role: Role) {
-  roles.check_at_least(staff.role, :admin)
+  access.permit_giving_roles(staff)
   members.set_role(edit tx, id, role.rank(), members.as_staff(staff), database)
 }
 

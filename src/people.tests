@@ -87,3 +87,20 @@ test "an admin can disable another, even the first, but not themselves" with sce
     expect ann.send(Server.people.set_disabled(ann_id, true)) fails e and e.kind is :forbidden
   })
 }
+
+test "People offers a menu for those of a lower rank, and an admin's for other admins too"
+    with scenarios {
+  play(() => {
+    [_, _, pat, _, al] = [
+      invited("ann"), invited("ed", :editor), invited("pat", :producer), invited("sam", :producer),
+      invited("al", :admin),
+    ].map(it => it.0) else never
+
+    expect changeable(pat) == ["ann", "ed"]
+    expect changeable(al) == ["Admin", "ann", "ed", "pat", "sam"]
+  })
+}
+
+fn changeable(staff: TestClient) -> List<Text> {
+  staff.send(Server.people.list()).filter(it => it.may_change).map(it => it.name).sorted()
+}
