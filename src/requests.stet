@@ -8,8 +8,8 @@ import ./booking
 import ./booking { Request }
 import ./clock
 import ./clock { Minute }
+import ./moves
 import ./promises
-import ./rules
 import ./state { Newscast, State }
 import ./story { Story }
 import ./suite { Suite }
@@ -177,7 +177,7 @@ export mutation move(
   }
 
   db.record(tx, saved, :moved(newscast.name))
-  proof rules.one_move_is_booked_once(
+  proof moves.one_move_is_booked_once(
     old db,
     db,
     tx,

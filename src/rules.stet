@@ -1,6 +1,5 @@
 // Who may change what, as tests on a change from one State to the next.
 import server/saved_state { Tx }
-import ./logbook
 import ./promises
 import ./roles
 import ./roles { Duty }
@@ -61,7 +60,7 @@ pub fn may_remove_stories(before: Suite, after: Suite, tx: Tx) -> Bool {
 pub fn may_add_stories(before: State, after: State, tx: Tx) -> Bool {
   after.suite.waiting.all(story => {
     story.ticket < before.suite.next_ticket
-      or may_ask_for(story, tx)
+      or is_own_request(story, tx)
       or before.suite.waiting.any(was => was_moved_to(story, was, after))
   })
 }
@@ -70,54 +69,6 @@ fn was_moved_to(story: Story, was: Story, after: State) -> Bool {
   was.reporter_id == story.reporter_id and after.log.get(was.ticket)?.outcome is some(:moved(_))
 }
 
-fn may_ask_for(story: Story, tx: Tx) -> Bool {
+pub fn is_own_request(story: Story, tx: Tx) -> Bool {
   story.reporter_id == tx.user_id and has_duty(tx, :request_time)
-}
-
-// A moved story gets a new ticket, and two stories can be alike, so they're matched by counting.
-// Any that are left over have to be the user's own requests.
-pub fn books_each_move_once(before: State, after: State, tx: Tx) -> Bool {
-  (booked, moved) = (newly_booked(before, after), newly_moved(before, after))
-  booked.all(story => {
-    left_over = booked.count(it => it.is_alike(story)) - moved.count(it => it.is_alike(story))
-    left_over == 0 or (left_over > 0 and may_ask_for(story, tx))
-  })
-}
-
-fn newly_booked(before: State, after: State) -> List<Story> {
-  after.suite.waiting.filter(story => story.ticket >= before.suite.next_ticket)
-}
-
-fn newly_moved(before: State, after: State) -> List<Story> {
-  before.suite.waiting.filter(story => is_newly_moved(before, after, story))
-}
-
-fn is_newly_moved(before: State, after: State, story: Story) -> Bool {
-  logbook.new_entry(before, after, story)?.outcome is some(:moved(_))
-}
-
-// Moving just the story at this position keeps that rule.
-pub proof fn one_move_is_booked_once(
-  before: State,
-  after: State,
-  tx: Tx,
-  position: Size,
-  successor: Story,
-) {
-  require position < before.suite.waiting.size
-  require every i, story in before.suite.waiting {
-    is_newly_moved(before, after, story) == (i == position)
-  }
-
-  require after.suite.waiting == before.suite.without(position).waiting + [successor]
-  require successor.ticket >= before.suite.next_ticket
-    and successor.is_alike(before.suite.waiting[position])
-  claim books_each_move_once(before, after, tx)
-
-  waiting = before.suite.waiting
-  prove newly_booked(before, after) == [successor]
-  prove waiting == waiting[..position] + [waiting[position]] + waiting[position + 1..]
-  prove waiting[..position].filter(story => is_newly_moved(before, after, story)).size == 0
-  prove waiting[position + 1..].filter(story => is_newly_moved(before, after, story)).size == 0
-  prove newly_moved(before, after) == [waiting[position]]
 }

@@ -8,6 +8,7 @@ import ./clock
 import ./clock { Minute }
 import ./harms
 import ./logbook
+import ./moves
 import ./promises
 import ./roles { Role }
 import ./rules
@@ -104,6 +105,11 @@ pub State is saved_state.Stored {
 
   // This runs after every change, whichever mutation, job or sign-up made it. If a rule is broken,
   // nothing is saved. state.tests breaks each one on purpose.
+  //
+  // A rule takes three lines: its test, `keeps_rule`, which checks it as the server runs, and
+  // `proved require`, which never runs but has it proved of every change. Stet wants those two
+  // apart, with a new name each time. A helper would make them all one claim, and then neither
+  // `stet prove` nor `stet review` would list them by rule.
   fn rules(before: State, after: State, edit tx: saved_state.Tx) {
     // A new table won't compile until it's listed here, so that it isn't left without rules.
     State { names: _, newscasts: _, suite: _, log } = after
@@ -146,7 +152,8 @@ pub State is saved_state.Stored {
     kept_may_add = tx.keeps_rule("only a reporter asks for time, in their own name", may_add)
     proved require kept_may_add
 
-    one_for_one = rules.books_each_move_once(before, after, tx)
+    // What a move has to do.
+    one_for_one = moves.books_each_move_once(before, after, tx)
     kept_one_for_one = tx.keeps_rule("one story moved is one story booked", one_for_one)
     proved require kept_one_for_one
 

@@ -33,7 +33,7 @@ export mutation add_time(user: User, edit db: State, edit tx: Tx, ticket: Int, m
 
   claim succeeds
     == (line.job is some(was)
-      and may_ask_for(user, was, ticket, more, line, minute)
+      and may_try_adding(user, was, ticket, more, line, minute)
       and (is_editor or progress.fits_longer(line, was, more, minute)))
 
   // Nothing changes but when the job will be ready, which is just that many working minutes later.
@@ -47,7 +47,9 @@ export mutation add_time(user: User, edit db: State, edit tx: Tx, ticket: Int, m
       and is_now.spec_ready_at(line.breaks, minute) == progress.ready_with(line, was, more, minute)
   }
 
-  claim if fails and line.job is some(was) and may_ask_for(user, was, ticket, more, line, minute) {
+  claim if fails
+      and line.job is some(was)
+      and may_try_adding(user, was, ticket, more, line, minute) {
     fails calls.CallError(refusal) and any most: Int {
       progress.is_most_extra(most, line, was, minute) and refusal.message.ends_with(offer(most))
     }
@@ -112,7 +114,7 @@ fn offer(room: Int) -> Text {
 }
 
 // It's the job that they meant, they may add time to it, and it would be at most a day over.
-spec fn may_ask_for(
+spec fn may_try_adding(
   user: User,
   job: Job,
   ticket: Int,

@@ -13,36 +13,36 @@ import ./times
 pub view StoryMenu(story: Listing, board: Board) {
   live decision = calls.deciding_on(story.booking)
   live others = board.newscasts.filter(it => it.airs_at > board.now and it.airs_at != story.airs_at)
-  live is_missed = board.missed.has(story)
-
-  // A handler keeps the story as it was when its question was asked, and the server checks that.
-  live told: Standing = if @is_missed { :missed } else { :in_line }
+  live standing: Standing = if board.missed.has(story) { :missed } else { :in_line }
   var is_changing = false
 
+  // This and `drop` tell the server what their question said, which may be stale by its answer.
   fn move_to(newscast: Newscast) {
+    told = @standing
     question = "Move “{story.booking.slug}” to {newscast.name}?"
-    detail = if @is_missed {
+    detail = if told is :missed {
       "It goes behind the stories already booked for that newscast."
     } else {
       "It gives up its place, and goes behind the stories already booked for that newscast."
     }
 
     if await dialog.confirm(question, detail: detail, accept: "Move it") {
-      await Server.requests.move(@decision.seen, newscast.id, @told)
+      await Server.requests.move(@decision.seen, newscast.id, told)
       toasts.show("Moved to {newscast.name}.", kind: :success)
     }
   }
 
   fn drop() {
+    told = @standing
     question = "Drop “{story.booking.slug}”?"
-    detail = if @is_missed {
+    detail = if told is :missed {
       "It has missed its newscast."
     } else {
       "Its {story.booking.minutes} min will be free for others."
     }
 
     if await dialog.confirm(question, detail: detail, accept: "Drop it", is_destructive: true) {
-      await Server.requests.drop(@decision.seen, @told)
+      await Server.requests.drop(@decision.seen, told)
     }
   }
 
@@ -64,11 +64,11 @@ pub view StoryMenu(story: Listing, board: Board) {
     <menus.MenuItem on.click={await drop()}>"Drop from the lineup"</menus.MenuItem>
   </menus.Menu>
   if @is_changing {
-    <ChangeDialog booking={story.booking} is_missed={@is_missed} on.close={@is_changing = false}/>
+    <ChangeDialog booking={story.booking} standing={@standing} on.close={@is_changing = false}/>
   }
 }
 
-view ChangeDialog(booking: Booking, is_missed: Bool, on.close) {
+view ChangeDialog(booking: Booking, standing: Standing, on.close) {
   var draft = Draft.of(Details { slug: booking.slug, minutes: booking.minutes })
 
   <dialog.Dialog aria-label="Change this story" on.close={on.close()}>
@@ -82,7 +82,7 @@ view ChangeDialog(booking: Booking, is_missed: Bool, on.close) {
     >
       <h2>"Change this story"</h2>
       <p class="muted">
-        if is_missed {
+        if standing is :missed {
           "It has missed its newscast, so it can't get longer."
         } else {
           "It keeps its place. It can only get longer if nothing would be late."
