@@ -114,8 +114,6 @@ fn inserted(others: [Break], wanted: Break) -> Breaks {
 
   earlier = others.filter(other => other.starts_at < wanted.starts_at)
   later = others.filter(other => other.starts_at > wanted.starts_at)
-  proof filter_keeps_order(others, other => other.starts_at < wanted.starts_at)
-  proof filter_keeps_order(others, other => other.starts_at > wanted.starts_at)
   proof fits_between(earlier, wanted, later)
   earlier + [wanted] + later
 }
@@ -169,8 +167,6 @@ proof fn other_breaks_stay_in_order(suite: Suite, wanted: Break, now: Moment) {
   spec kept = suite.current_breaks(now).filter(other => other.id != wanted.id)
   claim are_in_order(kept.filter_map(other => making_way(other, wanted, now)))
 
-  since = min(now, suite.job?.started_at else now)
-  filter_keeps_order(suite.breaks, pause => not pause.is_over(since))
   filter_keeps_order(suite.current_breaks(now), other => other.id != wanted.id)
   making_way_keeps_order(kept, wanted, now)
 }
