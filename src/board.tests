@@ -1,6 +1,7 @@
 // These read the lineup back from the page.
 import test_tabs { BrowserTab, css }
 import server/scenarios { becomes_true, wait }
+import ./account { signed_in }
 import ./main { play }
 import ./newsroom {
   ask_for, at, finish_job, line, list_newscast, open_newsroom, set_hours, start_next, texts,
@@ -17,6 +18,32 @@ fn fill_in_request(tab: BrowserTab, slug: Str, newscast: Str, minutes: Str) {
   tab.click(newscast)
   tab.type("Minutes", minutes)
   tab.click("My footage is in hand")
+}
+
+test "README.md's example books one story, refuses one and finishes one" {
+  play(() => {
+    tab = signed_in("admin").open_tab("/")
+    tab.click("Day plan")
+    tab.type("Name", "News")
+    tab.type("Airs at", "2027-03-01T10:00")
+    tab.click("Add newscast")
+    tab.type("Closes", "2027-03-01T11:00")
+    tab.click("Open the suite")
+
+    tab.click("Lineup")
+    fill_in_request(tab, "Fire", "News", "20")
+    tab.click("Book the suite")
+    expect texts(tab, ".toast").any(it => it.starts_with("Booked. Your edit starts at 9:01 AM."))
+    fill_in_request(tab, "Storm", "News", "45")
+    tab.click("Book the suite")
+    expect tab.is_visible("Only 39 minutes would fit before News.")
+
+    tab.click("Start Fire")
+    wait(3s)
+    tab.click("Finish Fire")
+    tab.click("Log")
+    expect texts(tab, "tbody td").join("|") == "Fire|Admin|News|20|0|Made air|9:00 AM"
+  })
 }
 
 test "the lineup shows each story's times, and each newscast's room" {
