@@ -34,7 +34,7 @@ Someone who isn't signed in sees nothing, and nobody joins without an invitation
 ### The plan
 - **Time.** Plans are in whole minutes, and a minute that has begun is gone, so at 9:00:20 the next story is planned for 9:01. There's one line, which carries on past midnight. Times go by the server's clock, and are shown in the time zone of the reader's device.
 - **Late stories.** A story is in time if it's finished by its newscast's airtime and by closing time, even on the dot. A late one gets later if it would be ready further past the earlier of those two, or further past its airtime. It keeps its place up to the dot of its airtime, and a request may go behind it, but never ahead.
-- **Missed stories.** A story that's still waiting after its airtime is missed, and is no longer in line. It has no times, takes no minutes, can't be started or lengthened, and stands in the way of no change but removing its newscast. If that newscast gets an airtime that's still to come, its stories rejoin the line in their old order, in time or not. Someone who was asked about dropping or moving one as missed is then told that it has changed, and can choose again. If a story is missed after they were asked about it as in line, their answer stands.
+- **Missed stories.** A story that's still waiting after its airtime is missed, and is no longer in line. It has no times, takes no minutes, and can be renamed, shortened, moved or dropped, but not started or lengthened. It's never the story that a change is refused for making late. If its newscast gets an airtime that's still to come, that newscast's missed stories rejoin the line in their old order, in time or not. Someone who was asked about dropping or moving one as missed is then told that it has changed, and can choose again. If a story is missed after they were asked about it as in line, their answer stands.
 
 ### Stories
 - **Requests.** A request is for 1 to 480 minutes, and the reporter has to say that their footage is in hand. At most 100 stories can wait at once, counting missed ones, and then every newscast is shown as full.
@@ -47,9 +47,9 @@ Someone who isn't signed in sees nothing, and nobody joins without an invitation
 - **Extra time.** "Add 5 min" and "Add 15 min" go on from the job's ready time, or from now if it's running over, up to a day in all. They can't be taken back, and are refused once the job has finished. The editor is asked first if they would make a story late, the job included, or make one that only ran past closing miss air. The question names each, going by the lineup on the editor's screen. A reporter isn't asked but refused, and is told the first story in the order of work that would be late or later, and the most minutes that would fit.
 
 ### The day
-- **Newscasts.** A newscast can be up to a week ahead, and no two air in the same minute. One can't be removed while a story is waiting or being edited for it. Day plan lists them from today on.
+- **Newscasts.** A newscast can be up to a week ahead, and no two air in the same minute. One can't be removed while a story is waiting or being edited for it, even a missed one. Day plan lists them from today on.
 - **Hours.** The suite has a closing time as well as an opening one, up to a week ahead. Requests are taken from when the hours are set until closing time, though the editor can work on after that. "Close now" is refused while a job is in the suite or a story is in line. While the suite has hours, the producer is asked before a new opening time shuts out a newscast: one that's still to air, after the present opening time but not after the new one. The question names each, going by the newscasts on their screen, and is asked again if another joins them while it's open.
-- **"Repeat"** starts on the first day after the last listed one that has any of its newscasts still to air, up to six days ahead. When a day can't get them all at their usual times on the clock, the same press also lists the next. The button names the days and counts the newscasts. It isn't offered if one would be over a week ahead, or once the last newscast is over a week old. A newscast in the hour that the clocks skip airs an hour later that day. If another has that minute, it's left out, and a notice that names it stays until it's dismissed.
+- **"Repeat"** puts its copies on the first later day on which any of them is still to air, up to six days ahead. When a day can't get them all at their usual times on the clock, the same press also lists the next. The button names the days and counts the newscasts. It isn't offered if one would be over a week ahead, or once the last newscast is over a week old. A newscast in the hour that the clocks skip airs an hour later that day. If another has that minute, it's left out, and a notice that names it stays until it's dismissed.
 
 ### Breaks
 - **Limits.** A break has a name of up to 40 characters, and lasts 1 to 240 whole minutes. It starts in the minute that the clock shows or later, and ends within a week. Breaks may touch, but not overlap, and at most 20 can be under way or to come. One that's under way keeps its start, and its end can't be put in the past. One that's over can't be changed or removed.

@@ -35,12 +35,12 @@ The log is kept for ever, and the server holds all of it in memory.
 ### Proved
 Stet's prover shows that these hold of the server for every input, whatever breaks there are.
 
-- **A story that was going to make air still will,** after any change but the editor's or an admin's extra time. No request, change of minutes, move, drop, start, finish, reporter's extra time or ending of a break makes a story late, or a late one later. A missed story never gets longer.
+- **A story that was going to make air still will,** whatever anyone changes. Only the clock, or extra time from the editor or an admin, can cost it its newscast. No request, change of minutes, move, drop, start, finish, reporter's extra time or ending of a break makes a story late, or a late one later. A missed story never gets longer.
 - **What fits is accepted.** Unless 100 stories are waiting, a reporter with footage is booked exactly when their story, and every one that it pushes back, would finish in time. Someone who may change a story, and has seen it as it is, can always shorten it. They can lengthen it exactly when it and those behind it would finish in time, and move it exactly when it would finish in time and no other would become late or later.
 - **The minutes that are offered are the most that would fit.** That goes for the room that the lineup is sent, and for the refusal of a request, a longer booking, a move or extra time. The longest break that the server works out for a refusal is the longest that it would accept.
 - **Work goes by the listed airtime, and then by order of request.** A waiting story keeps its turn, a new or moved one goes last for its newscast, and no two stories get the same minute. Only the story that's next in line can start, and only while the suite is free, has opened and isn't on a break.
 - **A job that has started keeps its story, its start time and its booked minutes,** and leaves the suite only by being finished.
-- **Extra time adds just the minutes that were asked for,** and changes nothing else. Up to a day over the booking, the editor or an admin always gets it. The job's reporter gets it exactly when the job would finish in time, and no story in line would become late or later.
+- **Extra time adds just the minutes that were asked for,** and changes nothing else. Up to a day over the booking, the editor or an admin always gets it, and the job's reporter gets it exactly when the job would finish in time, and no story in line would become late or later.
 - **No minute of a break is promised to a story,** and once a break has been ended early, none is under way.
 - **A missed story delays nobody.** Every start time, and the room for a request, is what it would be without that story, unless 100 are waiting. A drop or a move that says that its story was shown as missed takes no story out of line.
 - **No story vanishes.** The lineup is sent every waiting story, as in line up to the dot of its airtime and as missed after that. A story stops waiting only by starting, or by being logged as dropped or moved, and one story moved is one story booked. The log says what became of each story, when, and who did it, and is never rewritten.
@@ -50,7 +50,7 @@ Stet's prover shows that these hold of the server for every input, whatever brea
 The proofs trust Stet's compiler, prover and libraries, including its store. They suppose that changes happen one at a time, that memory and time don't run out, and that what comes from the page or the disk fits its type, which Stet checks. They're about calls that don't panic, and a call that does saves nothing. They cover the changes that this build makes, so of data that another release saved, the server checks only the types and the airtimes. `stet prove -v` lists what each claim rests on.
 
 ### Checked on every call
-The server tests these before it saves a change, and refuses the change if they fail. That the tests are the right ones isn't proved.
+The server checks these before it saves a change, and refuses the change if they fail. Those checks are tested, but they aren't proved to be right.
 
 - A new airtime, new hours, or a break that's added or changed doesn't put a story past closing time, make a late one later, or make one missed.
 - A break that's added or changed doesn't put back the job in the suite.
@@ -87,7 +87,7 @@ Several of these steps haven't been tried, and each says so. The copy of Stet th
 |-|-|-|
 | HOST, PORT | HOST=0.0.0.0 serves other machines. PORT is 8080 by default. | PORT only |
 | HOSTS | It lists the names that people call the server by, separated by commas. The server refuses any other, apart from an address or a local name such as localhost. | Yes |
-| STET_BEHIND_PROXY | `https` says that a proxy in front of the server handles TLS. With no proxy, as on a local network, set it to `none`. Passwords and cookies then travel unencrypted. | Not with a proxy or a network |
+| STET_BEHIND_PROXY | It has to be set if HOSTS is, or if other machines are served. `https` says that a proxy in front of the server handles TLS. With no proxy, as on a local network, set it to `none`. Passwords and cookies then travel unencrypted. | `none` only, with no network |
 | DATA, DATA_THERE | DATA is the folder that it saves in, which has to be on a disk that lasts. After the first start, set DATA_THERE=1, so that it won't start empty if that disk is missing. | Yes |
 | ADMIN_EMAIL, ADMIN_PASSWORD | These add an admin. Use an address that's yours, since its mail can reset the password. Any admin can demote or disable another, and if none can sign in, a new address adds one. | Yes |
 | SMTP, SMTP_LOGIN | SMTP is the mail relay's HOST:PORT. If it needs a login, SMTP_LOGIN is user:password@HOST. | Not with a real relay or a login |
